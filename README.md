@@ -1,0 +1,3 @@
+# Parking Shared by the Hour
+
+A planning table for the terminal, which fits offices, homes and restaurants into shared parking lots.

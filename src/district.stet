@@ -1,0 +1,65 @@
+// The buildings and lots of a district, and which building can park where.
+
+// A size, a distance or a number of spaces. Nine digits keep every product of them within an Int.
+pub type Count = Int where 0 <= it <= 999_999_999
+
+pub type Name = Text where not it.is_blank(), "can't be blank"
+
+pub table Use | title: Str    | unit: Str {
+  office      | "Offices"     | "sq ft"
+  homes       | "Homes"       | "homes"
+  restaurant  | "Restaurants" | "sq ft"
+}
+
+// The way from a building to a lot. `feet` is none until the planner has entered it.
+pub data Walk { feet: Count? = none, is_allowed: Bool = true }
+
+// How far a building's people will walk, and its walk to each lot of the district.
+pub data Reach { limit: Count, walks: List<Walk> }
+
+pub data Building { name: Name, use: Use, size: Count, reach: Reach }
+
+// `reserved` has the number of spaces that are kept for each building of the district.
+pub data Lot { name: Name, spaces: Count, reserved: List<Count> }
+
+pub data District { buildings: List<Building> = [], lots: List<Lot> = [] }
+
+pub type Flaw = wrong_walk_count(Text) | wrong_reservation_count(Text) | overbooked(Text, Count)
+
+pub Flaw is Shown {
+  fn text(self) -> Text {
+    match self {
+      :wrong_walk_count(name) => "{name} needs one walk for each lot"
+      :wrong_reservation_count(name) => "{name} needs one reservation for each building"
+      :overbooked(name, spaces) => "{name} would have more reservations than its {spaces} spaces"
+    }
+  }
+}
+
+pub fn Reach.can_use(self, lot: Size) -> Bool {
+  walk = @walks[lot]
+  walk.is_allowed and walk.feet is some(feet) and feet <= @limit
+}
+
+// The spaces that aren't reserved.
+pub fn Lot.shared_spaces(self) -> Int { @spaces - @reserved.sum() }
+
+pub spec fn District.is_sound(self) -> Bool {
+  (every building in @buildings { building.reach.walks.size == @lots.size })
+    and every lot in @lots {
+      lot.reserved.size == @buildings.size and lot.reserved.sum() <= lot.spaces
+    }
+}
+
+pub fn District.check(self) {
+  claim succeeds == @is_sound()
+
+  for building in @buildings {
+    if building.reach.walks.size != @lots.size { fail Flaw.wrong_walk_count(building.name) }
+  }
+
+  for lot in @lots {
+    if lot.reserved.size != @buildings.size { fail Flaw.wrong_reservation_count(lot.name) }
+    if lot.shared_spaces() < 0 { fail Flaw.overbooked(lot.name, lot.spaces) }
+  }
+}
