@@ -5,10 +5,11 @@ pub type Count = Int where 0 <= it <= 999_999_999
 
 pub type Name = Text where not it.is_blank(), "can't be blank"
 
-pub table Use | title: Str    | unit: Str {
-  office      | "Offices"     | "sq ft"
-  homes       | "Homes"       | "homes"
-  restaurant  | "Restaurants" | "sq ft"
+// A use's parking rate is for a building whose size is `size_per_rate`.
+pub table Use | title: Str    | unit: Str | size_per_rate: Int {
+  office      | "Offices"     | "sq ft"   | 1000
+  homes       | "Homes"       | "homes"   | 1
+  restaurant  | "Restaurants" | "sq ft"   | 1000
 }
 
 // The way from a building to a lot. `feet` is none until the planner has entered it.

@@ -1,4 +1,5 @@
 // A made-up downtown, for a new plan to start from.
+import ./demand { Pattern, Patterns, Percent, Rate, Week }
 import ./district { Building, Count, District, Lot, Name, Reach, Use, Walk }
 
 pub fn district() -> District {
@@ -32,4 +33,57 @@ fn building(take name: Name, use: Use, size: Count, take reach: Reach) -> Buildi
 
 fn reach(limit: Count, distances: [Count]) -> Reach {
   Reach { limit, walks: distances.map(feet => Walk { feet }) }
+}
+
+// Typical shapes, and not a survey of any real place. Each has the hours before noon, and then the
+// rest.
+pub fn patterns() -> Patterns {
+  Patterns {
+    office: Week {
+      weekday: pattern(
+        2.80,
+        [0, 0, 0, 0, 0, 0, 5, 30, 75, 95, 100, 100],
+        [90, 90, 100, 100, 90, 50, 25, 10, 5, 3, 1, 0],
+      ),
+      weekend: pattern(
+        0.40,
+        [0, 0, 0, 0, 0, 0, 0, 20, 60, 80, 90, 100],
+        [90, 80, 60, 40, 20, 10, 5, 0, 0, 0, 0, 0],
+      ),
+    },
+    homes: Week {
+      weekday: pattern(
+        1.20,
+        [100, 100, 100, 100, 100, 100, 95, 85, 70, 60, 55, 55],
+        [55, 55, 55, 60, 65, 75, 85, 90, 95, 98, 100, 100],
+      ),
+      weekend: pattern(
+        1.20,
+        [100, 100, 100, 100, 100, 100, 100, 95, 90, 80, 75, 70],
+        [70, 70, 70, 70, 75, 80, 80, 85, 90, 95, 100, 100],
+      ),
+    },
+    restaurant: Week {
+      weekday: pattern(
+        10.00,
+        [15, 5, 0, 0, 0, 0, 0, 5, 10, 10, 15, 40],
+        [75, 70, 45, 30, 40, 70, 95, 100, 100, 90, 65, 35],
+      ),
+      weekend: pattern(
+        12.00,
+        [35, 15, 0, 0, 0, 0, 0, 5, 15, 25, 35, 45],
+        [60, 60, 50, 45, 45, 65, 90, 100, 100, 95, 85, 60],
+      ),
+    },
+  }
+}
+
+fn pattern(rate: Rate, morning: [Percent; 12], rest: [Percent; 12]) -> Pattern {
+  var percents: [Percent; 24] = [0; 24]
+  for hour in 0..12 {
+    percents[hour] = morning[hour]
+    percents[hour + 12] = rest[hour]
+  }
+
+  Pattern { rate, percents }
 }
