@@ -1,0 +1,76 @@
+// What makes an arrangement of cars lawful, in the brief's terms. Nothing here runs, and nothing
+// here calls the code that it judges.
+import ./demand { Cars }
+import ./district { District }
+
+// Where one hour's cars are. `parked` has a row for each building, with a number for each lot.
+pub data Arrangement { parked: List<List<Int>>, unplaced: List<Int> }
+
+pub spec fn cars_in(parked: [List<Int>], building: Int, lot: Int) -> Int {
+  if 0 <= building < parked.size and 0 <= lot < parked[building].size {
+    parked[building][lot]
+  } else {
+    0
+  }
+}
+
+pub spec fn reserved_for(district: District, building: Int, lot: Int) -> Int {
+  if 0 <= lot < district.lots.size and 0 <= building < district.lots[lot].reserved.size {
+    district.lots[lot].reserved[building]
+  } else {
+    0
+  }
+}
+
+pub spec fn may_park(district: District, building: Int, lot: Int) -> Bool {
+  if not 0 <= building < district.buildings.size { return false }
+  reach = district.buildings[building].reach
+  0 <= lot < reach.walks.size
+    and reach.walks[lot].is_allowed
+    and reach.walks[lot].feet is some(feet)
+    and feet <= reach.limit
+}
+
+// A building's cars in a lot, beyond those that its reserved spaces there can hold.
+pub spec fn overflow(district: District, parked: [List<Int>], building: Int, lot: Int) -> Int {
+  max(cars_in(parked, building, lot) - reserved_for(district, building, lot), 0)
+}
+
+pub spec fn shared_taken(district: District, parked: [List<Int>], lot: Int) -> Int {
+  range_list(0, district.buildings.size).sum(building => overflow(district, parked, building, lot))
+}
+
+// Parked and unplaced cars add up to each building's demand, and none of the numbers is negative.
+pub spec fn adds_up(district: District, demand: [Cars], cars: Arrangement) -> Bool {
+  demand.size == district.buildings.size
+    and cars.parked.size == demand.size
+    and cars.unplaced.size == demand.size
+    and every building in 0..demand.size {
+      cars.parked[building].size == district.lots.size
+        and cars.unplaced[building] >= 0
+        and cars.parked[building].sum() + cars.unplaced[building] == demand[building]
+        and every lot in 0..district.lots.size { cars.parked[building][lot] >= 0 }
+    }
+}
+
+// Cars are only in lots that their building may use and will walk to.
+pub spec fn keeps_walking_limits(district: District, cars: Arrangement) -> Bool {
+  every building in 0..district.buildings.size {
+    every lot in 0..district.lots.size {
+      if cars_in(cars.parked, building, lot) > 0 { may_park(district, building, lot) }
+    }
+  }
+}
+
+// The cars that aren't in their own building's spaces fit in the spaces that nobody has reserved.
+pub spec fn keeps_reservations(district: District, cars: Arrangement) -> Bool {
+  every at, lot in district.lots {
+    shared_taken(district, cars.parked, at) <= lot.spaces - lot.reserved.sum()
+  }
+}
+
+pub spec fn is_lawful(district: District, demand: [Cars], cars: Arrangement) -> Bool {
+  adds_up(district, demand, cars)
+    and keeps_walking_limits(district, cars)
+    and keeps_reservations(district, cars)
+}
