@@ -1,13 +1,40 @@
-// Fits one hour's cars into the lots.
+// Fits one hour's cars into the lots. It parks them nearest first, and then makes room for those
+// that are left by moving others along, as a maximum flow does with augmenting paths.
 import ./demand { Cars }
 import ./district { District }
 import ./parking { Parking }
+import ./rules { Arrangement }
 
 // A building, and a lot for its cars.
 data Step { building: Size, lot: Size }
 
+type Search =
+  // Each building takes shared spaces from the next, and the last one's lot has room.
+  | chain(List<Step>)
+  // No room can be made. This marks the buildings that were tried.
+  | stuck(List<Bool>)
+
+pub fn fit(district: District, demand: [Cars]) -> Arrangement {
+  proved require district.is_sound() and demand.size == district.buildings.size
+  claim rules.is_lawful(district, demand, result)
+
+  var parking = park_nearest_first(district, demand)
+  for building in 0..demand.size {
+    invariant parking.is_sound(district) and parking.demand == demand
+
+    while parking.cars.unplaced[building] > 0 {
+      invariant parking.is_sound(district) and parking.demand == demand
+
+      :chain(steps) = search(district, parking, building) else break
+      shift(district, edit parking, steps)
+    }
+  }
+
+  parking.cars
+}
+
 // Owners fill their reserved spaces, and then the shortest walks get the shared ones.
-pub fn park_nearest_first(district: District, demand: [Cars]) -> Parking {
+fn park_nearest_first(district: District, demand: [Cars]) -> Parking {
   proved require district.is_sound() and demand.size == district.buildings.size
   claim result.is_sound(district) and result.demand == demand
 
@@ -40,4 +67,78 @@ fn steps_by_distance(district: District) -> List<Step> {
 
   walks.sort_by_int(((feet, _)) => feet)
   walks.map(((_, step)) => step)
+}
+
+// Looks breadth first for a way to make room for `start`, so that few others have to move.
+fn search(district: District, parking: Parking, start: Size) -> Search {
+  var is_reached = List.filled(district.buildings.size, false)
+  var displaced_by = List<Step?>.filled(district.buildings.size, none)
+  var is_lot_tried = List.filled(district.lots.size, false)
+  var queue: List<Size> = [start], next: Size = 0
+  is_reached[start] = true
+  while next < queue.size {
+    building = queue[next]
+    if nearest_room(district, parking, building) is some(lot) {
+      return :chain(chain_to(Step { building, lot }, displaced_by))
+    }
+
+    for lot in 0..district.lots.size {
+      if is_lot_tried[lot] or not district.buildings[building].reach.can_use(lot) { continue }
+      for other in 0..district.buildings.size {
+        if not is_reached[other] and parking.overflow(district, other, lot) > 0 {
+          is_reached[other] = true
+          displaced_by[other] = Step { building, lot }
+          queue.push(other)
+        }
+      }
+
+      is_lot_tried[lot] = true
+    }
+
+    next += 1
+  }
+
+  :stuck(is_reached)
+}
+
+fn nearest_room(district: District, parking: Parking, building: Size) -> Size? {
+  var nearest: Size? = none, shortest = Int.max_value()
+  for lot, walk in district.buildings[building].reach.walks {
+    if parking.room(district, building, lot) > 0 and walk.feet is some(feet) and feet < shortest {
+      (nearest, shortest) = (lot, feet)
+    }
+  }
+
+  nearest
+}
+
+fn chain_to(last: Step, displaced_by: [Step?]) -> List<Step> {
+  var steps: List<Step> = [last]
+  while displaced_by[steps[steps.size - 1].building] is some(step) { steps.push(step) }
+  steps.reversed()
+}
+
+// Moves as many cars along the chain as its narrowest link allows.
+fn shift(district: District, edit parking: Parking, steps: [Step]) {
+  proved require parking.is_sound(district)
+  claim parking.is_sound(district) and parking.demand == old parking.demand
+
+  (first, last) = (steps[0], steps[steps.size - 1])
+  var count =
+    min(parking.cars.unplaced[first.building], parking.room(district, last.building, last.lot))
+  for at in 1..steps.size {
+    count = min(count, parking.overflow(district, steps[at].building, steps[at - 1].lot))
+  }
+
+  for at in 1..steps.size {
+    invariant parking.is_sound(district) and parking.demand == old parking.demand
+
+    parking.unpark(district, steps[at].building, steps[at - 1].lot, count)
+  }
+
+  for Step { building, lot } in steps {
+    invariant parking.is_sound(district) and parking.demand == old parking.demand
+
+    parking.park(district, building, lot, count)
+  }
 }

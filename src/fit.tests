@@ -1,34 +1,50 @@
-import ./helpers { district_of }
+import ./helpers { Sketch, district_of }
 
 const far = 501
 
 test "the shortest walk gets a lot first, and the rest go on to the next" {
-  cars = park_nearest_first(district_of([10, 10], [[200, 300], [100, 400]]), [8, 6]).cars
+  cars = fit(district_of([10, 10], [[200, 300], [100, 400]]), [8, 6])
   expect cars.parked == [[4, 4], [6, 0]] and cars.unplaced == [0, 0]
 }
 
 test "a lot that's too far or not allowed stays empty" {
   var district = district_of([5, 10, 10], [[500, far, 100]])
   district.buildings[0].reach.walks[2].is_allowed = false
-  cars = park_nearest_first(district, [8]).cars
+  cars = fit(district, [8])
   expect cars.parked == [[5, 0, 0]] and cars.unplaced == [3]
 }
 
 test "an empty reserved space isn't lent to a neighbor" {
   var district = district_of([10], [[100], [100]])
   district.lots[0].reserved[0] = 6
-  cars = park_nearest_first(district, [1, 9]).cars
+  cars = fit(district, [1, 9])
   expect cars.parked == [[1], [4]] and cars.unplaced == [0, 5]
 }
 
 test "an owner fills its reserved spaces before a nearer shared lot" {
   var district = district_of([10, 10], [[100, 400]])
   district.lots[1].reserved[0] = 3
-  expect park_nearest_first(district, [5]).cars.parked == [[2, 3]]
+  expect fit(district, [5]).parked == [[2, 3]]
 }
 
 test "spaces that are reserved beyond their owner's walk serve nobody" {
   var district = district_of([10], [[far], [100]])
   district.lots[0].reserved[0] = 4
-  expect park_nearest_first(district, [4, 10]).cars.unplaced == [4, 4]
+  expect fit(district, [4, 10]).unplaced == [4, 4]
+}
+
+test "neighbors move along to make room, and no more of them than need to" {
+  // C can only use P1, where A is. A can only move to P2, where B is.
+  district = district_of([5, 5, 9], [[100, 200, far], [far, 100, 200], [300, far, far]])
+  cars = fit(district, [5, 5, 3])
+  expect cars.parked == [[2, 3, 0], [0, 2, 3], [3, 0, 0]] and cars.unplaced == [0, 0, 0]
+}
+
+test "a district with no lots or no buildings can be fitted" {
+  expect fit(district_of([], [[]]), [7]).unplaced == [7]
+  expect fit(district_of([7], []), []).unplaced.is_empty()
+}
+
+test "as many cars are parked as by trying every arrangement" (sketch: Sketch) {
+  expect fit(sketch.district(), sketch.cars()).unplaced.sum() == sketch.fewest_unplaced()
 }

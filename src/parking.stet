@@ -52,6 +52,14 @@ pub fn Parking.park(edit self, district: District, building: Size, lot: Size, at
   @add(district, building, lot, count)
 }
 
+// Takes up to `at_most` of the building's cars out of the lot's shared spaces.
+pub fn Parking.unpark(edit self, district: District, building: Size, lot: Size, at_most: Size) {
+  proved require @is_sound(district)
+  claim @is_sound(district) and @demand == old @demand
+
+  @add(district, building, lot, -min(at_most, @overflow(district, building, lot)))
+}
+
 fn Parking.add(edit self, district: District, building: Size, lot: Size, count: Int) {
   require building < district.buildings.size, lot < district.lots.size
   proved require @is_sound(district)
