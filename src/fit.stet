@@ -5,32 +5,55 @@ import ./district { District }
 import ./parking { Parking }
 import ./rules { Arrangement }
 
+// Says for each building of the district whether it's a member.
+pub type Group = List<Bool>
+
+// Buildings that compete for the same full lots, and how many of their cars can't park. Which
+// member goes without is arbitrary, but the number for the whole group isn't.
+pub data Shortage { group: Group, cars: Int }
+
+pub data Fit { cars: Arrangement, shortages: List<Shortage> }
+
 // A building, and a lot for its cars.
 data Step { building: Size, lot: Size }
 
 type Search =
   // Each building takes shared spaces from the next, and the last one's lot has room.
   | chain(List<Step>)
-  // No room can be made. This marks the buildings that were tried.
-  | stuck(List<Bool>)
+  // No room can be made by moving any of these buildings' cars.
+  | stuck(Group)
 
-pub fn fit(district: District, demand: [Cars]) -> Arrangement {
+pub fn fit(district: District, demand: [Cars]) -> Fit {
   proved require district.is_sound() and demand.size == district.buildings.size
-  claim rules.is_lawful(district, demand, result)
+  claim rules.is_lawful(district, demand, result.cars)
 
   var parking = park_nearest_first(district, demand)
-  for building in 0..demand.size {
+  loop {
     invariant parking.is_sound(district) and parking.demand == demand
 
-    while parking.cars.unplaced[building] > 0 {
+    // The groups that are reported come from a round in which no car moved.
+    var groups = List<Group>(), has_moved = false
+    for building in 0..demand.size {
       invariant parking.is_sound(district) and parking.demand == demand
 
-      :chain(steps) = search(district, parking, building) else break
-      shift(district, edit parking, steps)
+      while parking.cars.unplaced[building] > 0 and not groups.any(group => group[building]) {
+        invariant parking.is_sound(district) and parking.demand == demand
+
+        match search(district, parking, building) {
+          :chain(steps) => {
+            shift(district, edit parking, steps)
+            has_moved = true
+          }
+          :stuck(group) => groups = merged(groups, group)
+        }
+      }
+    }
+
+    if not has_moved {
+      shortages = groups.map(group => Shortage { group, cars: unplaced_in(group, parking.cars) })
+      return Fit { cars: parking.cars, shortages }
     }
   }
-
-  parking.cars
 }
 
 // Owners fill their reserved spaces, and then the shortest walks get the shared ones.
@@ -141,4 +164,27 @@ fn shift(district: District, edit parking: Parking, steps: [Step]) {
 
     parking.park(district, building, lot, count)
   }
+}
+
+// Adds a group, joining it with any that share a building with it.
+fn merged(groups: [Group], found: Group) -> List<Group> {
+  var apart = List<Group>(), joined = copy found
+  for group in groups {
+    if (any at in 0..found.size { found[at] and group[at] }) {
+      joined = List.filled_by(found.size, at => joined[at] or group[at])
+    } else {
+      apart.push(group)
+    }
+  }
+
+  apart + [joined]
+}
+
+fn unplaced_in(group: Group, cars: Arrangement) -> Int {
+  var total = 0
+  for building, is_member in group {
+    if is_member { total += cars.unplaced[building] }
+  }
+
+  total
 }
