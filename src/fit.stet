@@ -1,5 +1,6 @@
 // Fits one hour's cars into the lots. It parks them nearest first, and then makes room for those
 // that are left by moving others along, as a maximum flow does with augmenting paths.
+import ./bottleneck { is_stuck }
 import ./demand { Cars }
 import ./district { District }
 import ./parking { Parking }
@@ -23,9 +24,23 @@ type Search =
   // No room can be made by moving any of these buildings' cars.
   | stuck(Group)
 
+// The arrangement is lawful, every unplaced car is in a shortage, and no shortage can be eased.
+pub spec fn Fit.is_right(self, district: District, demand: [Cars]) -> Bool {
+  rules.is_lawful(district, demand, @cars)
+    and (every building, count in @cars.unplaced {
+      if count > 0 {
+        any shortage in @shortages { rules.is_member(shortage.group, building) }
+      }
+    })
+    and every shortage in @shortages {
+      shortage.cars == rules.left_out(shortage.group, @cars)
+        and rules.is_unavoidable(district, demand, shortage.group, shortage.cars)
+    }
+}
+
 pub fn fit(district: District, demand: [Cars]) -> Fit {
   proved require district.is_sound() and demand.size == district.buildings.size
-  claim rules.is_lawful(district, demand, result.cars)
+  claim result.is_right(district, demand)
 
   var parking = park_nearest_first(district, demand)
   loop {
@@ -35,9 +50,13 @@ pub fn fit(district: District, demand: [Cars]) -> Fit {
     var groups = List<Group>(), has_moved = false
     for building in 0..demand.size {
       invariant parking.is_sound(district) and parking.demand == demand
+      invariant every group in groups { group.size == demand.size }
+      invariant has_moved or explains(district, parking.cars, groups, building)
 
       while parking.cars.unplaced[building] > 0 and not groups.any(group => group[building]) {
         invariant parking.is_sound(district) and parking.demand == demand
+        invariant every group in groups { group.size == demand.size }
+        invariant has_moved or explains(district, parking.cars, groups, building)
 
         match search(district, parking, building) {
           :chain(steps) => {
@@ -50,10 +69,21 @@ pub fn fit(district: District, demand: [Cars]) -> Fit {
     }
 
     if not has_moved {
-      shortages = groups.map(group => Shortage { group, cars: unplaced_in(group, parking.cars) })
-      return Fit { cars: parking.cars, shortages }
+      return Fit { cars: parking.cars, shortages: shortages(district, parking, groups) }
     }
   }
+}
+
+// The groups are stuck, and have each of the first `count` buildings that has an unplaced car.
+spec fn explains(district: District, cars: Arrangement, groups: [Group], count: Int) -> Bool {
+  (every group in groups { is_stuck(district, cars.parked, group) })
+    and every building, unplaced in cars.unplaced {
+      if building < count and unplaced > 0 { is_in_any(groups, building) }
+    }
+}
+
+spec fn is_in_any(groups: [Group], building: Int) -> Bool {
+  any group in groups { rules.is_member(group, building) }
 }
 
 // Owners fill their reserved spaces, and then the shortest walks get the shared ones.
@@ -94,18 +124,41 @@ fn steps_by_distance(district: District) -> List<Step> {
 
 // Looks breadth first for a way to make room for `start`, so that few others have to move.
 fn search(district: District, parking: Parking, start: Size) -> Search {
+  proved require parking.is_sound(district)
+  claim if result is :stuck(group) {
+    is_stuck(district, parking.cars.parked, group) and rules.is_member(group, start)
+  }
+
+  spec parked = parking.cars.parked
   var is_reached = List.filled(district.buildings.size, false)
   var displaced_by = List<Step?>.filled(district.buildings.size, none)
   var is_lot_tried = List.filled(district.lots.size, false)
   var queue: List<Size> = [start], next: Size = 0
   is_reached[start] = true
   while next < queue.size {
+    invariant is_reached.size == district.buildings.size and is_lot_tried.size == district.lots.size
+    invariant is_reached[start] and next <= queue.size
+    invariant every b, reached in is_reached {
+      if reached { queue.has(b) }
+    }
+
+    invariant every l, tried in is_lot_tried {
+      if tried { bottleneck.holds_only(district, parked, is_reached, l) }
+    }
+
+    invariant every at in 0..next { is_tried(district, parked, is_lot_tried, queue[at]) }
+
     building = queue[next]
     if nearest_room(district, parking, building) is some(lot) {
       return :chain(chain_to(Step { building, lot }, displaced_by))
     }
 
     for lot in 0..district.lots.size {
+      invariant every at in 0..next { is_tried(district, parked, is_lot_tried, queue[at]) }
+      invariant every l in 0..lot {
+        if rules.may_park(district, building, l) { is_lot_tried[l] }
+      }
+
       if is_lot_tried[lot] or not district.buildings[building].reach.can_use(lot) { continue }
       for other in 0..district.buildings.size {
         if not is_reached[other] and parking.overflow(district, other, lot) > 0 {
@@ -125,8 +178,25 @@ fn search(district: District, parking: Parking, start: Size) -> Search {
 }
 
 fn nearest_room(district: District, parking: Parking, building: Size) -> Size? {
+  proved require parking.is_sound(district)
+  claim if result is none {
+    every lot in 0..district.lots.size {
+      if rules.may_park(district, building, lot) {
+        bottleneck.is_full_for(district, parking.cars.parked, building, lot)
+      }
+    }
+  }
+
   var nearest: Size? = none, shortest = Int.max_value()
   for lot, walk in district.buildings[building].reach.walks {
+    invariant if nearest is none {
+      shortest == Int.max_value() and every l in 0..lot {
+        if rules.may_park(district, building, l) {
+          bottleneck.is_full_for(district, parking.cars.parked, building, l)
+        }
+      }
+    }
+
     if parking.room(district, building, lot) > 0 and walk.feet is some(feet) and feet < shortest {
       (nearest, shortest) = (lot, feet)
     }
@@ -168,6 +238,21 @@ fn shift(district: District, edit parking: Parking, steps: [Step]) {
 
 // Adds a group, joining it with any that share a building with it.
 fn merged(groups: [Group], found: Group) -> List<Group> {
+  proved require every group in groups { group.size == found.size }
+  claim every group in result { group.size == found.size }
+  claim every at in 0..found.size {
+    if found[at] or is_in_any(groups, at) { is_in_any(result, at) }
+  }
+
+  claim every district: District {
+    every cars: Arrangement {
+      if is_stuck(district, cars.parked, found)
+          and (every group in groups { is_stuck(district, cars.parked, group) }) {
+        every group in result { is_stuck(district, cars.parked, group) }
+      }
+    }
+  }
+
   var apart = List<Group>(), joined = copy found
   for group in groups {
     if (any at in 0..found.size { found[at] and group[at] }) {
@@ -180,11 +265,46 @@ fn merged(groups: [Group], found: Group) -> List<Group> {
   apart + [joined]
 }
 
+fn shortages(district: District, parking: Parking, groups: [Group]) -> List<Shortage> {
+  proved require parking.is_sound(district)
+  proved require every group in groups { is_stuck(district, parking.cars.parked, group) }
+  claim result.size == groups.size and every at, shortage in result {
+    shortage.group == groups[at]
+      and shortage.cars == rules.left_out(shortage.group, parking.cars)
+      and rules.is_unavoidable(district, parking.demand, shortage.group, shortage.cars)
+  }
+
+  prove every group in groups {
+    rules.is_unavoidable(district, parking.demand, group, rules.left_out(group, parking.cars))
+  } by {
+    bottleneck.stuck_is_unavoidable(district, parking.demand, parking.cars, group)
+  }
+
+  groups.map(group => Shortage { group, cars: unplaced_in(group, parking.cars) })
+}
+
 fn unplaced_in(group: Group, cars: Arrangement) -> Int {
+  claim result == rules.left_out(group, cars)
+
   var total = 0
   for building, is_member in group {
+    invariant total == range_list(0, building).sum(b => rules.member_unplaced(group, cars, b))
+
     if is_member { total += cars.unplaced[building] }
   }
 
   total
+}
+
+spec fn is_tried(
+  district: District,
+  parked: [List<Int>],
+  is_lot_tried: [Bool],
+  building: Int,
+) -> Bool {
+  every lot, tried in is_lot_tried {
+    if rules.may_park(district, building, lot) {
+      tried and bottleneck.is_full_for(district, parked, building, lot)
+    }
+  }
 }

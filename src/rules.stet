@@ -74,3 +74,27 @@ pub spec fn is_lawful(district: District, demand: [Cars], cars: Arrangement) -> 
     and keeps_walking_limits(district, cars)
     and keeps_reservations(district, cars)
 }
+
+pub spec fn is_member(group: [Bool], building: Int) -> Bool {
+  0 <= building < group.size and group[building]
+}
+
+pub spec fn member_unplaced(group: [Bool], cars: Arrangement, building: Int) -> Int {
+  if is_member(group, building) and building < cars.unplaced.size {
+    cars.unplaced[building]
+  } else {
+    0
+  }
+}
+
+// How many of a group's cars are unplaced.
+pub spec fn left_out(group: [Bool], cars: Arrangement) -> Int {
+  range_list(0, group.size).sum(building => member_unplaced(group, cars, building))
+}
+
+// However the cars are arranged, at least `count` of the group's are unplaced.
+pub spec fn is_unavoidable(district: District, demand: [Cars], group: [Bool], count: Int) -> Bool {
+  every other: Arrangement {
+    if is_lawful(district, demand, other) { left_out(group, other) >= count }
+  }
+}
