@@ -82,11 +82,6 @@ proof fn lot_holds_no_more(
   }
 }
 
-proof fn row_sum(row: [Int], cell: fn(Int) -> Int) {
-  require every at in 0..row.size { cell(at) == row[at] }
-  claim range_list(0, row.size).sum(cell) == row.sum()
-}
-
 spec fn member_demand(group: [Bool], demand: [Cars], building: Int) -> Int {
   if is_member(group, building) and building < demand.size { demand[building] } else { 0 }
 }
@@ -104,7 +99,7 @@ proof fn group_adds_up(district: District, demand: [Cars], cars: Arrangement, gr
       == member_demand(group, demand, b)
   } by {
     if group[b] {
-      row_sum(cars.parked[b], lot => member_cars(group, cars, b, lot))
+      rules.sum_by_position(cars.parked[b], lot => member_cars(group, cars, b, lot))
     }
   }
 
@@ -153,5 +148,41 @@ pub proof fn stuck_is_unavoidable(
     if is_lawful(district, demand, other) { left_out(group, other) >= left_out(group, ours) }
   } by {
     no_rearrangement_helps(district, demand, ours, other, group)
+  }
+}
+
+pub spec fn is_in_any(groups: [List<Bool>], building: Int) -> Bool {
+  any group in groups { is_member(group, building) }
+}
+
+// Stuck groups are stuck together too, so if they have every unplaced car, the total can't fall.
+pub proof fn stuck_is_best(
+  district: District,
+  demand: [Cars],
+  ours: Arrangement,
+  groups: [List<Bool>],
+) {
+  require is_lawful(district, demand, ours),
+    every group in groups { is_stuck(district, ours.parked, group) }
+  require every building, count in ours.unplaced {
+    if count > 0 { is_in_any(groups, building) }
+  }
+
+  claim rules.parks_the_most(district, demand, ours)
+
+  buildings = range_list(0, demand.size)
+  together = buildings.map(building => is_in_any(groups, building))
+  prove is_stuck(district, ours.parked, together)
+  rules.sum_by_position(ours.unplaced, b => rules.member_unplaced(together, ours, b))
+  prove every other: Arrangement {
+    if is_lawful(district, demand, other) { other.unplaced.sum() >= ours.unplaced.sum() }
+  } by {
+    no_rearrangement_helps(district, demand, ours, other, together)
+    rules.sum_by_position(other.unplaced, b => other.unplaced.get(b) else 0)
+    sum_le(
+      buildings,
+      b => rules.member_unplaced(together, other, b),
+      b => other.unplaced.get(b) else 0,
+    )
   }
 }

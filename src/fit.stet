@@ -1,6 +1,6 @@
 // Fits one hour's cars into the lots. It parks them nearest first, and then makes room for those
 // that are left by moving others along, as a maximum flow does with augmenting paths.
-import ./bottleneck { is_stuck }
+import ./bottleneck { is_in_any, is_stuck }
 import ./demand { Cars }
 import ./district { District }
 import ./parking { Parking }
@@ -24,9 +24,11 @@ type Search =
   // No room can be made by moving any of these buildings' cars.
   | stuck(Group)
 
-// The arrangement is lawful, every unplaced car is in a shortage, and no shortage can be eased.
+// The arrangement is lawful and parks as many cars as any. Every unplaced car is in a shortage, and
+// no shortage can be eased.
 pub spec fn Fit.is_right(self, district: District, demand: [Cars]) -> Bool {
   rules.is_lawful(district, demand, @cars)
+    and rules.parks_the_most(district, demand, @cars)
     and (every building, count in @cars.unplaced {
       if count > 0 {
         any shortage in @shortages { rules.is_member(shortage.group, building) }
@@ -69,6 +71,7 @@ pub fn fit(district: District, demand: [Cars]) -> Fit {
     }
 
     if not has_moved {
+      proof bottleneck.stuck_is_best(district, demand, parking.cars, groups)
       return Fit { cars: parking.cars, shortages: shortages(district, parking, groups) }
     }
   }
@@ -80,10 +83,6 @@ spec fn explains(district: District, cars: Arrangement, groups: [Group], count: 
     and every building, unplaced in cars.unplaced {
       if building < count and unplaced > 0 { is_in_any(groups, building) }
     }
-}
-
-spec fn is_in_any(groups: [Group], building: Int) -> Bool {
-  any group in groups { rules.is_member(group, building) }
 }
 
 // Owners fill their reserved spaces, and then the shortest walks get the shared ones.

@@ -98,3 +98,33 @@ pub spec fn is_unavoidable(district: District, demand: [Cars], group: [Bool], co
     if is_lawful(district, demand, other) { left_out(group, other) >= count }
   }
 }
+
+// No lawful arrangement leaves fewer cars unplaced.
+pub spec fn parks_the_most(district: District, demand: [Cars], cars: Arrangement) -> Bool {
+  every other: Arrangement {
+    if is_lawful(district, demand, other) { other.unplaced.sum() >= cars.unplaced.sum() }
+  }
+}
+
+// The harm that the rule about reservations must never allow: more cars in a lot than it has
+// spaces.
+pub proof fn no_lot_overflows(district: District, demand: [Cars], cars: Arrangement, lot: Int) {
+  require district.is_sound(), is_lawful(district, demand, cars), 0 <= lot < district.lots.size
+  claim range_list(0, demand.size).sum(building => cars_in(cars.parked, building, lot))
+    <= district.lots[lot].spaces
+
+  sum_by_position(
+    district.lots[lot].reserved.map(count => Int(count)),
+    b => reserved_for(district, b, lot),
+  )
+  sum_le(
+    range_list(0, demand.size),
+    b => cars_in(cars.parked, b, lot),
+    b => overflow(district, cars.parked, b, lot) + reserved_for(district, b, lot),
+  )
+}
+
+pub proof fn sum_by_position(numbers: [Int], number_at: fn(Int) -> Int) {
+  require every at in 0..numbers.size { number_at(at) == numbers[at] }
+  claim range_list(0, numbers.size).sum(number_at) == numbers.sum()
+}
