@@ -29,6 +29,8 @@ pub data Patterns { office: Week, homes: Week, restaurant: Week }
 
 // The weekday's hours, and then the weekend's.
 pub fn all_times() -> List<Time> {
+  claim result.size == 48 and every at, time in result { time.position() == at }
+
   List.filled_by(48, at => Time { day: if at < 24 { :weekday } else { :weekend }, hour: at % 24 })
 }
 
@@ -48,6 +50,8 @@ pub fn Patterns.of(self, use: Use, day: Day) -> edit Pattern {
 
 // Part of a car still needs a whole space, so this rounds up.
 pub fn Patterns.cars(self, building: Building, time: Time) -> Cars {
+  claim never panics
+
   pattern = @of(building.use, time.day)
 
   // The rate and the percentage are both in hundredths.

@@ -19,8 +19,8 @@ pub fn district() -> District {
   District {
     buildings,
     lots: [
-      Lot { name: "Main St", spaces: 240, reserved: [20, 0, 0, 0, 0, 0, 0] },
-      Lot { name: "Elm St", spaces: 160, reserved: [0, 10, 0, 45, 0, 0, 0] },
+      Lot { name: "Main St", spaces: 280, reserved: [20, 0, 0, 0, 0, 0, 0] },
+      Lot { name: "Elm St", spaces: 170, reserved: [0, 10, 0, 45, 0, 0, 0] },
       Lot { name: "Depot", spaces: 70, reserved: [0, 0, 0, 0, 0, 0, 0] },
       Lot { name: "Wharf", spaces: 80, reserved: [0, 0, 0, 0, 30, 0, 0] },
     ],
