@@ -1,0 +1,104 @@
+// A table with a cursor on one cell. It scrolls both ways, and keeps its titles and its first
+// column in view.
+import extra/term_ui as ui
+import extra/tui { Frame, Style }
+
+pub data Cell { text: Text, style: Style = Style {} }
+
+// Each row has a cell for each title.
+pub data Sheet { titles: List<Text>, rows: List<List<Cell>> }
+
+pub data Cursor { row: Size = 0, column: Size = 0 }
+
+// This only ever cuts a name, since no number is as wide.
+const max_column_width = 22
+const gap = 2
+
+// The nearest place that's on the sheet, which may have shrunk since the cursor last moved.
+pub fn Sheet.nearest(self, row: Int, column: Int) -> Cursor {
+  Cursor {
+    row: row.clamp(0, max(@rows.size - 1, 0)),
+    column: column.clamp(0, max(@titles.size - 1, 0)),
+  }
+}
+
+pub fn show(sheet: Sheet, edit cursor: Cursor) {
+  at = sheet.nearest(cursor.row, cursor.column)
+  ui.canvas((edit frame) => draw(edit frame, sheet, at))
+
+  if ui.is_pressed(:up) { cursor = sheet.nearest(at.row - 1, at.column) }
+  if ui.is_pressed(:down) { cursor = sheet.nearest(at.row + 1, at.column) }
+  if ui.is_pressed(:left) { cursor = sheet.nearest(at.row, at.column - 1) }
+  if ui.is_pressed(:right) { cursor = sheet.nearest(at.row, at.column + 1) }
+  if ui.is_pressed(:page_up) { cursor = sheet.nearest(at.row - 10, at.column) }
+  if ui.is_pressed(:page_down) { cursor = sheet.nearest(at.row + 10, at.column) }
+  if ui.is_pressed(:home) { cursor = sheet.nearest(0, at.column) }
+  if ui.is_pressed(:end) { cursor = sheet.nearest(sheet.rows.size, at.column) }
+}
+
+fn draw(edit frame: Frame, sheet: Sheet, cursor: Cursor) {
+  widths = List.filled_by(sheet.titles.size, column => sheet.width(column))
+
+  // The top row has the titles, and the last column has the marks that say there's more.
+  height = max(frame.rows - 1, 0)
+  first_row = (cursor.row - height / 2).clamp(0, max(sheet.rows.size - height, 0))
+  end_row = min(first_row + height, sheet.rows.size)
+  columns = visible_columns(widths, cursor.column, frame.columns - 1)
+
+  var x = 0
+  for column in columns {
+    width = widths[column]
+    title = Cell { text: sheet.titles[column], style: Style { bold: true, underline: true } }
+    put_cell(edit frame, x, 0, title, width, is_first: column == 0)
+    for row in first_row..end_row {
+      var cell = copy sheet.rows[row][column]
+      cell.style.reverse = cursor == Cursor { row, column }
+      put_cell(edit frame, x, row - first_row + 1, cell, width, is_first: column == 0)
+    }
+
+    x += width + gap
+  }
+
+  mark = Style { color: :cyan }
+  if columns.size > 1 and columns[1] > 1 { frame.put(widths[0], 0, "‹", mark) }
+  if columns[columns.size - 1] < widths.size - 1 { frame.put(frame.columns - 1, 0, "›", mark) }
+  if first_row > 0 { frame.put(frame.columns - 1, 1, "↑", mark) }
+  if end_row < sheet.rows.size { frame.put(frame.columns - 1, height, "↓", mark) }
+}
+
+fn Sheet.width(self, column: Size) -> Int {
+  var widest = tui.display_width(@titles[column])
+  for row in @rows { widest = max(widest, tui.display_width(row[column].text)) }
+  min(widest, max_column_width)
+}
+
+// The first column, and as many whole ones around the cursor as fit. Part of a number would
+// mislead.
+fn visible_columns(widths: [Int], cursor: Size, room: Int) -> List<Size> {
+  var first = max(cursor, 1), end = first, used = widths[0]
+  fits = end < widths.size and used + gap + widths[end] <= room
+  if not fits { return [0] }
+
+  used += gap + widths[end]
+  end += 1
+  while first > 1 and used + gap + widths[first - 1] <= room {
+    first -= 1
+    used += gap + widths[first]
+  }
+
+  while end < widths.size and used + gap + widths[end] <= room {
+    used += gap + widths[end]
+    end += 1
+  }
+
+  var columns: List<Size> = [0]
+  for column in first..end { columns.push(column) }
+  columns
+}
+
+// The first column is aligned to the left, and the others to the right.
+fn put_cell(edit frame: Frame, x: Int, y: Int, cell: Cell, width: Size, is_first: Bool) {
+  text = tui.truncate(cell.text, width)
+  padding = " ".repeat(width - tui.display_width(text))
+  frame.put(x, y, if is_first { text + padding } else { padding + text }, cell.style)
+}
