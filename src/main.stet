@@ -8,6 +8,7 @@ import terminal
 import extra/term_ui as ui
 import ./app { App }
 import ./sample
+import ./study { Study }
 import ./view
 
 // Fits a downtown's cars into shared lots, hour by hour.
@@ -16,10 +17,14 @@ data Options is cli.Cli {}
 // How long the program has to finish after a signal such as SIGTERM.
 const time_to_stop = 5s
 
+// With the mouse off, numbers can be selected and copied. No key uses Alt, so a quick key after Esc
+// is read by itself.
+const screen_options = ui.Options { uses_mouse: false, uses_alt: false }
+
 // Takes over the terminal, runs the view until it ends, and then puts the terminal back.
 fn run_on_screen(edit app: App) -> ui.Ending {
   (ending, received) = terminal.full_screen(time_to_stop, screen => with ScreenIo = screen.io() {
-    ui.run(edit app, (edit draft, edit provider) => with ui.View = edit provider {
+    ui.run(edit app, screen_options, (edit draft, edit provider) => with ui.View = edit provider {
       view.show(edit draft)
     })
   })
@@ -31,7 +36,7 @@ fn run_on_screen(edit app: App) -> ui.Ending {
 
 fn main() -> u8 {
   _ = cli.read<Options>("parking") catch e { return cli.report(e) }
-  var app = App { district: sample.district() }
+  var app = App.new(Study.of(sample.district(), sample.patterns()))
   ending = run_on_screen(edit app) catch e {
     return io.report(1, "parking: can't use the terminal: {e}")
   }

@@ -56,6 +56,11 @@ pub fn Study.busiest_hour(self) -> read FittedHour {
   @hours.max_by(hour => hour.demand.sum()) else panic("a study has 48 hours")
 }
 
+// The worst hour, or the busiest if no hour is short.
+pub fn Study.tightest_time(self) -> Time {
+  if @garage_spaces() > 0 { @worst_hour().time } else { @busiest_hour().time }
+}
+
 // The fewest new spaces that would fit every car. It's enough if each short group can walk to them.
 pub fn Study.garage_spaces(self) -> Int {
   claim every hour in @hours { hour.fit.cars.unplaced.sum() <= result }

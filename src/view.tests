@@ -1,8 +1,40 @@
 // A Session runs the view with no terminal.
 import ./sample
+import ./study { Study }
 
-test "the screen lists the buildings" {
-  var app = App { district: sample.district() }, session = ui.Session.new((80, 24))
+fn sample_app() -> App { App.new(Study.of(sample.district(), sample.patterns())) }
+
+// Types the keys, and returns the screen's lines with each run of spaces cut to one.
+fn type_keys(edit app: App, keys: Str, size: (Int, Int) = (80, 24)) -> List<Text> {
+  var session = ui.Session.new(size)
+  session.send_keys(keys, uses_alt: false)
   frame = session.render((edit provider) => with ui.View = edit provider { show(edit app) })
-  expect frame.text().contains("Bank Tower: 70,000 sq ft")
+  frame.text().lines().map(line => line.words().list().join(" "))
+}
+
+fn screen_after(keys: Str) -> List<Text> {
+  var app = sample_app()
+  type_keys(edit app, keys)
+}
+
+test "the worst hour shows who is short, and where every car and space is" {
+  lines = screen_after("")
+
+  // The lofts' 65 cars and the grill's 96 can only reach the 150 spaces at Depot and Wharf.
+  expect lines.has("A garage is needed: at least 11 spaces, for weekend 20:00.")
+  expect lines.has("Group 1 is 11 short: River Lofts, Dock Grill. No room left in Depot, Wharf.")
+  expect lines.has("Dock Grill 96 85 11 1 · · 70 15")
+  expect lines.has("All buildings 367 356 11 46 160 70 80")
+  expect lines.has("Empty, shared 214 0 0 0") and lines.has("Empty, reserved 20 10 0 0")
+}
+
+fn time_after(keys: Str) -> Text {
+  var app = sample_app()
+  _ = type_keys(edit app, keys)
+  "{app.time}"
+}
+
+test "keys step through the hours of both days" {
+  expect time_after(",") == "weekend 19:00" and time_after("....") == "weekday 00:00"
+  expect time_after("d") == "weekday 20:00" and time_after("d..t") == "weekend 20:00"
 }

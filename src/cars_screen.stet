@@ -1,0 +1,93 @@
+// Where every car is at one hour.
+import extra/term_ui as ui
+import extra/tui { Style }
+import ./app { App }
+import ./district { District }
+import ./sheet { Cell, Sheet }
+import ./study { FittedHour }
+import ./wording
+
+const alarm = Style { color: :red, bold: true }
+const muted = Style { dim: true }
+
+pub fn show(edit app: App) {
+  ui.label("Cars at {app.time}. A dot marks a lot that the building can't use.")
+  sheet.show(cars_sheet(app.study.district, app.study.at(app.time)), edit app.cursor)
+  ui.column(height: :at_most(4), () => {
+    for at, shortage in app.study.at(app.time).fit.shortages {
+      members = wording.members(app.study.district, shortage.group)
+      cause = wording.cause(app.study.district, shortage.group)
+      ui.text(
+        "Group {at + 1} is {shortage.cars.with_commas()} short: {members}. {cause}",
+        style: alarm,
+      )
+    }
+  })
+}
+
+fn cars_sheet(district: District, hour: FittedHour) -> Sheet {
+  var titles: List<Text> = ["Building", "Demand", "Parked", "Unplaced", "Group"]
+  for lot in district.lots { titles.push(lot.name) }
+  rows = List.filled_by(district.buildings.size, building => building_row(district, hour, building))
+  Sheet { titles, rows: rows + total_rows(district, hour) }
+}
+
+fn building_row(district: District, hour: FittedHour, at: Size) -> List<Cell> {
+  building = district.buildings[at]
+  parked = hour.fit.cars.parked[at]
+  group = hour.fit.shortages.find_where(shortage => shortage.group[at])
+  var cells: List<Cell> = [
+    Cell { text: building.name, style: if group is none { Style {} } else { alarm } },
+    number(hour.demand[at]),
+    number(parked.sum()),
+    unplaced(hour.fit.cars.unplaced[at]),
+    Cell { text: if group is some(index) { "{index + 1}" } else { "" }, style: alarm },
+  ]
+
+  for lot, count in parked {
+    cells.push(
+      if building.reach.can_use(lot) { number(count) } else { Cell { text: "·", style: muted } }
+    )
+  }
+
+  cells
+}
+
+fn total_rows(district: District, hour: FittedHour) -> List<List<Cell>> {
+  parked = hour.fit.cars.parked
+  var all: List<Cell> = [
+    Cell { text: "All buildings" },
+    number(hour.demand.sum()),
+    number(parked.sum(row => row.sum())),
+    unplaced(hour.unplaced()),
+    Cell { text: "" },
+  ]
+
+  var shared = heading("Empty, shared"), reserved = heading("Empty, reserved")
+  var spaces = heading("Spaces")
+  for at, lot in district.lots {
+    cars = parked.sum(row => row[at])
+    var empty_reserved = 0
+    for building, count in lot.reserved { empty_reserved += max(count - parked[building][at], 0) }
+    all.push(number(cars))
+    shared.push(number(lot.spaces - cars - empty_reserved))
+    reserved.push(number(empty_reserved))
+    spaces.push(number(lot.spaces))
+  }
+
+  for edit cell in all { cell.style.bold = true }
+  [all, shared, reserved, spaces]
+}
+
+// The start of a row that only has numbers for the lots.
+fn heading(title: Str) -> List<Cell> {
+  var cells: List<Cell> = [Cell { text: title, style: muted }]
+  cells.grow_by(4, Cell { text: "" })
+  cells
+}
+
+fn number(count: Int) -> Cell { Cell { text: count.with_commas() } }
+
+fn unplaced(count: Int) -> Cell {
+  Cell { text: count.with_commas(), style: if count > 0 { alarm } else { muted } }
+}
