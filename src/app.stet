@@ -4,17 +4,31 @@ import ./demand { Time }
 import ./sheet { Cursor }
 import ./study { Study }
 
+// A screen's key is the first letter of its title.
+pub table Screen | title: Str | key: Char {
+  overview       | "Overview" | 'o'
+  cars           | "Cars"     | 'c'
+}
+
 pub data App {
   // The state is copied at each key, so this is shared.
   study: Frozen<Study>,
   time: Time,
-  cursor: Cursor = Cursor {},
+  screen: Screen = :overview,
+  cursors: List<Cursor> = List.filled(Screen.all.size, Cursor {}),
 }
 
 // It opens at the hour that most needs a look.
 pub fn App.new(take study: Study) -> App {
   time = study.tightest_time()
   App { study: Frozen.of(study), time }
+}
+
+// Each screen keeps its own place.
+pub fn App.cursor(self) -> edit Cursor { @cursors[Int(@screen)] }
+
+pub fn App.step_screen(edit self, by: Int) {
+  @screen = Screen.all[(Int(@screen) + by).floor_mod(Screen.all.size)]
 }
 
 // The weekend follows the weekday, and then the weekday comes around again.

@@ -12,7 +12,7 @@ const muted = Style { dim: true }
 
 pub fn show(edit app: App) {
   ui.label("Cars at {app.time}. A dot marks a lot that the building can't use.")
-  sheet.show(cars_sheet(app.study.district, app.study.at(app.time)), edit app.cursor)
+  sheet.show(cars_sheet(app.study.district, app.study.at(app.time)), edit app.cursor())
   ui.column(height: :at_most(4), () => {
     for at, shortage in app.study.at(app.time).fit.shortages {
       members = wording.members(app.study.district, shortage.group)

@@ -1,24 +1,49 @@
 // What every screen shows, and the keys that they share.
 import extra/term_ui as ui
 import extra/tui { Style }
-import ./app { App }
+import ./app { App, Screen }
 import ./cars_screen
+import ./overview_screen
 import ./wording
 
 // This runs again after every key, so it changes the state only inside a handler.
 pub fn show(edit app: App) {
+  tabs(edit app)
   color: tui.Color = if app.study.garage_spaces() == 0 { :green } else { :red }
   ui.label(wording.verdict(app.study), style: Style { color, bold: true })
   ui.separator()
-  cars_screen.show(edit app)
+  ui.column(height: :fill, () => match app.screen {
+    :overview => overview_screen.show(edit app)
+    :cars => cars_screen.show(edit app)
+  })
+
   time_keys(edit app)
   if ui.is_pressed(:char('q'), help: "quit") { ui.quit() }
   ui.key_help()
+}
+
+fn tabs(edit app: App) {
+  var runs = List<tui.Run>()
+  for screen in Screen.all {
+    style = Style { reverse: screen == app.screen }
+    runs.push(tui.Run { text: " ", style })
+    runs.push(tui.Run {
+      text: screen.title[..1],
+      style: Style { ..style, bold: true, underline: true },
+    })
+
+    runs.push(tui.Run { text: "{screen.title[1..]} ", style })
+    if ui.is_pressed(:char(screen.key)) { app.screen = screen }
+  }
+
+  ui.styled_text(runs, wraps: false)
+  if ui.is_pressed(:tab) { app.step_screen(1) }
+  if ui.is_pressed(:tab, mods: :shift) { app.step_screen(-1) }
 }
 
 fn time_keys(edit app: App) {
   if ui.is_pressed(:char(','), help: "earlier") { app.step_time(-1) }
   if ui.is_pressed(:char('.'), help: "later") { app.step_time(1) }
   if ui.is_pressed(:char('d'), help: "other day") { app.step_time(24) }
-  if ui.is_pressed(:char('t'), help: "tightest hour") { app.time = app.study.tightest_time() }
+  if ui.is_pressed(:char('t'), help: "tightest") { app.time = app.study.tightest_time() }
 }

@@ -18,7 +18,7 @@ fn screen_after(keys: Str) -> List<Text> {
 }
 
 test "the worst hour shows who is short, and where every car and space is" {
-  lines = screen_after("")
+  lines = screen_after("c")
 
   // The lofts' 65 cars and the grill's 96 can only reach the 150 spaces at Depot and Wharf.
   expect lines.has("A garage is needed: at least 11 spaces, for weekend 20:00.")
@@ -37,4 +37,25 @@ fn time_after(keys: Str) -> Text {
 test "keys step through the hours of both days" {
   expect time_after(",") == "weekend 19:00" and time_after("....") == "weekday 00:00"
   expect time_after("d") == "weekday 20:00" and time_after("d..t") == "weekend 20:00"
+}
+
+test "the overview compares separate needs with shared ones, and lists the groups" {
+  lines = screen_after("")
+  expect lines.has("Separate needs add up to 762 spaces. Shared, the peak is 570 (weekday 12:00).")
+  expect lines.has("11 short at weekend 20:00: River Lofts, Dock Grill")
+  expect lines.has("No room left in Depot, Wharf. Short on weekend 19:00–23:00.")
+  expect lines.any(line => line.ends_with("Restaurants 204"))
+  expect lines.any(line => line.ends_with("─!▲!!─"))
+}
+
+test "Enter on a group shows its cars at its worst hour" {
+  expect screen_after("d.\r").any(line => line.starts_with("Cars at weekend 20:00."))
+}
+
+test "Tab and Shift-Tab go around the screens" {
+  var app = sample_app()
+  _ = type_keys(edit app, "\t")
+  expect app.screen == :cars
+  _ = type_keys(edit app, "\x1b[Z\x1b[Z")
+  expect app.screen == Screen.all.last()
 }

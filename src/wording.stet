@@ -1,4 +1,5 @@
 // A study's findings, as sentences.
+import ./demand { Day, Time }
 import ./district { District }
 import ./fit { Group }
 import ./study { Study }
@@ -10,6 +11,33 @@ pub fn verdict(study: Study) -> Text {
   }
 
   "A garage is needed: at least {needed.with_noun("space", "spaces")}, for {study.worst_hour().time}."
+}
+
+pub fn sharing(study: Study) -> Text {
+  busiest = study.busiest_hour()
+  separate = study.separate_needs().with_noun("space", "spaces")
+  "Separate needs add up to {separate}. Shared, the peak is {busiest.demand.sum().with_commas()} ({busiest.time})."
+}
+
+// Joins hours that are in a row, as in "weekday 09:00–12:00, 14:00–15:00".
+pub fn periods(times: [Time]) -> Text {
+  var days = List<Text>()
+  for day in Day.all {
+    var spans = List<(Int, Int)>()
+    for time in times {
+      if time.day != day { continue }
+      if edit spans.last() is some(span) and span.1 == time.hour {
+        span.1 += 1
+      } else {
+        spans.push((time.hour, time.hour + 1))
+      }
+    }
+
+    texts = spans.map(((from, to)) => "{from.zero_pad(2)}:00–{to.zero_pad(2)}:00")
+    if not texts.is_empty() { days.push("{day.name} {texts.join(", ")}") }
+  }
+
+  days.join(" and ")
 }
 
 pub fn members(district: District, group: Group) -> Text {

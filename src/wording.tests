@@ -1,0 +1,14 @@
+import ./helpers { district_of }
+
+fn periods_at(positions: [Size]) -> Text { periods(positions.map(at => demand.all_times()[at])) }
+
+test "hours in a row are one period, which ends with its day" {
+  expect periods_at([9, 10, 11, 14]) == "weekday 09:00–12:00, 14:00–15:00"
+  expect periods_at([23, 24, 25]) == "weekday 23:00–24:00 and weekend 00:00–02:00"
+}
+
+test "a group's cause names the lots that it can use" {
+  district = district_of([1, 1, 1], [[100, 501, 501], [501, 501, 100], [501, 501, 501]])
+  expect cause(district, [true, true, false]) == "No room left in P1, P3."
+  expect cause(district, [false, false, true]) == "No lot is in reach."
+}
