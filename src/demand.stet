@@ -9,8 +9,10 @@ pub table Day | title: Str {
 pub type Hour = Int where 0 <= it <= 23
 pub type Percent = Int where 0 <= it <= 100
 
+pub type Hundredths = Decimal(2)
+
 // Cars at the peak, for each home or each 1,000 square feet.
-pub type Rate = Decimal(2) where 0 <= it <= 999.99
+pub type Rate = Hundredths where 0 <= it <= 999.99
 
 // The most is what the largest building brings at the highest rate.
 pub type Cars = Int where 0 <= it <= 1_000_000_000_000

@@ -1,6 +1,9 @@
 // A made-up downtown, for a new plan to start from.
 import ./demand { Pattern, Patterns, Percent, Rate, Week }
 import ./district { Building, Count, District, Lot, Name, Reach, Use, Walk }
+import ./plan { Plan }
+
+pub fn plan() -> Plan { Plan { district: district(), patterns: patterns() } }
 
 pub fn district() -> District {
   var buildings: List<Building> = [

@@ -1,0 +1,80 @@
+// The values of a plan that can be edited, and how each is read from what the planner types.
+import unicode
+import ./demand { Day, Hour, Hundredths, Percent, Rate }
+import ./district { Count, District, Name, Use }
+import ./plan { Plan }
+
+pub type Field =
+  | building_name(Size)
+  | use(Size)
+  | size(Size)
+  | walk_limit(Size)
+  | lot_name(Size)
+  | spaces(Size)
+  | distance(building: Size, lot: Size)
+  | reserved(building: Size, lot: Size)
+  | rate(Use, Day)
+  | percent(Use, Day, Hour)
+
+pub table Typo  | message: Str {
+  not_a_name    | "a name can't be blank"
+  not_a_use     | "that isn't office, homes or restaurant"
+  not_a_count   | "that isn't a whole number from 0 to 999,999,999"
+  not_a_percent | "that isn't a whole percentage from 0 to 100"
+  not_a_rate    | "that isn't a rate from 0 to 999.99, with at most two decimals"
+}
+
+// The value, as `set` reads it.
+pub fn Field.value(self, plan: Plan) -> Text {
+  District { buildings, lots } = plan.district
+  match self {
+    :building_name(at) => buildings[at].name
+    :use(at) => buildings[at].use.name
+    :size(at) => buildings[at].size.with_commas()
+    :walk_limit(at) => buildings[at].reach.limit.with_commas()
+    :lot_name(at) => lots[at].name
+    :spaces(at) => lots[at].spaces.with_commas()
+    :distance(building, lot) => buildings[building].reach.walks[lot].feet?.with_commas() else ""
+    :reserved(building, lot) => lots[lot].reserved[building].with_commas()
+    :rate(use, day) => plan.patterns.of(use, day).rate.text()
+    :percent(use, day, hour) => "{plan.patterns.of(use, day).percents[hour]}"
+  }
+}
+
+pub fn Field.set(self, edit plan: Plan, typed: Str) {
+  text = unicode.trim(typed)
+  match self {
+    :building_name(at) => plan.district.buildings[at].name = read_name(text)
+    :use(at) => plan.district.buildings[at].use = Use.from_name(text) else fail Typo.not_a_use
+    :size(at) => plan.district.buildings[at].size = read_count(text)
+    :walk_limit(at) => plan.district.buildings[at].reach.limit = read_count(text)
+    :lot_name(at) => plan.district.lots[at].name = read_name(text)
+    :spaces(at) => plan.district.lots[at].spaces = read_count(text)
+    :distance(building, lot) => {
+      feet: Count? = if text.is_empty() { none } else { read_count(text) }
+      plan.district.buildings[building].reach.walks[lot].feet = feet
+    }
+    :reserved(building, lot) => plan.district.lots[lot].reserved[building] = read_count(text)
+    :rate(use, day) => plan.patterns.of(use, day).rate = read_rate(text)
+    :percent(use, day, hour) => plan.patterns.of(use, day).percents[hour] = read_percent(text)
+  }
+}
+
+fn read_name(text: Str) -> Name { Name.of(Text(text)) else fail Typo.not_a_name }
+
+// Commas have to be in the right places, so that "2,5" isn't taken for 25.
+fn read_count(text: Str) -> Count {
+  number = text.replace(",", "").to_int() else fail Typo.not_a_count
+  if text.has(',') and text != number.with_commas() { fail Typo.not_a_count }
+  Count.of(number) else fail Typo.not_a_count
+}
+
+fn read_percent(text: Str) -> Percent {
+  number = text.trim_suffix("%").to_int() else fail Typo.not_a_percent
+  Percent.of(number) else fail Typo.not_a_percent
+}
+
+fn read_rate(text: Str) -> Rate {
+  number = Hundredths.read(text) else fail Typo.not_a_rate
+  Rate.of(number) else fail Typo.not_a_rate
+}

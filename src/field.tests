@@ -1,0 +1,67 @@
+import ./sample
+
+const fields: List<Field> = [
+  :building_name(1),
+  :use(1),
+  :size(1),
+  :walk_limit(1),
+  :lot_name(2),
+  :spaces(2),
+  :distance(1, 2),
+  :reserved(1, 2),
+  :rate(:homes, :weekend),
+  :percent(:homes, :weekend, 7),
+]
+
+fn value_after(field: Field, typed: Str) -> Text {
+  var plan = sample.plan()
+  field.set(edit plan, typed)
+  field.value(plan)
+}
+
+test "typing a field's own value changes nothing" {
+  field = each(fields)
+  var plan = sample.plan()
+  field.set(edit plan, field.value(plan))
+  expect plan == sample.plan()
+}
+
+test "a field takes a new value, and the others keep theirs" {
+  field = each(fields)
+  var plan = sample.plan()
+  field.set(edit plan, if field is :use(_) { "homes" } else { "7" })
+  expect fields.filter(other => other.value(plan) != other.value(sample.plan())) == [field]
+}
+
+test "numbers are read as people write them" {
+  expect value_after(:size(0), each(" 12500 ", "12,500")) == "12,500"
+  expect value_after(:percent(:office, :weekday, 9), "85%") == "85"
+  expect value_after(:rate(:office, :weekday), "2.5") == "2.50"
+  expect value_after(:distance(0, 0), "") == ""
+}
+
+test "a bad count is refused" {
+  expect value_after(
+    :size(0),
+    each("", "-1", "2,5", "1.5", "ten", "1000000000", "9".repeat(30)),
+  ) fails :not_a_count
+}
+
+test "a bad rate is refused" {
+  expect value_after(
+    :rate(:homes, :weekday),
+    each("", "-1", "2,5", "1.234", "1000"),
+  ) fails :not_a_rate
+}
+
+test "a bad name, use or percentage is refused" {
+  expect value_after(:lot_name(0), " \u{a0}") fails :not_a_name
+  expect value_after(:use(0), "zoo") fails :not_a_use
+  expect value_after(:percent(:homes, :weekday, 0), each("101", "-1", "")) fails :not_a_percent
+}
+
+test "any text is refused, or gives a value that reads back" (choice: u8, typed: Text) {
+  field = fields[choice % fields.size]
+  value = value_after(field, typed) catch _ { return }
+  expect value_after(field, value) == value
+}
