@@ -1,8 +1,8 @@
 // The state of the interface, and what the planner can do to it. This module knows nothing about
 // the terminal.
 import ./demand { Time }
+import ./draft { Draft }
 import ./sheet { Cursor }
-import ./study { Study }
 
 // A screen's key is the first letter of its title.
 pub table Screen | title: Str | key: Char {
@@ -11,17 +11,16 @@ pub table Screen | title: Str | key: Char {
 }
 
 pub data App {
-  // The state is copied at each key, so this is shared.
-  study: Frozen<Study>,
+  draft: Draft,
   time: Time,
   screen: Screen = :overview,
   cursors: List<Cursor> = List.filled(Screen.all.size, Cursor {}),
 }
 
 // It opens at the hour that most needs a look.
-pub fn App.new(take study: Study) -> App {
-  time = study.tightest_time()
-  App { study: Frozen.of(study), time }
+pub fn App.new(take draft: Draft) -> App {
+  time = draft.study.tightest_time()
+  App { draft, time }
 }
 
 // Each screen keeps its own place.

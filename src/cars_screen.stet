@@ -12,11 +12,11 @@ const muted = Style { dim: true }
 
 pub fn show(edit app: App) {
   ui.label("Cars at {app.time}. A dot marks a lot that the building can't use.")
-  sheet.show(cars_sheet(app.study.district, app.study.at(app.time)), edit app.cursor())
+  sheet.show(cars_sheet(app.draft.study.district, app.draft.study.at(app.time)), edit app.cursor())
   ui.column(height: :at_most(4), () => {
-    for at, shortage in app.study.at(app.time).fit.shortages {
-      members = wording.members(app.study.district, shortage.group)
-      cause = wording.cause(app.study.district, shortage.group)
+    for at, shortage in app.draft.study.at(app.time).fit.shortages {
+      members = wording.members(app.draft.study.district, shortage.group)
+      cause = wording.cause(app.draft.study.district, shortage.group)
       ui.text(
         "Group {at + 1} is {shortage.cars.with_commas()} short: {members}. {cause}",
         style: alarm,

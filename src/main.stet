@@ -8,7 +8,7 @@ import terminal
 import extra/term_ui as ui
 import ./app { App }
 import ./sample
-import ./study { Study }
+import ./draft { Draft }
 import ./view
 
 // Fits a downtown's cars into shared lots, hour by hour.
@@ -36,7 +36,7 @@ fn run_on_screen(edit app: App) -> ui.Ending {
 
 fn main() -> u8 {
   _ = cli.read<Options>("parking") catch e { return cli.report(e) }
-  var app = App.new(Study.of(sample.district(), sample.patterns()))
+  var app = App.new(Draft.new(sample.plan()))
   ending = run_on_screen(edit app) catch e {
     return io.report(1, "parking: can't use the terminal: {e}")
   }

@@ -7,12 +7,12 @@ import ./study { ShortGroup, Study }
 import ./wording
 
 pub fn show(edit app: App) {
-  ui.text(wording.sharing(app.study))
-  ui.canvas(height: :weighted(3), (edit frame) => chart.draw(edit frame, app.study, app.time))
+  ui.text(wording.sharing(app.draft.study))
+  ui.canvas(height: :weighted(3), (edit frame) => chart.draw(edit frame, app.draft.study, app.time))
   if ui.is_pressed(:left) { app.step_time(-1) }
   if ui.is_pressed(:right) { app.step_time(1) }
 
-  groups = app.study.short_groups()
+  groups = app.draft.study.short_groups()
   if groups.is_empty() { return ui.label("No group of buildings runs short.") }
 
   ui.label("Groups that run short: {groups.size}", style: Style { bold: true })
@@ -22,7 +22,7 @@ pub fn show(edit app: App) {
     app.cursor().row,
     takes_focus: false,
     height: :weighted(2),
-    at => { show_group(app.study, groups[at]) },
+    at => { show_group(app.draft.study, groups[at]) },
   )
   app.cursor().row = selected
   if ui.is_pressed(:enter, help: "see its cars") {

@@ -9,8 +9,8 @@ import ./wording
 // This runs again after every key, so it changes the state only inside a handler.
 pub fn show(edit app: App) {
   tabs(edit app)
-  color: tui.Color = if app.study.garage_spaces() == 0 { :green } else { :red }
-  ui.label(wording.verdict(app.study), style: Style { color, bold: true })
+  color: tui.Color = if app.draft.study.garage_spaces() == 0 { :green } else { :red }
+  ui.label(wording.verdict(app.draft.study), style: Style { color, bold: true })
   ui.separator()
   ui.column(height: :fill, () => match app.screen {
     :overview => overview_screen.show(edit app)
@@ -45,5 +45,5 @@ fn time_keys(edit app: App) {
   if ui.is_pressed(:char(','), help: "earlier") { app.step_time(-1) }
   if ui.is_pressed(:char('.'), help: "later") { app.step_time(1) }
   if ui.is_pressed(:char('d'), help: "other day") { app.step_time(24) }
-  if ui.is_pressed(:char('t'), help: "tightest") { app.time = app.study.tightest_time() }
+  if ui.is_pressed(:char('t'), help: "tightest") { app.time = app.draft.study.tightest_time() }
 }

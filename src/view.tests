@@ -1,8 +1,8 @@
 // A Session runs the view with no terminal.
 import ./sample
-import ./study { Study }
+import ./draft { Draft }
 
-fn sample_app() -> App { App.new(Study.of(sample.district(), sample.patterns())) }
+fn sample_app() -> App { App.new(Draft.new(sample.plan())) }
 
 // Types the keys, and returns the screen's lines with each run of spaces cut to one.
 fn type_keys(edit app: App, keys: Str, size: (Int, Int) = (80, 24)) -> List<Text> {

@@ -1,0 +1,34 @@
+import ./district { Count }
+import ./sample
+
+fn with_wharf(spaces: Count) -> Plan {
+  var plan = sample.plan()
+  plan.district.lots[3].spaces = spaces
+  plan
+}
+
+test "the answer follows each change, undo and redo" {
+  var draft = Draft.new(with_wharf(80))
+  draft.replace(with_wharf(85))
+  draft.replace(with_wharf(91))
+  expect draft.study.garage_spaces() == 0
+  expect draft.undo() and draft.study.garage_spaces() == 6
+  expect draft.undo() and draft.study.garage_spaces() == 11
+  expect not draft.undo()
+  expect draft.redo() and draft.plan.value == with_wharf(85)
+}
+
+test "a change ends the chance to redo" {
+  var draft = Draft.new(with_wharf(80))
+  draft.replace(with_wharf(85))
+  expect draft.undo()
+  draft.replace(with_wharf(90))
+  expect not draft.redo()
+}
+
+test "a plan that's flawed or the same leaves nothing to undo" {
+  var draft = Draft.new(with_wharf(80))
+  expect draft.replace(with_wharf(29)) fails :overbooked("Wharf", 29)
+  draft.replace(with_wharf(80))
+  expect draft.plan.value == with_wharf(80) and not draft.undo()
+}
