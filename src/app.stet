@@ -2,19 +2,28 @@
 // the terminal.
 import ./demand { Time }
 import ./draft { Draft }
+import ./field { Field, Typo }
+import ./plan { Plan }
 import ./sheet { Cursor }
 
 // A screen's key is the first letter of its title.
-pub table Screen | title: Str | key: Char {
-  overview       | "Overview" | 'o'
-  cars           | "Cars"     | 'c'
+pub table Screen | title: Str  | key: Char {
+  overview       | "Overview"  | 'o'
+  cars           | "Cars"      | 'c'
+  buildings      | "Buildings" | 'b'
+  lots           | "Lots"      | 'l'
 }
+
+pub data Typing { field: Field, text: Text }
 
 pub data App {
   draft: Draft,
   time: Time,
   screen: Screen = :overview,
   cursors: List<Cursor> = List.filled(Screen.all.size, Cursor {}),
+  typing: Typing? = none,
+  // Why the last key did nothing, or what it did. The next key clears it.
+  notice: Text = "",
 }
 
 // It opens at the hour that most needs a look.
@@ -33,4 +42,38 @@ pub fn App.step_screen(edit self, by: Int) {
 // The weekend follows the weekday, and then the weekday comes around again.
 pub fn App.step_time(edit self, hours: Int) {
   @time = demand.all_times()[(@time.position() + hours).floor_mod(48)]
+}
+
+// Edits the plan. If the edit is refused, the plan stays as it was and the notice says why.
+pub fn App.change(edit self, apply: fn(edit Plan) fails Typo) { _ = @try_change(apply) }
+
+fn App.try_change(edit self, apply: fn(edit Plan) fails Typo) -> Bool {
+  var plan = copy @draft.plan.value
+  apply(edit plan) catch typo {
+    @notice = "Not changed: {typo.message}."
+    return false
+  }
+
+  @draft.replace(plan) catch flaw {
+    @notice = "Not changed: {flaw}."
+    return false
+  }
+
+  true
+}
+
+pub fn App.start_typing(edit self, field: Field, text: Str) { @typing = Typing { field, text } }
+
+// Text that's refused stays, to be corrected.
+pub fn App.finish_typing(edit self) {
+  typing = copy @typing else return
+  if @try_change((edit plan) => typing.field.set(edit plan, typing.text)) { @typing = none }
+}
+
+pub fn App.undo(edit self) {
+  @notice = if @draft.undo() { "Undone." } else { "Nothing to undo." }
+}
+
+pub fn App.redo(edit self) {
+  @notice = if @draft.redo() { "Redone." } else { "Nothing to redo." }
 }

@@ -17,11 +17,46 @@ pub type Field =
   | percent(Use, Day, Hour)
 
 pub table Typo  | message: Str {
+  no_number_yet | "there's no number to change yet, so type one"
   not_a_name    | "a name can't be blank"
   not_a_use     | "that isn't office, homes or restaurant"
   not_a_count   | "that isn't a whole number from 0 to 999,999,999"
   not_a_percent | "that isn't a whole percentage from 0 to 100"
   not_a_rate    | "that isn't a rate from 0 to 999.99, with at most two decimals"
+}
+
+pub fn Field.title(self, plan: Plan) -> Text {
+  District { buildings, lots } = plan.district
+  match self {
+    :building_name(_) => "The building's name"
+    :use(at) => "What {buildings[at].name} is used for"
+    :size(at) => "Size of {buildings[at].name}, in {buildings[at].use.unit}"
+    :walk_limit(at) => "Longest walk from {buildings[at].name}, in feet"
+    :lot_name(_) => "The lot's name"
+    :spaces(at) => "Spaces in {lots[at].name}, reserved or not"
+    :distance(building, lot) => "Feet from {buildings[building].name} to {lots[lot].name}"
+    :reserved(building, lot) => "Spaces in {lots[lot].name} for {buildings[building].name} alone"
+    :rate(use, day) => "{use.title}: cars for each {if use == :homes { "home" } else { "1,000 sq ft" }} at the {day.name} peak"
+    :percent(use, day, hour) => "{use.title}: percent of the peak at {demand.Time { day, hour }}"
+  }
+}
+
+// What + adds to a number. This is none if the field isn't one.
+pub fn Field.step(self, plan: Plan) -> Hundredths? {
+  match self {
+    :building_name(_) | :use(_) | :lot_name(_) => none
+    :size(at) => if plan.district.buildings[at].use == :homes { 5 } else { 1000 }
+    :walk_limit(_) | :distance(_, _) => 50
+    :spaces(_) | :reserved(_, _) => 1
+    :rate(_, _) => 0.1
+    :percent(_, _, _) => 5
+  }
+}
+
+// Adds to a number, and fails as `set` does if that takes it out of range.
+pub fn Field.nudge(self, edit plan: Plan, by: Hundredths) {
+  number = Hundredths.read(@value(plan).replace(",", "")) else fail Typo.no_number_yet
+  @set(edit plan, (number + by).text().without_trailing_zeros())
 }
 
 // The value, as `set` reads it.

@@ -37,6 +37,7 @@ test "numbers are read as people write them" {
   expect value_after(:size(0), each(" 12500 ", "12,500")) == "12,500"
   expect value_after(:percent(:office, :weekday, 9), "85%") == "85"
   expect value_after(:rate(:office, :weekday), "2.5") == "2.50"
+  expect value_after(:rate(:office, :weekday), ".5") == "0.50"
   expect value_after(:distance(0, 0), "") == ""
 }
 
@@ -50,7 +51,7 @@ test "a bad count is refused" {
 test "a bad rate is refused" {
   expect value_after(
     :rate(:homes, :weekday),
-    each("", "-1", "2,5", "1.234", "1000"),
+    each("", ".", "-1", "2,5", "1.234", "1000"),
   ) fails :not_a_rate
 }
 

@@ -1,8 +1,13 @@
 // All that the planner enters.
 import ./demand { Patterns }
-import ./district { District }
+import ./district { District, Use }
 import ./study { Study }
 
 pub data Plan { district: District, patterns: Patterns }
 
 pub fn Plan.study(self) -> Study { Study.of(@district, @patterns) }
+
+pub fn Plan.next_use(edit self, building: Size) {
+  edit use = @district.buildings[building].use
+  use = Use.all[(Int(use) + 1) % Use.all.size]
+}

@@ -3,23 +3,44 @@ import extra/term_ui as ui
 import extra/tui { Style }
 import ./app { App, Screen }
 import ./cars_screen
+import ./form
+import ./forms
 import ./overview_screen
 import ./wording
 
 // This runs again after every key, so it changes the state only inside a handler.
 pub fn show(edit app: App) {
+  ui.intercept_keys(_ => {
+    app.notice.clear()
+    false
+  })
+
   tabs(edit app)
   color: tui.Color = if app.draft.study.garage_spaces() == 0 { :green } else { :red }
   ui.label(wording.verdict(app.draft.study), style: Style { color, bold: true })
   ui.separator()
-  ui.column(height: :fill, () => match app.screen {
+  ui.column(height: :fill, () => show_screen(edit app))
+
+  if app.screen is :overview | :cars { time_keys(edit app) }
+  if ui.is_pressed(:char('u'), help: "undo") { app.undo() }
+  if ui.is_pressed(:char('U')) { app.redo() }
+  if ui.is_pressed(:char('q'), help: "quit") { ui.quit() }
+  if app.notice.is_empty() or app.typing is not none {
+    ui.key_help()
+  } else {
+    ui.text(app.notice, style: Style { color: :yellow })
+  }
+
+  form.typing_dialog(edit app)
+}
+
+fn show_screen(edit app: App) {
+  match app.screen {
     :overview => overview_screen.show(edit app)
     :cars => cars_screen.show(edit app)
-  })
-
-  time_keys(edit app)
-  if ui.is_pressed(:char('q'), help: "quit") { ui.quit() }
-  ui.key_help()
+    :buildings => form.show(forms.buildings(app.draft), edit app)
+    :lots => form.show(forms.lots(app.draft), edit app)
+  }
 }
 
 fn tabs(edit app: App) {

@@ -2,6 +2,11 @@
 import ./sample
 import ./draft { Draft }
 
+const down = "\x1b[B"
+const right = "\x1b[C"
+const escape = "\x1b"
+const clear = "\x15"
+
 fn sample_app() -> App { App.new(Draft.new(sample.plan())) }
 
 // Types the keys, and returns the screen's lines with each run of spaces cut to one.
@@ -58,4 +63,41 @@ test "Tab and Shift-Tab go around the screens" {
   expect app.screen == :cars
   _ = type_keys(edit app, "\x1b[Z\x1b[Z")
   expect app.screen == Screen.all.last()
+}
+
+const no_garage = "No garage is needed: every car parks, at every hour."
+
+// The keys that go to the Wharf's spaces.
+const wharf = "l" + down.repeat(3) + right
+
+test "typing a number changes the answer, and it can be undone and redone" {
+  expect screen_after("{wharf}91\r").has(no_garage)
+  expect screen_after("{wharf}91\ru").has("Wharf 80 30 50")
+  expect screen_after("{wharf}91\ruU").has("Wharf 91 30 61")
+  expect screen_after("u").has("Nothing to undo.")
+}
+
+test "Esc leaves the value as it was" {
+  expect screen_after("{wharf}91{escape}").has("Wharf 80 30 50")
+}
+
+test "a refused value says why, and stays to be corrected" {
+  refusal = "Not changed: Wharf would have more reservations than its 9"
+  expect screen_after("{wharf}9\r").any(line => line.contains(refusal))
+  expect screen_after("{wharf}9\r1\r").has(no_garage)
+}
+
+test "+ and - move a number by its step, and stop at the end of its range" {
+  size = "b" + right.repeat(2)
+  expect screen_after("{size}++-").has("Bank Tower office 71,000 sq ft 800 199")
+  expect screen_after("{size}0\r-")
+    .has("Not changed: that isn't a whole number from 0 to 999,999,999.")
+}
+
+test "a name can have the letters that are keys" {
+  expect screen_after("b\r{clear}quo cab\r").has("quo cab office 70,000 sq ft 800 196")
+}
+
+test "Enter steps through the uses" {
+  expect screen_after("b{right}\r\r").has("Bank Tower restaurant 70,000 sq ft 800 840")
 }
