@@ -12,6 +12,9 @@ pub table Screen | title: Str  | key: Char {
   cars           | "Cars"      | 'c'
   buildings      | "Buildings" | 'b'
   lots           | "Lots"      | 'l'
+  walks          | "Walks"     | 'w'
+  reserved       | "Reserved"  | 'r'
+  patterns       | "Patterns"  | 'p'
 }
 
 pub data Typing { field: Field, text: Text }

@@ -2,6 +2,8 @@
 import extra/term_ui as ui
 import extra/tui { Style }
 import ./app { App }
+import ./demand { Percent }
+import ./district { District, Reach }
 import ./field { Field }
 import ./plan { Plan }
 import ./sheet { Cell, Sheet }
@@ -33,8 +35,40 @@ pub fn show(form: Form, edit app: App) {
 fn cell(plan: Plan, entry: Entry) -> Cell {
   match entry {
     :fixed(text) => Cell { text, style: muted }
+    :editable(:distance(building, lot)) => walk_cell(plan.district.buildings[building].reach, lot)
+    :editable(:reserved(building, lot)) => reservation_cell(plan.district, building, lot)
+    :editable(:percent(use, day, hour)) => percent_cell(plan.patterns.of(use, day).percents[hour])
     :editable(field) => Cell { text: field.value(plan) }
   }
+}
+
+fn walk_cell(reach: Reach, lot: Size) -> Cell {
+  walk = reach.walks[lot]
+  feet = walk.feet?.with_commas() else "?"
+  if not walk.is_allowed {
+    return Cell { text: "{feet}  no", style: Style { color: :red } }
+  }
+
+  if walk.feet is none {
+    return Cell { text: "{feet}    ", style: Style { color: :yellow } }
+  }
+
+  if not reach.can_use(lot) { return Cell { text: "{feet} far", style: muted } }
+  Cell { text: "{feet}   ✓", style: Style { color: :green } }
+}
+
+fn reservation_cell(district: District, building: Size, lot: Size) -> Cell {
+  count = district.lots[lot].reserved[building]
+  if count == 0 { return Cell { text: "0", style: muted } }
+  if district.buildings[building].reach.can_use(lot) { return Cell { text: count.with_commas() } }
+  Cell { text: "! {count.with_commas()}", style: Style { color: :yellow } }
+}
+
+// The bar has five cells of eight steps each.
+fn percent_cell(percent: Percent) -> Cell {
+  steps = percent * 40 / 100
+  bar = "█".repeat(steps / 8) + ["", "▏", "▎", "▍", "▌", "▋", "▊", "▉"][steps % 8]
+  Cell { text: "{percent} {bar}{" ".repeat(5 - bar.char_count())}" }
 }
 
 fn edit_keys(edit app: App, field: Field) {
@@ -47,6 +81,10 @@ fn edit_keys(edit app: App, field: Field) {
   }
 
   if ui.is_pressed(:enter, help: "edit") { app.start_typing(field, field.value(app.draft.plan)) }
+  if field is :distance(building, lot) and ui.is_pressed(:char(' '), help: "allow or not") {
+    app.change((edit plan) => plan.toggle_allowed(building, lot))
+  }
+
   step = field.step(app.draft.plan) else return
   if ui.is_pressed(:char('+'), help: "more") or ui.is_pressed(:char('=')) {
     app.change((edit plan) => field.nudge(edit plan, step))

@@ -1,5 +1,8 @@
 // What's on each screen that edits the plan.
+import ./demand { Day }
+import ./district { District, Use }
 import ./draft { Draft }
+import ./field { Field }
 import ./form { Entry, Form }
 
 pub fn buildings(draft: Draft) -> Form {
@@ -36,6 +39,53 @@ pub fn lots(draft: Draft) -> Form {
   Form {
     intro: "Each lot's spaces. To try a garage, add it as a lot and enter its walks.",
     titles: ["Lot", "Spaces", "Reserved", "Shared"],
+    rows,
+  }
+}
+
+pub fn walks(draft: Draft) -> Form {
+  by_lot(
+    draft.plan.district,
+    "Feet to each lot. ✓ can be used, far is past the limit, no isn't allowed.",
+    (building, lot) => :distance(building, lot),
+  )
+}
+
+pub fn reserved(draft: Draft) -> Form {
+  by_lot(
+    draft.plan.district,
+    "Spaces kept for one building at all hours. ! marks those that it can't use.",
+    (building, lot) => :reserved(building, lot),
+  )
+}
+
+// A row for each building, and a column for each lot.
+fn by_lot(district: District, intro: Str, field_at: fn(Size, Size) -> Field) -> Form {
+  var titles: List<Text> = ["Building"], rows = List<List<Entry>>()
+  for lot in district.lots { titles.push(lot.name) }
+  for at in 0..district.buildings.size {
+    var row: List<Entry> = [:editable(:building_name(at))]
+    for lot in 0..district.lots.size { row.push(:editable(field_at(at, lot))) }
+    rows.push(row)
+  }
+
+  Form { intro, titles, rows }
+}
+
+pub fn patterns() -> Form {
+  var titles: List<Text> = ["Hour"], rows: List<List<Entry>> = [[:fixed("Rate")]]
+  for hour in 0..24 { rows.push([:fixed("{hour.zero_pad(2)}:00")]) }
+  for day in Day.all {
+    for use in Use.all {
+      titles.push(if day == :weekday { Text(use.title) } else { "{use.title}*" })
+      rows[0].push(:editable(:rate(use, day)))
+      for hour in 0..24 { rows[hour + 1].push(:editable(:percent(use, day, hour))) }
+    }
+  }
+
+  Form {
+    intro: "Each use's peak rate, and its percent at each hour. * is the weekend.",
+    titles,
     rows,
   }
 }

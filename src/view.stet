@@ -40,6 +40,9 @@ fn show_screen(edit app: App) {
     :cars => cars_screen.show(edit app)
     :buildings => form.show(forms.buildings(app.draft), edit app)
     :lots => form.show(forms.lots(app.draft), edit app)
+    :walks => form.show(forms.walks(app.draft), edit app)
+    :reserved => form.show(forms.reserved(app.draft), edit app)
+    :patterns => form.show(forms.patterns(), edit app)
   }
 }
 

@@ -101,3 +101,28 @@ test "a name can have the letters that are keys" {
 test "Enter steps through the uses" {
   expect screen_after("b{right}\r\r").has("Bank Tower restaurant 70,000 sq ft 800 840")
 }
+
+test "the walks say which lots can be used" {
+  expect screen_after("w").has("Elm Court 450 no 200 ✓ 700 far 1,000 far")
+  expect screen_after("w{right}\r{clear}\r").has("Bank Tower ? 600 ✓ 1,100 far 1,400 far")
+}
+
+test "a shorter walk brings a lot into reach, unless it's not allowed" {
+  grill_to_elm = "w" + down.repeat(6) + right.repeat(2)
+  expect screen_after("{grill_to_elm}600\r").has(no_garage)
+  expect not screen_after("{grill_to_elm}601\r").has(no_garage)
+  expect not screen_after("{grill_to_elm}600\r ").has(no_garage)
+}
+
+test "spaces that are reserved out of reach are marked, and still kept from the others" {
+  lines = screen_after("r{right.repeat(4)}5\r")
+  expect lines.has("Bank Tower 20 0 0 ! 5")
+  expect lines.has("A garage is needed: at least 16 spaces, for weekend 20:00.")
+}
+
+test "a pattern's rate and hours change the demand" {
+  weekend_restaurants = "p" + right.repeat(6)
+  expect screen_after("{weekend_restaurants}15\rc").has("Dock Grill 120 85 35 1 · · 70 15")
+  expect screen_after("{weekend_restaurants}{down.repeat(21)}50\rc")
+    .has("Dock Grill 48 48 0 · · 33 15")
+}
