@@ -80,3 +80,28 @@ pub fn App.undo(edit self) {
 pub fn App.redo(edit self) {
   @notice = if @draft.redo() { "Redone." } else { "Nothing to redo." }
 }
+
+// Adds a building at the end, and asks for its name.
+pub fn App.add_building(edit self) {
+  at = @draft.plan.district.buildings.size
+  @change((edit plan) => plan.add_building())
+  @cursor() = Cursor { row: at }
+  @start_typing(:building_name(at), "")
+}
+
+pub fn App.add_lot(edit self) {
+  at = @draft.plan.district.lots.size
+  @change((edit plan) => plan.add_lot())
+  @cursor() = Cursor { row: at }
+  @start_typing(:lot_name(at), "")
+}
+
+pub fn App.remove_building(edit self, at: Size) {
+  @notice = "Removed {@draft.plan.district.buildings[at].name}. Press u to undo."
+  @change((edit plan) => plan.remove_building(at))
+}
+
+pub fn App.remove_lot(edit self, at: Size) {
+  @notice = "Removed {@draft.plan.district.lots[at].name}. Press u to undo."
+  @change((edit plan) => plan.remove_lot(at))
+}

@@ -14,7 +14,8 @@ pub data Form { intro: Text, titles: List<Text>, rows: List<List<Entry>> }
 
 const muted = Style { dim: true }
 
-pub fn show(form: Form, edit app: App) {
+// Returns the row that the cursor is in, or none if there are no rows.
+pub fn show(form: Form, edit app: App) -> Size? {
   grid = Sheet {
     titles: form.titles,
     rows: form.rows.map(row => row.map(entry => cell(app.draft.plan, entry))),
@@ -30,6 +31,8 @@ pub fn show(form: Form, edit app: App) {
   } else {
     ui.label("")
   }
+
+  if form.rows.is_empty() { none } else { at.row }
 }
 
 fn cell(plan: Plan, entry: Entry) -> Cell {

@@ -38,11 +38,19 @@ fn show_screen(edit app: App) {
   match app.screen {
     :overview => overview_screen.show(edit app)
     :cars => cars_screen.show(edit app)
-    :buildings => form.show(forms.buildings(app.draft), edit app)
-    :lots => form.show(forms.lots(app.draft), edit app)
-    :walks => form.show(forms.walks(app.draft), edit app)
-    :reserved => form.show(forms.reserved(app.draft), edit app)
-    :patterns => form.show(forms.patterns(), edit app)
+    :buildings => {
+      row = form.show(forms.buildings(app.draft), edit app)
+      if ui.is_pressed(:char('a'), help: "add") { app.add_building() }
+      if row is some(at) and ui.is_pressed(:char('x'), help: "remove") { app.remove_building(at) }
+    }
+    :lots => {
+      row = form.show(forms.lots(app.draft), edit app)
+      if ui.is_pressed(:char('a'), help: "add") { app.add_lot() }
+      if row is some(at) and ui.is_pressed(:char('x'), help: "remove") { app.remove_lot(at) }
+    }
+    :walks => _ = form.show(forms.walks(app.draft), edit app)
+    :reserved => _ = form.show(forms.reserved(app.draft), edit app)
+    :patterns => _ = form.show(forms.patterns(), edit app)
   }
 }
 

@@ -126,3 +126,44 @@ test "a pattern's rate and hours change the demand" {
   expect screen_after("{weekend_restaurants}{down.repeat(21)}50\rc")
     .has("Dock Grill 48 48 0 · · 33 15")
 }
+
+test "a garage can be tried as a new lot" {
+  garage = "laGarage\r{right}11\r"
+  expect screen_after(garage).has("Garage 11 0 11") and not screen_after(garage).has(no_garage)
+  expect screen_after("{garage}w{down.repeat(6)}{right.repeat(5)}100\r").has(no_garage)
+}
+
+test "a new building can't park until it has a walk" {
+  lines = screen_after("baAnnex\r{right.repeat(2)}10000\ro")
+  expect lines.has("28 short at weekday 10:00: Annex")
+  expect lines.any(line => line.starts_with("No lot is in reach."))
+}
+
+test "removing a building or a lot keeps the others' walks and reservations" {
+  expect screen_after("bxr").has("City Hall 0 10 0 0")
+    and screen_after("bxl").has("Main St 280 0 280")
+  expect screen_after("lxw").has("Bank Tower 600 ✓ 1,100 far 1,400 far")
+  expect screen_after("lx").has("Removed Main St. Press u to undo.")
+}
+
+test "every screen works with no buildings, no lots or neither" {
+  keys = each("bxxxxxxxx", "lxxxxx", "bxxxxxxxxlxxxxx") + "{each(Screen.all).key}{down}{right}+\r"
+  expect screen_after(keys)[1].contains("garage is needed")
+}
+
+test "whatever keys are pressed, on a screen of any size, undo brings the first plan back" (
+  choices: List<u8>,
+  columns: u8,
+  rows: u8,
+) {
+  var app = sample_app(), session = ui.Session.new((Int(columns), Int(rows)))
+  _ = session.render((edit provider) => with ui.View = edit provider { show(edit app) })
+  for choice in choices.first_items(60) {
+    events = session.active_events()
+    session.send_event(events[choice % events.size])
+    _ = session.render((edit provider) => with ui.View = edit provider { show(edit app) })
+  }
+
+  while app.draft.undo() {}
+  expect app.draft.plan.value == sample.plan()
+}
