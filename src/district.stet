@@ -25,13 +25,18 @@ pub data Lot { name: Name, spaces: Count, reserved: List<Count> }
 
 pub data District { buildings: List<Building> = [], lots: List<Lot> = [] }
 
-pub type Flaw = wrong_walk_count(Text) | wrong_reservation_count(Text) | overbooked(Text, Count)
+pub type Flaw =
+  | wrong_walk_count(Text)
+  | wrong_reservation_count(Text)
+  | wrong_housing_count
+  | overbooked(Text, Count)
 
 pub Flaw is Shown {
   fn text(self) -> Text {
     match self {
       :wrong_walk_count(name) => "{name} needs one walk for each lot"
       :wrong_reservation_count(name) => "{name} needs one reservation for each building"
+      :wrong_housing_count => "each lot needs one entry for housing"
       :overbooked(name, spaces) => "{name} would have more reservations than its {spaces} spaces"
     }
   }

@@ -11,7 +11,7 @@ pub type Draft {
   future: List<Frozen<Plan>> = [],
 }
   // The study is never out of date.
-  claim @study.district == @plan.district and @study.patterns == @plan.patterns
+  claim @study.district == @plan.redeveloped() and @study.patterns == @plan.patterns
 
 pub fn Draft.new(take plan: Plan) -> Draft {
   study = plan.study()

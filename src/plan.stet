@@ -1,13 +1,32 @@
 // All that the planner enters.
 import ./demand { Patterns }
-import ./district { Building, District, Lot, Reach, Use, Walk }
+import ./district { Building, District, Flaw, Lot, Reach, Use, Walk }
+import ./housing { Housing }
 import ./study { Study }
 
 const usual_walk_limit = 600
 
-pub data Plan { district: District, patterns: Patterns }
+// `district` is as it stands today, and `housing` has what could be built on each of its lots.
+pub data Plan { district: District, patterns: Patterns, housing: List<Housing> }
 
-pub fn Plan.study(self) -> Study { Study.of(@district, @patterns) }
+pub fn Plan.redeveloped(self) -> District { housing.redeveloped(@district, @housing) }
+
+// Fails if the plan has a flaw.
+pub fn Plan.study(self) -> Study {
+  claim if succeeds {
+    result.district == @redeveloped() and result.patterns == @patterns
+  }
+
+  @district.check()
+  if @housing.size != @district.lots.size { fail Flaw.wrong_housing_count }
+  for at, site in @housing {
+    if site.reach.walks.size != @district.lots.size {
+      fail Flaw.wrong_walk_count(housing.name_on(@district.lots[at].name))
+    }
+  }
+
+  Study.of(@redeveloped(), @patterns)
+}
 
 pub fn Plan.next_use(edit self, building: Size) {
   edit use = @district.buildings[building].use
@@ -21,7 +40,7 @@ pub fn Plan.toggle_allowed(edit self, building: Size, lot: Size) {
 
 // The new building is empty, and its walks aren't known yet.
 pub fn Plan.add_building(edit self) {
-  reach = Reach { limit: usual_walk_limit, walks: List.filled(@district.lots.size, Walk {}) }
+  reach = @unknown_reach()
   name = "Building {@district.buildings.size + 1}"
   @district.buildings.push(Building { name, use: :office, size: 0, reach })
   for edit lot in @district.lots { lot.reserved.push(0) }
@@ -38,9 +57,17 @@ pub fn Plan.add_lot(edit self) {
   name = "Lot {@district.lots.size + 1}"
   @district.lots.push(Lot { name, spaces: 0, reserved: List.filled(@district.buildings.size, 0) })
   for edit building in @district.buildings { building.reach.walks.push(Walk {}) }
+  for edit site in @housing { site.reach.walks.push(Walk {}) }
+  @housing.push(Housing { homes: 0, reach: @unknown_reach() })
 }
 
 pub fn Plan.remove_lot(edit self, at: Size) {
   _ = @district.lots.remove(at)
   for edit building in @district.buildings { _ = building.reach.walks.remove(at) }
+  _ = @housing.remove(at)
+  for edit site in @housing { _ = site.reach.walks.remove(at) }
+}
+
+fn Plan.unknown_reach(self) -> Reach {
+  Reach { limit: usual_walk_limit, walks: List.filled(@district.lots.size, Walk {}) }
 }

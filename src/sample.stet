@@ -1,9 +1,21 @@
 // A made-up downtown, for a new plan to start from.
 import ./demand { Pattern, Patterns, Percent, Rate, Week }
 import ./district { Building, Count, District, Lot, Name, Reach, Use, Walk }
+import ./housing { Housing }
 import ./plan { Plan }
 
-pub fn plan() -> Plan { Plan { district: district(), patterns: patterns() } }
+pub fn plan() -> Plan {
+  Plan {
+    district: district(),
+    patterns: patterns(),
+    housing: [
+      Housing { homes: 120, own_spaces: 80, reach: reach(500, [0, 450, 950, 1300]) },
+      Housing { homes: 80, own_spaces: 50, reach: reach(500, [450, 0, 500, 900]) },
+      Housing { homes: 30, own_spaces: 20, reach: reach(500, [950, 500, 0, 400]) },
+      Housing { homes: 40, own_spaces: 25, reach: reach(500, [1300, 900, 400, 0]) },
+    ],
+  }
+}
 
 pub fn district() -> District {
   var buildings: List<Building> = [
