@@ -2,17 +2,19 @@
 import unicode
 import ./demand { Day, Hour, Hundredths, Percent, Rate }
 import ./district { Count, District, Name, Use }
-import ./plan { Plan }
+import ./plan { Plan, Walker }
 
 pub type Field =
   | building_name(Size)
   | use(Size)
   | size(Size)
-  | walk_limit(Size)
+  | walk_limit(Walker)
   | lot_name(Size)
   | spaces(Size)
-  | distance(building: Size, lot: Size)
+  | distance(Walker, lot: Size)
   | reserved(building: Size, lot: Size)
+  | homes(lot: Size)
+  | own_spaces(lot: Size)
   | rate(Use, Day)
   | percent(Use, Day, Hour)
 
@@ -31,11 +33,14 @@ pub fn Field.title(self, plan: Plan) -> Text {
     :building_name(_) => "The building's name"
     :use(at) => "What {buildings[at].name} is used for"
     :size(at) => "Size of {buildings[at].name}, in {buildings[at].use.unit}"
-    :walk_limit(at) => "Longest walk from {buildings[at].name}, in feet"
+    :walk_limit(walker) => "Longest walk from {plan.name(walker)}, in feet"
     :lot_name(_) => "The lot's name"
     :spaces(at) => "Spaces in {lots[at].name}, reserved or not"
-    :distance(building, lot) => "Feet from {buildings[building].name} to {lots[lot].name}"
+    :distance(walker, lot) => "Feet from {plan.name(walker)} to {lots[lot].name}"
     :reserved(building, lot) => "Spaces in {lots[lot].name} for {buildings[building].name} alone"
+    :homes(lot) => "Homes that would be built on {lots[lot].name}"
+    :own_spaces(lot) =>
+      "Spaces that would be built with {plan.name(:homes_on(lot))}, for them alone"
     :rate(use, day) => "{use.title}: cars for each {if use == :homes { "home" } else { "1,000 sq ft" }} at the {day.name} peak"
     :percent(use, day, hour) => "{use.title}: percent of the peak at {demand.Time { day, hour }}"
   }
@@ -47,7 +52,8 @@ pub fn Field.step(self, plan: Plan) -> Hundredths? {
     :building_name(_) | :use(_) | :lot_name(_) => none
     :size(at) => if plan.district.buildings[at].use == :homes { 5 } else { 1000 }
     :walk_limit(_) | :distance(_, _) => 50
-    :spaces(_) | :reserved(_, _) => 1
+    :spaces(_) | :reserved(_, _) | :own_spaces(_) => 1
+    :homes(_) => 5
     :rate(_, _) => 0.1
     :percent(_, _, _) => 5
   }
@@ -66,11 +72,13 @@ pub fn Field.value(self, plan: Plan) -> Text {
     :building_name(at) => buildings[at].name
     :use(at) => buildings[at].use.name
     :size(at) => buildings[at].size.with_commas()
-    :walk_limit(at) => buildings[at].reach.limit.with_commas()
+    :walk_limit(walker) => plan.reach(walker).limit.with_commas()
     :lot_name(at) => lots[at].name
     :spaces(at) => lots[at].spaces.with_commas()
-    :distance(building, lot) => buildings[building].reach.walks[lot].feet?.with_commas() else ""
+    :distance(walker, lot) => plan.reach(walker).walks[lot].feet?.with_commas() else ""
     :reserved(building, lot) => lots[lot].reserved[building].with_commas()
+    :homes(lot) => plan.housing[lot].homes.with_commas()
+    :own_spaces(lot) => plan.housing[lot].own_spaces.with_commas()
     :rate(use, day) => plan.patterns.of(use, day).rate.text()
     :percent(use, day, hour) => "{plan.patterns.of(use, day).percents[hour]}"
   }
@@ -82,14 +90,16 @@ pub fn Field.set(self, edit plan: Plan, typed: Str) {
     :building_name(at) => plan.district.buildings[at].name = read_name(text)
     :use(at) => plan.district.buildings[at].use = Use.from_name(text) else fail Typo.not_a_use
     :size(at) => plan.district.buildings[at].size = read_count(text)
-    :walk_limit(at) => plan.district.buildings[at].reach.limit = read_count(text)
+    :walk_limit(walker) => plan.reach(walker).limit = read_count(text)
     :lot_name(at) => plan.district.lots[at].name = read_name(text)
     :spaces(at) => plan.district.lots[at].spaces = read_count(text)
-    :distance(building, lot) => {
+    :distance(walker, lot) => {
       feet: Count? = if text.is_empty() { none } else { read_count(text) }
-      plan.district.buildings[building].reach.walks[lot].feet = feet
+      plan.reach(walker).walks[lot].feet = feet
     }
     :reserved(building, lot) => plan.district.lots[lot].reserved[building] = read_count(text)
+    :homes(lot) => plan.housing[lot].homes = read_count(text)
+    :own_spaces(lot) => plan.housing[lot].own_spaces = read_count(text)
     :rate(use, day) => plan.patterns.of(use, day).rate = read_rate(text)
     :percent(use, day, hour) => plan.patterns.of(use, day).percents[hour] = read_percent(text)
   }

@@ -4,10 +4,14 @@ const fields: List<Field> = [
   :building_name(1),
   :use(1),
   :size(1),
-  :walk_limit(1),
+  :walk_limit(:building(1)),
+  :walk_limit(:homes_on(1)),
   :lot_name(2),
   :spaces(2),
-  :distance(1, 2),
+  :distance(:building(1), 2),
+  :distance(:homes_on(1), 2),
+  :homes(2),
+  :own_spaces(2),
   :reserved(1, 2),
   :rate(:homes, :weekend),
   :percent(:homes, :weekend, 7),
@@ -38,7 +42,7 @@ test "numbers are read as people write them" {
   expect value_after(:percent(:office, :weekday, 9), "85%") == "85"
   expect value_after(:rate(:office, :weekday), "2.5") == "2.50"
   expect value_after(:rate(:office, :weekday), ".5") == "0.50"
-  expect value_after(:distance(0, 0), "") == ""
+  expect value_after(:distance(:building(0), 0), "") == ""
 }
 
 test "a bad count is refused" {

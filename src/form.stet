@@ -38,7 +38,7 @@ pub fn show(form: Form, edit app: App) -> Size? {
 fn cell(plan: Plan, entry: Entry) -> Cell {
   match entry {
     :fixed(text) => Cell { text, style: muted }
-    :editable(:distance(building, lot)) => walk_cell(plan.district.buildings[building].reach, lot)
+    :editable(:distance(walker, lot)) => walk_cell(plan.reach(walker), lot)
     :editable(:reserved(building, lot)) => reservation_cell(plan.district, building, lot)
     :editable(:percent(use, day, hour)) => percent_cell(plan.patterns.of(use, day).percents[hour])
     :editable(field) => Cell { text: field.value(plan) }
@@ -84,8 +84,8 @@ fn edit_keys(edit app: App, field: Field) {
   }
 
   if ui.is_pressed(:enter, help: "edit") { app.start_typing(field, field.value(app.draft.plan)) }
-  if field is :distance(building, lot) and ui.is_pressed(:char(' '), help: "allow or not") {
-    app.change((edit plan) => plan.toggle_allowed(building, lot))
+  if field is :distance(walker, lot) and ui.is_pressed(:char(' '), help: "allow or not") {
+    app.change((edit plan) => plan.toggle_allowed(walker, lot))
   }
 
   step = field.step(app.draft.plan) else return

@@ -13,7 +13,7 @@ pub fn buildings(draft: Draft) -> Form {
       :editable(:use(at)),
       :editable(:size(at)),
       :fixed(building.use.unit),
-      :editable(:walk_limit(at)),
+      :editable(:walk_limit(:building(at))),
       :fixed(draft.plan.patterns.peak_cars(building).with_commas()),
     ])
   }
@@ -43,12 +43,27 @@ pub fn lots(draft: Draft) -> Form {
   }
 }
 
+// Below the buildings are the homes that could be built on each lot.
 pub fn walks(draft: Draft) -> Form {
-  by_lot(
+  var form = by_lot(
     draft.plan.district,
     "Feet to each lot. ✓ can be used, far is past the limit, no isn't allowed.",
-    (building, lot) => :distance(building, lot),
+    (building, lot) => :distance(:building(building), lot),
   )
+
+  lot_count = draft.plan.district.lots.size
+  for site in 0..lot_count {
+    var row: List<Entry> = [:fixed(draft.plan.name(:homes_on(site)))]
+    for lot in 0..lot_count {
+      row.push(
+        if lot == site { :fixed("on site") } else { :editable(:distance(:homes_on(site), lot)) }
+      )
+    }
+
+    form.rows.push(row)
+  }
+
+  form
 }
 
 pub fn reserved(draft: Draft) -> Form {

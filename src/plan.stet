@@ -9,6 +9,23 @@ const usual_walk_limit = 600
 // `district` is as it stands today, and `housing` has what could be built on each of its lots.
 pub data Plan { district: District, patterns: Patterns, housing: List<Housing> }
 
+// Whose walks they are: a building's, or those of the homes that could be built on a lot.
+pub type Walker = building(Size) | homes_on(Size)
+
+pub fn Plan.reach(self, walker: Walker) -> edit Reach {
+  match walker {
+    :building(at) => @district.buildings[at].reach
+    :homes_on(lot) => @housing[lot].reach
+  }
+}
+
+pub fn Plan.name(self, walker: Walker) -> Text {
+  match walker {
+    :building(at) => @district.buildings[at].name
+    :homes_on(lot) => housing.name_on(@district.lots[lot].name)
+  }
+}
+
 pub fn Plan.redeveloped(self) -> District { housing.redeveloped(@district, @housing) }
 
 // Fails if the plan has a flaw.
@@ -21,7 +38,7 @@ pub fn Plan.study(self) -> Study {
   if @housing.size != @district.lots.size { fail Flaw.wrong_housing_count }
   for at, site in @housing {
     if site.reach.walks.size != @district.lots.size {
-      fail Flaw.wrong_walk_count(housing.name_on(@district.lots[at].name))
+      fail Flaw.wrong_walk_count(@name(:homes_on(at)))
     }
   }
 
@@ -33,8 +50,8 @@ pub fn Plan.next_use(edit self, building: Size) {
   use = Use.all[(Int(use) + 1) % Use.all.size]
 }
 
-pub fn Plan.toggle_allowed(edit self, building: Size, lot: Size) {
-  edit walk = @district.buildings[building].reach.walks[lot]
+pub fn Plan.toggle_allowed(edit self, walker: Walker, lot: Size) {
+  edit walk = @reach(walker).walks[lot]
   walk.is_allowed = not walk.is_allowed
 }
 

@@ -167,3 +167,10 @@ test "whatever keys are pressed, on a screen of any size, undo brings the first 
   while app.draft.undo() {}
   expect app.draft.plan.value == sample.plan()
 }
+
+test "the homes that could be built on a lot have walks of their own" {
+  expect screen_after("w").has("Homes on Depot 950 far 500 ✓ on site 400 ✓")
+  expect screen_after("w{down.repeat(9)}{right}300\r")
+    .has("Homes on Depot 300 ✓ 500 ✓ on site 400 ✓")
+  expect screen_after("lxaNew\rw").has("Homes on Depot 500 ✓ on site 400 ✓ ?")
+}
