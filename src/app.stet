@@ -15,6 +15,7 @@ pub table Screen | title: Str  | key: Char {
   walks          | "Walks"     | 'w'
   reserved       | "Reserved"  | 'r'
   patterns       | "Patterns"  | 'p'
+  housing        | "Housing"   | 'h'
 }
 
 pub data Typing { field: Field, text: Text }

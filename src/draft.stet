@@ -1,12 +1,18 @@
 // The plan that's being worked on, with its study and its earlier versions. Every change goes
 // through here.
+import ./district { District }
 import ./plan { Plan }
-import ./study { Study }
+import ./study { ShortGroup, Study }
+
+// What the plan would need with one lot switched from parking to housing, or back.
+pub data WhatIf { district: District, garage_spaces: Int, short_groups: List<ShortGroup> }
 
 // The whole state is copied at each key, so its large parts are shared.
 pub type Draft {
   pub readonly plan: Frozen<Plan>,
   pub readonly study: Frozen<Study>,
+  // One for each lot, which is none until `work_out` is called.
+  pub readonly what_ifs: List<Frozen<WhatIf>?>,
   past: List<Frozen<Plan>> = [],
   future: List<Frozen<Plan>> = [],
 }
@@ -15,7 +21,8 @@ pub type Draft {
 
 pub fn Draft.new(take plan: Plan) -> Draft {
   study = plan.study()
-  Draft { plan: Frozen.of(plan), study: Frozen.of(study) }
+  what_ifs = List<Frozen<WhatIf>?>.filled(plan.housing.size, none)
+  Draft { plan: Frozen.of(plan), study: Frozen.of(study), what_ifs }
 }
 
 // Fails, and changes nothing, if the new plan has a flaw.
@@ -45,7 +52,22 @@ pub fn Draft.redo(edit self) -> Bool {
   true
 }
 
+pub fn Draft.work_out(edit self, lot: Size) {
+  claim @plan == old @plan
+
+  if @what_ifs[lot] is not none { return }
+  var plan = copy @plan.value
+  plan.toggle_built(lot)
+  study = plan.study() catch flaw { panic("switching a lot can't add a flaw, but {flaw}") }
+  @what_ifs[lot] = Frozen.of(WhatIf {
+    district: study.district,
+    garage_spaces: study.garage_spaces(),
+    short_groups: study.short_groups(),
+  })
+}
+
 fn Draft.open(edit self, take plan: Frozen<Plan>) {
   @study = Frozen.of(plan.study())
+  @what_ifs = List.filled(plan.housing.size, none)
   @plan = plan
 }

@@ -32,3 +32,15 @@ test "a plan that's flawed or the same leaves nothing to undo" {
   draft.replace(with_wharf(80))
   expect draft.plan.value == with_wharf(80) and not draft.undo()
 }
+
+test "a what-if is dropped at each change, undo and redo" {
+  var draft = Draft.new(with_wharf(80))
+  draft.work_out(2)
+  before = draft.what_ifs[2]?.garage_spaces else panic("it was just worked out")
+  draft.replace(with_wharf(81))
+  draft.work_out(2)
+  expect draft.what_ifs[2]?.garage_spaces == before - 1
+  expect draft.undo() and draft.what_ifs[2] is none
+  draft.work_out(2)
+  expect draft.redo() and draft.what_ifs[2] is none
+}

@@ -8,7 +8,7 @@ import ./field { Field }
 import ./plan { Plan }
 import ./sheet { Cell, Sheet }
 
-pub type Entry = editable(Field) | fixed(Text)
+pub type Entry = editable(Field) | fixed(Text) | finding(Text)
 
 pub data Form { intro: Text, titles: List<Text>, rows: List<List<Entry>> }
 
@@ -38,6 +38,7 @@ pub fn show(form: Form, edit app: App) -> Size? {
 fn cell(plan: Plan, entry: Entry) -> Cell {
   match entry {
     :fixed(text) => Cell { text, style: muted }
+    :finding(text) => Cell { text, style: Style { bold: true } }
     :editable(:distance(walker, lot)) => walk_cell(plan.reach(walker), lot)
     :editable(:reserved(building, lot)) => reservation_cell(plan.district, building, lot)
     :editable(:percent(use, day, hour)) => percent_cell(plan.patterns.of(use, day).percents[hour])

@@ -3,7 +3,8 @@ import extra/term_ui as ui
 import extra/tui { Style }
 import ./app { App }
 import ./chart
-import ./study { ShortGroup, Study }
+import ./district { District }
+import ./study { ShortGroup }
 import ./wording
 
 pub fn show(edit app: App) {
@@ -22,7 +23,7 @@ pub fn show(edit app: App) {
     app.cursor().row,
     takes_focus: false,
     height: :weighted(2),
-    at => { show_group(app.draft.study, groups[at]) },
+    at => { show_group(app.draft.study.district, groups[at]) },
   )
   app.cursor().row = selected
   if ui.is_pressed(:enter, help: "see its cars") {
@@ -30,13 +31,13 @@ pub fn show(edit app: App) {
   }
 }
 
-pub fn show_group(study: Study, short: ShortGroup) {
-  members = wording.members(study.district, short.group)
+pub fn show_group(district: District, short: ShortGroup) {
+  members = wording.members(district, short.group)
   ui.text("{short.cars.with_commas()} short at {short.worst}: {members}", style: Style {
     color: :red,
   })
 
   ui.column(padding: (2, 0), () => {
-    ui.text("{wording.cause(study.district, short.group)} Short on {wording.periods(short.times)}.")
+    ui.text("{wording.cause(district, short.group)} Short on {wording.periods(short.times)}.")
   })
 }

@@ -88,3 +88,8 @@ pub fn Plan.remove_lot(edit self, at: Size) {
 fn Plan.unknown_reach(self) -> Reach {
   Reach { limit: usual_walk_limit, walks: List.filled(@district.lots.size, Walk {}) }
 }
+
+// Makes the lot housing, or parking again.
+pub fn Plan.toggle_built(edit self, lot: Size) {
+  @housing[lot].is_built = not @housing[lot].is_built
+}

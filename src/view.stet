@@ -5,6 +5,7 @@ import ./app { App, Screen }
 import ./cars_screen
 import ./form
 import ./forms
+import ./housing_screen
 import ./overview_screen
 import ./wording
 
@@ -18,6 +19,10 @@ pub fn show(edit app: App) {
   tabs(edit app)
   color: tui.Color = if app.draft.study.garage_spaces() == 0 { :green } else { :red }
   ui.label(wording.verdict(app.draft.study), style: Style { color, bold: true })
+  if wording.built_lots(app.draft.plan) is some(built) {
+    ui.label(built, style: Style { color: :magenta })
+  }
+
   ui.separator()
   ui.column(height: :fill, () => show_screen(edit app))
 
@@ -51,6 +56,7 @@ fn show_screen(edit app: App) {
     :walks => _ = form.show(forms.walks(app.draft), edit app)
     :reserved => _ = form.show(forms.reserved(app.draft), edit app)
     :patterns => _ = form.show(forms.patterns(), edit app)
+    :housing => housing_screen.show(edit app)
   }
 }
 

@@ -174,3 +174,35 @@ test "the homes that could be built on a lot have walks of their own" {
     .has("Homes on Depot 300 ✓ 500 ✓ on site 400 ✓")
   expect screen_after("lxaNew\rw").has("Homes on Depot 500 ✓ on site 400 ✓ ?")
 }
+
+const depot_housing = "h" + down.repeat(2)
+
+test "a what-if names the garage and the groups, and leaves the plan alone" {
+  var app = sample_app()
+  lines = type_keys(edit app, depot_housing)
+
+  // The lofts' 65 cars and the grill's 96 would have only the Wharf's 80 spaces.
+  expect lines.has("If Depot becomes 30 homes, a garage needs at least 81 spaces.")
+  expect lines.has("81 short at weekend 20:00: River Lofts, Dock Grill")
+  expect lines.has("Depot parking 30 20 500 11 81")
+  expect app.draft.plan.value == sample.plan()
+}
+
+test "a lot that's made housing shows on every screen, and can be made parking again" {
+  expect screen_after("{depot_housing} ").has("Depot HOUSING 30 20 500 11 81")
+  lines = screen_after("{depot_housing} c")
+  expect lines.has("A garage is needed: at least 81 spaces, for weekend 20:00.")
+  expect lines.has("With housing on Depot.")
+    and lines.any(line => line.starts_with("Homes on Depot 33 33 0"))
+  expect screen_after("{depot_housing}  c") == screen_after("c")
+}
+
+test "the other lots' what-ifs fill in by themselves" {
+  var app = App { ..sample_app(), screen: :housing }, session = ui.Session.new((80, 24))
+  for _ in 0..4 {
+    _ = session.render((edit provider) => with ui.View = edit provider { show(edit app) })
+    session.advance(1ms)
+  }
+
+  expect app.draft.what_ifs.all(what_if => what_if is not none)
+}

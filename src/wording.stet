@@ -1,7 +1,8 @@
 // A study's findings, as sentences.
 import ./demand { Day, Time }
-import ./district { District }
+import ./district { District, Walk }
 import ./fit { Group }
+import ./plan { Plan }
 import ./study { Study }
 
 pub fn verdict(study: Study) -> Text {
@@ -51,14 +52,53 @@ pub fn members(district: District, group: Group) -> Text {
 
 // Why the group is short.
 pub fn cause(district: District, group: Group) -> Text {
-  var names = List<Text>()
+  var names = List<Text>(), has_unknown_walk = false
   for at, lot in district.lots {
-    if (any building in 0..group.size {
-      group[building] and district.buildings[building].reach.can_use(at)
-    }) {
-      names.push(lot.name)
+    if lot.spaces == 0 { continue }
+    var is_in_reach = false
+    for position, building in district.buildings {
+      if not group[position] { continue }
+      if building.reach.can_use(at) { is_in_reach = true }
+      if building.reach.walks[at] is Walk { feet: none, is_allowed: true } {
+        has_unknown_walk = true
+      }
     }
+
+    if is_in_reach { names.push(lot.name) }
   }
 
-  if names.is_empty() { "No lot is in reach." } else { "No room left in {names.join(", ")}." }
+  full = if names.is_empty() {
+    "No lot is in reach."
+  } else {
+    "No room left in {names.join(", ")}."
+  }
+
+  if has_unknown_walk { "{full} Some walks aren't entered yet." } else { full }
+}
+
+// A reminder that the answer isn't for the district as it stands today.
+pub fn built_lots(plan: Plan) -> Text? {
+  var names = List<Text>()
+  for at, site in plan.housing {
+    if site.is_built { names.push(plan.district.lots[at].name) }
+  }
+
+  if names.is_empty() { none } else { "With housing on {names.join(", ")}." }
+}
+
+pub fn what_if(plan: Plan, lot: Size, garage_spaces: Int) -> Text {
+  site = plan.housing[lot]
+  change = if site.is_built {
+    "stays parking"
+  } else {
+    "becomes {site.homes.with_noun("home", "homes")}"
+  }
+
+  need = if garage_spaces == 0 {
+    "no garage is needed"
+  } else {
+    "a garage needs at least {garage_spaces.with_noun("space", "spaces")}"
+  }
+
+  "If {plan.district.lots[lot].name} {change}, {need}."
 }

@@ -12,3 +12,9 @@ test "a group's cause names the lots that it can use" {
   expect cause(district, [true, true, false]) == "No room left in P1, P3."
   expect cause(district, [false, false, true]) == "No lot is in reach."
 }
+
+test "a walk that isn't known is named as a possible cause" {
+  var district = district_of([1, 1], [[100, 100]])
+  district.buildings[0].reach.walks[1].feet = none
+  expect cause(district, [true]) == "No room left in P1. Some walks aren't entered yet."
+}

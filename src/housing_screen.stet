@@ -1,0 +1,71 @@
+// What happens if a lot becomes housing.
+import extra/term_ui as ui
+import extra/tui { Style }
+import ./app { App }
+import ./draft { Draft, WhatIf }
+import ./form { Entry, Form }
+import ./overview_screen
+import ./wording
+
+pub fn show(edit app: App) {
+  // Each what-if is a whole study. The selected one is worked out now, and the others between keys.
+  lot_count = app.draft.plan.district.lots.size
+  if lot_count > 0 { app.draft.work_out(min(app.cursor().row, lot_count - 1)) }
+  if app.draft.what_ifs.find_where(what_if => what_if is none) is some(next) {
+    if ui.every("what if", 1ms) { app.draft.work_out(next) }
+  }
+
+  lot = form.show(housing_form(app.draft), edit app) else return
+  is_built = app.draft.plan.housing[lot].is_built
+  if ui.is_pressed(:char(' '), help: if is_built { "back to parking" } else { "make it housing" }) {
+    app.change((edit plan) => plan.toggle_built(lot))
+  }
+
+  if app.draft.what_ifs[lot] is some(what_if) {
+    ui.column(height: :fill, () => show_what_if(app.draft, lot, what_if))
+  }
+}
+
+fn housing_form(draft: Draft) -> Form {
+  var rows = List<List<Entry>>()
+  for lot, site in draft.plan.housing {
+    now = garage(draft.study.garage_spaces())
+    switched = if draft.what_ifs[lot] is some(what_if) {
+      garage(what_if.garage_spaces)
+    } else {
+      "…"
+    }
+
+    rows.push([
+      :editable(:lot_name(lot)),
+      if site.is_built { :finding("HOUSING") } else { :fixed("parking") },
+      :editable(:homes(lot)),
+      :editable(:own_spaces(lot)),
+      :editable(:walk_limit(:homes_on(lot))),
+      :finding(if site.is_built { switched } else { now }),
+      :finding(if site.is_built { now } else { switched }),
+    ])
+  }
+
+  Form {
+    intro: "What could be built on each lot, and the garage that's needed either way.",
+    titles: ["Lot", "Now", "Homes", "Own spaces", "Walk limit", "If parking", "If housing"],
+    rows,
+  }
+}
+
+fn garage(spaces: Int) -> Text {
+  if spaces == 0 { "none" } else { spaces.with_commas() }
+}
+
+fn show_what_if(draft: Draft, lot: Size, what_if: WhatIf) {
+  ui.separator()
+  ui.text(wording.what_if(draft.plan, lot, what_if.garage_spaces), style: Style { bold: true })
+  [worst, ..] = what_if.short_groups else return
+  overview_screen.show_group(what_if.district, worst)
+  if what_if.short_groups.size > 1 {
+    ui.text(
+      "That's the worst of {what_if.short_groups.size} groups. Press space, then o, to see them all."
+    )
+  }
+}
