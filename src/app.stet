@@ -28,6 +28,8 @@ pub data App {
   typing: Typing? = none,
   // Why the last key did nothing, or what it did. The next key clears it.
   notice: Text = "",
+  // Why the last save failed. This stays until one succeeds.
+  save_problem: Text? = none,
 }
 
 // It opens at the hour that most needs a look.

@@ -1,32 +1,81 @@
-// parking
+// parking [FILE]
 //
-// A planning table for parking that's shared by the hour.
+// A planning table for parking that's shared by the hour. The plan is saved in FILE as it changes.
 import cli
 import io
+import json
 import screen_io { ScreenIo }
 import terminal
 import extra/term_ui as ui
 import ./app { App }
-import ./sample
+import ./district { District }
 import ./draft { Draft }
+import ./plan { Plan }
+import ./plan_file { PlanFile }
+import ./sample
 import ./view
 
-// Fits a downtown's cars into shared lots, hour by hour.
-data Options is cli.Cli {}
+// Fits a downtown's cars into shared lots, hour by hour. The plan is kept in FILE, which is
+// parking.json unless you name another.
+data Options {
+  file: cli.File?,
+  empty: Bool,  // start a new FILE with no buildings or lots, and not with the sample
+}
+
+Options is cli.Cli { file as "FILE" }
 
 // How long the program has to finish after a signal such as SIGTERM.
 const time_to_stop = 5s
+const save_interval = 250ms
 
 // With the mouse off, numbers can be selected and copied. No key uses Alt, so a quick key after Esc
 // is read by itself.
 const screen_options = ui.Options { uses_mouse: false, uses_alt: false }
 
+// `saved` is the plan that was last loaded or saved, or the one that a new file starts with.
+type State { app: App, file: PlanFile, saved: Frozen<Plan> }
+
+fn State.open(options: Options) -> State {
+  var file = PlanFile.new(options.file?.path() else "parking.json")
+  app = if file.load() is some(draft) { App.new(draft) } else { new_app(options.empty) }
+  State { saved: app.draft.plan, app, file }
+}
+
+fn new_app(is_empty: Bool) -> App {
+  if is_empty {
+    plan = Plan { district: District {}, patterns: sample.patterns(), housing: [] }
+    App { ..App.new(Draft.new(plan)), screen: :buildings }
+  } else {
+    App {
+      ..App.new(Draft.new(sample.plan())),
+      notice: "This is a sample plan, which is saved once you change it.",
+    }
+  }
+}
+
+// A save that failed may have replaced the file, so it's made again even after an undo.
+fn State.needs_saving(self) -> Bool { @app.draft.plan != @saved or @app.save_problem is not none }
+
+fn State.save(edit self) {
+  @file.save(@app.draft.plan) catch e {
+    @app.save_problem = "{e}"
+    return
+  }
+
+  (@saved, @app.save_problem) = (@app.draft.plan, none)
+}
+
 // Takes over the terminal, runs the view until it ends, and then puts the terminal back.
-fn run_on_screen(edit app: App) -> ui.Ending {
+fn run_on_screen(edit state: State) -> ui.Ending {
   (ending, received) = terminal.full_screen(time_to_stop, screen => with ScreenIo = screen.io() {
-    ui.run(edit app, screen_options, (edit draft, edit provider) => with ui.View = edit provider {
-      view.show(edit draft)
-    })
+    ui.run(
+      edit state,
+      screen_options,
+      (edit current, edit provider) => with ui.View = edit provider {
+        view.show(edit current.app)
+        if current.needs_saving() and ui.every("save", save_interval) { current.save() }
+      },
+    )
   })
 
   // If a signal stopped the program, it exits by that signal once main has returned.
@@ -35,14 +84,26 @@ fn run_on_screen(edit app: App) -> ui.Ending {
 }
 
 fn main() -> u8 {
-  _ = cli.read<Options>("parking") catch e { return cli.report(e) }
-  var app = App.new(Draft.new(sample.plan()))
-  ending = run_on_screen(edit app) catch e {
-    return io.report(1, "parking: can't use the terminal: {e}")
+  options = cli.read<Options>("parking") catch e { return cli.report(e) }
+  var state = State.open(options) catch e {
+    return io.report(1, "parking: can't open the plan: {e}")
+  }
+
+  ending = run_on_screen(edit state) catch e {
+    Log.line("parking: can't use the terminal: {e}")
+    none
+  }
+
+  // The planner's work is kept however the program ended.
+  if state.needs_saving() { state.save() }
+  if state.app.save_problem is some(problem) {
+    Console.print(json.encode(state.app.draft.plan.value))
+    return io.report(1, "parking: the plan couldn't be saved, so it's printed above: {problem}")
   }
 
   match ending {
-    :quit => 0
-    :interrupted => 130  // as a shell reports Ctrl-C
+    some(:quit) => 0
+    some(:interrupted) => 130  // as a shell reports Ctrl-C
+    none => 1
   }
 }

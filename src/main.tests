@@ -1,37 +1,133 @@
-// These tests run the real main on a fake terminal. Time is simulated, so waiting takes no time.
-import sockets { FakeSignals }
-import system { FakeEnv, FakeLog, FakeStdin, FakeStdout }
-import unix { FakeTerminal }
-
-with Env = FakeEnv.new(),
-  Log = FakeLog.new(),
-  Signals = FakeSignals.new(),
-  Stdin = FakeStdin { input: [], stays_open: true },
-  Stdout, Console = FakeStdout.new(),
-  Terminal = FakeTerminal.new()
-
-test "q quits, and the terminal is put back" {
-  // If the q were lost, the program would rightly keep running.
-  run_as_written()
-  Stdin.after(2s, "q")
-  expect main() == 0 and Terminal.mode is :normal
-  expect Stdout.out.contains("garage")
+// These tests run the real main on a simulated machine, where waiting takes no time.
+import tasks
+import extra/tui
+import server/scenarios {
+  HostProcess, becomes_true, read_file, run_command, start_command, write_file,
 }
 
-test "Ctrl-C isn't a success" {
-  run_as_written()
-  Stdin.after(1s, "\x03")
-  expect main() == 130
+// The keys that go from a new screen to the spaces of the first lot.
+const to_spaces = "l\x1b[C"
+
+fn on_machine(scene: fn()) { scenarios.run(main, autostart: false, scene) }
+
+fn screen(program: HostProcess) -> Text {
+  var pane = tui.Pane.new(80, 24, 0)
+  _ = pane.push(program.terminal_output().bytes)
+  pane.frame(0).text()
 }
 
-test "the terminal is put back after SIGTERM" {
-  run_as_written()  // If the signal were lost, the program would rightly keep running.
-  Signals.after(1s, :term)
-  _ = main()
-  expect Terminal.mode is :normal and Signals.exit_signal == :term
+// Types the keys, and waits for the screen to show the text.
+fn press(program: HostProcess, keys: Str, expected: Str) {
+  program.type_text(keys)
+  expect becomes_true(2s, () => screen(program).contains(expected))
 }
 
-test "it says so if there's no terminal" {
-  Terminal.attached = false
-  expect main() == 1 and Log.lines.any(line => line.contains("can't use the terminal"))
+fn start(arguments: Str = "") -> HostProcess {
+  program = start_command(arguments, has_terminal: true)
+  expect becomes_true(2s, () => screen(program).contains("garage"))
+  program
+}
+
+fn saved_spaces(name: Str = "parking.json") -> Int? {
+  plan = try json.try_decode<Plan>(try read_file(name))
+  plan.district.lots[0].spaces
+}
+
+test "a change is saved, and is there the next time" with scenarios {
+  on_machine(() => {
+    first = start("town.json")
+    first.type_text("{to_spaces}333\rq")
+    expect first.wait_for_exit(2s) == 0 and saved_spaces("town.json") == 333
+    press(start("town.json --empty"), "l", "333")
+  })
+}
+
+test "just looking writes no file" with scenarios {
+  on_machine(() => {
+    program = start()
+    program.type_text("chq")
+    expect program.wait_for_exit(2s) == 0 and read_file("parking.json") is none
+  })
+}
+
+test "an empty plan starts with no buildings" with scenarios {
+  on_machine(() => { expect not screen(start("--empty")).contains("Bank Tower") })
+}
+
+test "Ctrl-C saves, but isn't a success" with scenarios {
+  on_machine(() => {
+    program = start()
+    program.type_text("{to_spaces}333\r\x03")
+    expect program.wait_for_exit(2s) == 130 and saved_spaces() == 333
+  })
+}
+
+test "a change outlasts a signal" with scenarios {
+  on_machine(() => {
+    program = start()
+    press(program, "{to_spaces}333\r", "313")
+    program.signal(each(:term, :hup))
+    expect becomes_true(2s, () => saved_spaces() == 333)
+  })
+}
+
+test "a second window doesn't overwrite the first, and prints its plan instead" with scenarios {
+  on_machine(() => {
+    (first, second) = (start(), start())
+    first.type_text("{to_spaces}333\r")
+    expect becomes_true(2s, () => saved_spaces() == 333)
+    press(second, "{to_spaces}444\r", "NOT SAVED: another program has changed the file")
+    second.type_text("q")
+    expect second.wait_for_exit(2s) == 1 and second.terminal_output().contains(`"spaces":444`)
+    expect saved_spaces() == 333
+  })
+}
+
+test "of two windows that save at once, one is kept and the other is told" with scenarios {
+  on_machine(() => {
+    (first, second) = (start(), start())
+    first.type_text("{to_spaces}333\rq")
+    second.type_text("{to_spaces}444\rq")
+    outcome = (first.wait_for_exit(5s), second.wait_for_exit(5s), saved_spaces())
+    expect outcome == (0, 1, 333) or outcome == (1, 0, 444)
+  })
+}
+
+test "a full disk is reported, and the plan is saved once there's room" with scenarios {
+  on_machine(() => {
+    program = start()
+    scenarios.main_host().edit_disk(disk => disk.free_bytes = 0)
+    press(program, "{to_spaces}333\r", "NOT SAVED")
+    scenarios.main_host().edit_disk(disk => disk.free_bytes = 1 << 30)
+    expect becomes_true(
+      2s,
+      () => saved_spaces() == 333 and not screen(program).contains("NOT SAVED"),
+    )
+  })
+}
+
+test "a file that isn't a sound plan is refused, and left alone" with scenarios {
+  good = json.encode(sample.plan())
+  bad = each(
+    "shopping list",
+    "",
+    good.replace(`"spaces":280`, `"spaces":-1`),
+    good.replace(`"spaces":280`, `"spaces":19`),
+    good.replace(`"spaces":280`, `"spaces":280,"floors":2`),
+    good.replace(`[20,0,`, `[20,`),
+  )
+
+  on_machine(() => {
+    write_file("parking.json", bad)
+    result = run_command("")
+    expect result.exit_code == 1 and result.stderr.contains("can't open the plan")
+    expect read_file("parking.json") == bad
+  })
+}
+
+test "it says so if there's no terminal" with scenarios {
+  on_machine(() => {
+    result = run_command("")
+    expect result.exit_code == 1 and result.stderr.contains("can't use the terminal")
+  })
 }

@@ -1,4 +1,5 @@
 // All that the planner enters.
+import json { Json }
 import ./demand { Patterns }
 import ./district { Building, District, Flaw, Lot, Reach, Use, Walk }
 import ./housing { Housing }
@@ -8,6 +9,8 @@ const usual_walk_limit = 600
 
 // `district` is as it stands today, and `housing` has what could be built on each of its lots.
 pub data Plan { district: District, patterns: Patterns, housing: List<Housing> }
+
+pub Plan is Json { is_saved = true }
 
 // Whose walks they are: a building's, or those of the homes that could be built on a lot.
 pub type Walker = building(Size) | homes_on(Size)

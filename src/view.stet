@@ -23,6 +23,10 @@ pub fn show(edit app: App) {
     ui.label(built, style: Style { color: :magenta })
   }
 
+  if app.save_problem is some(problem) {
+    ui.text("NOT SAVED: {problem}", style: Style { color: :red, reverse: true })
+  }
+
   ui.separator()
   ui.column(height: :fill, () => show_screen(edit app))
 

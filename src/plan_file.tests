@@ -1,0 +1,52 @@
+import sim
+import system { FakeDisk }
+import ./district { Count }
+import ./sample
+
+with Fs, Disk, FileInfo, FileControl = FakeDisk.new()
+
+fn with_spaces(spaces: Count) -> Plan {
+  var plan = sample.plan()
+  plan.district.lots[0].spaces = spaces
+  plan
+}
+
+fn reloaded() -> Plan? {
+  var file = PlanFile.new("plan.json")
+  draft = try file.load()
+  draft.plan.value
+}
+
+test "every part of a plan is read back" {
+  var plan = sample.plan(), file = PlanFile.new("plan.json")
+  plan.add_lot()
+  plan.toggle_built(1)
+  plan.district.buildings[0].name = "Café \"東\""
+  file.save(plan)
+  expect reloaded() == plan
+}
+
+test "after a crash or a power cut, the file has the old plan or the new one" {
+  var first = PlanFile.new("plan.json")
+  first.save(with_spaces(100))
+  simulate(() => sim.with_crashes(() => {
+    var file = PlanFile.new("plan.json")
+    _ = file.load() catch _ { return }
+    file.save(with_spaces(200)) catch _ {}
+  }))
+
+  Disk.restart(Sim.below(9))
+  expect reloaded() == with_spaces(100) or reloaded() == with_spaces(200)
+}
+
+test "a save that failed isn't later taken for someone else's" {
+  var file = PlanFile.new("plan.json")
+  simulate(() => {
+    for spaces in 100..103 {
+      file.save(with_spaces(spaces)) catch io.Error(_) {}
+    }
+  })
+
+  file.save(with_spaces(200))
+  expect reloaded() == with_spaces(200)
+}
