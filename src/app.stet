@@ -26,6 +26,7 @@ pub data App {
   screen: Screen = :overview,
   cursors: List<Cursor> = List.filled(Screen.all.size, Cursor {}),
   typing: Typing? = none,
+  is_help_open: Bool = false,
   // Why the last key did nothing, or what it did. The next key clears it.
   notice: Text = "",
   // Why the last save failed. This stays until one succeeds.

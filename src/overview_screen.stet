@@ -26,7 +26,7 @@ pub fn show(edit app: App) {
     at => { show_group(app.draft.study.district, groups[at]) },
   )
   app.cursor().row = selected
-  if ui.is_pressed(:enter, help: "see its cars") {
+  if ui.is_pressed(:enter, help: "its cars") {
     (app.screen, app.time) = (:cars, groups[selected].worst)
   }
 }

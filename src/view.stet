@@ -9,6 +9,21 @@ import ./housing_screen
 import ./overview_screen
 import ./wording
 
+const help: [(Str, Str); 12] = [
+  ("tab", "next screen, or press a screen's first letter"),
+  ("arrows", "move, as do Page Up, Page Down, Home and End"),
+  ("0-9", "type a new number"),
+  ("enter", "edit a cell, or see the cars of a short group"),
+  ("+ -", "change a number by one step"),
+  ("space", "allow a lot (Walks), or make it housing (Housing)"),
+  ("a x", "add or remove (Buildings, Lots)"),
+  (", .", "an hour earlier or later (Overview, Cars)"),
+  ("d t", "the other day, or the tightest hour"),
+  ("u U", "undo or redo"),
+  ("q", "quit (changes are saved as you make them)"),
+  ("esc", "close this help"),
+]
+
 // This runs again after every key, so it changes the state only inside a handler.
 pub fn show(edit app: App) {
   ui.intercept_keys(_ => {
@@ -33,6 +48,7 @@ pub fn show(edit app: App) {
   if app.screen is :overview | :cars { time_keys(edit app) }
   if ui.is_pressed(:char('u'), help: "undo") { app.undo() }
   if ui.is_pressed(:char('U')) { app.redo() }
+  if ui.is_pressed(:char('?'), help: "help") { app.is_help_open = true }
   if ui.is_pressed(:char('q'), help: "quit") { ui.quit() }
   if app.notice.is_empty() or app.typing is not none {
     ui.key_help()
@@ -41,6 +57,7 @@ pub fn show(edit app: App) {
   }
 
   form.typing_dialog(edit app)
+  if app.is_help_open { help_dialog(edit app) }
 }
 
 fn show_screen(edit app: App) {
@@ -86,6 +103,15 @@ fn tabs(edit app: App) {
 fn time_keys(edit app: App) {
   if ui.is_pressed(:char(','), help: "earlier") { app.step_time(-1) }
   if ui.is_pressed(:char('.'), help: "later") { app.step_time(1) }
-  if ui.is_pressed(:char('d'), help: "other day") { app.step_time(24) }
+  if ui.is_pressed(:char('d'), help: "day") { app.step_time(24) }
   if ui.is_pressed(:char('t'), help: "tightest") { app.time = app.draft.study.tightest_time() }
+}
+
+fn help_dialog(edit app: App) {
+  ui.dialog("help", "Keys", width: :fixed(64), () => {
+    for (keys, meaning) in help { ui.label(keys.pad_end(8) + meaning) }
+    if ui.is_pressed(:escape) or ui.is_pressed(:char('?')) or ui.is_pressed(:char('q')) {
+      app.is_help_open = false
+    }
+  })
 }

@@ -206,3 +206,12 @@ test "the other lots' what-ifs fill in by themselves" {
 
   expect app.draft.what_ifs.all(what_if => what_if is not none)
 }
+
+test "? lists the keys, and Esc closes the list" {
+  expect screen_after("?").any(line => line.contains("undo or redo"))
+  expect screen_after("?{escape}") == screen_after("")
+}
+
+test "each screen's keys fit on its last line" {
+  expect screen_after("{each(Screen.all).key}{right.repeat(2)}")[23].ends_with("? help q quit")
+}
