@@ -3,6 +3,7 @@ import extra/term_ui as ui
 import extra/tui { Style }
 import ./app { App }
 import ./district { District }
+import ./fit { Shortage }
 import ./sheet { Cell, Sheet }
 import ./study { FittedHour }
 import ./wording
@@ -13,16 +14,21 @@ const muted = Style { dim: true }
 pub fn show(edit app: App) {
   ui.label("Cars at {app.time}. A dot marks a lot that the building can't use.")
   sheet.show(cars_sheet(app.draft.study.district, app.draft.study.at(app.time)), edit app.cursor())
-  ui.column(height: :at_most(4), () => {
-    for at, shortage in app.draft.study.at(app.time).fit.shortages {
-      members = wording.members(app.draft.study.district, shortage.group)
-      cause = wording.cause(app.draft.study.district, shortage.group)
-      ui.text(
-        "Group {at + 1} is {shortage.cars.with_commas()} short: {members}. {cause}",
-        style: alarm,
-      )
-    }
-  })
+  describe_shortage(
+    app.draft.study.district,
+    app.draft.study.at(app.time).fit.shortages,
+    app.cursor().row,
+  )
+}
+
+// Describes the group of the building in the cursor's row, or else the first group.
+fn describe_shortage(district: District, shortages: [Shortage], row: Size) {
+  if shortages.is_empty() { return ui.label("Every car is parked.") }
+  at = shortages.find_where(shortage => shortage.group.get(row) == true) else 0
+  Shortage { group, cars } = shortages[at]
+  members = wording.members(district, group)
+  cause = wording.cause(district, group)
+  ui.text("Group {at + 1} is {cars.with_commas()} short: {members}. {cause}", style: alarm)
 }
 
 fn cars_sheet(district: District, hour: FittedHour) -> Sheet {

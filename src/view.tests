@@ -215,3 +215,17 @@ test "? lists the keys, and Esc closes the list" {
 test "each screen's keys fit on its last line" {
   expect screen_after("{each(Screen.all).key}{right.repeat(2)}")[23].ends_with("? help q quit")
 }
+
+test "the cars' screen describes the group that the cursor is in" {
+  annex = "baAnnex\r{right}\r{right}10\rc"
+  expect screen_after(annex).any(line => line.starts_with("Group 1 is 11 short: River Lofts"))
+  expect screen_after(annex + down.repeat(7))
+    .any(line => line.starts_with("Group 2 is 11 short: Annex."))
+}
+
+test "the largest numbers are shown whole, on every screen" {
+  huge = "b{right}\r{right}999999999\rp{right.repeat(2)}999.99\r"
+  expect screen_after("{huge}b").has("Bank Tower homes 999,999,999 homes 800 999,989,999,001")
+  expect screen_after("{huge}{each(Screen.all).key}")[1]
+    .starts_with("A garage is needed: at least 999,990,")
+}

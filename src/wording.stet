@@ -47,7 +47,7 @@ pub fn members(district: District, group: Group) -> Text {
     if group[at] { names.push(building.name) }
   }
 
-  names.join(", ")
+  listed(names)
 }
 
 // Why the group is short.
@@ -67,11 +67,7 @@ pub fn cause(district: District, group: Group) -> Text {
     if is_in_reach { names.push(lot.name) }
   }
 
-  full = if names.is_empty() {
-    "No lot is in reach."
-  } else {
-    "No room left in {names.join(", ")}."
-  }
+  full = if names.is_empty() { "No lot is in reach." } else { "No room left in {listed(names)}." }
 
   if has_unknown_walk { "{full} Some walks aren't entered yet." } else { full }
 }
@@ -83,7 +79,7 @@ pub fn built_lots(plan: Plan) -> Text? {
     if site.is_built { names.push(plan.district.lots[at].name) }
   }
 
-  if names.is_empty() { none } else { "With housing on {names.join(", ")}." }
+  if names.is_empty() { none } else { "With housing on {listed(names)}." }
 }
 
 pub fn what_if(plan: Plan, lot: Size, garage_spaces: Int) -> Text {
@@ -101,4 +97,10 @@ pub fn what_if(plan: Plan, lot: Size, garage_spaces: Int) -> Text {
   }
 
   "If {plan.district.lots[lot].name} {change}, {need}."
+}
+
+// A long list would push the rest off the screen. The Cars screen marks every member of a group.
+fn listed(names: [Text]) -> Text {
+  if names.size <= 10 { return names.join(", ") }
+  "{names[..8].join(", ")} and {names.size - 8} more"
 }

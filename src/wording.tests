@@ -18,3 +18,8 @@ test "a walk that isn't known is named as a possible cause" {
   district.buildings[0].reach.walks[1].feet = none
   expect cause(district, [true]) == "No room left in P1. Some walks aren't entered yet."
 }
+
+test "a long list of names is cut short" {
+  district = district_of([], List.filled(11, []))
+  expect members(district, List.filled(11, true)) == "A, B, C, D, E, F, G, H and 3 more"
+}
