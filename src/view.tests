@@ -1,4 +1,5 @@
 // A Session runs the view with no terminal.
+import ./district
 import ./sample
 import ./draft { Draft }
 
@@ -228,4 +229,15 @@ test "the largest numbers are shown whole, on every screen" {
   expect screen_after("{huge}b").has("Bank Tower homes 999,999,999 homes 800 999,989,999,001")
   expect screen_after("{huge}{each(Screen.all).key}")[1]
     .starts_with("A garage is needed: at least 999,990,")
+}
+
+test "any name that a file can hold is drawn, on every screen" (
+  name: district.Name,
+  screen: Screen,
+) {
+  var plan = sample.plan()
+  plan.district.buildings[6].name = name
+  plan.district.lots[3].name = "{name}東京\u{301}\x1b[2J\n".repeat(3)
+  var app = App { ..App.new(Draft.new(plan)), screen }
+  expect type_keys(edit app, "").size == 24
 }

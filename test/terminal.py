@@ -2,11 +2,14 @@
 import fcntl
 import os
 import pty
+import re
 import select
 import struct
 import subprocess
 import termios
 import time
+
+ESCAPE_OR_CHAR = r"\x1b\[([0-?]*)[ -/]*([@-~])|([^\x00-\x1f])"
 
 
 class Program:
@@ -19,12 +22,24 @@ class Program:
         self.output = b""
 
     def type(self, keys):
-        """Ctrl-L follows the keys, so that the screen is sent whole and not just where it changed."""
-        self.output = b""
-        os.write(self.keyboard, keys.encode() + b"\x0c")
+        os.write(self.keyboard, keys.encode())
+
+    def screen(self):
+        """Replays the output, which only has the cells that changed at each key."""
+        cells, row, column = [[" "] * 80 for _ in range(24)], 0, 0
+        for numbers, command, char in re.findall(ESCAPE_OR_CHAR, self.output.decode(errors="ignore")):
+            if command == "H":
+                row, column = (int(number) - 1 for number in (numbers or "1;1").split(";"))
+            elif command == "K":
+                start = 0 if numbers == "2" else column
+                cells[row][start:] = " " * (80 - start)
+            elif char and column < 80:
+                cells[row][column] = char
+                column += 1
+        return "\n".join("".join(line) for line in cells)
 
     def wait_for(self, text):
-        self.read_until(lambda: text.encode() in self.output)
+        self.read_until(lambda: text in self.screen())
 
     def finish(self):
         """Returns the exit code, after checking that the terminal was put back."""
@@ -37,6 +52,6 @@ class Program:
         while not is_done():
             if time.monotonic() > deadline:
                 self.process.kill()
-                raise AssertionError(f"gave up waiting, after {self.output[-2000:]!r}")
+                raise AssertionError(f"gave up waiting, at:\n{self.screen()}")
             if select.select([self.keyboard], [], [], 0.01)[0]:
                 self.output += os.read(self.keyboard, 65536)
