@@ -78,6 +78,7 @@ proof fn lot_holds_no_more(
       b => member_cars(group, ours, b, lot) + overflow(district, other.parked, b, lot),
     )
   } else {
+    // No member may park here, so neither arrangement has any of their cars in it.
     sum_le(buildings, b => member_cars(group, other, b, lot), b => member_cars(group, ours, b, lot))
   }
 }
@@ -97,10 +98,6 @@ proof fn group_adds_up(district: District, demand: [Cars], cars: Arrangement, gr
   prove every b in 0..group.size {
     member_parked(group, cars, lot_count, b) + rules.member_unplaced(group, cars, b)
       == member_demand(group, demand, b)
-  } by {
-    if group[b] {
-      rules.sum_by_position(cars.parked[b], lot => member_cars(group, cars, b, lot))
-    }
   }
 
   sum_by_rows_or_columns(
@@ -130,7 +127,6 @@ proof fn no_rearrangement_helps(
     lot_holds_no_more(district, demand, ours, other, group, lot)
   }
 
-  sum_le(lots, lot => group_in_lot(group, other, lot), lot => group_in_lot(group, ours, lot))
   group_adds_up(district, demand, ours, group)
   group_adds_up(district, demand, other, group)
 }

@@ -46,18 +46,10 @@ pub fn fit(district: District, demand: [Cars]) -> Fit {
 
   var parking = park_nearest_first(district, demand)
   loop {
-    invariant parking.is_sound(district) and parking.demand == demand
-
     // The groups that are reported come from a round in which no car moved.
     var groups = List<Group>(), has_moved = false
     for building in 0..demand.size {
-      invariant parking.is_sound(district) and parking.demand == demand
-      invariant every group in groups { group.size == demand.size }
-      invariant has_moved or explains(district, parking.cars, groups, building)
-
       while parking.cars.unplaced[building] > 0 and not groups.any(group => group[building]) {
-        invariant parking.is_sound(district) and parking.demand == demand
-        invariant every group in groups { group.size == demand.size }
         invariant has_moved or explains(district, parking.cars, groups, building)
 
         match search(district, parking, building) {
@@ -93,16 +85,10 @@ fn park_nearest_first(district: District, demand: [Cars]) -> Parking {
   var parking = Parking.new(district, demand)
   steps = steps_by_distance(district)
   for Step { building, lot } in steps {
-    invariant parking.is_sound(district) and parking.demand == demand
-
     parking.park(district, building, lot, district.lots[lot].reserved[building])
   }
 
-  for Step { building, lot } in steps {
-    invariant parking.is_sound(district) and parking.demand == demand
-
-    parking.park(district, building, lot, demand[building])
-  }
+  for Step { building, lot } in steps { parking.park(district, building, lot, demand[building]) }
 
   parking
 }
@@ -135,7 +121,6 @@ fn search(district: District, parking: Parking, start: Size) -> Search {
   var queue: List<Size> = [start], next: Size = 0
   is_reached[start] = true
   while next < queue.size {
-    invariant is_reached.size == district.buildings.size and is_lot_tried.size == district.lots.size
     invariant is_reached[start] and next <= queue.size
     invariant every b, reached in is_reached {
       if reached { queue.has(b) }
@@ -223,16 +208,10 @@ fn shift(district: District, edit parking: Parking, steps: [Step]) {
   }
 
   for at in 1..steps.size {
-    invariant parking.is_sound(district) and parking.demand == old parking.demand
-
     parking.unpark(district, steps[at].building, steps[at - 1].lot, count)
   }
 
-  for Step { building, lot } in steps {
-    invariant parking.is_sound(district) and parking.demand == old parking.demand
-
-    parking.park(district, building, lot, count)
-  }
+  for Step { building, lot } in steps { parking.park(district, building, lot, count) }
 }
 
 // Adds a group, joining it with any that share a building with it.
@@ -287,14 +266,13 @@ fn unplaced_in(group: Group, cars: Arrangement) -> Int {
 
   var total = 0
   for building, is_member in group {
-    invariant total == range_list(0, building).sum(b => rules.member_unplaced(group, cars, b))
-
     if is_member { total += cars.unplaced[building] }
   }
 
   total
 }
 
+// Each lot that the building may use is full for it, and has been searched for cars to move.
 spec fn is_tried(
   district: District,
   parked: [List<Int>],

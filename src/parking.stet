@@ -73,13 +73,7 @@ fn Parking.add(edit self, district: District, building: Size, lot: Size, count: 
   @cars.unplaced[building] -= count
   @free[lot] -= @overflow(district, building, lot)
 
-  prove every b in 0..district.buildings.size {
-    every l in 0..district.lots.size {
-      rules.cars_in(@cars.parked, b, l)
-        == rules.cars_in(before, b, l) + (if b == building and l == lot { count } else { 0 })
-    }
-  }
-
+  // In each lot, only this building's share of the shared spaces can have changed.
   prove every l in 0..district.lots.size {
     rules.shared_taken(district, @cars.parked, l)
         - rules.overflow(district, @cars.parked, building, l)
@@ -92,13 +86,4 @@ fn Parking.add(edit self, district: District, building: Size, lot: Size, count: 
       b => rules.overflow(district, before, b, l),
     )
   }
-
-  prove rules.adds_up(district, @demand, @cars)
-  prove rules.keeps_walking_limits(district, @cars)
-  prove every at, each_lot in district.lots {
-    @free[at]
-      == each_lot.spaces - each_lot.reserved.sum() - rules.shared_taken(district, @cars.parked, at)
-  }
-
-  prove rules.keeps_reservations(district, @cars)
 }

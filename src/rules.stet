@@ -117,11 +117,6 @@ pub proof fn no_lot_overflows(district: District, demand: [Cars], cars: Arrangem
     district.lots[lot].reserved.map(count => Int(count)),
     b => reserved_for(district, b, lot),
   )
-  sum_le(
-    range_list(0, demand.size),
-    b => cars_in(cars.parked, b, lot),
-    b => overflow(district, cars.parked, b, lot) + reserved_for(district, b, lot),
-  )
 }
 
 pub proof fn sum_by_position(numbers: [Int], number_at: fn(Int) -> Int) {
