@@ -15,3 +15,25 @@
 5. I'm told of a shortage only when no rearrangement within walking limits would fit those cars.
 6. The answer on the screen is for the plan as it is now, and never for an earlier one.
 7. I don't lose my plan without being told: not to a typo, a what-if, a crash or a second window.
+
+## Other rules that a user would notice
+- Sizes are in square feet or homes, and distances in feet. A walk of exactly the limit is allowed.
+- Buildings of one use share its pattern. Demand is size × rate × the hour's percent, rounded up to
+  a whole car for each building.
+- Sizes, distances and spaces go up to 999,999,999, rates to 999.99 and percentages to 100.
+- A walk that hasn't been entered can't be used, and a shortage that it touches says so.
+- A reservation holds at all hours, even if its owner can't use the lot.
+- Owners fill their reserved spaces first, and shorter walks get shared spaces first. Cars are then
+  moved only to make room, so the total walk isn't always the least possible.
+- A group is the buildings that compete for the same full lots. Which member's cars are shown as
+  unplaced is arbitrary, but the group's total isn't.
+- The garage's size is enough only if every short group may use it and can walk to it. Groups that
+  are far apart may need more, in more than one place.
+- A lot that's made housing keeps its numbers, so it can be made parking again. Several can be
+  housing at once, and a what-if switches one lot from the plan as it is.
+- An edit that's out of range, or that leaves a lot with more reservations than spaces, is refused.
+- Undo goes back as far as the start of this run.
+- The file is written within about a quarter of a second of a change, and not before the first one.
+  A file that can't be read as a plan is left alone, and the program exits with 1.
+- A file that another program has changed isn't overwritten. While saving fails, the screen says so.
+  If it still fails at the end, the plan is printed as JSON, and the program exits with 1.
