@@ -15,8 +15,8 @@ import ./plan_file { PlanFile }
 import ./sample
 import ./view
 
-// Fits a downtown's cars into shared lots, hour by hour. The plan is kept in FILE, which is
-// parking.json unless you name another.
+// Fits a downtown's cars into shared lots, hour by hour.
+// The plan is kept in FILE, which is parking.json unless you name another.
 data Options {
   file: cli.File?,
   empty: Bool,  // start a new FILE with no buildings or lots, and not with the sample
