@@ -1,5 +1,6 @@
 // How many cars a building brings at each hour.
 import ./district { Building, Use }
+import ./rules
 
 pub table Day | title: Str {
   weekday     | "Weekday"
@@ -32,6 +33,7 @@ pub data Patterns { office: Week, homes: Week, restaurant: Week }
 // The weekday's hours, and then the weekend's.
 pub fn all_times() -> List<Time> {
   claim result.size == 48 and every at, time in result { time.position() == at }
+  claim every time: Time { result[time.position()] == time }
 
   List.filled_by(48, at => Time { day: if at < 24 { :weekday } else { :weekend }, hour: at % 24 })
 }
@@ -53,6 +55,7 @@ pub fn Patterns.of(self, use: Use, day: Day) -> edit Pattern {
 // Part of a car still needs a whole space, so this rounds up.
 pub fn Patterns.cars(self, building: Building, time: Time) -> Cars {
   claim never panics
+  claim rules.is_demand(self, building, time, result)
 
   pattern = @of(building.use, time.day)
 
@@ -61,8 +64,23 @@ pub fn Patterns.cars(self, building: Building, time: Time) -> Cars {
   (building.size * pattern.rate.units * pattern.percents[time.hour]).ceil_div(scale)
 }
 
+// The harm that rounding must never do: a building that grows seems to need less parking.
+pub proof fn growing_never_frees_a_space(
+  patterns: Patterns,
+  small: Building,
+  large: Building,
+  time: Time,
+) {
+  require small.use == large.use, small.size <= large.size
+  claim patterns.cars(small, time) <= patterns.cars(large, time)
+}
+
 // What the building would need if it shared with nobody.
 pub fn Patterns.peak_cars(self, building: Building) -> Cars {
+  claim never panics
+  claim every time: Time { @cars(building, time) <= result }
+  claim any time: Time { @cars(building, time) == result }
+
   var peak: Cars = 0
   for time in all_times() { peak = max(peak, @cars(building, time)) }
   peak

@@ -28,6 +28,23 @@ test "part of a car is rounded up, and an empty building brings none" {
   expect sample.patterns().peak_cars(building(each(Use.all), 0)) == 0
 }
 
+test "a rate's decimals count, and only what's left over is rounded up" {
+  (use, size, rate, percent, cars) = each<(Use, Count, Rate, Percent, Cars)>(
+    (:homes, 100, 1.15, 100, 115),
+    (:homes, 100, 0.07, 100, 7),
+    (:homes, 101, 0.07, 100, 8),
+    (:homes, 1, 0.01, 1, 1),
+    (:office, 80_000, 2.75, 35, 77),
+    (:office, 80_001, 2.75, 35, 78),
+    (:restaurant, 2500, 10.01, 40, 11),
+    (:restaurant, 2500, 10.01, 0, 0),
+  )
+
+  var patterns = sample.patterns()
+  patterns.of(use, :weekend) = Pattern { rate, percents: [percent; 24] }
+  expect patterns.cars(building(use, size), weekend_evening) == cars
+}
+
 test "the largest building at the highest rate doesn't overflow" {
   var patterns = sample.patterns()
   patterns.of(:homes, :weekend).rate = 999.99

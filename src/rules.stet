@@ -1,7 +1,24 @@
-// What makes an arrangement of cars lawful, in the brief's terms. Nothing here runs, and nothing
-// here calls the code that it judges.
-import ./demand { Cars }
-import ./district { District }
+// How many cars come, and what makes an arrangement of them lawful, in the brief's terms. Nothing
+// here runs, and nothing here calls the code that it judges.
+import ./demand { Cars, Patterns, Time }
+import ./district { Building, District }
+
+// `cars` is size × rate × the hour's percent, rounded up. A rate is for one home, or for 1,000
+// square feet.
+pub spec fn is_demand(patterns: Patterns, building: Building, time: Time, cars: Int) -> Bool {
+  (week, size_per_rate) = match building.use {
+    :office => (patterns.office, 1000)
+    :homes => (patterns.homes, 1)
+    :restaurant => (patterns.restaurant, 1000)
+  }
+
+  pattern = if time.day == :weekday { week.weekday } else { week.weekend }
+
+  // The rate and the percentage are both in hundredths.
+  one_car = size_per_rate * 100 * 100
+  exact = building.size * pattern.rate.units * pattern.percents[time.hour]
+  (cars - 1) * one_car < exact <= cars * one_car
+}
 
 // Where one hour's cars are. `parked` has a row for each building, with a number for each lot.
 pub data Arrangement { parked: List<List<Int>>, unplaced: List<Int> }

@@ -2,6 +2,7 @@
 import ./demand { Cars, Patterns, Time }
 import ./district { District }
 import ./fit { Fit, Group }
+import ./rules
 
 // `demand` has each building's cars.
 pub data FittedHour { time: Time, demand: List<Cars>, fit: Fit }
@@ -21,8 +22,9 @@ pub type Study {
 pub data ShortGroup { group: Group, times: List<Time>, worst: Time, cars: Int }
 
 spec fn FittedHour.is_right(self, district: District, patterns: Patterns) -> Bool {
-  @fit.is_right(district, @demand)
-    and every at, building in district.buildings { @demand[at] == patterns.cars(building, @time) }
+  @fit.is_right(district, @demand) and every at, building in district.buildings {
+    rules.is_demand(patterns, building, @time, @demand[at])
+  }
 }
 
 pub fn FittedHour.unplaced(self) -> Int { @fit.cars.unplaced.sum() }
@@ -44,15 +46,27 @@ fn fit_hour(district: District, patterns: Patterns, time: Time) -> FittedHour {
   FittedHour { time, demand: cars, fit: fit.fit(district, cars) }
 }
 
-pub fn Study.at(self, time: Time) -> read FittedHour { @hours[time.position()] }
+pub fn Study.at(self, time: Time) -> read FittedHour {
+  claim result.time == time and @hours.has(result)
+
+  @hours[time.position()]
+}
 
 // The first of the hours that leave the most cars unplaced.
 pub fn Study.worst_hour(self) -> read FittedHour {
+  claim @hours.has(result)
+  claim every hour in @hours {
+    hour.fit.cars.unplaced.sum() <= result.fit.cars.unplaced.sum()
+  }
+
   @hours.max_by(hour => hour.unplaced()) else panic("a study has 48 hours")
 }
 
 // The first of the hours that bring the most cars.
 pub fn Study.busiest_hour(self) -> read FittedHour {
+  claim @hours.has(result)
+  claim every hour in @hours { hour.demand.sum() <= result.demand.sum() }
+
   @hours.max_by(hour => hour.demand.sum()) else panic("a study has 48 hours")
 }
 
@@ -71,6 +85,13 @@ pub fn Study.garage_spaces(self) -> Int {
 
 // The spaces that it would take to give each building parking for its own peak.
 pub fn Study.separate_needs(self) -> Int {
+  // Sharing never looks worse than not sharing.
+  claim every hour in @hours { hour.demand.sum() <= result }
+
+  prove every hour in @hours {
+    hour.demand == @district.buildings.map(building => @patterns.cars(building, hour.time))
+  }
+
   @district.buildings.sum(building => Int(@patterns.peak_cars(building)))
 }
 
