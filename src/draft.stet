@@ -17,7 +17,7 @@ pub type Draft {
   future: List<Frozen<Plan>> = [],
 }
   // The study is never out of date.
-  claim @study.district == @plan.redeveloped() and @study.patterns == @plan.patterns
+  claim @plan.has_study(@study)
 
 pub fn Draft.new(take plan: Plan) -> Draft {
   study = plan.study()

@@ -1,6 +1,10 @@
-// Small districts for tests.
-import ./demand { Cars }
-import ./district { Building, Count, District, Lot, Reach, Walk }
+// Small districts and plans for tests.
+import random { Rng }
+import ./demand { Cars, Day, Hundredths, Rate }
+import ./district { Building, Count, District, Lot, Reach, Use, Walk }
+import ./housing { Housing }
+import ./plan { Plan }
+import ./sample
 
 // `distances` has a row for each building, whose walking limit is 500 feet. The buildings are
 // offices named A, B and so on, and the lots are P1, P2 and so on.
@@ -86,4 +90,44 @@ pub fn Sketch.fewest_unplaced(self) -> Int {
   }
 
   0
+}
+
+// Up to five buildings and four lots, with fractional rates. Most such plans run short at some
+// hours.
+pub fn random_plan(seed: Int) -> Plan {
+  var rng = random.new(seed)
+  (building_count, lot_count) = (rng.below(6), rng.below(5))
+  var plan = Plan { district: District {}, patterns: sample.patterns(), housing: [] }
+  for at in 0..building_count {
+    use = Use.all[rng.below(3)]
+    size = rng.below(20 * use.size_per_rate)
+    reach = random_reach(edit rng, lot_count)
+    plan.district.buildings.push(Building { name: "B{at}", use, size, reach })
+  }
+
+  for at in 0..lot_count {
+    reserved = List<Count>.filled_by(building_count, _ => max(rng.below(12) - 6, 0))
+    plan.district.lots.push(Lot { name: "P{at}", spaces: reserved.sum() + rng.below(30), reserved })
+    plan.housing.push(Housing {
+      is_built: rng.below(3) == 0,
+      homes: rng.below(20),
+      own_spaces: rng.below(10),
+      reach: random_reach(edit rng, lot_count),
+    })
+  }
+
+  for use in Use.all {
+    for day in Day.all {
+      edit pattern = plan.patterns.of(use, day)
+      pattern.rate = Rate(Hundredths.units(rng.below(300)))
+      for edit percent in pattern.percents { percent = rng.below(101) }
+    }
+  }
+
+  plan
+}
+
+fn random_reach(edit rng: Rng, lot_count: Size) -> Reach {
+  walks = List.filled_by(lot_count, _ => Way.all[rng.below(Way.all.size)].walk)
+  Reach { limit: 499 + rng.below(3), walks }
 }

@@ -1,10 +1,12 @@
 import ./demand { Time }
+import ./helpers { random_plan }
+import ./plan { Plan }
 import ./sample
 
 const night = Time { day: :weekday, hour: 3 }
 
 test "with nothing built, the district is as it was" {
-  expect sample.plan().redeveloped() == sample.district()
+  expect sample.plan().study().district == sample.district()
 }
 
 test "a lot's spaces and reservations go, and its homes bring cars" {
@@ -39,6 +41,38 @@ test "any lots can be built on, and nobody else can then use them" (is_built: [B
       expect lot.spaces == plan.district.lots[at].spaces
       expect lot.shared_spaces() == plan.district.lots[at].shared_spaces()
     }
+  }
+}
+
+// What a planner would do without the Housing screen: enter the homes as a building and their own
+// spaces as a lot that only they have a walk to, and then remove the old lots.
+fn built_by_hand(take plan: Plan) -> Plan {
+  sites = copy plan.housing
+  for lot, site in sites {
+    if not site.is_built { continue }
+    plan.housing[lot].is_built = false
+    plan.add_building()
+    plan.add_lot()
+    edit homes = plan.district.buildings.last() else panic("it was just added")
+    (homes.use, homes.size, homes.reach.limit) = (:homes, site.homes, site.reach.limit)
+    for other, walk in site.reach.walks { homes.reach.walks[other] = walk }
+    homes.reach.walks[plan.housing.size - 1] = Walk { feet: 0 }
+    plan.district.lots[plan.housing.size - 1].spaces = site.own_spaces
+  }
+
+  for lot, site in reverse sites {
+    if site.is_built { plan.remove_lot(lot) }
+  }
+
+  plan
+}
+
+test "any plan's housing gives the same answers as entering it by hand" (seed: Int) {
+  plan = random_plan(seed)
+  (built, by_hand) = (plan.study(), built_by_hand(plan).study())
+  for time in demand.all_times() {
+    expect built.at(time).demand == by_hand.at(time).demand
+    expect built.at(time).unplaced() == by_hand.at(time).unplaced()
   }
 }
 

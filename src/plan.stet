@@ -3,6 +3,7 @@ import json { Json }
 import ./demand { Patterns }
 import ./district { Building, District, Flaw, Lot, Reach, Use, Walk }
 import ./housing { Housing }
+import ./housing_rules
 import ./study { Study }
 
 const usual_walk_limit = 600
@@ -29,13 +30,20 @@ pub fn Plan.name(self, walker: Walker) -> Text {
   }
 }
 
-pub fn Plan.redeveloped(self) -> District { housing.redeveloped(@district, @housing) }
+// The plan has no flaw.
+pub spec fn Plan.is_sound(self) -> Bool {
+  @district.is_sound() and housing_rules.line_up(@district, @housing)
+}
 
-// Fails if the plan has a flaw.
+// The study is for this plan's patterns, and for its district with its housing built.
+pub spec fn Plan.has_study(self, study: Study) -> Bool {
+  housing_rules.is_redevelopment(@district, @housing, study.district)
+    and study.patterns == @patterns
+}
+
 pub fn Plan.study(self) -> Study {
-  claim if succeeds {
-    result.district == @redeveloped() and result.patterns == @patterns
-  }
+  claim succeeds == @is_sound()
+  claim if succeeds { @has_study(result) }
 
   @district.check()
   if @housing.size != @district.lots.size { fail Flaw.wrong_housing_count }
@@ -45,7 +53,7 @@ pub fn Plan.study(self) -> Study {
     }
   }
 
-  Study.of(@redeveloped(), @patterns)
+  Study.of(housing.redeveloped(@district, @housing), @patterns)
 }
 
 pub fn Plan.next_use(edit self, building: Size) {
