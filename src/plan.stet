@@ -66,8 +66,61 @@ pub fn Plan.toggle_allowed(edit self, walker: Walker, lot: Size) {
   walk.is_allowed = not walk.is_allowed
 }
 
+// This plan is `larger` without one building. Every other building has the same walks, and the same
+// reservation in each lot.
+pub spec fn Plan.lacks_only_building(self, larger: Plan, at: Int) -> Bool {
+  larger.is_sound()
+    and 0 <= at < larger.district.buildings.size
+    and @patterns == larger.patterns
+    and @housing == larger.housing
+    and @district.buildings == larger.district.buildings.without(at)
+    and @district.lots.size == larger.district.lots.size
+    and every position, lot in @district.lots {
+      other = larger.district.lots[position]
+      lot == Lot { ..other, reserved: lot.reserved } and lot.reserved == other.reserved.without(at)
+    }
+}
+
+// This plan is `larger` without one lot. Every other lot has the same reservations and housing
+// site, and everyone has the same walk to it.
+pub spec fn Plan.lacks_only_lot(self, larger: Plan, at: Int) -> Bool {
+  larger.is_sound()
+    and 0 <= at < larger.district.lots.size
+    and @patterns == larger.patterns
+    and @district.lots == larger.district.lots.without(at)
+    and @district.buildings.size == larger.district.buildings.size
+    and (every position, building in @district.buildings {
+      other = larger.district.buildings[position]
+      building == Building { ..other, reach: building.reach }
+        and lacks_only_walk(building.reach, other.reach, at)
+    })
+    and @housing.size == larger.housing.size - 1
+    and every lot, site in @housing {
+      other = larger.housing.without(at)[lot]
+      site == Housing { ..other, reach: site.reach }
+        and lacks_only_walk(site.reach, other.reach, at)
+    }
+}
+
+spec fn lacks_only_walk(reach: Reach, larger: Reach, lot: Int) -> Bool {
+  0 <= lot < larger.walks.size
+    and reach.limit == larger.limit
+    and reach.walks == larger.walks.without(lot)
+}
+
+spec fn is_unknown(reach: Reach) -> Bool {
+  every walk in reach.walks { walk.feet is none }
+}
+
 // The new building is empty, and its walks aren't known yet.
 pub fn Plan.add_building(edit self) {
+  claim if (old self).is_sound() {
+    @is_sound() and (old self).lacks_only_building(self, (old self).district.buildings.size)
+  }
+
+  claim @district.buildings.last() is some(added) and added.size == 0 and is_unknown(added.reach)
+  claim every lot in @district.lots { lot.reserved.last() == 0 }
+
   reach = @unknown_reach()
   name = "Building {@district.buildings.size + 1}"
   @district.buildings.push(Building { name, use: :office, size: 0, reach })
@@ -76,12 +129,23 @@ pub fn Plan.add_building(edit self) {
 
 // Its reserved spaces become shared.
 pub fn Plan.remove_building(edit self, at: Size) {
+  claim if (old self).is_sound() { @is_sound() and @lacks_only_building(old self, at) }
+
   _ = @district.buildings.remove(at)
   for edit lot in @district.lots { _ = lot.reserved.remove(at) }
 }
 
 // The new lot has no spaces, and the walks to it aren't known yet.
 pub fn Plan.add_lot(edit self) {
+  claim if (old self).is_sound() {
+    @is_sound() and (old self).lacks_only_lot(self, (old self).district.lots.size)
+  }
+
+  claim @district.lots.last() is some(added) and added.spaces == 0
+  claim @housing.last() is some(site) and not site.is_built and is_unknown(site.reach)
+  claim every building in @district.buildings { building.reach.walks.last() == Walk {} }
+  claim every site in @housing { site.reach.walks.last() == Walk {} }
+
   name = "Lot {@district.lots.size + 1}"
   @district.lots.push(Lot { name, spaces: 0, reserved: List.filled(@district.buildings.size, 0) })
   for edit building in @district.buildings { building.reach.walks.push(Walk {}) }
@@ -90,6 +154,8 @@ pub fn Plan.add_lot(edit self) {
 }
 
 pub fn Plan.remove_lot(edit self, at: Size) {
+  claim if (old self).is_sound() { @is_sound() and @lacks_only_lot(old self, at) }
+
   _ = @district.lots.remove(at)
   for edit building in @district.buildings { _ = building.reach.walks.remove(at) }
   _ = @housing.remove(at)
