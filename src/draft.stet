@@ -1,11 +1,8 @@
 // The plan that's being worked on, with its study and its earlier versions. Every change goes
 // through here.
-import ./district { District }
 import ./plan { Plan }
-import ./study { ShortGroup, Study }
-
-// What the plan would need with one lot switched from parking to housing, or back.
-pub data WhatIf { district: District, garage_spaces: Int, short_groups: List<ShortGroup> }
+import ./study { Study }
+import ./what_if { WhatIf }
 
 // The whole state is copied at each key, so its large parts are shared.
 pub type Draft {
@@ -16,8 +13,11 @@ pub type Draft {
   past: List<Frozen<Plan>> = [],
   future: List<Frozen<Plan>> = [],
 }
-  // The study is never out of date.
-  claim @plan.has_study(@study)
+  // The study is never out of date, and nor is any what-if.
+  claim @plan.has_study(@study) and @study.value == @plan.study()
+  claim @what_ifs.size == @plan.housing.size and every lot, kept in @what_ifs {
+    if kept is some(what_if) { what_if.value == WhatIf.of(@plan, lot) }
+  }
 
 pub fn Draft.new(take plan: Plan) -> Draft {
   study = plan.study()
@@ -53,17 +53,10 @@ pub fn Draft.redo(edit self) -> Bool {
 }
 
 pub fn Draft.work_out(edit self, lot: Size) {
-  claim @plan == old @plan
+  claim @what_ifs[lot] is not none
+  claim self == Draft { ..old self, what_ifs: @what_ifs }
 
-  if @what_ifs[lot] is not none { return }
-  var plan = copy @plan.value
-  plan.toggle_built(lot)
-  study = plan.study() catch flaw { panic("switching a lot can't add a flaw, but {flaw}") }
-  @what_ifs[lot] = Frozen.of(WhatIf {
-    district: study.district,
-    garage_spaces: study.garage_spaces(),
-    short_groups: study.short_groups(),
-  })
+  if @what_ifs[lot] is none { @what_ifs[lot] = Frozen.of(WhatIf.of(@plan, lot)) }
 }
 
 fn Draft.open(edit self, take plan: Frozen<Plan>) {

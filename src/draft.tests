@@ -1,4 +1,5 @@
 import ./district { Count }
+import ./helpers { random_plan }
 import ./sample
 
 fn with_wharf(spaces: Count) -> Plan {
@@ -43,4 +44,18 @@ test "a what-if is dropped at each change, undo and redo" {
   expect draft.undo() and draft.what_ifs[2] is none
   draft.work_out(2)
   expect draft.redo() and draft.what_ifs[2] is none
+}
+
+test "any plan's what-ifs say what making the switch then does" (seed: Int) {
+  var draft = Draft.new(random_plan(seed))
+  for lot in 0..draft.plan.housing.size {
+    draft.work_out(lot)
+    foretold = copy draft.what_ifs[lot] else panic("it was just worked out")
+    var plan = copy draft.plan.value
+    plan.housing[lot].is_built = not plan.housing[lot].is_built
+    draft.replace(plan)
+    expect foretold.garage_spaces == draft.study.garage_spaces()
+    expect foretold.short_groups == draft.study.short_groups()
+    expect foretold.district == draft.study.district
+  }
 }

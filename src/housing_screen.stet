@@ -2,9 +2,10 @@
 import extra/term_ui as ui
 import extra/tui { Style }
 import ./app { App }
-import ./draft { Draft, WhatIf }
+import ./draft { Draft }
 import ./form { Entry, Form }
 import ./overview_screen
+import ./what_if { WhatIf }
 import ./wording
 
 pub fn show(edit app: App) {

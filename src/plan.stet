@@ -168,5 +168,17 @@ fn Plan.unknown_reach(self) -> Reach {
 
 // Makes the lot housing, or parking again.
 pub fn Plan.toggle_built(edit self, lot: Size) {
+  claim @district == old @district and @patterns == old @patterns
+  claim @housing.size == (old @housing).size and every at, site in old @housing {
+    @housing[at]
+      == Housing { ..site, is_built: if at == lot { not site.is_built } else { site.is_built } }
+  }
+
   @housing[lot].is_built = not @housing[lot].is_built
+}
+
+pub fn Plan.switched(self, lot: Size) -> Plan {
+  var next = copy self
+  next.toggle_built(lot)
+  next
 }
