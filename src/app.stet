@@ -55,6 +55,8 @@ pub fn App.step_time(edit self, hours: Int) {
 pub fn App.change(edit self, apply: fn(edit Plan) fails Typo) { _ = @try_change(apply) }
 
 fn App.try_change(edit self, apply: fn(edit Plan) fails Typo) -> Bool {
+  claim result or @draft == old @draft
+
   var plan = copy @draft.plan.value
   apply(edit plan) catch typo {
     @notice = "Not changed: {typo.message}."

@@ -19,7 +19,16 @@ pub type Draft {
     if kept is some(what_if) { what_if.value == WhatIf.of(@plan, lot) }
   }
 
+  // Every version can be opened again.
+  claim every plan in @past { plan.is_sound() }
+  claim every plan in @future { plan.is_sound() }
+
 pub fn Draft.new(take plan: Plan) -> Draft {
+  claim succeeds == plan.is_sound()
+  claim if succeeds {
+    result.plan.value == plan and result.past.is_empty() and result.future.is_empty()
+  }
+
   study = plan.study()
   what_ifs = List<Frozen<WhatIf>?>.filled(plan.housing.size, none)
   Draft { plan: Frozen.of(plan), study: Frozen.of(study), what_ifs }
@@ -27,7 +36,17 @@ pub fn Draft.new(take plan: Plan) -> Draft {
 
 // Fails, and changes nothing, if the new plan has a flaw.
 pub fn Draft.replace(edit self, take plan: Plan) {
+  claim succeeds == plan.is_sound()
   claim if succeeds { @plan.value == plan } else { self == old self }
+
+  // The plan that's replaced is never lost.
+  claim if succeeds {
+    if plan == old @plan.value {
+      self == old self
+    } else {
+      @past == old @past + [old @plan] and @future.is_empty()
+    }
+  }
 
   if plan == @plan.value { return }
   previous = @plan
@@ -38,6 +57,13 @@ pub fn Draft.replace(edit self, take plan: Plan) {
 
 // Returns false if there's nothing to undo.
 pub fn Draft.undo(edit self) -> Bool {
+  claim result == not (old @past).is_empty()
+  claim if result {
+    @past + [@plan] == old @past and @future == old @future + [old @plan]
+  } else {
+    self == old self
+  }
+
   plan = @past.pop() else return false
   @future.push(@plan)
   @open(plan) catch flaw { panic("an earlier plan had no flaw, but now {flaw}") }
@@ -46,6 +72,13 @@ pub fn Draft.undo(edit self) -> Bool {
 
 // Returns false if there's nothing to redo.
 pub fn Draft.redo(edit self) -> Bool {
+  claim result == not (old @future).is_empty()
+  claim if result {
+    @future + [@plan] == old @future and @past == old @past + [old @plan]
+  } else {
+    self == old self
+  }
+
   plan = @future.pop() else return false
   @past.push(@plan)
   @open(plan) catch flaw { panic("an undone plan had no flaw, but now {flaw}") }

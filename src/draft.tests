@@ -59,3 +59,34 @@ test "any plan's what-ifs say what making the switch then does" (seed: Int) {
     expect foretold.district == draft.study.district
   }
 }
+
+type Step = open(seed: u8) | overbook | undo | redo
+type Steps = List<Step> where it.size <= 12
+
+test "edits, undo and redo agree with a plain list of versions" (steps: Steps) {
+  var draft = Draft.new(sample.plan()), versions: List<Plan> = [sample.plan()], at = 0
+  for step in steps {
+    match step {
+      :open(seed) => {
+        plan = random_plan(seed)
+        draft.replace(plan)
+        if plan != versions[at] {
+          at += 1
+          versions.truncate(at)
+          versions.push(plan)
+        }
+      }
+      :overbook => { expect draft.replace(with_wharf(29)) fails :overbooked(_, _) }
+      :undo => {
+        expect draft.undo() == (at > 0)
+        at = max(at - 1, 0)
+      }
+      :redo => {
+        expect draft.redo() == (at < versions.size - 1)
+        at = min(at + 1, versions.size - 1)
+      }
+    }
+
+    expect draft.plan.value == versions[at]
+  }
+}
