@@ -1,6 +1,6 @@
 // Fits one hour's cars into the lots. It parks them nearest first, and then makes room for those
 // that are left by moving others along, as a maximum flow does with augmenting paths.
-import ./bottleneck { is_in_any, is_stuck }
+import ./bottleneck { is_in_any, is_short, is_stuck }
 import ./demand { Cars }
 import ./district { District }
 import ./parking { Parking }
@@ -24,8 +24,8 @@ type Search =
   // No room can be made by moving any of these buildings' cars.
   | stuck(Group)
 
-// The arrangement is lawful and parks as many cars as any. Every unplaced car is in a shortage, and
-// no shortage can be eased.
+// The arrangement is lawful and parks as many cars as any. Every unplaced car is in just one
+// shortage, and no shortage is empty or can be eased.
 pub spec fn Fit.is_right(self, district: District, demand: [Cars]) -> Bool {
   rules.is_lawful(district, demand, @cars)
     and rules.parks_the_most(district, demand, @cars)
@@ -34,8 +34,12 @@ pub spec fn Fit.is_right(self, district: District, demand: [Cars]) -> Bool {
         any shortage in @shortages { rules.is_member(shortage.group, building) }
       }
     })
+    and rules.are_disjoint(@shortages.map(shortage => shortage.group))
+    and @shortages.sum(shortage => shortage.cars) == @cars.unplaced.sum()
     and every shortage in @shortages {
-      shortage.cars == rules.left_out(shortage.group, @cars)
+      shortage.group.size == district.buildings.size
+        and shortage.cars > 0
+        and shortage.cars == rules.left_out(shortage.group, @cars)
         and rules.is_unavoidable(district, demand, shortage.group, shortage.cars)
     }
 }
@@ -64,14 +68,19 @@ pub fn fit(district: District, demand: [Cars]) -> Fit {
 
     if not has_moved {
       proof bottleneck.stuck_is_best(district, demand, parking.cars, groups)
+      proof bottleneck.shortages_add_up(district, demand, parking.cars, groups)
       return Fit { cars: parking.cars, shortages: shortages(district, parking, groups) }
     }
   }
 }
 
-// The groups are stuck, and have each of the first `count` buildings that has an unplaced car.
+// The groups are short and stuck, and have each of the first `count` buildings that has an unplaced
+// car.
 spec fn explains(district: District, cars: Arrangement, groups: [Group], count: Int) -> Bool {
-  (every group in groups { is_stuck(district, cars.parked, group) })
+  rules.are_disjoint(groups)
+    and (every group in groups {
+      is_short(cars, group) and is_stuck(district, cars.parked, group)
+    })
     and every building, unplaced in cars.unplaced {
       if building < count and unplaced > 0 { is_in_any(groups, building) }
     }
@@ -222,6 +231,13 @@ fn merged(groups: [Group], found: Group) -> List<Group> {
     if found[at] or is_in_any(groups, at) { is_in_any(result, at) }
   }
 
+  claim if rules.are_disjoint(groups) { rules.are_disjoint(result) }
+  claim every cars: Arrangement {
+    if is_short(cars, found) and (every group in groups { is_short(cars, group) }) {
+      every group in result { is_short(cars, group) }
+    }
+  }
+
   claim every district: District {
     every cars: Arrangement {
       if is_stuck(district, cars.parked, found)
@@ -232,7 +248,21 @@ fn merged(groups: [Group], found: Group) -> List<Group> {
   }
 
   var apart = List<Group>(), joined = copy found
-  for group in groups {
+  for done, group in groups {
+    invariant every at in 0..found.size {
+      if found[at] { joined[at] }
+    }
+
+    invariant if rules.are_disjoint(groups) {
+      rules.are_disjoint(apart)
+        and (every kept in apart { not rules.overlap(kept, joined) })
+        and every later in groups[done..] {
+          (every kept in apart { not rules.overlap(kept, later) }) and every at in 0..found.size {
+            if joined[at] and later[at] { found[at] }
+          }
+        }
+    }
+
     if (any at in 0..found.size { found[at] and group[at] }) {
       joined = List.filled_by(found.size, at => joined[at] or group[at])
     } else {
@@ -246,8 +276,10 @@ fn merged(groups: [Group], found: Group) -> List<Group> {
 fn shortages(district: District, parking: Parking, groups: [Group]) -> List<Shortage> {
   proved require parking.is_sound(district)
   proved require every group in groups { is_stuck(district, parking.cars.parked, group) }
+  proved require every group in groups { is_short(parking.cars, group) }
   claim result.size == groups.size and every at, shortage in result {
     shortage.group == groups[at]
+      and shortage.cars > 0
       and shortage.cars == rules.left_out(shortage.group, parking.cars)
       and rules.is_unavoidable(district, parking.demand, shortage.group, shortage.cars)
   }
@@ -256,6 +288,10 @@ fn shortages(district: District, parking: Parking, groups: [Group]) -> List<Shor
     rules.is_unavoidable(district, parking.demand, group, rules.left_out(group, parking.cars))
   } by {
     bottleneck.stuck_is_unavoidable(district, parking.demand, parking.cars, group)
+  }
+
+  prove every group in groups { rules.left_out(group, parking.cars) > 0 } by {
+    bottleneck.short_leaves_some_out(parking.cars, group)
   }
 
   groups.map(group => Shortage { group, cars: unplaced_in(group, parking.cars) })

@@ -96,6 +96,17 @@ pub spec fn is_member(group: [Bool], building: Int) -> Bool {
   0 <= building < group.size and group[building]
 }
 
+pub spec fn overlap(first: [Bool], second: [Bool]) -> Bool {
+  any building in 0..first.size { first[building] and is_member(second, building) }
+}
+
+// No building is in two of the groups.
+pub spec fn are_disjoint(groups: [List<Bool>]) -> Bool {
+  every later in 0..groups.size {
+    every earlier in 0..later { not overlap(groups[earlier], groups[later]) }
+  }
+}
+
 pub spec fn member_unplaced(group: [Bool], cars: Arrangement, building: Int) -> Int {
   if is_member(group, building) and building < cars.unplaced.size {
     cars.unplaced[building]
