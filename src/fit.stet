@@ -1,6 +1,7 @@
 // Fits one hour's cars into the lots. It parks them nearest first, and then makes room for those
 // that are left by moving others along, as a maximum flow does with augmenting paths.
 import ./bottleneck { is_in_any, is_short, is_stuck }
+import ./bystanders
 import ./demand { Cars }
 import ./district { District }
 import ./parking { Parking }
@@ -25,7 +26,7 @@ type Search =
   | stuck(Group)
 
 // The arrangement is lawful and parks as many cars as any. Every unplaced car is in just one
-// shortage, and no shortage is empty or can be eased.
+// shortage, and no shortage is empty, can be eased or names a bystander.
 pub spec fn Fit.is_right(self, district: District, demand: [Cars]) -> Bool {
   rules.is_lawful(district, demand, @cars)
     and rules.parks_the_most(district, demand, @cars)
@@ -41,6 +42,7 @@ pub spec fn Fit.is_right(self, district: District, demand: [Cars]) -> Bool {
         and shortage.cars > 0
         and shortage.cars == rules.left_out(shortage.group, @cars)
         and rules.is_unavoidable(district, demand, shortage.group, shortage.cars)
+        and rules.has_no_bystander(district, demand, @cars, shortage.group)
     }
 }
 
@@ -55,6 +57,9 @@ pub fn fit(district: District, demand: [Cars]) -> Fit {
     for building in 0..demand.size {
       while parking.cars.unplaced[building] > 0 and not groups.any(group => group[building]) {
         invariant has_moved or explains(district, parking.cars, groups, building)
+        invariant has_moved or every b in 0..demand.size {
+          if is_in_any(groups, b) { rules.could_go_without(district, demand, parking.cars, b) }
+        }
 
         match search(district, parking, building) {
           :chain(steps) => {
@@ -119,8 +124,11 @@ fn steps_by_distance(district: District) -> List<Step> {
 // Looks breadth first for a way to make room for `start`, so that few others have to move.
 fn search(district: District, parking: Parking, start: Size) -> Search {
   proved require parking.is_sound(district)
+  proved require start < parking.demand.size and parking.cars.unplaced[start] > 0
   claim if result is :stuck(group) {
-    is_stuck(district, parking.cars.parked, group) and rules.is_member(group, start)
+    is_stuck(district, parking.cars.parked, group)
+      and rules.is_member(group, start)
+      and rules.has_no_bystander(district, parking.demand, parking.cars, group)
   }
 
   spec parked = parking.cars.parked
@@ -129,7 +137,10 @@ fn search(district: District, parking: Parking, start: Size) -> Search {
   var is_lot_tried = List.filled(district.lots.size, false)
   var queue: List<Size> = [start], next: Size = 0
   is_reached[start] = true
+  proof bystanders.first_can_trade(district, parking.demand, parking.cars, is_reached, start)
   while next < queue.size {
+    invariant bystanders.all_can_trade(district, parking.demand, parking.cars, is_reached)
+    invariant every b in queue { b < is_reached.size and is_reached[b] }
     invariant is_reached[start] and next <= queue.size
     invariant every b, reached in is_reached {
       if reached { queue.has(b) }
@@ -147,6 +158,7 @@ fn search(district: District, parking: Parking, start: Size) -> Search {
     }
 
     for lot in 0..district.lots.size {
+      invariant bystanders.all_can_trade(district, parking.demand, parking.cars, is_reached)
       invariant every at in 0..next { is_tried(district, parked, is_lot_tried, queue[at]) }
       invariant every l in 0..lot {
         if rules.may_park(district, building, l) { is_lot_tried[l] }
@@ -154,7 +166,12 @@ fn search(district: District, parking: Parking, start: Size) -> Search {
 
       if is_lot_tried[lot] or not district.buildings[building].reach.can_use(lot) { continue }
       for other in 0..district.buildings.size {
+        invariant bystanders.all_can_trade(district, parking.demand, parking.cars, is_reached)
+
         if not is_reached[other] and parking.overflow(district, other, lot) > 0 {
+          proof bystanders.neighbor_can_trade(
+            district, parking.demand, parking.cars, is_reached, building, other, lot,
+          )
           is_reached[other] = true
           displaced_by[other] = Step { building, lot }
           queue.push(other)
@@ -167,6 +184,7 @@ fn search(district: District, parking: Parking, start: Size) -> Search {
     next += 1
   }
 
+  proof bystanders.traders_are_no_bystanders(district, parking.demand, parking.cars, is_reached)
   :stuck(is_reached)
 }
 
@@ -228,7 +246,7 @@ fn merged(groups: [Group], found: Group) -> List<Group> {
   proved require every group in groups { group.size == found.size }
   claim every group in result { group.size == found.size }
   claim every at in 0..found.size {
-    if found[at] or is_in_any(groups, at) { is_in_any(result, at) }
+    is_in_any(result, at) == (found[at] or is_in_any(groups, at))
   }
 
   claim if rules.are_disjoint(groups) { rules.are_disjoint(result) }

@@ -127,6 +127,43 @@ pub spec fn is_unavoidable(district: District, demand: [Cars], group: [Bool], co
   }
 }
 
+// `other` is lawful and parks as many cars, and one of those that it leaves out is the building's.
+pub spec fn goes_without_instead(
+  district: District,
+  demand: [Cars],
+  cars: Arrangement,
+  building: Int,
+  other: Arrangement,
+) -> Bool {
+  is_lawful(district, demand, other)
+    and other.unplaced.sum() == cars.unplaced.sum()
+    and 0 <= building < other.unplaced.size
+    and other.unplaced[building] > 0
+}
+
+pub spec fn could_go_without(
+  district: District,
+  demand: [Cars],
+  cars: Arrangement,
+  building: Int,
+) -> Bool {
+  any other: Arrangement {
+    goes_without_instead(district, demand, cars, building, other)
+  }
+}
+
+// Any member could be the one to go without, so one car fewer from it would ease the shortage.
+pub spec fn has_no_bystander(
+  district: District,
+  demand: [Cars],
+  cars: Arrangement,
+  group: [Bool],
+) -> Bool {
+  every building in 0..group.size {
+    if group[building] { could_go_without(district, demand, cars, building) }
+  }
+}
+
 // No lawful arrangement leaves fewer cars unplaced.
 pub spec fn parks_the_most(district: District, demand: [Cars], cars: Arrangement) -> Bool {
   every other: Arrangement {
