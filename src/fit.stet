@@ -2,6 +2,7 @@
 // that are left by moving others along, as a maximum flow does with augmenting paths.
 import ./bottleneck { is_in_any, is_short, is_stuck }
 import ./bystanders
+import ./connected
 import ./demand { Cars }
 import ./district { District }
 import ./parking { Parking }
@@ -26,7 +27,7 @@ type Search =
   | stuck(Group)
 
 // The arrangement is lawful and parks as many cars as any. Every unplaced car is in just one
-// shortage, and no shortage is empty, can be eased or names a bystander.
+// shortage, and no shortage is empty, can be eased, names a bystander or is really two.
 pub spec fn Fit.is_right(self, district: District, demand: [Cars]) -> Bool {
   rules.is_lawful(district, demand, @cars)
     and rules.parks_the_most(district, demand, @cars)
@@ -43,6 +44,7 @@ pub spec fn Fit.is_right(self, district: District, demand: [Cars]) -> Bool {
         and shortage.cars == rules.left_out(shortage.group, @cars)
         and rules.is_unavoidable(district, demand, shortage.group, shortage.cars)
         and rules.has_no_bystander(district, demand, @cars, shortage.group)
+        and rules.is_connected(district, shortage.group)
     }
 }
 
@@ -57,6 +59,7 @@ pub fn fit(district: District, demand: [Cars]) -> Fit {
     for building in 0..demand.size {
       while parking.cars.unplaced[building] > 0 and not groups.any(group => group[building]) {
         invariant has_moved or explains(district, parking.cars, groups, building)
+        invariant every group in groups { rules.is_connected(district, group) }
         invariant has_moved or every b in 0..demand.size {
           if is_in_any(groups, b) { rules.could_go_without(district, demand, parking.cars, b) }
         }
@@ -129,6 +132,7 @@ fn search(district: District, parking: Parking, start: Size) -> Search {
     is_stuck(district, parking.cars.parked, group)
       and rules.is_member(group, start)
       and rules.has_no_bystander(district, parking.demand, parking.cars, group)
+      and rules.is_connected(district, group)
   }
 
   spec parked = parking.cars.parked
@@ -138,8 +142,9 @@ fn search(district: District, parking: Parking, start: Size) -> Search {
   var queue: List<Size> = [start], next: Size = 0
   is_reached[start] = true
   proof bystanders.first_can_trade(district, parking.demand, parking.cars, is_reached, start)
+  proof connected.one_building_is(district, is_reached, start)
   while next < queue.size {
-    invariant bystanders.all_can_trade(district, parking.demand, parking.cars, is_reached)
+    invariant belong_together(district, parking, is_reached)
     invariant every b in queue { b < is_reached.size and is_reached[b] }
     invariant is_reached[start] and next <= queue.size
     invariant every b, reached in is_reached {
@@ -158,7 +163,7 @@ fn search(district: District, parking: Parking, start: Size) -> Search {
     }
 
     for lot in 0..district.lots.size {
-      invariant bystanders.all_can_trade(district, parking.demand, parking.cars, is_reached)
+      invariant belong_together(district, parking, is_reached)
       invariant every at in 0..next { is_tried(district, parked, is_lot_tried, queue[at]) }
       invariant every l in 0..lot {
         if rules.may_park(district, building, l) { is_lot_tried[l] }
@@ -166,10 +171,13 @@ fn search(district: District, parking: Parking, start: Size) -> Search {
 
       if is_lot_tried[lot] or not district.buildings[building].reach.can_use(lot) { continue }
       for other in 0..district.buildings.size {
-        invariant bystanders.all_can_trade(district, parking.demand, parking.cars, is_reached)
+        invariant belong_together(district, parking, is_reached)
 
         if not is_reached[other] and parking.overflow(district, other, lot) > 0 {
           proof bystanders.neighbor_can_trade(
+            district, parking.demand, parking.cars, is_reached, building, other, lot,
+          )
+          proof connected.stays_with_neighbor(
             district, parking.demand, parking.cars, is_reached, building, other, lot,
           )
           is_reached[other] = true
@@ -265,6 +273,13 @@ fn merged(groups: [Group], found: Group) -> List<Group> {
     }
   }
 
+  claim every district: District {
+    if rules.is_connected(district, found)
+        and (every group in groups { rules.is_connected(district, group) }) {
+      every group in result { rules.is_connected(district, group) }
+    }
+  }
+
   var apart = List<Group>(), joined = copy found
   for done, group in groups {
     invariant every at in 0..found.size {
@@ -282,7 +297,15 @@ fn merged(groups: [Group], found: Group) -> List<Group> {
     }
 
     if (any at in 0..found.size { found[at] and group[at] }) {
+      spec before = joined
       joined = List.filled_by(found.size, at => joined[at] or group[at])
+      prove every district: District {
+        if rules.is_connected(district, before) and rules.is_connected(district, group) {
+          rules.is_connected(district, joined)
+        }
+      } by {
+        connected.stays_when_joined(district, before, group, joined)
+      }
     } else {
       apart.push(group)
     }
@@ -338,4 +361,10 @@ spec fn is_tried(
       tried and bottleneck.is_full_for(district, parked, building, lot)
     }
   }
+}
+
+// Each building that a search has reached could go without, and is linked to the others.
+spec fn belong_together(district: District, parking: Parking, is_reached: [Bool]) -> Bool {
+  bystanders.all_can_trade(district, parking.demand, parking.cars, is_reached)
+    and rules.is_connected(district, is_reached)
 }

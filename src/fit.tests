@@ -94,3 +94,26 @@ test "a building is named just when one car fewer from it would ease the shortag
       == (smaller.fewest_unplaced() < fewest)
   }
 }
+
+test "a group is all the short buildings that shared spaces link, and no others" (sketch: Sketch) {
+  district = sketch.district()
+  shortages = fit(district, sketch.cars()).shortages
+  for Shortage { group, .. } in shortages {
+    var linked = List.filled_by(4, building => group.find(true) == building)
+    for _ in 0..4 {
+      for lot in 0..3 {
+        users = List
+          .filled_by(4, building => building)
+          .filter(
+            building => district.buildings[building].reach.can_use(lot)
+              and shortages.any(shortage => shortage.group[building])
+          )
+        if sketch.shared_spaces[lot] > 0 and users.any(user => linked[user]) {
+          for user in users { linked[user] = true }
+        }
+      }
+    }
+
+    expect linked == group
+  }
+}

@@ -164,6 +164,37 @@ pub spec fn has_no_bystander(
   }
 }
 
+// Both may park in some lot that has shared spaces.
+pub spec fn compete(district: District, first: Int, second: Int) -> Bool {
+  any at, lot in district.lots {
+    lot.spaces > lot.reserved.sum()
+      and may_park(district, first, at)
+      and may_park(district, second, at)
+  }
+}
+
+// Some members of the group are in `part`, and none of them competes with a member that isn't.
+pub spec fn splits(district: District, group: [Bool], part: [Bool]) -> Bool {
+  overlap(group, part)
+    and (any b in 0..group.size { group[b] and not is_member(part, b) })
+    and every inside in 0..group.size {
+      every outside in 0..group.size {
+        if group[inside]
+            and group[outside]
+            and is_member(part, inside)
+            and not is_member(part, outside) {
+          not compete(district, inside, outside)
+        }
+      }
+    }
+}
+
+// The group isn't two shortages that have nothing to do with each other.
+pub spec fn is_connected(district: District, group: [Bool]) -> Bool {
+  opaque
+  every part: List<Bool> { not splits(district, group, part) }
+}
+
 // No lawful arrangement leaves fewer cars unplaced.
 pub spec fn parks_the_most(district: District, demand: [Cars], cars: Arrangement) -> Bool {
   every other: Arrangement {
