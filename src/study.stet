@@ -27,6 +27,26 @@ spec fn FittedHour.is_right(self, district: District, patterns: Patterns) -> Boo
   }
 }
 
+spec fn FittedHour.is_short(self, group: [Bool]) -> Bool {
+  any shortage in @fit.shortages { shortage.group == group }
+}
+
+// It has just the hours at which this group is short, in order. It's short by `cars` at `worst`,
+// and never by more.
+spec fn ShortGroup.sums_up(self, hours: [FittedHour]) -> Bool {
+  @times == hours.filter(hour => hour.is_short(@group)).map(hour => hour.time)
+    and (any hour in hours {
+      hour.time == @worst and any shortage in hour.fit.shortages {
+        shortage.group == @group and shortage.cars == @cars
+      }
+    })
+    and every hour in hours {
+      every shortage in hour.fit.shortages {
+        if shortage.group == @group { shortage.cars <= @cars }
+      }
+    }
+}
+
 pub fn FittedHour.unplaced(self) -> Int { @fit.cars.unplaced.sum() }
 
 pub fn Study.of(district: District, patterns: Patterns) -> Study {
@@ -97,9 +117,49 @@ pub fn Study.separate_needs(self) -> Int {
 
 // Each set of buildings that ever runs short together, the worst first.
 pub fn Study.short_groups(self) -> List<ShortGroup> {
+  claim every short in result { short.sums_up(@hours) }
+  claim every hour in @hours {
+    every shortage in hour.fit.shortages {
+      any short in result { short.group == shortage.group }
+    }
+  }
+
+  claim every later in 0..result.size {
+    every earlier in 0..later {
+      result[earlier].group != result[later].group and result[earlier].cars >= result[later].cars
+    }
+  }
+
+  // The harm: a garage is needed and nobody is named, or somebody is named for nothing.
+  claim result.is_empty() == every hour in @hours { hour.fit.cars.unplaced.sum() == 0 }
+
   var by_group = Map<Group, ShortGroup>()
-  for hour in @hours {
-    for shortage in hour.fit.shortages {
+  for at, hour in @hours {
+    invariant every group, short in by_group {
+      short.group == group and short.sums_up(@hours[..at])
+    }
+
+    invariant every earlier in @hours[..at] {
+      every shortage in earlier.fit.shortages { by_group.has(shortage.group) }
+    }
+
+    proof groups_differ(hour, @district, @patterns)
+    for done, shortage in hour.fit.shortages {
+      invariant every group, short in by_group {
+        short.group == group
+          and if hour.fit.shortages[..done].any(s => s.group == group) {
+            short.sums_up(@hours[..at + 1])
+          } else {
+            short.sums_up(@hours[..at])
+          }
+      }
+
+      invariant every earlier in @hours[..at] {
+        every s in earlier.fit.shortages { by_group.has(s.group) }
+      }
+
+      invariant every s in hour.fit.shortages[..done] { by_group.has(s.group) }
+
       first = ShortGroup { group: shortage.group, times: [], worst: hour.time, cars: shortage.cars }
       edit short = by_group.get_or_insert(shortage.group, first)
       short.times.push(hour.time)
@@ -108,4 +168,12 @@ pub fn Study.short_groups(self) -> List<ShortGroup> {
   }
 
   by_group.values().sorted_by(short => -short.cars)
+}
+
+// No group has two shortages in one hour.
+proof fn groups_differ(hour: FittedHour, district: District, patterns: Patterns) {
+  require hour.is_right(district, patterns)
+  claim every later, shortage in hour.fit.shortages {
+    every earlier in 0..later { hour.fit.shortages[earlier].group != shortage.group }
+  }
 }

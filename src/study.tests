@@ -1,5 +1,5 @@
 import ./district { Count, Lot, Walk }
-import ./helpers { district_of }
+import ./helpers { district_of, random_plan }
 import ./sample
 
 // An office that peaks at 280 cars and a restaurant that peaks at 120, beside one lot.
@@ -35,24 +35,52 @@ test "a group is listed once, with all of its hours and the first of its worst" 
   ]
 }
 
+test "groups are listed worst first, and a building can be in several at different hours" {
+  // The office and the restaurant share a lot, and the ten homes have none.
+  var district = district_of([100], [[100], [100], [501]])
+  district.buildings[0].size = 100_000
+  (district.buildings[1].use, district.buildings[1].size) = (:restaurant, 10_000)
+  (district.buildings[2].use, district.buildings[2].size) = (:homes, 10)
+  groups = Study.of(district, sample.patterns()).short_groups()
+  expect groups.map(short => (short.group, "{short.worst}", short.cars)) == [
+    ([true, true, false], "weekday 12:00", 227),
+    ([false, true, false], "weekend 19:00", 20),
+    ([false, false, true], "weekday 00:00", 12),
+  ]
+}
+
 test "the worst hour is the first of those that tie" {
   var district = district_of([0], [[100]])
   district.buildings[0].size = 100_000
   expect Study.of(district, sample.patterns()).worst_hour().time == weekday(10)
 }
 
-// The sample, with a garage that everyone can walk to.
-fn with_garage(spaces: Count) -> Study {
-  var district = sample.district()
-  district.lots.push(Lot { name: "Garage", spaces, reserved: List.filled(7, 0) })
+// Adds a garage that everyone can walk to.
+fn with_garage(study: Study, spaces: Count) -> Study {
+  var district = copy study.district
+  district.lots.push(Lot {
+    name: "Garage",
+    spaces,
+    reserved: List.filled(district.buildings.size, 0),
+  })
+
   for edit building in district.buildings { building.reach.walks.push(Walk { feet: 0 }) }
-  Study.of(district, sample.patterns())
+  Study.of(district, study.patterns)
 }
 
 test "a garage of the size that's named is just enough" {
-  needed = Study.of(sample.district(), sample.patterns()).garage_spaces()
+  study = Study.of(sample.district(), sample.patterns())
+  needed = study.garage_spaces()
   expect needed > 0
-  expect with_garage(needed).garage_spaces() == 0 and with_garage(needed - 1).garage_spaces() == 1
+  expect with_garage(study, needed).garage_spaces() == 0
+  expect with_garage(study, needed - 1).garage_spaces() == 1
+}
+
+test "for any plan, a garage of the size that's named is just enough" (seed: Int) {
+  study = random_plan(seed).study()
+  needed = study.garage_spaces()
+  expect with_garage(study, needed).garage_spaces() == 0
+  if needed > 0 { expect with_garage(study, needed - 1).garage_spaces() == 1 }
 }
 
 test "an empty district needs no garage" {
