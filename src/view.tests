@@ -1,5 +1,6 @@
 // A Session runs the view with no terminal.
 import ./district
+import ./helpers { random_plan }
 import ./sample
 import ./draft { Draft }
 
@@ -167,6 +168,50 @@ test "whatever keys are pressed, on a screen of any size, undo brings the first 
 
   while app.draft.undo() {}
   expect app.draft.plan.value == sample.plan()
+}
+
+// Waits for the what-ifs to fill in, and returns the screen.
+fn settled_screen(edit app: App, edit session: ui.Session) -> Text {
+  for _ in 0..app.draft.what_ifs.size {
+    _ = session.render((edit provider) => with ui.View = edit provider { show(edit app) })
+    session.advance(1ms)
+  }
+
+  session.render((edit provider) => with ui.View = edit provider { show(edit app) }).text()
+}
+
+table Edit        | keys: Str {
+  remove_building | "bx"
+  remove_lot      | "lx"
+  add_lot         | "laNew\r"
+  change_use      | "b\x1b[C\r\x1b[D"
+  add_spaces      | "l\x1b[C+\x1b[D"
+  forbid_lot      | "w\x1b[C \x1b[D"
+  raise_rate      | "p\x1b[C+\x1b[D"
+  add_homes       | "h\x1b[C\x1b[C+\x1b[D\x1b[D"
+  switch_lot      | "h "
+  next_row        | "\x1b[B"
+  undo            | "u"
+  redo            | "U"
+}
+
+type Edits = List<Edit> where it.size <= 6
+
+test "after any edits, the answers are those of the same plan just opened" (
+  seed: Int,
+  edits: Edits,
+) {
+  var app = App.new(Draft.new(random_plan(seed))), session = ui.Session.new((80, 24))
+  for change in edits {
+    session.send_keys(change.keys, uses_alt: false)
+    var fresh_session = ui.Session.new((80, 24))
+    for screen in "och".chars {
+      session.send_keys("{screen}", uses_alt: false)
+      shown = settled_screen(edit app, edit session)
+      var fresh = App { ..app, draft: Draft.new(app.draft.plan.value) }
+      expect shown == settled_screen(edit fresh, edit fresh_session)
+    }
+  }
 }
 
 test "the homes that could be built on a lot have walks of their own" {
