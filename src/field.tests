@@ -1,3 +1,4 @@
+import ./helpers { random_plan }
 import ./sample
 
 const fields: List<Field> = [
@@ -35,6 +36,48 @@ test "a field takes a new value, and the others keep theirs" {
   var plan = sample.plan()
   field.set(edit plan, if field is :use(_) { "homes" } else { "7" })
   expect fields.filter(other => other.value(plan) != other.value(sample.plan())) == [field]
+}
+
+fn all_fields(plan: Plan) -> List<Field> {
+  var all = List<Field>(), walkers = List<Walker>()
+  for at in 0..plan.district.buildings.size {
+    all.append([:building_name(at), :use(at), :size(at)])
+    walkers.push(:building(at))
+    for lot in 0..plan.housing.size { all.push(:reserved(at, lot)) }
+  }
+
+  for lot in 0..plan.housing.size {
+    all.append([:lot_name(lot), :spaces(lot), :homes(lot), :own_spaces(lot)])
+    walkers.push(:homes_on(lot))
+  }
+
+  for walker in walkers {
+    all.push(:walk_limit(walker))
+    for lot in 0..plan.housing.size { all.push(:distance(walker, lot)) }
+  }
+
+  for use in Use.all {
+    for day in Day.all {
+      all.append([:rate(use, day), :percent(use, day, 0), :percent(use, day, 23)])
+    }
+  }
+
+  all
+}
+
+test "in any plan, an edit changes only its own field" (seed: Int, choice: u16) {
+  before = random_plan(seed)
+  all = all_fields(before)
+  field = all[choice % all.size]
+  typed = if field is :use(_) { "homes" } else { "77" }
+  var plan = copy before
+  field.set(edit plan, typed)
+  expect field.value(plan).trim_suffix(".00") == typed
+  expect all.all(other => other == field or other.value(plan) == other.value(before))
+
+  // Permissions and switches aren't fields, so this shows that they were left alone too.
+  field.set(edit plan, field.value(before))
+  expect plan == before
 }
 
 test "numbers are read as people write them" {

@@ -60,3 +60,24 @@ test "a new building and a new lot change no answer, and removing them gives the
   larger.remove_lot(plan.district.lots.size)
   expect larger == plan
 }
+
+test "allowing or forbidding a lot changes that one permission" (seed: Int) {
+  before = random_plan(seed)
+  for lot in 0..before.housing.size {
+    for at in 0..before.district.buildings.size {
+      var plan = copy before
+      plan.toggle_allowed(:building(at), lot)
+      edit walk = plan.district.buildings[at].reach.walks[lot]
+      walk.is_allowed = not walk.is_allowed
+      expect plan == before
+    }
+
+    for at in 0..before.housing.size {
+      var plan = copy before
+      plan.toggle_allowed(:homes_on(at), lot)
+      edit walk = plan.housing[at].reach.walks[lot]
+      walk.is_allowed = not walk.is_allowed
+      expect plan == before
+    }
+  }
+}
