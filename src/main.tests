@@ -42,6 +42,40 @@ test "a change is saved, and is there the next time" with scenarios {
   })
 }
 
+test "a plan that was written by hand can be changed, and is saved" with scenarios {
+  on_machine(() => {
+    write_file("parking.json", json.encode(sample.plan()))
+    program = start()
+    program.type_text("{to_spaces}333\rq")
+    expect program.wait_for_exit(2s) == 0 and saved_spaces() == 333
+  })
+}
+
+test "an undo is saved too, even back to the plan that was opened" with scenarios {
+  on_machine(() => {
+    program = start()
+    program.type_text("{to_spaces}333\r")
+    expect becomes_true(2s, () => saved_spaces() == 333)
+    program.type_text("uq")
+    expect program.wait_for_exit(2s) == 0 and saved_spaces() == 280
+  })
+}
+
+test "a kill loses only the last quarter second or so, even if keys keep coming" with scenarios {
+  on_machine(() => {
+    program = start()
+    program.type_text(to_spaces)
+    for _ in 0..20 {
+      program.type_text("+")
+      _ = tasks.sleep(50ms)
+    }
+
+    // There were 20 changes, from 280 to 300, and the last six were within 300 ms.
+    program.signal(:kill)
+    expect saved_spaces() is some(spaces) and 294 <= spaces <= 300
+  })
+}
+
 test "just looking writes no file" with scenarios {
   on_machine(() => {
     program = start()
@@ -103,6 +137,26 @@ test "a full disk is reported, and the plan is saved once there's room" with sce
       2s,
       () => saved_spaces() == 333 and not screen(program).contains("NOT SAVED"),
     )
+  })
+}
+
+test "an undo after a failed save is saved, which ends the warning" with scenarios {
+  on_machine(() => {
+    program = start()
+    scenarios.main_host().edit_disk(disk => disk.free_bytes = 0)
+    press(program, "{to_spaces}333\r", "NOT SAVED")
+    press(program, "u", "Undone.")
+    scenarios.main_host().edit_disk(disk => disk.free_bytes = 1 << 30)
+    program.type_text("q")
+    expect program.wait_for_exit(2s) == 0 and saved_spaces() == 280
+  })
+}
+
+test "a file that can't be read isn't taken for a missing one" with scenarios {
+  on_machine(() => {
+    write_file("town/parking.json", json.encode(sample.plan()))
+    result = run_command("town")
+    expect result.exit_code == 1 and result.stderr.contains("can't open the plan")
   })
 }
 

@@ -1,6 +1,7 @@
 import sim
 import system { FakeDisk }
 import ./district { Count }
+import ./helpers { random_plan }
 import ./sample
 
 with Fs, Disk, FileInfo, FileControl = FakeDisk.new()
@@ -24,6 +25,23 @@ test "every part of a plan is read back" {
   plan.district.buildings[0].name = "Café \"東\""
   file.save(plan)
   expect reloaded() == plan
+}
+
+test "any plan is read back, whatever its names" (seed: Int, name: district.Name) {
+  var plan = random_plan(seed), file = PlanFile.new("plan.json")
+  for edit building in plan.district.buildings { building.name = name }
+  file.save(plan)
+  expect reloaded() == plan
+}
+
+test "another window's change is kept, even if it goes back to a version of ours" {
+  var ours = PlanFile.new("plan.json"), theirs = PlanFile.new("plan.json")
+  ours.save(with_spaces(100))
+  ours.save(with_spaces(200))
+  _ = theirs.load()
+  theirs.save(with_spaces(100))
+  expect ours.save(with_spaces(300)) fails ChangedElsewhere {}
+  expect reloaded() == with_spaces(100)
 }
 
 test "after a crash or a power cut, the file has the old plan or the new one" {

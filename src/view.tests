@@ -102,6 +102,7 @@ test "a name can have the letters that are keys" {
 
 test "Enter steps through the uses" {
   expect screen_after("b{right}\r\r").has("Bank Tower restaurant 70,000 sq ft 800 840")
+  expect screen_after("b{right}\r\r\r") == screen_after("b{right}")
 }
 
 test "the walks say which lots can be used" {
