@@ -40,6 +40,11 @@ test "neighbors move along to make room, and no more of them than need to" {
   expect cars.parked == [[2, 3, 0], [0, 2, 3], [3, 0, 0]] and cars.unplaced == [0, 0, 0]
 }
 
+test "a neighbor that has to move goes to the nearest lot with room" {
+  district = district_of([5, 9, 9, 9], [[100, 400, 200, 300], [300, far, far, far]])
+  expect fit(district, [5, 3]).cars.parked == [[2, 0, 3, 0], [3, 0, 0, 0]]
+}
+
 test "a district with no lots or no buildings can be fitted" {
   expect fit(district_of([], [[]]), [7]).cars.unplaced == [7]
   expect fit(district_of([7], []), []).cars.unplaced.is_empty()

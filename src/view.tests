@@ -59,6 +59,11 @@ test "Enter on a group shows its cars at its worst hour" {
   expect screen_after("d.\r").any(line => line.starts_with("Cars at weekend 20:00."))
 }
 
+test "Enter shows the group that's selected, and not the first" {
+  lines = screen_after("baAnnex\r{right.repeat(2)}10000\ro{down}\r")
+  expect lines.has("Group 1 is 11 short: River Lofts, Dock Grill. No room left in Depot, Wharf.")
+}
+
 test "Tab and Shift-Tab go around the screens" {
   var app = sample_app()
   _ = type_keys(edit app, "\t")
@@ -77,6 +82,13 @@ test "typing a number changes the answer, and it can be undone and redone" {
   expect screen_after("{wharf}91\ru").has("Wharf 80 30 50")
   expect screen_after("{wharf}91\ruU").has("Wharf 91 30 61")
   expect screen_after("u").has("Nothing to undo.")
+}
+
+test "a shortage of just one car is shown" {
+  lines = screen_after("{wharf}90\ro,,")
+  expect lines.has("A garage is needed: at least 1 space, for weekend 20:00.")
+  expect lines.any(line => line.ends_with("─▲─!!──"))
+  expect screen_after("{wharf}90\r{depot_housing}").has("Depot parking 30 20 500 1 71")
 }
 
 test "Esc leaves the value as it was" {
@@ -128,6 +140,17 @@ test "a pattern's rate and hours change the demand" {
   expect screen_after("{weekend_restaurants}15\rc").has("Dock Grill 120 85 35 1 · · 70 15")
   expect screen_after("{weekend_restaurants}{down.repeat(21)}50\rc")
     .has("Dock Grill 48 48 0 · · 33 15")
+}
+
+test "a walking limit or a percentage is set for the row and the column that it's typed in" {
+  var app = sample_app(), expected = sample.plan()
+  _ = type_keys(edit app, "b{down.repeat(2)}{right.repeat(4)}123\r")
+  _ = type_keys(edit app, "h{down}{right.repeat(4)}456\r")
+  _ = type_keys(edit app, "p{down.repeat(8)}{right.repeat(2)}78\r")
+  expected.district.buildings[2].reach.limit = 123
+  expected.housing[1].reach.limit = 456
+  expected.patterns.homes.weekday.percents[7] = 78
+  expect app.draft.plan.value == expected
 }
 
 test "a garage can be tried as a new lot" {

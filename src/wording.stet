@@ -5,11 +5,15 @@ import ./fit { Group }
 import ./plan { Plan }
 import ./study { Study }
 
+const no_garage = "No garage is needed: every car parks, at every hour."
+
 pub fn verdict(study: Study) -> Text {
-  needed = study.garage_spaces()
-  if needed == 0 {
-    return "No garage is needed: every car parks, at every hour."
+  claim (result == no_garage) == every hour in study.hours {
+    every cars in hour.fit.cars.unplaced { cars == 0 }
   }
+
+  needed = study.garage_spaces()
+  if needed == 0 { return no_garage }
 
   "A garage is needed: at least {needed.with_noun("space", "spaces")}, for {study.worst_hour().time}."
 }

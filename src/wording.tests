@@ -1,4 +1,5 @@
 import ./helpers { district_of }
+import ./sample
 
 fn periods_at(positions: [Size]) -> Text { periods(positions.map(at => demand.all_times()[at])) }
 
@@ -17,6 +18,20 @@ test "a walk that isn't known is named as a possible cause" {
   var district = district_of([1, 1], [[100, 100]])
   district.buildings[0].reach.walks[1].feet = none
   expect cause(district, [true]) == "No room left in P1. Some walks aren't entered yet."
+}
+
+test "an unknown walk isn't blamed if its lot is forbidden or has no spaces" {
+  var district = district_of([1, 1, 0], [[100, 100, 100]])
+  district.buildings[0].reach.walks[1] = Walk { is_allowed: false }
+  district.buildings[0].reach.walks[2] = Walk {}
+  expect cause(district, [true]) == "No room left in P1."
+}
+
+test "a what-if says which way the lot is switched, and that even one space is needed" {
+  var plan = sample.plan()
+  expect what_if(plan, 2, 0) == "If Depot becomes 30 homes, no garage is needed."
+  plan.toggle_built(2)
+  expect what_if(plan, 2, 1) == "If Depot stays parking, a garage needs at least 1 space."
 }
 
 test "a long list of names is cut short" {
