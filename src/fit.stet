@@ -59,7 +59,6 @@ pub fn fit(district: District, demand: [Cars]) -> Fit {
     for building in 0..demand.size {
       while parking.cars.unplaced[building] > 0 and not groups.any(group => group[building]) {
         invariant has_moved or explains(district, parking.cars, groups, building)
-        invariant every group in groups { rules.is_connected(district, group) }
         invariant has_moved or every b in 0..demand.size {
           if is_in_any(groups, b) { rules.could_go_without(district, demand, parking.cars, b) }
         }
@@ -82,13 +81,23 @@ pub fn fit(district: District, demand: [Cars]) -> Fit {
   }
 }
 
-// The groups are short and stuck, and have each of the first `count` buildings that has an unplaced
-// car.
+// What holds of each group that a search finds, and of two that overlap once they're joined.
+spec fn is_shortage(district: District, cars: Arrangement, group: [Bool]) -> Bool {
+  opaque
+  is_short(cars, group)
+    and is_stuck(district, cars.parked, group)
+    and rules.is_connected(district, group)
+}
+
+spec fn are_shortages(district: District, cars: Arrangement, groups: [Group]) -> Bool {
+  every group in groups { is_shortage(district, cars, group) }
+}
+
+// The groups are separate shortages, and have each of the first `count` buildings that has an
+// unplaced car.
 spec fn explains(district: District, cars: Arrangement, groups: [Group], count: Int) -> Bool {
   rules.are_disjoint(groups)
-    and (every group in groups {
-      is_short(cars, group) and is_stuck(district, cars.parked, group)
-    })
+    and are_shortages(district, cars, groups)
     and every building, unplaced in cars.unplaced {
       if building < count and unplaced > 0 { is_in_any(groups, building) }
     }
@@ -129,10 +138,10 @@ fn search(district: District, parking: Parking, start: Size) -> Search {
   proved require parking.is_sound(district)
   proved require start < parking.demand.size and parking.cars.unplaced[start] > 0
   claim if result is :stuck(group) {
-    is_stuck(district, parking.cars.parked, group)
+    is_shortage(district, parking.cars, group)
+      and group.size == district.buildings.size
       and rules.is_member(group, start)
       and rules.has_no_bystander(district, parking.demand, parking.cars, group)
-      and rules.is_connected(district, group)
   }
 
   spec parked = parking.cars.parked
@@ -258,32 +267,23 @@ fn merged(groups: [Group], found: Group) -> List<Group> {
   }
 
   claim if rules.are_disjoint(groups) { rules.are_disjoint(result) }
-  claim every cars: Arrangement {
-    if is_short(cars, found) and (every group in groups { is_short(cars, group) }) {
-      every group in result { is_short(cars, group) }
-    }
-  }
-
   claim every district: District {
     every cars: Arrangement {
-      if is_stuck(district, cars.parked, found)
-          and (every group in groups { is_stuck(district, cars.parked, group) }) {
-        every group in result { is_stuck(district, cars.parked, group) }
+      if is_shortage(district, cars, found) and are_shortages(district, cars, groups) {
+        are_shortages(district, cars, result)
       }
-    }
-  }
-
-  claim every district: District {
-    if rules.is_connected(district, found)
-        and (every group in groups { rules.is_connected(district, group) }) {
-      every group in result { rules.is_connected(district, group) }
     }
   }
 
   var apart = List<Group>(), joined = copy found
   for done, group in groups {
-    invariant every at in 0..found.size {
+    invariant joined.size == found.size and every at in 0..found.size {
       if found[at] { joined[at] }
+    }
+
+    // Each building is where it was, or in `joined`. This is spelled out to keep the search short.
+    invariant every at in 0..found.size {
+      (joined[at] or is_in_any(apart, at)) == (found[at] or is_in_any(groups[..done], at))
     }
 
     invariant if rules.are_disjoint(groups) {
@@ -296,16 +296,16 @@ fn merged(groups: [Group], found: Group) -> List<Group> {
         }
     }
 
-    if (any at in 0..found.size { found[at] and group[at] }) {
-      spec before = joined
-      joined = List.filled_by(found.size, at => joined[at] or group[at])
-      prove every district: District {
-        if rules.is_connected(district, before) and rules.is_connected(district, group) {
-          rules.is_connected(district, joined)
+    invariant every district: District {
+      every cars: Arrangement {
+        if is_shortage(district, cars, found) and are_shortages(district, cars, groups) {
+          is_shortage(district, cars, joined) and are_shortages(district, cars, apart)
         }
-      } by {
-        connected.stays_when_joined(district, before, group, joined)
       }
+    }
+
+    if (any at in 0..found.size { found[at] and group[at] }) {
+      joined = union(joined, group)
     } else {
       apart.push(group)
     }
@@ -314,10 +314,26 @@ fn merged(groups: [Group], found: Group) -> List<Group> {
   apart + [joined]
 }
 
+fn union(first: Group, second: Group) -> Group {
+  proved require first.size == second.size and rules.overlap(first, second)
+  claim result.size == first.size
+    and every at, is_in in result { is_in == (first[at] or second[at]) }
+  claim every district: District {
+    every cars: Arrangement {
+      if is_shortage(district, cars, first) and is_shortage(district, cars, second) {
+        is_shortage(district, cars, result)
+      }
+    }
+  } by {
+    connected.stays_when_joined(district, first, second, result)
+  }
+
+  List.filled_by(first.size, at => first[at] or second[at])
+}
+
 fn shortages(district: District, parking: Parking, groups: [Group]) -> List<Shortage> {
   proved require parking.is_sound(district)
-  proved require every group in groups { is_stuck(district, parking.cars.parked, group) }
-  proved require every group in groups { is_short(parking.cars, group) }
+  proved require are_shortages(district, parking.cars, groups)
   claim result.size == groups.size and every at, shortage in result {
     shortage.group == groups[at]
       and shortage.cars > 0
