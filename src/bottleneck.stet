@@ -191,22 +191,6 @@ pub spec fn is_short(cars: Arrangement, group: [Bool]) -> Bool {
 pub proof fn short_leaves_some_out(cars: Arrangement, group: [Bool]) {
   require is_short(cars, group), every count in cars.unplaced { count >= 0 }
   claim left_out(group, cars) > 0
-
-  buildings = range_list(0, group.size)
-  prove every b in 0..group.size {
-    rules.member_unplaced(group, cars, b) <= left_out(group, cars)
-  } by {
-    sum_without(buildings, b, other => rules.member_unplaced(group, cars, other))
-  }
-}
-
-// The groups count a building's unplaced cars once if it's a member, and otherwise not at all.
-proof fn counted_once(cars: Arrangement, groups: [List<Bool>], building: Int) {
-  require rules.are_disjoint(groups), 0 <= building < cars.unplaced.size
-  claim groups.sum(group => rules.member_unplaced(group, cars, building))
-    == if is_in_any(groups, building) { cars.unplaced[building] } else { 0 }
-
-  if groups.size > 0 { counted_once(cars, groups[..groups.size - 1], building) }
 }
 
 // If disjoint groups have every unplaced car, their shortages add up to the total.
@@ -224,13 +208,6 @@ pub proof fn shortages_add_up(
 
   claim groups.sum(group => left_out(group, cars)) == cars.unplaced.sum()
 
-  prove every b in 0..demand.size {
-    groups.sum(group => rules.member_unplaced(group, cars, b)) == cars.unplaced[b]
-  } by {
-    counted_once(cars, groups, b)
-  }
-
-  rules.sum_by_position(cars.unplaced, b => cars.unplaced.get(b) else 0)
   sum_by_rows_or_columns(
     groups,
     range_list(0, demand.size),

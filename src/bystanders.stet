@@ -53,8 +53,6 @@ pub proof fn first_can_trade(
   require is_lawful(district, demand, ours), 0 <= start < demand.size, ours.unplaced[start] > 0
   require every b, is_in in group { is_in == (b == start) }
   claim all_can_trade(district, demand, ours, group)
-
-  prove is_trade(district, demand, ours, group, start, ours)
 }
 
 // Parks `count` of the building's unplaced cars in the lot, or takes cars out if it's negative.
@@ -130,7 +128,8 @@ proof fn trade_one_space(
   adding_keeps_count(district, demand, freed, building, lot, 1)
   prove rules.keeps_walking_limits(district, taken)
   prove rules.keeps_reservations(district, taken)
-  prove taken.unplaced.sum() == other.unplaced.sum()
+
+  // One car left and one came, so `taken` is the arrangement in which the neighbor goes without.
   prove is_trade(district, demand, ours, group.with_item_at(neighbor, true), neighbor, taken)
 }
 

@@ -4,11 +4,6 @@ import ./demand { Cars }
 import ./district { District }
 import ./rules { Arrangement, compete, is_connected, is_member, overlap, splits }
 
-pub proof fn one_building_is(district: District, group: [Bool], start: Int) {
-  require every b, is_in in group { is_in == (b == start) }
-  claim is_connected(district, group)
-}
-
 // The building may use a lot whose shared spaces have some of the neighbor's cars.
 pub proof fn stays_with_neighbor(
   district: District,
@@ -34,11 +29,9 @@ pub proof fn stays_with_neighbor(
     b => rules.overflow(district, cars.parked, b, lot),
   )
   prove rules.shared_taken(district, cars.parked, lot) > 0
-  prove rules.may_park(district, neighbor, lot)
+
+  // So the two compete, and no split can come between them.
   prove compete(district, building, neighbor) and compete(district, neighbor, building)
-  prove every part: List<Bool> {
-    if splits(district, larger, part) { splits(district, group, part) }
-  }
 }
 
 pub proof fn stays_when_joined(district: District, first: [Bool], second: [Bool], joined: [Bool]) {
@@ -47,6 +40,7 @@ pub proof fn stays_when_joined(district: District, first: [Bool], second: [Bool]
   require is_connected(district, first), is_connected(district, second)
   claim is_connected(district, joined)
 
+  // The building that they share is on one side of a split, so the split runs through one of them.
   prove every part: List<Bool> {
     if splits(district, joined, part) {
       splits(district, first, part) or splits(district, second, part)

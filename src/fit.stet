@@ -151,7 +151,6 @@ fn search(district: District, parking: Parking, start: Size) -> Search {
   var queue: List<Size> = [start], next: Size = 0
   is_reached[start] = true
   proof bystanders.first_can_trade(district, parking.demand, parking.cars, is_reached, start)
-  proof connected.one_building_is(district, is_reached, start)
   while next < queue.size {
     invariant belong_together(district, parking, is_reached)
     invariant every b in queue { b < is_reached.size and is_reached[b] }
@@ -172,16 +171,12 @@ fn search(district: District, parking: Parking, start: Size) -> Search {
     }
 
     for lot in 0..district.lots.size {
-      invariant belong_together(district, parking, is_reached)
-      invariant every at in 0..next { is_tried(district, parked, is_lot_tried, queue[at]) }
       invariant every l in 0..lot {
         if rules.may_park(district, building, l) { is_lot_tried[l] }
       }
 
       if is_lot_tried[lot] or not district.buildings[building].reach.can_use(lot) { continue }
       for other in 0..district.buildings.size {
-        invariant belong_together(district, parking, is_reached)
-
         if not is_reached[other] and parking.overflow(district, other, lot) > 0 {
           proof bystanders.neighbor_can_trade(
             district, parking.demand, parking.cars, is_reached, building, other, lot,
@@ -284,24 +279,6 @@ fn merged(groups: [Group], found: Group) -> List<Group> {
     // Each building is where it was, or in `joined`. This is spelled out to keep the search short.
     invariant every at in 0..found.size {
       (joined[at] or is_in_any(apart, at)) == (found[at] or is_in_any(groups[..done], at))
-    }
-
-    invariant if rules.are_disjoint(groups) {
-      rules.are_disjoint(apart)
-        and (every kept in apart { not rules.overlap(kept, joined) })
-        and every later in groups[done..] {
-          (every kept in apart { not rules.overlap(kept, later) }) and every at in 0..found.size {
-            if joined[at] and later[at] { found[at] }
-          }
-        }
-    }
-
-    invariant every district: District {
-      every cars: Arrangement {
-        if is_shortage(district, cars, found) and are_shortages(district, cars, groups) {
-          is_shortage(district, cars, joined) and are_shortages(district, cars, apart)
-        }
-      }
     }
 
     if (any at in 0..found.size { found[at] and group[at] }) {

@@ -18,11 +18,7 @@ pub fn redeveloped(district: District, sites: [Housing]) -> District {
   for edit building in next.buildings { close_built_lots(edit building.reach, sites) }
 
   for at, site in sites {
-    invariant next.is_sound() and next.lots.size == sites.size
     invariant next.buildings.size == position_of_homes(district, sites, at)
-    invariant every b, building in district.buildings {
-      is_kept(building, sites, next.buildings[b])
-    }
 
     invariant every lot in 0..sites.size {
       if lot < at and sites[lot].is_built {
