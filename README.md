@@ -43,26 +43,52 @@ Move with the arrows, and type a number or press Enter to edit. `u` undoes, `?` 
 Wharf, the sample needs no garage.
 
 ## What's proved
-For any district, and each of its 48 hours:
+For any district, and each of its 48 hours (src/rules.stet):
+- A building's demand is its size × its use's rate × the hour's percent, rounded up to a whole car.
 - No lot holds more cars than it has spaces, and reserved spaces serve only their owners.
 - Cars park only in lots that their building may use, within its walking limit.
 - Each building's parked and unplaced cars add up to its demand.
-- Every unplaced car belongs to a group that's reported short, and no rearrangement within those
-  rules would leave fewer of that group's cars unplaced, or fewer cars in all.
-- The garage's size is the most cars that are unplaced in any hour.
-- The 48 fitted hours are always those of the plan as it is now, after any edit, undo or redo.
+- Every unplaced car belongs to just one group that's reported short, and no rearrangement within
+  those rules would leave fewer of that group's cars unplaced, or fewer cars in all.
+- A group is short by at least one car, and the groups' shortages add up to the unplaced cars.
+- A group names no bystander: each member goes without in some arrangement that parks as many cars.
+  Nor is it two unrelated shortages: its members are linked by lots that have shared spaces.
 
-The rules are written out in src/rules.stet. The proofs are about the fitting itself, in
-src/fit.stet, and don't rely on a check of its answer at run time.
+For both days together (src/study.stet):
+- The garage's size is the most cars that are unplaced in any hour. "No garage is needed" is the
+  verdict just when there are none.
+- The Overview's list has each group that's ever short, once, and worst first. Each has just the
+  hours at which it's short, and its largest shortage.
+
+For any plan and any edits (src/housing_rules.stet, src/plan.stet and src/draft.stet):
+- A lot that's made housing loses its spaces and reservations, and its homes are added as a building
+  with cars of its own. The spaces that are built with them serve nobody else. Every other building,
+  walk, lot and reservation is as it was.
+- Adding or removing a building or a lot keeps every other walk, reservation and housing site with
+  its owner.
+- The 48 fitted hours are always those of the plan as it is now, after any edit, undo or redo. So is
+  each what-if, which has the garage and the groups that switching just that lot would give.
+- Undo and redo step through the plan's versions without skipping one, and a refused edit changes
+  nothing.
+
+The proofs are about the code that runs, and don't rely on a check of its answer at run time. They
+cover the calls that return, so they don't rule out a hang or a panic. Apart from the verdict, they
+stop before the keys, the screens and the file.
 
 ## What's only tested
-- Turning sizes and patterns into demand, and turning a lot into housing.
-- That the fitting always finishes, and that the groups don't overlap and name no building that
-  isn't part of the shortage. Small districts are compared with a search of every arrangement.
-- Gathering the hours' groups into one list, and keeping the Housing screen's what-ifs up to date.
-- The screens, editing, undo and saving, which is tried with crashes, a full disk and two windows.
+- That the fitting always finishes, and that it prefers reserved spaces and short walks. Small
+  districts are compared with a search of every arrangement.
+- That a garage of the size that's named is just enough, if everyone can walk to it, and the total
+  of the separate needs. That total is only proved to be no less than any hour's demand.
+- Reading what's typed, and that a key edits the value that the cursor is on and no other.
+- That the screens show the proved numbers, and the sentences that describe a group. For random
+  plans, the Cars screen is added up, and the screens after some edits are compared with those of
+  the same plan just opened.
+- Saving, which is tried with kills, power cuts, a full disk and two windows.
 - Size. A downtown of 300 buildings and 60 lots is compared with a separate solver. An edit there
   takes about 0.2 seconds. With 1,000 buildings and 150 lots it took about 10 seconds.
 
+## What's checked at run time
 Numbers' ranges, and that a lot's reservations fit in it, are checked at each edit and as a file is
-opened.
+opened. The check of the reservations is proved to refuse just the plans that break it, or whose
+lists don't line up.
