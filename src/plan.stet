@@ -166,18 +166,26 @@ fn Plan.unknown_reach(self) -> Reach {
   Reach { limit: usual_walk_limit, walks: List.filled(@district.lots.size, Walk {}) }
 }
 
+// This plan is `before` with one lot switched between parking and housing.
+spec fn Plan.is_switch_of(self, before: Plan, lot: Int) -> Bool {
+  @district == before.district
+    and @patterns == before.patterns
+    and @housing.size == before.housing.size
+    and every at, site in before.housing {
+      @housing[at] == if at == lot { Housing { ..site, is_built: not site.is_built } } else { site }
+    }
+}
+
 // Makes the lot housing, or parking again.
 pub fn Plan.toggle_built(edit self, lot: Size) {
-  claim @district == old @district and @patterns == old @patterns
-  claim @housing.size == (old @housing).size and every at, site in old @housing {
-    @housing[at]
-      == Housing { ..site, is_built: if at == lot { not site.is_built } else { site.is_built } }
-  }
+  claim @is_switch_of(old self, lot)
 
   @housing[lot].is_built = not @housing[lot].is_built
 }
 
 pub fn Plan.switched(self, lot: Size) -> Plan {
+  claim result.is_switch_of(self, lot)
+
   var next = copy self
   next.toggle_built(lot)
   next
