@@ -117,6 +117,22 @@ test "a second window doesn't overwrite the first, and prints its plan instead" 
   })
 }
 
+test "a change that the second window couldn't save gives it no right to the file" with scenarios {
+  on_machine(() => {
+    (first, second) = (start(), start())
+    first.type_text("{to_spaces}333\r")
+    expect becomes_true(2s, () => saved_spaces() == 333)
+    press(second, "{to_spaces}444\r", "NOT SAVED")
+    press(second, "555\r", "535")
+
+    // The planner makes the refused change again, in the window that can save it.
+    first.type_text("444\rq")
+    expect first.wait_for_exit(2s) == 0
+    second.type_text("q")
+    expect (second.wait_for_exit(2s), saved_spaces()) == (1, 444)
+  })
+}
+
 test "of two windows that save at once, one is kept and the other is told" with scenarios {
   on_machine(() => {
     (first, second) = (start(), start())
