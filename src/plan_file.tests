@@ -44,6 +44,44 @@ test "another window's change is kept, even if it goes back to a version of ours
   expect reloaded() == with_spaces(100)
 }
 
+// There are few plans, so that the windows often arrive at the same one.
+data Turn { window: Int where 0 <= it <= 2, spaces: Count where 100 <= it <= 103, reopens: Bool }
+type Turns = List<Turn> where it.size <= 20
+
+test "a window replaces just the plan that it last opened or saved, whatever it was refused" (
+  turns: Turns,
+) {
+  var windows = List.filled_by(3, _ => PlanFile.new("plan.json"))
+  var seen = List<Plan?>.filled(3, none)
+  for Turn { window, spaces, reopens } in turns {
+    (before, plan) = (reloaded(), with_spaces(spaces))
+    if reopens {
+      windows[window] = PlanFile.new("plan.json")
+      _ = windows[window].load()
+      seen[window] = before
+    } else if before == seen[window] or before == plan {
+      windows[window].save(plan)
+      expect reloaded() == plan
+      seen[window] = plan
+    } else {
+      expect windows[window].save(plan) fails ChangedElsewhere {}
+      expect reloaded() == before
+    }
+  }
+}
+
+test "another window's change is kept, even if a full disk once stopped us from making it" {
+  var ours = PlanFile.new("plan.json"), theirs = PlanFile.new("plan.json")
+  ours.save(with_spaces(100))
+  _ = theirs.load()
+  Disk.free_bytes = 0
+  for spaces in [200, 300] { expect ours.save(with_spaces(spaces)) fails io.Error { .. } }
+  Disk.free_bytes = 1 << 30
+  theirs.save(with_spaces(200))
+  expect ours.save(with_spaces(300)) fails ChangedElsewhere {}
+  expect reloaded() == with_spaces(200)
+}
+
 test "after a crash or a power cut, the file has the old plan or the new one" {
   var first = PlanFile.new("plan.json")
   first.save(with_spaces(100))
