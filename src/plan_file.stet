@@ -6,9 +6,10 @@ import ./plan { Plan }
 
 pub type PlanFile {
   pub readonly path: Path,
-  // What the file may hold if nobody else has written it. A save that fails may still have replaced
-  // the file, so there can be more than one version.
-  own_versions: List<Frozen<List<u8>>> = [],
+  // What the file held when this window last read it or wrote it.
+  known: Frozen<List<u8>>? = none,
+  // What the last save tried to write, if it failed. It may still have replaced the file.
+  in_doubt: Frozen<List<u8>>? = none,
 }
 
 pub data ChangedElsewhere {}
@@ -23,21 +24,26 @@ pub fn PlanFile.new(take path: Path) -> PlanFile { PlanFile { path } }
 pub fn PlanFile.load(edit self) -> Draft? {
   contents = io.read(@path) catch io.Error { reason: :missing, .. } { return none }
   draft = Draft.new(json.decode_saved<Plan>(contents))
-  @own_versions = [Frozen.of(contents)]
+  @known = Frozen.of(contents)
   draft
 }
 
 // Replaces the whole file at once, unless that would overwrite someone else's changes.
 pub fn PlanFile.save(edit self, plan: Plan) {
   version = Frozen.of("{json.pretty(json.encode(plan))}\n".into_bytes())
-  if not @own_versions.any(own => own.value == version.value) { @own_versions.push(version) }
   io.update(@path, wait: 1s, contents => {
-    if contents is some(found) and not @own_versions.any(own => own.value == found) {
-      fail ChangedElsewhere {}
+    in_doubt = @in_doubt.take()
+    if contents is some(found) {
+      if found != version.value and found != @known?.value and found != in_doubt?.value {
+        fail ChangedElsewhere {}
+      }
+
+      @known = Frozen.of(copy found)
     }
 
+    @in_doubt = version
     version.value
   })
 
-  @own_versions = [version]
+  (@known, @in_doubt) = (version, none)
 }
