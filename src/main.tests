@@ -16,10 +16,16 @@ fn screen(program: HostProcess) -> Text {
   pane.frame(0).text()
 }
 
-// Types the keys, and waits for the screen to show the text.
+// Types the keys, and waits for the screen to show the text. `becomes_true` looks too seldom to
+// catch the moment when it does.
 fn press(program: HostProcess, keys: Str, expected: Str) {
   program.type_text(keys)
-  expect becomes_true(2s, () => screen(program).contains(expected))
+  for _ in 0..200 {
+    if screen(program).contains(expected) { break }
+    _ = tasks.sleep(10ms)
+  }
+
+  expect screen(program).contains(expected)
 }
 
 fn start(arguments: Str = "") -> HostProcess {
@@ -73,6 +79,17 @@ test "a kill loses only the last quarter second or so, even if keys keep coming"
     // There were 20 changes, from 280 to 300, and the last six were within 300 ms.
     program.signal(:kill)
     expect saved_spaces() is some(spaces) and 294 <= spaces <= 300
+  })
+}
+
+// On a large plan, the next what-if takes longer than the program is given to stop after a hangup.
+// Computing takes no time here, so a kill stands in for that.
+test "a lot that's shown as housing stays so if the program is stopped at once" with scenarios {
+  on_machine(() => {
+    program = start()
+    press(program, "h ", "With housing on Main St.")
+    program.signal(:kill)
+    expect screen(start()).contains("With housing on Main St.")
   })
 }
 
