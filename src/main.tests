@@ -4,6 +4,7 @@ import extra/tui
 import server/scenarios {
   HostProcess, becomes_true, read_file, run_command, start_command, write_file,
 }
+import ./helpers { Edits }
 
 // The keys that go from a new screen to the spaces of the first lot.
 const to_spaces = "l\x1b[C"
@@ -34,8 +35,10 @@ fn start(arguments: Str = "") -> HostProcess {
   program
 }
 
+fn saved_plan(name: Str = "parking.json") -> Plan? { json.try_decode<Plan>(try read_file(name)) }
+
 fn saved_spaces(name: Str = "parking.json") -> Int? {
-  plan = try json.try_decode<Plan>(try read_file(name))
+  plan = try saved_plan(name)
   plan.district.lots[0].spaces
 }
 
@@ -90,6 +93,26 @@ test "a lot that's shown as housing stays so if the program is stopped at once" 
     press(program, "h ", "With housing on Main St.")
     program.signal(:kill)
     expect screen(start()).contains("With housing on Main St.")
+  })
+}
+
+test "after any edits, the plan is in the file by the time that it's on the screen" (edits: Edits)
+    with scenarios {
+  on_machine(() => {
+    write_file("parking.json", json.encode(sample.plan()))
+    program = start()
+
+    // This is given the same keys, and has no file.
+    var twin = App.new(Draft.new(sample.plan())), session = ui.Session.new((80, 24))
+    for change in edits {
+      session.send_keys("{change.keys}o", uses_alt: false)
+      frame =
+        session.render((edit provider) => with ui.View = edit provider { view.show(edit twin) })
+      press(program, "{change.keys}o", frame.text())
+      expect saved_plan() == twin.draft.plan.value
+      session.send_keys("c")
+      press(program, "c", "Cars at")
+    }
   })
 }
 

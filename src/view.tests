@@ -1,6 +1,6 @@
 // A Session runs the view with no terminal.
 import ./district
-import ./helpers { random_plan }
+import ./helpers { Edits, random_plan }
 import ./sample
 import ./draft { Draft }
 
@@ -203,23 +203,6 @@ fn settled_screen(edit app: App, edit session: ui.Session) -> Text {
 
   session.render((edit provider) => with ui.View = edit provider { show(edit app) }).text()
 }
-
-table Edit        | keys: Str {
-  remove_building | "bx"
-  remove_lot      | "lx"
-  add_lot         | "laNew\r"
-  change_use      | "b\x1b[C\r\x1b[D"
-  add_spaces      | "l\x1b[C+\x1b[D"
-  forbid_lot      | "w\x1b[C \x1b[D"
-  raise_rate      | "p\x1b[C+\x1b[D"
-  add_homes       | "h\x1b[C\x1b[C+\x1b[D\x1b[D"
-  switch_lot      | "h "
-  next_row        | "\x1b[B"
-  undo            | "u"
-  redo            | "U"
-}
-
-type Edits = List<Edit> where it.size <= 6
 
 test "after any edits, the answers are those of the same plan just opened" (
   seed: Int,
