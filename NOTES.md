@@ -33,7 +33,7 @@
   housing at once, and a what-if switches one lot from the plan as it is.
 - An edit that's out of range, or that leaves a lot with more reservations than spaces, is refused.
 - Undo goes back as far as the start of this run.
-- The file is written within about a quarter of a second of a change, and not before the first one.
+- Each change is saved before it's shown, and no file is written before the first one.
   A file that can't be read as a plan is left alone, and the program exits with 1.
 - A file that another program has changed isn't overwritten. While saving fails, the screen says so.
   If it still fails at the end, the plan is printed as JSON, and the program exits with 1.

@@ -26,19 +26,19 @@ Options is cli.Cli { file as "FILE" }
 
 // How long the program has to finish after a signal such as SIGTERM.
 const time_to_stop = 5s
-const save_interval = 250ms
+const retry_interval = 250ms
 
 // With the mouse off, numbers can be selected and copied. No key uses Alt, so a quick key after Esc
 // is read by itself.
 const screen_options = ui.Options { uses_mouse: false, uses_alt: false }
 
-// `saved` is the plan that was last loaded or saved, or the one that a new file starts with.
-type State { app: App, file: PlanFile, saved: Frozen<Plan> }
+// `tried` is the plan that a save was last tried for, or at first the one that was opened.
+type State { app: App, file: PlanFile, tried: Frozen<Plan> }
 
 fn State.open(options: Options) -> State {
   var file = PlanFile.new(options.file?.path() else "parking.json")
   app = if file.load() is some(draft) { App.new(draft) } else { new_app(options.empty) }
-  State { saved: app.draft.plan, app, file }
+  State { tried: app.draft.plan, app, file }
 }
 
 fn new_app(is_empty: Bool) -> App {
@@ -53,16 +53,12 @@ fn new_app(is_empty: Bool) -> App {
   }
 }
 
-// A save that failed may have replaced the file, so it's made again even after an undo.
-fn State.needs_saving(self) -> Bool { @app.draft.plan != @saved or @app.save_problem is not none }
+fn State.has_changed(self) -> Bool { @app.draft.plan != @tried }
+fn State.has_failed(self) -> Bool { @app.save_problem is not none }
 
 fn State.save(edit self) {
-  @file.save(@app.draft.plan) catch e {
-    @app.save_problem = "{e}"
-    return
-  }
-
-  (@saved, @app.save_problem) = (@app.draft.plan, none)
+  (@tried, @app.save_problem) = (@app.draft.plan, none)
+  @file.save(@tried) catch e { @app.save_problem = "{e}" }
 }
 
 // Takes over the terminal, runs the view until it ends, and then puts the terminal back.
@@ -73,7 +69,10 @@ fn run_on_screen(edit state: State) -> ui.Ending {
       screen_options,
       (edit current, edit provider) => with ui.View = edit provider {
         view.show(edit current.app)
-        if current.needs_saving() and ui.every("save", save_interval) { current.save() }
+
+        // A change is saved before it's drawn. On a timer, it could wait behind a slow what-if.
+        if current.has_changed() { current.save() }
+        if current.has_failed() and ui.every("retry", retry_interval) { current.save() }
       },
     )
   })
@@ -94,8 +93,9 @@ fn main() -> u8 {
     none
   }
 
-  // The planner's work is kept however the program ended.
-  if state.needs_saving() { state.save() }
+  // The planner's work is kept however the program ended. A signal may have cut the last save
+  // short.
+  if state.has_failed() { state.save() }
   if state.app.save_problem is some(problem) {
     Console.print(json.encode(state.app.draft.plan.value))
     return io.report(1, "parking: the plan couldn't be saved, so it's printed above: {problem}")

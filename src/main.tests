@@ -70,7 +70,7 @@ test "an undo is saved too, even back to the plan that was opened" with scenario
   })
 }
 
-test "a kill loses only the last quarter second or so, even if keys keep coming" with scenarios {
+test "a kill loses nothing, even if keys keep coming" with scenarios {
   on_machine(() => {
     program = start()
     program.type_text(to_spaces)
@@ -79,9 +79,8 @@ test "a kill loses only the last quarter second or so, even if keys keep coming"
       _ = tasks.sleep(50ms)
     }
 
-    // There were 20 changes, from 280 to 300, and the last six were within 300 ms.
     program.signal(:kill)
-    expect saved_spaces() is some(spaces) and 294 <= spaces <= 300
+    expect saved_spaces() == 280 + 20
   })
 }
 
@@ -105,13 +104,14 @@ test "after any edits, the plan is in the file by the time that it's on the scre
     // This is given the same keys, and has no file.
     var twin = App.new(Draft.new(sample.plan())), session = ui.Session.new((80, 24))
     for change in edits {
-      session.send_keys("{change.keys}o", uses_alt: false)
+      // Not every edit changes the Overview, so it's the return to it that shows the keys were
+      // read.
+      press(program, "c", "Cars at")
+      session.send_keys("c{change.keys}o", uses_alt: false)
       frame =
         session.render((edit provider) => with ui.View = edit provider { view.show(edit twin) })
       press(program, "{change.keys}o", frame.text())
       expect saved_plan() == twin.draft.plan.value
-      session.send_keys("c")
-      press(program, "c", "Cars at")
     }
   })
 }
