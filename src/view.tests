@@ -250,6 +250,12 @@ test "a lot that's made housing shows on every screen, and can be made parking a
   expect screen_after("{depot_housing}  c") == screen_after("c")
 }
 
+test "a lot that's made housing isn't shown as parking that can be used" {
+  expect screen_after("{depot_housing} w").has("Dock Grill 1,500 far 1,000 far 550 ⌂ 200 ✓")
+  expect screen_after("{depot_housing} r{down}{right.repeat(3)}5\r").has("City Hall 0 10 ! 5 0")
+  expect screen_after("{depot_housing} l").has("Depot 70 0 HOUSING")
+}
+
 test "the other lots' what-ifs fill in by themselves" {
   var app = App { ..sample_app(), screen: :housing }, session = ui.Session.new((80, 24))
   for _ in 0..4 {
