@@ -29,8 +29,8 @@
   unplaced is arbitrary, but the group's total isn't.
 - The garage's size is enough only if every short group may use it and can walk to it. Groups that
   are far apart may need more, in more than one place.
-- A lot that's made housing keeps its numbers, so it can be made parking again. Several can be
-  housing at once, and a what-if switches one lot from the plan as it is.
+- A lot that's made housing keeps its numbers, so it can be made parking again, but no screen marks
+  it as usable. Several can be housing at once, and a what-if switches one lot from the plan as it is.
 - An edit that's out of range, or that leaves a lot with more reservations than spaces, is refused.
 - Undo goes back as far as the start of this run.
 - Each change is saved before it's shown, and no file is written before the first one.

@@ -3,9 +3,8 @@ import extra/term_ui as ui
 import extra/tui { Style }
 import ./app { App }
 import ./demand { Percent }
-import ./district { District, Reach }
 import ./field { Field }
-import ./plan { Plan }
+import ./plan { Plan, Walker }
 import ./sheet { Cell, Sheet }
 
 pub type Entry = editable(Field) | fixed(Text) | finding(Text)
@@ -39,14 +38,15 @@ fn cell(plan: Plan, entry: Entry) -> Cell {
   match entry {
     :fixed(text) => Cell { text, style: muted }
     :finding(text) => Cell { text, style: Style { bold: true } }
-    :editable(:distance(walker, lot)) => walk_cell(plan.reach(walker), lot)
-    :editable(:reserved(building, lot)) => reservation_cell(plan.district, building, lot)
+    :editable(:distance(walker, lot)) => walk_cell(plan, walker, lot)
+    :editable(:reserved(building, lot)) => reservation_cell(plan, building, lot)
     :editable(:percent(use, day, hour)) => percent_cell(plan.patterns.of(use, day).percents[hour])
     :editable(field) => Cell { text: field.value(plan) }
   }
 }
 
-fn walk_cell(reach: Reach, lot: Size) -> Cell {
+fn walk_cell(plan: Plan, walker: Walker, lot: Size) -> Cell {
+  reach = plan.reach(walker)
   walk = reach.walks[lot]
   feet = walk.feet?.with_commas() else "?"
   if not walk.is_allowed {
@@ -58,13 +58,17 @@ fn walk_cell(reach: Reach, lot: Size) -> Cell {
   }
 
   if not reach.can_use(lot) { return Cell { text: "{feet} far", style: muted } }
+  if plan.housing[lot].is_built { return Cell { text: "{feet}   ⌂", style: muted } }
   Cell { text: "{feet}   ✓", style: Style { color: :green } }
 }
 
-fn reservation_cell(district: District, building: Size, lot: Size) -> Cell {
-  count = district.lots[lot].reserved[building]
+fn reservation_cell(plan: Plan, building: Size, lot: Size) -> Cell {
+  count = plan.district.lots[lot].reserved[building]
   if count == 0 { return Cell { text: "0", style: muted } }
-  if district.buildings[building].reach.can_use(lot) { return Cell { text: count.with_commas() } }
+  if plan.reach(:building(building)).can_use(lot) and not plan.housing[lot].is_built {
+    return Cell { text: count.with_commas() }
+  }
+
   Cell { text: "! {count.with_commas()}", style: Style { color: :yellow } }
 }
 

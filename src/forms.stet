@@ -28,11 +28,12 @@ pub fn buildings(draft: Draft) -> Form {
 pub fn lots(draft: Draft) -> Form {
   var rows = List<List<Entry>>()
   for at, lot in draft.plan.district.lots {
+    is_built = draft.plan.housing[at].is_built
     rows.push([
       :editable(:lot_name(at)),
       :editable(:spaces(at)),
       :fixed(lot.reserved.sum().with_commas()),
-      :fixed(lot.shared_spaces().with_commas()),
+      if is_built { :finding("HOUSING") } else { :fixed(lot.shared_spaces().with_commas()) },
     ])
   }
 
@@ -47,7 +48,7 @@ pub fn lots(draft: Draft) -> Form {
 pub fn walks(draft: Draft) -> Form {
   var form = by_lot(
     draft.plan.district,
-    "Feet to each lot. ✓ can be used, far is past the limit, no isn't allowed.",
+    "Feet to each lot. ✓ can be used, far is too far, no isn't allowed, ⌂ is housing.",
     (building, lot) => :distance(:building(building), lot),
   )
 
