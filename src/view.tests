@@ -282,6 +282,11 @@ test "the cars' screen describes the group that the cursor is in" {
     .any(line => line.starts_with("Group 2 is 11 short: Annex."))
 }
 
+test "the cars' screen says which lot a column is for, even if its title is cut" {
+  names = "l\r{clear}Municipal Parking Lot 1\r{down}\r{clear}Municipal Parking Lot 2\r"
+  expect screen_after("{names}c{down}{right.repeat(6)}").has("City Hall: Municipal Parking Lot 2")
+}
+
 test "the largest numbers are shown whole, on every screen" {
   huge = "b{right}\r{right}999999999\rp{right.repeat(2)}999.99\r"
   expect screen_after("{huge}b").has("Bank Tower homes 999,999,999 homes 800 999,989,999,001")
