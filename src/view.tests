@@ -287,6 +287,25 @@ test "the cars' screen says which lot a column is for, even if its title is cut"
   expect screen_after("{names}c{down}{right.repeat(6)}").has("City Hall: Municipal Parking Lot 2")
 }
 
+test "wherever a screen has a number for a building and a lot, it names both in full" (
+  row: u8,
+  column: u8,
+  length: u8,
+) {
+  (building, lot, words) = (Int(row) % 7, Int(column) % 4, "Old ".repeat(length % 12))
+  (key, first_lot_column) = each(("c", 5), ("w", 1), ("r", 1))
+  var plan = sample.plan()
+  for at, edit other in plan.district.buildings { other.name = "{words}Bank Building {at}" }
+  for at, edit other in plan.district.lots { other.name = "{words}Parking Lot {at}" }
+  var app = App.new(Draft.new(plan))
+  keys = key + down.repeat(building) + right.repeat(first_lot_column + lot)
+
+  // The sentence about a short group has names too, so this looks at an hour that has none.
+  text = type_keys(edit app, ",,,{keys}").join(" ")
+  expect text.contains(plan.district.buildings[building].name)
+  expect text.contains(plan.district.lots[lot].name)
+}
+
 test "the largest numbers are shown whole, on every screen" {
   huge = "b{right}\r{right}999999999\rp{right.repeat(2)}999.99\r"
   expect screen_after("{huge}b").has("Bank Tower homes 999,999,999 homes 800 999,989,999,001")
