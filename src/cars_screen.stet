@@ -4,7 +4,7 @@ import extra/tui { Style }
 import ./app { App }
 import ./district { District }
 import ./fit { Shortage }
-import ./sheet { Cell, Sheet }
+import ./sheet { Cell, Cursor, Sheet }
 import ./study { FittedHour }
 import ./wording
 
@@ -13,12 +13,22 @@ const muted = Style { dim: true }
 
 pub fn show(edit app: App) {
   ui.label("Cars at {app.time}. A dot marks a lot that the building can't use.")
-  sheet.show(cars_sheet(app.draft.study.district, app.draft.study.at(app.time)), edit app.cursor())
+  cars = cars_sheet(app.draft.study.district, app.draft.study.at(app.time))
+  sheet.show(cars, edit app.cursor())
+  name_cell(cars, app.cursor())
   describe_shortage(
     app.draft.study.district,
     app.draft.study.at(app.time).fit.shortages,
     app.cursor().row,
   )
+}
+
+// The sheet cuts a long name, which may then look like another.
+fn name_cell(cars: Sheet, cursor: Cursor) {
+  Cursor { row, column } = cars.nearest(cursor.row, cursor.column)
+  name = cars.rows[row][0].text
+  text = if column == 0 { name } else { "{name}: {cars.titles[column]}" }
+  ui.text(text, style: Style { color: :cyan })
 }
 
 // Describes the group of the building in the cursor's row, or else the first group.

@@ -25,7 +25,7 @@ pub fn show(form: Form, edit app: App) -> Size? {
 
   at = grid.nearest(app.cursor().row, app.cursor().column)
   if not form.rows.is_empty() and form.rows[at.row][at.column] is :editable(field) {
-    ui.label(field.title(app.draft.plan), style: Style { color: :cyan })
+    ui.text(field.title(app.draft.plan), style: Style { color: :cyan })
     edit_keys(edit app, field)
   } else {
     ui.label("")
