@@ -196,6 +196,15 @@ test "a full disk is reported, and the plan is saved once there's room" with sce
   })
 }
 
+test "a save that still fails at the end says why, in plain words" with scenarios {
+  on_machine(() => {
+    program = start("nowhere/town.json")
+    program.type_text("{to_spaces}333\rq")
+    expect program.wait_for_exit(2s) == 1
+    expect program.terminal_output().contains(`above: "nowhere/town.json": no such file or folder`)
+  })
+}
+
 test "an undo after a failed save is saved, which ends the warning" with scenarios {
   on_machine(() => {
     program = start()
