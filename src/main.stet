@@ -5,6 +5,7 @@ import cli
 import io
 import json
 import screen_io { ScreenIo }
+import system
 import terminal
 import extra/term_ui as ui
 import ./app { App }
@@ -98,7 +99,8 @@ fn main() -> u8 {
   if state.has_failed() { state.save() }
   if state.app.save_problem is some(problem) {
     Console.print(json.encode(state.app.draft.plan.value))
-    return io.report(1, "parking: the plan couldn't be saved, so it's printed above: {problem}")
+    reason = system.unquoted_line(problem)
+    return io.report(1, "parking: the plan couldn't be saved, so it's printed above: {reason}")
   }
 
   match ending {
