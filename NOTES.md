@@ -5,7 +5,9 @@
   reservations go, and the new homes follow the pattern for homes. They may have spaces of their own.
 - **Is "a weekend" one day or two?** Taken as one typical day, so a plan has 48 hours.
 - **Does a car have to stay in one lot from hour to hour?** Taken as no. Each hour is fitted by
-  itself, so a real district, where parked cars don't move, may need somewhat more room.
+  itself, so a real district, where parked cars don't move, may need much more room.
+
+REVIEWS.md has an example of that, and more for the owner to decide.
 
 ## Rules that must always hold
 1. No lot holds more cars than it has spaces.
@@ -27,10 +29,11 @@
   moved only to make room, so the total walk isn't always the least possible.
 - A group is the buildings that compete for the same full lots. Which member's cars are shown as
   unplaced is arbitrary, but the group's total isn't.
-- The garage's size is enough only if every short group may use it and can walk to it. Groups that
-  are far apart may need more, in more than one place.
+- The garage's size is enough if every building of every short group may use it and can walk to it.
+  Buildings that are far apart may need more, in more than one place.
 - A lot that's made housing keeps its numbers, so it can be made parking again, but no screen marks
-  it as usable. Several can be housing at once, and a what-if switches one lot from the plan as it is.
+  it as usable. Several can be housing at once, and a what-if switches one lot from the plan as it
+  is.
 - An edit that's out of range, or that leaves a lot with more reservations than spaces, is refused.
 - Undo goes back as far as the start of this run.
 - Each change is saved before it's shown, and no file is written before the first one.

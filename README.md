@@ -43,6 +43,9 @@ Move with the arrows, and type a number or press Enter to edit. `u` undoes, `?` 
 Wharf, the sample needs no garage.
 
 ## What's proved
+Each hour is fitted by itself, as if parked cars could change lots on the hour. A district whose
+cars stay put may need more room than these rules find.
+
 For any district, and each of its 48 hours (src/rules.stet):
 - A building's demand is its size × its use's rate × the hour's percent, rounded up to a whole car.
 - No lot holds more cars than it has spaces, and reserved spaces serve only their owners.
@@ -55,10 +58,11 @@ For any district, and each of its 48 hours (src/rules.stet):
   Nor is it two unrelated shortages: its members are linked by lots that have shared spaces.
 
 For both days together (src/study.stet):
-- The garage's size is the most cars that are unplaced in any hour. "No garage is needed" is the
-  verdict just when there are none.
+- The garage's size is the most cars that are unplaced in any hour, so no smaller garage would do.
+  "No garage is needed" is the verdict just when there are none.
 - The Overview's list has each group that's ever short, once, and worst first. Each has just the
-  hours at which it's short, and its largest shortage.
+  hours at which it's short, and its largest shortage. A group that gains or loses a building counts
+  as another, so one building can be in several entries.
 
 For any plan and any edits (src/housing_rules.stet, src/plan.stet and src/draft.stet):
 - A lot that's made housing loses its spaces and reservations, and its homes are added as a building
@@ -72,8 +76,8 @@ For any plan and any edits (src/housing_rules.stet, src/plan.stet and src/draft.
   nothing.
 
 The proofs are about the code that runs, and don't rely on a check of its answer at run time. They
-cover the calls that return, so they don't rule out a hang or a panic. Apart from the verdict, they
-stop before the keys, the screens and the file.
+cover the calls that return, so they don't rule out a hang or a panic. Apart from the words "No
+garage is needed", they stop before the keys, the screens and the file.
 
 ## What's only tested
 - That the fitting always finishes, and that it prefers reserved spaces and short walks. Small
@@ -83,10 +87,12 @@ stop before the keys, the screens and the file.
 - Reading what's typed, and that a key edits the value that the cursor is on and no other.
 - That the screens show the proved numbers, and the sentences that describe a group. For random
   plans, the Cars screen is added up, and the screens after some edits are compared with those of
-  the same plan just opened.
-- Saving, which is tried with kills, power cuts, a full disk and two windows.
-- Size. A downtown of 300 buildings and 60 lots is compared with a separate solver. An edit there
-  takes about 0.2 seconds. With 1,000 buildings and 150 lots it took about 10 seconds.
+  the same plan just opened. The marks for walks and reservations are compared with what was fitted.
+- Saving, which is tried with kills, power cuts, a full disk and several windows, and that a change
+  is in the file by the time that it's on the screen.
+- Size. A downtown of 300 buildings and 60 lots is compared with a separate solver. An edit at
+  that size takes 0.3 to 0.8 seconds. With 1,000 buildings and 150 lots it took about 14 seconds.
+  The Housing screen does that work again for each lot, and is slow to answer keys until it's done.
 
 ## What's checked at run time
 Numbers' ranges, and that a lot's reservations fit in it, are checked at each edit and as a file is
