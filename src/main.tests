@@ -124,6 +124,27 @@ test "just looking writes no file" with scenarios {
   })
 }
 
+test "a stray x removes nothing, writes no file and leaves nothing to undo" with scenarios {
+  keys = each("Annex\r", "xyq \r", "x\x1b[C\x1b")
+  on_machine(() => {
+    program = start()
+    press(program, "b{keys}u", "Nothing to undo.")
+    for building in sample.district().buildings { expect screen(program).contains(building.name) }
+    expect read_file("parking.json") is none
+  })
+}
+
+test "a lot goes once Remove is chosen, and one undo brings all of it back" with scenarios {
+  on_machine(() => {
+    program = start()
+    press(program, "l\x1b[Fx", "Remove Wharf?")
+    press(program, "\x1b[C\r", "Removed Wharf.")
+    expect saved_plan()?.district.lots == sample.district().lots[..3]
+    press(program, "u", "Undone.")
+    expect saved_plan() == sample.plan()
+  })
+}
+
 test "an empty plan starts with no buildings" with scenarios {
   on_machine(() => { expect not screen(start("--empty")).contains("Bank Tower") })
 }
