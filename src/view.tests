@@ -5,6 +5,7 @@ import ./sample
 import ./draft { Draft }
 
 const down = "\x1b[B"
+const left = "\x1b[D"
 const right = "\x1b[C"
 const escape = "\x1b"
 const clear = "\x15"
@@ -192,6 +193,70 @@ test "whatever keys are pressed, on a screen of any size, undo brings the first 
 
   while app.draft.undo() {}
   expect app.draft.plan.value == sample.plan()
+}
+
+// The keys that lead to a removal come often, and the rest are any that a terminal has.
+type Press = buildings | lots | remove | remove_and_right | enter | down | left | escape | other(u8)
+type Presses = List<Press> where it.size <= 30
+
+fn Press.keys(self) -> List<Text> {
+  match self {
+    :buildings => ["b"]
+    :lots => ["l"]
+    :remove => ["x"]
+    :remove_and_right => ["x", right]
+    :enter => ["\r"]
+    :down => [down]
+    :left => [left]
+    :escape => [escape]
+    :other(code) if code < 95 => ["{Char(code + 32)}"]
+    :other(code) => [["\t", "\x7f", "\x1b[A", "\x1b[F", "\x1b[3~", right][code % 6]]
+  }
+}
+
+fn names_in(app: App) -> List<Text> {
+  district = app.draft.plan.district
+  district.buildings.map(building => Text(building.name)) + district.lots.map(lot => Text(lot.name))
+}
+
+fn is_chosen(frame: tui.Frame, answer: Str) -> Bool {
+  ui.highlighted_text(frame).lines().any(line => line.trim().ends_with(answer))
+}
+
+test "apart from undo and redo, a building or a lot goes just when Remove is chosen for it" (
+  presses: Presses,
+) {
+  var app = App { ..sample_app(), screen: each(:buildings, :lots) }
+  var session = ui.Session.new((80, 24))
+  var frame = session.render((edit provider) => with ui.View = edit provider { show(edit app) })
+  for key in presses.flat_map(press => press.keys()) {
+    (before, asked) = (copy app, copy frame)
+    session.send_keys(key, uses_alt: false)
+    frame = session.render((edit provider) => with ui.View = edit provider { show(edit app) })
+    if session.has_quit() and not asked.text().contains("Keep") { break }
+
+    if is_chosen(asked, "Remove") and key == "\r" {
+      (was, now) = (names_in(before), names_in(app))
+      gone = was.find_where(
+        name => now.count(other => other == name) < was.count(other => other == name)
+      )
+      expect now.size == was.size - 1
+      expect gone is some(at) and asked.text().contains("Remove {was[at]}?")
+    } else if is_chosen(asked, "Remove") or is_chosen(asked, "Keep") {
+      expect app.draft == before.draft and not session.has_quit()
+      if key == left or key == right {
+        expect is_chosen(frame, if key == left { "Keep" } else { "Remove" })
+      } else if key == "\r" or key == escape {
+        expect not frame.text().contains("Keep")
+      } else {
+        expect frame.text() == asked.text()
+        expect ui.highlighted_text(frame) == ui.highlighted_text(asked)
+      }
+    } else {
+      expect names_in(app).size >= names_in(before).size or key == "u" or key == "U"
+      expect not is_chosen(frame, "Remove")
+    }
+  }
 }
 
 // Waits for the what-ifs to fill in, and returns the screen.
