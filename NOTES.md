@@ -17,6 +17,7 @@ REVIEWS.md has an example of that, and more for the owner to decide.
 5. I'm told of a shortage only when no rearrangement within walking limits would fit those cars.
 6. The answer on the screen is for the plan as it is now, and never for an earlier one.
 7. I don't lose my plan without being told: not to a typo, a what-if, a crash or a second window.
+8. Apart from undo and redo, a building or lot goes only when I've chosen Remove for it.
 
 ## Other rules that a user would notice
 - Sizes are in square feet or homes, and distances in feet. A walk of exactly the limit is allowed.
@@ -35,6 +36,9 @@ REVIEWS.md has an example of that, and more for the owner to decide.
   it as usable. Several can be housing at once, and a what-if switches one lot from the plan as it
   is.
 - An edit that's out of range, or that leaves a lot with more reservations than spaces, is refused.
+- `x` asks first, naming the building or lot, with Keep chosen. Left and Right choose, Enter carries
+  out the choice, Esc keeps, and letters, digits and space do nothing. Keeping adds no undo step, and
+  a removal adds one.
 - Undo goes back as far as the start of this run.
 - Each change is saved before it's shown, and no file is written before the first one.
   A file that can't be read as a plan is left alone, and the program exits with 1.

@@ -31,8 +31,8 @@ Changes are saved as you make them. The sample's rates and patterns are made up,
 |-|-|-|
 | `o` | Overview | Demand through both days, and the groups that run short |
 | `c` | Cars | Where every car is at one hour. `,` and `.` change the hour, and `d` the day |
-| `b` | Buildings | Uses, sizes and walking limits. `a` adds one, and `x` removes one |
-| `l` | Lots | Spaces. `a` adds a lot, such as a garage to try, and `x` removes one |
+| `b` | Buildings | Uses, sizes and walking limits. `a` adds one, and `x` asks whether to remove one |
+| `l` | Lots | Spaces. `a` adds a lot, such as a garage to try, and `x` asks whether to remove one |
 | `w` | Walks | Feet from each building to each lot. Space allows or forbids the lot |
 | `r` | Reserved | Spaces that are kept for one building |
 | `p` | Patterns | Each use's peak rate, and its percent of that at each hour |
@@ -85,6 +85,7 @@ garage is needed", they stop before the keys, the screens and the file.
 - That a garage of the size that's named is just enough, if everyone can walk to it, and the total
   of the separate needs. That total is only proved to be no less than any hour's demand.
 - Reading what's typed, and that a key edits the value that the cursor is on and no other.
+- That a building or lot goes only when Remove is chosen for it, which is tried with random keys.
 - That the screens show the proved numbers, and the sentences that describe a group. For random
   plans, the Cars screen is added up, and the screens after some edits are compared with those of
   the same plan just opened. The marks for walks and reservations are compared with what was fitted.

@@ -20,12 +20,23 @@ pub table Screen | title: Str  | key: Char {
 
 pub data Typing { field: Field, text: Text }
 
+pub type Removable = building(Size) | lot(Size)
+
+pub table Answer | title: Str {
+  keep           | "Keep"
+  remove         | "Remove"
+}
+
+// The question that's asked before anything is removed, and the answer that's chosen so far.
+pub data Removal { target: Removable, answer: Answer = :keep }
+
 pub data App {
   draft: Draft,
   time: Time,
   screen: Screen = :overview,
   cursors: List<Cursor> = List.filled(Screen.all.size, Cursor {}),
   typing: Typing? = none,
+  removal: Removal? = none,
   is_help_open: Bool = false,
   // Why the last key did nothing, or what it did. The next key clears it.
   notice: Text = "",
@@ -102,12 +113,25 @@ pub fn App.add_lot(edit self) {
   @start_typing(:lot_name(at), "")
 }
 
-pub fn App.remove_building(edit self, at: Size) {
-  @notice = "Removed {@draft.plan.district.buildings[at].name}. Press u to undo."
-  @change((edit plan) => plan.remove_building(at))
+pub fn Removal.name(self, plan: Plan) -> Text {
+  match @target {
+    :building(at) => plan.district.buildings[at].name
+    :lot(at) => plan.district.lots[at].name
+  }
 }
 
-pub fn App.remove_lot(edit self, at: Size) {
-  @notice = "Removed {@draft.plan.district.lots[at].name}. Press u to undo."
-  @change((edit plan) => plan.remove_lot(at))
+pub fn App.ask_to_remove(edit self, target: Removable) { @removal = Removal { target } }
+
+// Carries out the answer that's chosen, and closes the question.
+pub fn App.finish_removal(edit self) {
+  claim (old @removal)?.answer == :remove or @draft == old @draft
+
+  removal = @removal.take() else return
+  if removal.answer == :keep { return }
+
+  @notice = "Removed {removal.name(@draft.plan)}. Press u to undo."
+  @change((edit plan) => match removal.target {
+    :building(at) => plan.remove_building(at)
+    :lot(at) => plan.remove_lot(at)
+  })
 }

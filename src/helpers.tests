@@ -134,8 +134,8 @@ fn random_reach(edit rng: Rng, lot_count: Size) -> Reach {
 
 // Keys that change a plan, from any screen.
 pub table Edit    | keys: Str {
-  remove_building | "bx"
-  remove_lot      | "lx"
+  remove_building | "bx\x1b[C\r"
+  remove_lot      | "lx\x1b[C\r"
   add_lot         | "laNew\r"
   change_use      | "b\x1b[C\r\x1b[D"
   add_spaces      | "l\x1b[C+\x1b[D"

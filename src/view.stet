@@ -1,7 +1,7 @@
 // What every screen shows, and the keys that they share.
 import extra/term_ui as ui
 import extra/tui { Style }
-import ./app { App, Screen }
+import ./app { Answer, App, Screen }
 import ./cars_screen
 import ./form
 import ./forms
@@ -57,6 +57,7 @@ pub fn show(edit app: App) {
   }
 
   form.typing_dialog(edit app)
+  removal_dialog(edit app)
   if app.is_help_open { help_dialog(edit app) }
 }
 
@@ -67,12 +68,16 @@ fn show_screen(edit app: App) {
     :buildings => {
       row = form.show(forms.buildings(app.draft), edit app)
       if ui.is_pressed(:char('a'), help: "add") { app.add_building() }
-      if row is some(at) and ui.is_pressed(:char('x'), help: "remove") { app.remove_building(at) }
+      if row is some(at) and ui.is_pressed(:char('x'), help: "remove") {
+        app.ask_to_remove(:building(at))
+      }
     }
     :lots => {
       row = form.show(forms.lots(app.draft), edit app)
       if ui.is_pressed(:char('a'), help: "add") { app.add_lot() }
-      if row is some(at) and ui.is_pressed(:char('x'), help: "remove") { app.remove_lot(at) }
+      if row is some(at) and ui.is_pressed(:char('x'), help: "remove") {
+        app.ask_to_remove(:lot(at))
+      }
     }
     :walks => _ = form.show(forms.walks(app.draft), edit app)
     :reserved => _ = form.show(forms.reserved(app.draft), edit app)
@@ -105,6 +110,31 @@ fn time_keys(edit app: App) {
   if ui.is_pressed(:char('.'), help: "later") { app.step_time(1) }
   if ui.is_pressed(:char('d'), help: "day") { app.step_time(24) }
   if ui.is_pressed(:char('t'), help: "tightest") { app.time = app.draft.study.tightest_time() }
+}
+
+// The answers aren't buttons, since a space in a stray word would press one.
+fn removal_dialog(edit app: App) {
+  edit removal = app.removal else return
+  var is_entered = false, is_canceled = false
+  ui.dialog("removal", "Remove", width: :fixed(64), () => {
+    // However long the name is, the answers stay in view.
+    ui.column(height: :at_most(12), () => ui.text("Remove {removal.name(app.draft.plan)}?"))
+    ui.row(
+      gap: 2,
+      () => for answer in Answer.all {
+        ui.label(" {answer.title} ", style: Style { reverse: answer == removal.answer })
+      },
+    )
+
+    ui.label("← → choose  enter confirm  esc keep", style: Style { dim: true })
+    if ui.is_pressed(:left) { removal.answer = :keep }
+    if ui.is_pressed(:right) { removal.answer = :remove }
+    is_entered = ui.is_pressed(:enter)
+    is_canceled = ui.is_pressed(:escape)
+  })
+
+  if is_entered { app.finish_removal() }
+  if is_canceled { app.removal = none }
 }
 
 fn help_dialog(edit app: App) {

@@ -9,6 +9,7 @@ const left = "\x1b[D"
 const right = "\x1b[C"
 const escape = "\x1b"
 const clear = "\x15"
+const remove = "x" + right + "\r"
 
 fn sample_app() -> App { App.new(Draft.new(sample.plan())) }
 
@@ -167,14 +168,23 @@ test "a new building can't park until it has a walk" {
 }
 
 test "removing a building or a lot keeps the others' walks and reservations" {
-  expect screen_after("bxr").has("City Hall 0 10 0 0")
-    and screen_after("bxl").has("Main St 280 0 280")
-  expect screen_after("lxw").has("Bank Tower 600 ✓ 1,100 far 1,400 far")
-  expect screen_after("lx").has("Removed Main St. Press u to undo.")
+  expect screen_after("b{remove}r").has("City Hall 0 10 0 0")
+    and screen_after("b{remove}l").has("Main St 280 0 280")
+  expect screen_after("l{remove}w").has("Bank Tower 600 ✓ 1,100 far 1,400 far")
+  expect screen_after("l{remove}").has("Removed Main St. Press u to undo.")
+}
+
+test "the question names what's under the cursor, and shows its answers however long that is" {
+  expect screen_after("b{down}x").any(line => line.contains("Remove City Hall?"))
+  lines = screen_after("l\r{" Annex".repeat(400)}\rx")
+  expect lines.any(line => line.contains("Remove Main St Annex"))
+  expect lines.any(line => line.contains("Keep Remove"))
 }
 
 test "every screen works with no buildings, no lots or neither" {
-  keys = each("bxxxxxxxx", "lxxxxx", "bxxxxxxxxlxxxxx") + "{each(Screen.all).key}{down}{right}+\r"
+  (no_buildings, no_lots) = ("b{remove.repeat(7)}x", "l{remove.repeat(4)}x")
+  emptied = each(no_buildings, no_lots, no_buildings + no_lots)
+  keys = emptied + "{each(Screen.all).key}{down}{right}+\r"
   expect screen_after(keys)[1].contains("garage is needed")
 }
 
@@ -290,7 +300,7 @@ test "the homes that could be built on a lot have walks of their own" {
   expect screen_after("w").has("Homes on Depot 950 far 500 ✓ on site 400 ✓")
   expect screen_after("w{down.repeat(9)}{right}300\r")
     .has("Homes on Depot 300 ✓ 500 ✓ on site 400 ✓")
-  expect screen_after("lxaNew\rw").has("Homes on Depot 500 ✓ on site 400 ✓ ?")
+  expect screen_after("l{remove}aNew\rw").has("Homes on Depot 500 ✓ on site 400 ✓ ?")
 }
 
 const depot_housing = "h" + down.repeat(2)
