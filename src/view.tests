@@ -341,6 +341,56 @@ test "the other lots' what-ifs fill in by themselves" {
   expect app.draft.what_ifs.all(what_if => what_if is not none)
 }
 
+// The Wharf has enough spaces for the sample, and there's a new office with no walks.
+const with_annex = wharf + "91\rbaAnnex\r" + right.repeat(2) + "10000\r"
+
+test "with walks missing, a garage only may be needed" {
+  expect screen_after(with_annex)[1]
+    == "A garage may be needed: 28 short at weekday 10:00. Walks not entered: 4."
+}
+
+test "each what-if counts its own missing walks, and marks the figures that rest on them" {
+  var app = sample_app(), session = ui.Session.new((80, 24))
+  session.send_keys("{with_annex}h", uses_alt: false)
+  lines = settled_screen(edit app, edit session).lines().map(line => line.words().list().join(" "))
+  expect lines[5..9] == [
+    "Main St parking 120 80 500 28? 265?",
+    "Elm St parking 80 50 500 28? 158?",
+    "Depot parking 30 20 500 28? 86?",
+    "Wharf parking 40 25 500 28? 112?",
+  ]
+
+  expect lines.join(" ").contains(
+    "If Main St becomes 120 homes, a garage may be needed: 265 short. Walks not entered: 3."
+  )
+  expect screen_after("{with_annex}h ")
+    .join(" ")
+    .contains("If Main St stays parking, a garage may be needed: 28 short. Walks not entered: 4.")
+}
+
+test "a walk that's too far or forbidden isn't missing" {
+  too_far = "{with_annex}w{down.repeat(7)}{right}601\r"
+  forbidden = too_far + "{right} ".repeat(3)
+  expect screen_after(too_far)[1].ends_with("Walks not entered: 3.")
+  expect screen_after(forbidden)[1] == "A garage is needed: at least 28 spaces, for weekday 10:00."
+  expect screen_after("{forbidden}{left.repeat(3)}100\r")[1] == no_garage
+}
+
+test "a blank walk is missing only from a building that runs short, to a lot that has spaces" {
+  garage = "laGarage\r{right}200\r"
+  expect screen_after("laGarage\r")[1]
+    == "A garage is needed: at least 11 spaces, for weekend 20:00."
+  expect screen_after(garage)[1]
+    == "A garage may be needed: 11 short at weekend 20:00. Walks not entered: 3."
+  expect screen_after("{garage}w{down.repeat(6)}{right.repeat(5)}100\r")[1] == no_garage
+}
+
+test "a verdict with large numbers still ends with its missing walks" {
+  expect screen_after("{with_annex}{left}\r{right}999999999\r")
+    .join(" ")
+    .contains("A garage may be needed: 1,199,999,999 short at weekday 00:00. Walks not entered: 4.")
+}
+
 test "? lists the keys, and Esc closes the list" {
   expect screen_after("?").any(line => line.contains("undo or redo"))
   expect screen_after("?{escape}") == screen_after("")
