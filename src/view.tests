@@ -1,6 +1,7 @@
 // A Session runs the view with no terminal.
 import ./district
 import ./helpers { Edits, random_plan }
+import ./plan { Plan }
 import ./sample
 import ./draft { Draft }
 
@@ -389,6 +390,80 @@ test "a verdict with large numbers still ends with its missing walks" {
   expect screen_after("{with_annex}{left}\r{right}999999999\r")
     .join(" ")
     .contains("A garage may be needed: 1,199,999,999 short at weekday 00:00. Walks not entered: 4.")
+}
+
+// Every blank walk is made as short as it could be.
+fn with_blanks_filled(take plan: Plan) -> Plan {
+  for edit building in plan.district.buildings {
+    for edit walk in building.reach.walks { walk.feet = walk.feet else 0 }
+  }
+
+  for edit site in plan.housing {
+    for edit walk in site.reach.walks { walk.feet = walk.feet else 0 }
+  }
+
+  plan
+}
+
+// The verdict, and a lot's what-if and its two figures, each with the plan that it's about.
+fn findings(plan: Plan, lot: Size) -> List<(Text, Plan)> {
+  var app = App.new(Draft.new(plan))
+  lines = type_keys(edit app, "h{down.repeat(lot)}", size: (200, 40))
+  var found: List<(Text, Plan)> = [(lines[1], plan)]
+  if lot >= plan.housing.size { return found }
+
+  sentence = lines.first_where(line => line.starts_with("If P{lot} ")) else panic("no what-if")
+  row = lines.first_where(line => line.starts_with("P{lot} ")) else panic("no row")
+  found.push((sentence, plan.switched(lot)))
+  for (column, is_built) in [(5, false), (6, true)] {
+    var other = copy plan
+    other.housing[lot].is_built = is_built
+    found.push((Text(row.words().list()[column]), other))
+  }
+
+  found
+}
+
+type LotIndex = Int where 0 <= it <= 3
+
+test "no distances for the blank walks would shrink a garage that's shown as sure" (
+  seed: Int,
+  lot: LotIndex,
+) {
+  for (text, plan) in findings(random_plan(seed), lot) {
+    if not text.contains("may") and not text.ends_with("?") {
+      expect with_blanks_filled(plan).study().garage_spaces() == plan.study().garage_spaces()
+    }
+  }
+}
+
+// A slow model, which counts in the plan as it was entered and not in the district that's fitted.
+fn count_missing_walks(plan: Plan) -> Int {
+  reaches = plan.district.buildings.map(building => building.reach)
+    + plan.housing.filter(site => site.is_built).map(site => site.reach)
+  var missing = Set<(Int, Int)>()
+  for short in plan.study().short_groups() {
+    for member, reach in reaches {
+      for lot, walk in reach.walks {
+        has_parking = not plan.housing[lot].is_built and plan.district.lots[lot].spaces > 0
+        if short.group[member] and walk.is_allowed and walk.feet is none and has_parking {
+          _ = missing.add((member, lot))
+        }
+      }
+    }
+  }
+
+  missing.size
+}
+
+test "each finding is in doubt just when its own plan has walks missing, and counts them" (
+  seed: Int,
+  lot: LotIndex,
+) {
+  for (text, plan) in findings(random_plan(seed), lot) {
+    count = count_missing_walks(plan)
+    expect (text.ends_with("?") or text.ends_with("Walks not entered: {count}.")) == (count > 0)
+  }
 }
 
 test "? lists the keys, and Esc closes the list" {
