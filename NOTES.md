@@ -18,6 +18,8 @@ REVIEWS.md has an example of that, and more for the owner to decide.
 6. The answer on the screen is for the plan as it is now, and never for an earlier one.
 7. I don't lose my plan without being told: not to a typo, a what-if, a crash or a second window.
 8. Apart from undo and redo, a building or lot goes only when I've chosen Remove for it.
+9. When I'm told that a garage is needed, with no "may" or `?`, no distances that I could enter for
+   the blank walks would make it smaller.
 
 ## Other rules that a user would notice
 - Sizes are in square feet or homes, and distances in feet. A walk of exactly the limit is allowed.
@@ -25,6 +27,10 @@ REVIEWS.md has an example of that, and more for the owner to decide.
   a whole car for each building.
 - Sizes, distances and spaces go up to 999,999,999, rates to 999.99 and percentages to 100.
 - A walk that hasn't been entered can't be used, and a shortage that it touches says so.
+- A walk is missing when it's allowed but not entered, starts from a member of a group that's short
+  at any hour, and goes to a lot that's parking and has spaces. While any is, the verdict says that a
+  garage "may be needed" and counts each once. A what-if does the same for its own switched plan, and
+  each figure in Housing's table that rests on missing walks ends in `?`.
 - A reservation holds at all hours, even if its owner can't use the lot.
 - Owners fill their reserved spaces first, and shorter walks get shared spaces first. Cars are then
   moved only to make room, so the total walk isn't always the least possible.

@@ -50,6 +50,16 @@ pub fn Reach.can_use(self, lot: Size) -> Bool {
 // The spaces that aren't reserved.
 pub fn Lot.shared_spaces(self) -> Int { @spaces - @reserved.sum() }
 
+// How many of the building's walks are allowed but not entered, and go to a lot that has spaces.
+pub fn District.blank_walks(self, building: Size) -> Int {
+  var count = 0
+  for lot, walk in @buildings[building].reach.walks {
+    if walk.is_allowed and walk.feet is none and @lots[lot].spaces > 0 { count += 1 }
+  }
+
+  count
+}
+
 pub spec fn District.is_sound(self) -> Bool {
   (every building in @buildings { building.reach.walks.size == @lots.size })
     and every lot in @lots {

@@ -29,10 +29,10 @@ pub fn show(edit app: App) {
 
 fn housing_form(draft: Draft) -> Form {
   var rows = List<List<Entry>>()
+  now = garage(draft.study.garage_spaces(), draft.study.missing_walks())
   for lot, site in draft.plan.housing {
-    now = garage(draft.study.garage_spaces())
     switched = if draft.what_ifs[lot] is some(what_if) {
-      garage(what_if.garage_spaces)
+      garage(what_if.garage_spaces, what_if.missing_walks)
     } else {
       "…"
     }
@@ -55,13 +55,15 @@ fn housing_form(draft: Draft) -> Form {
   }
 }
 
-fn garage(spaces: Int) -> Text {
-  if spaces == 0 { "none" } else { spaces.with_commas() }
+fn garage(spaces: Int, missing_walks: Int) -> Text {
+  if spaces == 0 { return "none" }
+  if missing_walks > 0 { "{spaces.with_commas()}?" } else { spaces.with_commas() }
 }
 
 fn show_what_if(draft: Draft, lot: Size, what_if: WhatIf) {
   ui.separator()
-  ui.text(wording.what_if(draft.plan, lot, what_if.garage_spaces), style: Style { bold: true })
+  sentence = wording.what_if(draft.plan, lot, what_if.garage_spaces, what_if.missing_walks)
+  ui.text(sentence, style: Style { bold: true })
   [worst, ..] = what_if.short_groups else return
   overview_screen.show_group(what_if.district, worst)
   if what_if.short_groups.size > 1 {

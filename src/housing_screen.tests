@@ -10,7 +10,8 @@ test "each lot's two columns have the garage with it as parking and as housing" 
       var other = copy plan
       other.housing[lot].is_built = is_built
       column = form.titles.find(title) else panic("there's no column {title}")
-      expect row[column] == :finding(garage(other.study().garage_spaces()))
+      study = other.study()
+      expect row[column] == :finding(garage(study.garage_spaces(), study.missing_walks()))
     }
   }
 }

@@ -103,6 +103,22 @@ pub fn Study.garage_spaces(self) -> Int {
   @worst_hour().unplaced()
 }
 
+// The blank walks of the buildings that ever run short. Entering one might make the garage smaller.
+// A lot that's housing has none, since only its own homes are allowed there.
+pub fn Study.missing_walks(self) -> Int {
+  var count = 0
+  for building in 0..@district.buildings.size {
+    blank = @district.blank_walks(building)
+    if blank > 0 and @is_ever_short(building) { count += blank }
+  }
+
+  count
+}
+
+fn Study.is_ever_short(self, building: Size) -> Bool {
+  @hours.any(hour => hour.fit.shortages.any(shortage => shortage.group[building]))
+}
+
 // The spaces that it would take to give each building parking for its own peak.
 pub fn Study.separate_needs(self) -> Int {
   // Sharing never looks worse than not sharing.

@@ -33,7 +33,7 @@ pub fn show(edit app: App) {
 
   tabs(edit app)
   color: tui.Color = if app.draft.study.garage_spaces() == 0 { :green } else { :red }
-  ui.label(wording.verdict(app.draft.study), style: Style { color, bold: true })
+  ui.text(wording.verdict(app.draft.study), style: Style { color, bold: true })
   if wording.built_lots(app.draft.plan) is some(built) {
     ui.label(built, style: Style { color: :magenta })
   }

@@ -3,7 +3,12 @@ import ./district { District }
 import ./plan { Plan }
 import ./study { ShortGroup }
 
-pub data WhatIf { district: District, garage_spaces: Int, short_groups: List<ShortGroup> }
+pub data WhatIf {
+  district: District,
+  garage_spaces: Int,
+  missing_walks: Int,
+  short_groups: List<ShortGroup>,
+}
 
 pub fn WhatIf.of(plan: Plan, lot: Size) -> WhatIf {
   proved require plan.is_sound() and lot < plan.housing.size
@@ -12,6 +17,7 @@ pub fn WhatIf.of(plan: Plan, lot: Size) -> WhatIf {
   claim plan.switched(lot).study() returns study
     and result.district == study.district
     and result.garage_spaces == study.garage_spaces()
+    and result.missing_walks == study.missing_walks()
     and result.short_groups == study.short_groups()
 
   study = plan.switched(lot).study() catch flaw {
@@ -21,6 +27,7 @@ pub fn WhatIf.of(plan: Plan, lot: Size) -> WhatIf {
   WhatIf {
     district: study.district,
     garage_spaces: study.garage_spaces(),
+    missing_walks: study.missing_walks(),
     short_groups: study.short_groups(),
   }
 }

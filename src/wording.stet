@@ -1,6 +1,6 @@
 // A study's findings, as sentences.
 import ./demand { Day, Time }
-import ./district { District, Walk }
+import ./district { District }
 import ./fit { Group }
 import ./plan { Plan }
 import ./study { Study }
@@ -15,8 +15,15 @@ pub fn verdict(study: Study) -> Text {
   needed = study.garage_spaces()
   if needed == 0 { return no_garage }
 
-  "A garage is needed: at least {needed.with_noun("space", "spaces")}, for {study.worst_hour().time}."
+  (time, missing) = (study.worst_hour().time, study.missing_walks())
+  if missing > 0 {
+    return "A garage may be needed: {needed.with_commas()} short at {time}. {not_entered(missing)}"
+  }
+
+  "A garage is needed: at least {needed.with_noun("space", "spaces")}, for {time}."
 }
+
+fn not_entered(walks: Int) -> Text { "Walks not entered: {walks.with_commas()}." }
 
 pub fn sharing(study: Study) -> Text {
   busiest = study.busiest_hour()
@@ -56,24 +63,23 @@ pub fn members(district: District, group: Group) -> Text {
 
 // Why the group is short.
 pub fn cause(district: District, group: Group) -> Text {
-  var names = List<Text>(), has_unknown_walk = false
+  var names = List<Text>()
   for at, lot in district.lots {
     if lot.spaces == 0 { continue }
     var is_in_reach = false
     for position, building in district.buildings {
-      if not group[position] { continue }
-      if building.reach.can_use(at) { is_in_reach = true }
-      if building.reach.walks[at] is Walk { feet: none, is_allowed: true } {
-        has_unknown_walk = true
-      }
+      if group[position] and building.reach.can_use(at) { is_in_reach = true }
     }
 
     if is_in_reach { names.push(lot.name) }
   }
 
   full = if names.is_empty() { "No lot is in reach." } else { "No room left in {listed(names)}." }
+  for at, is_member in group {
+    if is_member and district.blank_walks(at) > 0 { return "{full} Some walks aren't entered yet." }
+  }
 
-  if has_unknown_walk { "{full} Some walks aren't entered yet." } else { full }
+  full
 }
 
 // A reminder that the answer isn't for the district as it stands today.
@@ -86,7 +92,7 @@ pub fn built_lots(plan: Plan) -> Text? {
   if names.is_empty() { none } else { "With housing on {listed(names)}." }
 }
 
-pub fn what_if(plan: Plan, lot: Size, garage_spaces: Int) -> Text {
+pub fn what_if(plan: Plan, lot: Size, garage_spaces: Int, missing_walks: Int) -> Text {
   site = plan.housing[lot]
   change = if site.is_built {
     "stays parking"
@@ -95,12 +101,14 @@ pub fn what_if(plan: Plan, lot: Size, garage_spaces: Int) -> Text {
   }
 
   need = if garage_spaces == 0 {
-    "no garage is needed"
+    "no garage is needed."
+  } else if missing_walks > 0 {
+    "a garage may be needed: {garage_spaces.with_commas()} short. {not_entered(missing_walks)}"
   } else {
-    "a garage needs at least {garage_spaces.with_noun("space", "spaces")}"
+    "a garage needs at least {garage_spaces.with_noun("space", "spaces")}."
   }
 
-  "If {plan.district.lots[lot].name} {change}, {need}."
+  "If {plan.district.lots[lot].name} {change}, {need}"
 }
 
 // A long list would push the rest off the screen. The Cars screen marks every member of a group.

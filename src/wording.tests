@@ -1,3 +1,4 @@
+import ./district { Walk }
 import ./helpers { district_of }
 import ./sample
 
@@ -29,9 +30,9 @@ test "an unknown walk isn't blamed if its lot is forbidden or has no spaces" {
 
 test "a what-if says which way the lot is switched, and that even one space is needed" {
   var plan = sample.plan()
-  expect what_if(plan, 2, 0) == "If Depot becomes 30 homes, no garage is needed."
+  expect what_if(plan, 2, 0, 0) == "If Depot becomes 30 homes, no garage is needed."
   plan.toggle_built(2)
-  expect what_if(plan, 2, 1) == "If Depot stays parking, a garage needs at least 1 space."
+  expect what_if(plan, 2, 1, 0) == "If Depot stays parking, a garage needs at least 1 space."
 }
 
 test "a long list of names is cut short" {
