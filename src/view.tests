@@ -1,6 +1,7 @@
 // A Session runs the view with no terminal.
 import ./district
-import ./helpers { Edits, random_plan }
+import ./helpers { Edits, district_of, random_plan }
+import ./housing { Housing }
 import ./plan { Plan }
 import ./sample
 import ./draft { Draft }
@@ -522,4 +523,43 @@ test "any name that a file can hold is drawn, on every screen" (
   plan.district.lots[3].name = "{name}東京\u{301}\x1b[2J\n".repeat(3)
   var app = App { ..App.new(Draft.new(plan)), screen }
   expect type_keys(edit app, "").size == 24
+}
+
+// Eight offices that share eight lots, all with long names.
+fn riverside() -> Plan {
+  var district = district_of(List.filled(8, 20), List.filled(8, List.filled(8, 100)))
+  for at, edit building in district.buildings {
+    building.name = "Riverside Professional Building No{at + 1}"
+    (building.size, building.reach.limit) = (10_000, 600)
+  }
+
+  for at, edit lot in district.lots { lot.name = "Municipal Surface Parking Lot No. {at + 1}" }
+  site = Housing { homes: 10, reach: district.buildings[0].reach }
+  Plan { district, patterns: sample.patterns(), housing: List.filled(8, site) }
+}
+
+// How many names the list between the two texts stands for. Each name has `word` once.
+fn count_listed(text: Str, start: Str, end: Str, word: Str) -> Int {
+  list = (text.cut_text(start).1 else panic("no {start}")).cut_text(end).0
+  more = list.cut_text(" and ").1 else return list.count(word)
+  list.count(word) + (more.trim_suffix(" more").to_int() else panic("no number in {more}"))
+}
+
+test "a group of long names shows when it's short, and says how many names are left out" {
+  // The what-if's group has the new homes too, and the site counts as a lot only if it has spaces.
+  (key, shortage, members, lots) =
+    each(("o", "64 short at weekday 10:00", 8, 8), ("h", "92 short at weekday 15:00", 9, 7))
+  var app = App.new(Draft.new(riverside()))
+  lines = type_keys(edit app, key)
+  expect lines.any(line => line.starts_with(shortage))
+  expect lines.any(line => line.contains("Short on weekday 08:00–17:00."))
+  expect count_listed(lines.join(" "), shortage, " No room", "Riverside") == members
+  expect count_listed(lines.join(" "), "No room", ". Short on", "Municipal") == lots
+}
+
+test "a lot's long name is cut to keep all of Housing's columns, and is whole in its what-if" {
+  lines = screen_after("l\r{clear}Church Street Lot\rh")
+  expect lines.has("Lot Now Homes Own spaces Walk limit If parking If housing")
+  expect lines.has("Church Street … parking 120 80 500 11 250")
+  expect lines.any(line => line.starts_with("If Church Street Lot becomes 120 homes"))
 }
