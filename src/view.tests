@@ -1,9 +1,11 @@
 // A Session runs the view with no terminal.
+import ./demand { Day }
 import ./district
 import ./helpers { Edits, district_of, random_plan }
 import ./housing { Housing }
 import ./plan { Plan }
 import ./sample
+import ./study { ShortGroup }
 import ./draft { Draft }
 
 const down = "\x1b[B"
@@ -562,4 +564,123 @@ test "a lot's long name is cut to keep all of Housing's columns, and is whole in
   expect lines.has("Lot Now Homes Own spaces Walk limit If parking If housing")
   expect lines.has("Church Street … parking 120 80 500 11 250")
   expect lines.any(line => line.starts_with("If Church Street Lot becomes 120 homes"))
+}
+
+table Lettering | piece: Str {
+  words         | "Old Mill "
+  unbroken      | "Riverside"
+  wide          | "東京e\u{301}"
+  control       | "a\tb\n\x1b"
+}
+
+type Few = Int where 0 <= it <= 7
+
+// All that takes room on a screen, besides the plan that it starts from.
+data Crowding {
+  lettering: Lettering,
+  building_length: u8,
+  lot_length: u8,
+  has_large_numbers: Bool,
+  is_short_every_other_hour: Bool,
+  has_failed_to_save: Bool,
+  extra_size: (Few, Few)?,
+  cursor: (Few, Few),
+}
+
+fn Crowding.app(self, seed: Int, screen: Screen) -> App {
+  var plan = random_plan(seed)
+  for at, edit building in plan.district.buildings {
+    building.name = "B{at}{@lettering.piece.repeat(@building_length)}"
+    if @has_large_numbers { building.size *= 40_000 }
+  }
+
+  for at, edit lot in plan.district.lots {
+    lot.name = "P{at}{@lettering.piece.repeat(@lot_length)}"
+    if @has_large_numbers { plan.housing[at].homes = 999_999 }
+  }
+
+  for use in district.Use.all {
+    for day in Day.all {
+      for hour, edit percent in plan.patterns.of(use, day).percents {
+        if @is_short_every_other_hour { percent = hour % 2 * 100 }
+      }
+    }
+  }
+
+  var app = App { ..App.new(Draft.new(plan)), screen }
+  if @has_failed_to_save { app.save_problem = "another program has changed the file" }
+  app
+}
+
+// Moves the cursor, and returns the screen without its spaces, line breaks and scrollbar, so that a
+// sentence is found wherever it's wrapped.
+fn Crowding.screen(self, edit app: App) -> Text {
+  (columns, rows) = @extra_size else (0, 0)
+  keys = down.repeat(@cursor.0) + right.repeat(@cursor.1)
+  squeezed(type_keys(edit app, keys, size: (80 + 5 * columns, 24 + rows)).join(""))
+}
+
+fn squeezed(text: Str) -> Text { text.replace(" ", "").replace("┃", "") }
+
+fn expect_group(screen: Str, district: district.District, short: ShortGroup) {
+  has_blanks = wording.cause(district, short.group).ends_with("Some walks aren't entered yet.")
+  warning = if has_blanks { "Some walks aren't entered yet." } else { "" }
+  expect screen.contains(squeezed("{short.cars.with_commas()} short at {short.worst}:"))
+  expect screen.contains(squeezed("{warning} Short on {wording.periods(short.times)}."))
+}
+
+test "whatever the names, the selected group shows how short it is, and when" (
+  seed: Int,
+  crowding: Crowding,
+) {
+  var app = crowding.app(seed, :overview)
+  screen = crowding.screen(edit app)
+  expect screen.contains(squeezed(wording.verdict(app.draft.study)))
+  if app.draft.study.short_groups().get(app.cursor().row) is some(short) {
+    expect_group(screen, app.draft.study.district, short)
+  }
+}
+
+test "whatever the names, a what-if shows how short it is, and when, below a whole table" (
+  seed: Int,
+  crowding: Crowding,
+) {
+  var app = crowding.app(seed, :housing)
+  screen = crowding.screen(edit app)
+  lot = app.cursor().row
+  if lot >= app.draft.plan.housing.size { return }
+
+  study = app.draft.plan.switched(lot).study()
+  if study.short_groups().first() is some(short) { expect_group(screen, study.district, short) }
+  if study.missing_walks() > 0 {
+    garage = study.garage_spaces().with_commas()
+    expect screen.contains(squeezed("{garage} short. Walks not entered: {study.missing_walks()}."))
+  }
+
+  if not crowding.has_large_numbers {
+    expect screen.contains("LotNowHomesOwnspacesWalklimitIfparkingIfhousing")
+  }
+}
+
+test "whatever the names, the cars' screen shows its hour and how short a group is" (
+  seed: Int,
+  crowding: Crowding,
+) {
+  var app = crowding.app(seed, :cars)
+  screen = crowding.screen(edit app)
+  shortages = app.draft.study.at(app.time).fit.shortages
+  expect screen.contains(squeezed("Cars at {app.time}."))
+  expect shortages.is_empty()
+    or shortages.any(shortage => screen.contains("is{shortage.cars.with_commas()}short:"))
+}
+
+test "Housing's columns all fit with the largest numbers below a million" {
+  var plan = riverside()
+  for edit site in plan.housing {
+    (site.homes, site.own_spaces, site.reach.limit) = (999_999, 999_999, 999_999)
+  }
+
+  plan.district.buildings[0].reach.walks[1].feet = none
+  var app = App.new(Draft.new(plan))
+  expect type_keys(edit app, "h").has("Municipal Su… parking 999,999 999,999 999,999 64? 199,868?")
 }
