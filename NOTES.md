@@ -41,6 +41,8 @@ REVIEWS.md has an example of that, and more for the owner to decide.
 - A lot that's made housing keeps its numbers, so it can be made parking again, but no screen marks
   it as usable. Several can be housing at once, and a what-if switches one lot from the plan as it
   is.
+- At 80 by 24 and larger, Housing's table shows all its columns while its numbers are below a
+  million, and cuts lots' names to fit.
 - An edit that's out of range, or that leaves a lot with more reservations than spaces, is refused.
 - `x` asks first, naming the building or lot, with Keep chosen. Left and Right choose, Enter carries
   out the choice, Esc keeps, and letters, digits and space do nothing. Keeping adds no undo step, and

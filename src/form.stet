@@ -9,7 +9,12 @@ import ./sheet { Cell, Sheet }
 
 pub type Entry = editable(Field) | fixed(Text) | finding(Text)
 
-pub data Form { intro: Text, titles: List<Text>, rows: List<List<Entry>> }
+pub data Form {
+  intro: Text,
+  titles: List<Text>,
+  rows: List<List<Entry>>,
+  keeps_columns: Bool = false,
+}
 
 const muted = Style { dim: true }
 
@@ -18,6 +23,7 @@ pub fn show(form: Form, edit app: App) -> Size? {
   grid = Sheet {
     titles: form.titles,
     rows: form.rows.map(row => row.map(entry => cell(app.draft.plan, entry))),
+    keeps_columns: form.keeps_columns,
   }
 
   ui.text(form.intro)

@@ -52,6 +52,7 @@ fn housing_form(draft: Draft) -> Form {
     intro: "What could be built on each lot, and the garage that's needed either way.",
     titles: ["Lot", "Now", "Homes", "Own spaces", "Walk limit", "If parking", "If housing"],
     rows,
+    keeps_columns: true,
   }
 }
 

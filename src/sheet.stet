@@ -5,13 +5,15 @@ import extra/tui { Frame, Style }
 
 pub data Cell { text: Text, style: Style = Style {} }
 
-// Each row has a cell for each title.
-pub data Sheet { titles: List<Text>, rows: List<List<Cell>> }
+// Each row has a cell for each title. With `keeps_columns`, the names in the first column are cut
+// if that lets every column fit.
+pub data Sheet { titles: List<Text>, rows: List<List<Cell>>, keeps_columns: Bool = false }
 
 pub data Cursor { row: Size = 0, column: Size = 0 }
 
 // This only ever cuts a name, since no number is as wide.
 const max_column_width = 22
+const min_name_width = 8
 const gap = 2
 
 // The nearest place that's on the sheet, which may have shrunk since the cursor last moved.
@@ -37,13 +39,12 @@ pub fn show(sheet: Sheet, edit cursor: Cursor) {
 }
 
 fn draw(edit frame: Frame, sheet: Sheet, cursor: Cursor) {
-  widths = List.filled_by(sheet.titles.size, column => sheet.width(column))
-
   // The top row has the titles, and the last column has the marks that say there's more.
-  height = max(frame.rows - 1, 0)
+  (height, room) = (max(frame.rows - 1, 0), frame.columns - 1)
+  widths = sheet.widths(room)
   first_row = (cursor.row - height / 2).clamp(0, max(sheet.rows.size - height, 0))
   end_row = min(first_row + height, sheet.rows.size)
-  columns = visible_columns(widths, cursor.column, frame.columns - 1)
+  columns = visible_columns(widths, cursor.column, room)
 
   var x = 0
   for column in columns {
@@ -64,6 +65,13 @@ fn draw(edit frame: Frame, sheet: Sheet, cursor: Cursor) {
   if columns[columns.size - 1] < widths.size - 1 { frame.put(frame.columns - 1, 0, "›", mark) }
   if first_row > 0 { frame.put(frame.columns - 1, 1, "↑", mark) }
   if end_row < sheet.rows.size { frame.put(frame.columns - 1, height, "↓", mark) }
+}
+
+fn Sheet.widths(self, room: Int) -> List<Int> {
+  var widths = List.filled_by(@titles.size, column => @width(column))
+  for_names = room - widths[1..].sum(width => gap + width)
+  if @keeps_columns and for_names >= min_name_width { widths[0] = min(widths[0], for_names) }
+  widths
 }
 
 fn Sheet.width(self, column: Size) -> Int {
