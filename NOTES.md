@@ -20,6 +20,7 @@ REVIEWS.md has an example of that, and more for the owner to decide.
 8. Apart from undo and redo, a building or lot goes only when I've chosen Remove for it.
 9. When I'm told that a garage is needed, with no "may" or `?`, no distances that I could enter for
    the blank walks would make it smaller.
+10. Long names never hide how short a group is, or when.
 
 ## Other rules that a user would notice
 - Sizes are in square feet or homes, and distances in feet. A walk of exactly the limit is allowed.
@@ -41,6 +42,10 @@ REVIEWS.md has an example of that, and more for the owner to decide.
 - A lot that's made housing keeps its numbers, so it can be made parking again, but no screen marks
   it as usable. Several can be housing at once, and a what-if switches one lot from the plan as it
   is.
+- At 80 by 24 and larger, the selected group on Overview and the what-if's group on Housing show the
+  shortage, its worst hour, all its hours and any word of missing walks. If that doesn't fit, fewer
+  names are listed, ending "and N more", with the hours on a row of their own. Then names are cut
+  with "…", and last the chart or the table gives up rows.
 - At 80 by 24 and larger, Housing's table shows all its columns while its numbers are below a
   million, and cuts lots' names to fit.
 - An edit that's out of range, or that leaves a lot with more reservations than spaces, is refused.

@@ -92,6 +92,8 @@ garage is needed", they stop before the keys, the screens and the file.
 - That the screens show the proved numbers, and the sentences that describe a group. For random
   plans, the Cars screen is added up, and the screens after some edits are compared with those of
   the same plan just opened. The marks for walks and reservations are compared with what was fitted.
+- That long names don't hide a group's shortage or its hours, or any of Housing's columns, which is
+  tried with random plans and names at 80 by 24 and larger.
 - Saving, which is tried with kills, power cuts, a full disk and several windows, and that a change
   is in the file by the time that it's on the screen.
 - Size. A downtown of 300 buildings and 60 lots is compared with a separate solver. An edit at

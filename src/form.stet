@@ -5,7 +5,7 @@ import ./app { App }
 import ./demand { Percent }
 import ./field { Field }
 import ./plan { Plan, Walker }
-import ./sheet { Cell, Sheet }
+import ./sheet { Cell, Cursor, Sheet }
 
 pub type Entry = editable(Field) | fixed(Text) | finding(Text)
 
@@ -19,7 +19,7 @@ pub data Form {
 const muted = Style { dim: true }
 
 // Returns the row that the cursor is in, or none if there are no rows.
-pub fn show(form: Form, edit app: App) -> Size? {
+pub fn show(form: Form, edit app: App, caption_height: ui.Length = :auto) -> Size? {
   grid = Sheet {
     titles: form.titles,
     rows: form.rows.map(row => row.map(entry => cell(app.draft.plan, entry))),
@@ -30,14 +30,21 @@ pub fn show(form: Form, edit app: App) -> Size? {
   sheet.show(grid, edit app.cursor())
 
   at = grid.nearest(app.cursor().row, app.cursor().column)
-  if not form.rows.is_empty() and form.rows[at.row][at.column] is :editable(field) {
-    ui.text(field.title(app.draft.plan), style: Style { color: :cyan })
+  if form.field_at(at) is some(field) {
+    caption = field.title(app.draft.plan)
+    ui.column(height: caption_height, () => ui.text(caption, style: Style { color: :cyan }))
     edit_keys(edit app, field)
   } else {
     ui.label("")
   }
 
   if form.rows.is_empty() { none } else { at.row }
+}
+
+// The value that's under the cursor, if it can be edited. Its title is the sheet's caption.
+pub fn Form.field_at(self, cursor: Cursor) -> Field? {
+  row = try @rows.get(cursor.row)
+  if row[cursor.column] is :editable(field) { field } else { none }
 }
 
 fn cell(plan: Plan, entry: Entry) -> Cell {

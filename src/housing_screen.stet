@@ -5,26 +5,61 @@ import ./app { App }
 import ./draft { Draft }
 import ./form { Entry, Form }
 import ./overview_screen
+import ./passage { Paragraph }
+import ./plan { Plan }
+import ./sheet { Cursor }
 import ./what_if { WhatIf }
-import ./wording
+import ./wording { Brevity }
+
+// The titles, the cursor's row and the caption.
+const min_sheet_rows = 3
 
 pub fn show(edit app: App) {
   // Each what-if is a whole study. The selected one is worked out now, and the others between keys.
   lot_count = app.draft.plan.district.lots.size
-  if lot_count > 0 { app.draft.work_out(min(app.cursor().row, lot_count - 1)) }
+  if lot_count == 0 {
+    _ = form.show(housing_form(app.draft), edit app)
+    return
+  }
+
+  lot = min(app.cursor().row, lot_count - 1)
+  app.draft.work_out(lot)
   if app.draft.what_ifs.find_where(what_if => what_if is none) is some(next) {
     if ui.every("what if", 1ms) { app.draft.work_out(next) }
   }
 
-  lot = form.show(housing_form(app.draft), edit app) else return
+  ui.with_size((columns, rows) => show_sites(edit app, lot, columns, rows))
   is_built = app.draft.plan.housing[lot].is_built
   if ui.is_pressed(:char(' '), help: if is_built { "back to parking" } else { "make it housing" }) {
     app.change((edit plan) => plan.toggle_built(lot))
   }
+}
 
-  if app.draft.what_ifs[lot] is some(what_if) {
-    ui.column(height: :fill, () => show_what_if(app.draft, lot, what_if))
-  }
+// The table and the what-if share the rows evenly, unless the what-if needs more. The caption has a
+// lot's name in it, so it gives way to both.
+fn show_sites(edit app: App, lot: Size, columns: Size, rows: Size) {
+  (plan, sites) = (app.draft.plan, housing_form(app.draft))
+  what_if = app.draft.what_ifs[lot] else panic("the selected lot's what-if is worked out first")
+  caption = sites.field_at(Cursor { ..app.cursor(), row: lot })?.title(plan) else " "
+
+  // A separator takes the first of the what-if's rows.
+  shared = rows - passage.text_height(sites.intro, columns) - 1
+  half = (shared - passage.text_height(caption, columns)) / 2
+  height = passage.room(
+    columns,
+    half,
+    shared - min_sheet_rows,
+    brevity => describe(plan, lot, what_if, brevity),
+  )
+  paragraphs = passage.fitted(columns, height, brevity => describe(plan, lot, what_if, brevity))
+
+  _ = form.show(
+    sites,
+    edit app,
+    caption_height: :at_most(max(shared - height - (min_sheet_rows - 1), 1)),
+  )
+  ui.separator()
+  ui.column(height: :fixed(max(height, 0)), () => passage.show(paragraphs))
 }
 
 fn housing_form(draft: Draft) -> Form {
@@ -61,15 +96,16 @@ fn garage(spaces: Int, missing_walks: Int) -> Text {
   if missing_walks > 0 { "{spaces.with_commas()}?" } else { spaces.with_commas() }
 }
 
-fn show_what_if(draft: Draft, lot: Size, what_if: WhatIf) {
-  ui.separator()
-  sentence = wording.what_if(draft.plan, lot, what_if.garage_spaces, what_if.missing_walks)
-  ui.text(sentence, style: Style { bold: true })
-  [worst, ..] = what_if.short_groups else return
-  overview_screen.show_group(what_if.district, worst)
+fn describe(plan: Plan, lot: Size, what_if: WhatIf, brevity: Brevity) -> List<Paragraph> {
+  sentence = wording.what_if(plan, lot, what_if.garage_spaces, what_if.missing_walks, brevity)
+  var paragraphs: List<Paragraph> = [Paragraph { text: sentence, style: Style { bold: true } }]
+  [worst, ..] = what_if.short_groups else return paragraphs
+  paragraphs += overview_screen.describe(what_if.district, worst, brevity)
   if what_if.short_groups.size > 1 {
-    ui.text(
-      "That's the worst of {what_if.short_groups.size} groups. Press space, then o, to see them all."
-    )
+    paragraphs.push(Paragraph {
+      text: "That's the worst of {what_if.short_groups.size} groups. Press space, then o, to see them all.",
+    })
   }
+
+  paragraphs
 }

@@ -4,26 +4,48 @@ import extra/tui { Style }
 import ./app { App }
 import ./chart
 import ./district { District }
+import ./passage { Paragraph }
 import ./study { ShortGroup }
-import ./wording
+import ./wording { Brevity }
 
 pub fn show(edit app: App) {
   ui.text(wording.sharing(app.draft.study))
-  ui.canvas(height: :weighted(3), (edit frame) => chart.draw(edit frame, app.draft.study, app.time))
   if ui.is_pressed(:left) { app.step_time(-1) }
   if ui.is_pressed(:right) { app.step_time(1) }
 
   groups = app.draft.study.short_groups()
-  if groups.is_empty() { return ui.label("No group of buildings runs short.") }
+  ui.with_size((columns, rows) => {
+    ui.canvas((edit frame) => chart.draw(edit frame, app.draft.study, app.time))
+    if groups.is_empty() { return ui.label("No group of buildings runs short.") }
 
-  ui.label("Groups that run short: {groups.size}", style: Style { bold: true })
+    ui.label("Groups that run short: {groups.size}", style: Style { bold: true })
+    show_groups(edit app, groups, columns, rows - 1)
+  })
+}
+
+// The list has two fifths of the rows that it shares with the chart, or more if the selected group
+// needs them.
+fn show_groups(edit app: App, groups: [ShortGroup], columns: Size, rows: Int) {
+  district = app.draft.study.district
+
+  // The list keeps its last column for a scrollbar.
+  width = max(columns - 1, 0)
+  current = groups[min(app.cursor().row, groups.size - 1)]
+  height = passage.room(
+    width,
+    (2 * rows).ceil_div(5),
+    rows,
+    brevity => describe(district, current, brevity),
+  )
   selected = ui.list(
     "groups",
     groups.size,
     app.cursor().row,
     takes_focus: false,
-    height: :weighted(2),
-    at => { show_group(app.draft.study.district, groups[at]) },
+    height: :fixed(max(height, 0)),
+    at => passage.show(
+      passage.fitted(width, height, brevity => describe(district, groups[at], brevity))
+    ),
   )
   app.cursor().row = selected
   if ui.is_pressed(:enter, help: "its cars") {
@@ -31,13 +53,17 @@ pub fn show(edit app: App) {
   }
 }
 
-pub fn show_group(district: District, short: ShortGroup) {
-  members = wording.members(district, short.group)
-  ui.text("{short.cars.with_commas()} short at {short.worst}: {members}", style: Style {
-    color: :red,
-  })
+pub fn describe(district: District, short: ShortGroup, brevity: Brevity) -> List<Paragraph> {
+  members = wording.members(district, short.group, brevity)
+  cause = wording.cause(district, short.group, brevity)
 
-  ui.column(padding: (2, 0), () => {
-    ui.text("{wording.cause(district, short.group)} Short on {wording.periods(short.times)}.")
-  })
+  // Among names that are too long to list, the hours are easier to find on a row of their own.
+  gap = if brevity == Brevity {} { " " } else { "\n" }
+  [
+    Paragraph {
+      text: "{short.cars.with_commas()} short at {short.worst}: {members}",
+      style: Style { color: :red },
+    },
+    Paragraph { text: "{cause}{gap}Short on {wording.periods(short.times)}.", indent: 2 },
+  ]
 }

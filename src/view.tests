@@ -8,9 +8,11 @@ import ./sample
 import ./study { ShortGroup }
 import ./draft { Draft }
 
+const up = "\x1b[A"
 const down = "\x1b[B"
 const left = "\x1b[D"
 const right = "\x1b[C"
+const end = "\x1b[F"
 const escape = "\x1b"
 const clear = "\x15"
 const remove = "x" + right + "\r"
@@ -224,7 +226,7 @@ fn Press.keys(self) -> List<Text> {
     :left => [left]
     :escape => [escape]
     :other(code) if code < 95 => ["{Char(code + 32)}"]
-    :other(code) => [["\t", "\x7f", "\x1b[A", "\x1b[F", "\x1b[3~", right][code % 6]]
+    :other(code) => [["\t", "\x7f", up, end, "\x1b[3~", right][code % 6]]
   }
 }
 
@@ -541,8 +543,8 @@ fn riverside() -> Plan {
 }
 
 // How many names the list between the two texts stands for. Each name has `word` once.
-fn count_listed(text: Str, start: Str, end: Str, word: Str) -> Int {
-  list = (text.cut_text(start).1 else panic("no {start}")).cut_text(end).0
+fn count_listed(text: Str, before: Str, after: Str, word: Str) -> Int {
+  list = (text.cut_text(before).1 else panic("no {before}")).cut_text(after).0
   more = list.cut_text(" and ").1 else return list.count(word)
   list.count(word) + (more.trim_suffix(" more").to_int() else panic("no number in {more}"))
 }
@@ -585,6 +587,7 @@ data Crowding {
   has_failed_to_save: Bool,
   extra_size: (Few, Few)?,
   cursor: (Few, Few),
+  comes_from_below: Bool,
 }
 
 fn Crowding.app(self, seed: Int, screen: Screen) -> App {
@@ -616,7 +619,8 @@ fn Crowding.app(self, seed: Int, screen: Screen) -> App {
 // sentence is found wherever it's wrapped.
 fn Crowding.screen(self, edit app: App) -> Text {
   (columns, rows) = @extra_size else (0, 0)
-  keys = down.repeat(@cursor.0) + right.repeat(@cursor.1)
+  to_row = if @comes_from_below { end + up.repeat(@cursor.0) } else { down.repeat(@cursor.0) }
+  keys = to_row + right.repeat(@cursor.1)
   squeezed(type_keys(edit app, keys, size: (80 + 5 * columns, 24 + rows)).join(""))
 }
 

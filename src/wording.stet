@@ -1,9 +1,15 @@
 // A study's findings, as sentences.
+import extra/tui
 import ./demand { Day, Time }
 import ./district { District }
 import ./fit { Group }
 import ./plan { Plan }
 import ./study { Study }
+
+pub const most_names = 10
+
+// How many names a list may show, and how many columns each may take.
+pub data Brevity { names: Size = most_names, name_width: Size = Size.largest() }
 
 const no_garage = "No garage is needed: every car parks, at every hour."
 
@@ -52,17 +58,17 @@ pub fn periods(times: [Time]) -> Text {
   days.join(" and ")
 }
 
-pub fn members(district: District, group: Group) -> Text {
+pub fn members(district: District, group: Group, brevity: Brevity = Brevity {}) -> Text {
   var names = List<Text>()
   for at, building in district.buildings {
     if group[at] { names.push(building.name) }
   }
 
-  listed(names)
+  listed(names, brevity)
 }
 
 // Why the group is short.
-pub fn cause(district: District, group: Group) -> Text {
+pub fn cause(district: District, group: Group, brevity: Brevity = Brevity {}) -> Text {
   var names = List<Text>()
   for at, lot in district.lots {
     if lot.spaces == 0 { continue }
@@ -74,7 +80,12 @@ pub fn cause(district: District, group: Group) -> Text {
     if is_in_reach { names.push(lot.name) }
   }
 
-  full = if names.is_empty() { "No lot is in reach." } else { "No room left in {listed(names)}." }
+  full = if names.is_empty() {
+    "No lot is in reach."
+  } else {
+    "No room left in {listed(names, brevity)}."
+  }
+
   for at, is_member in group {
     if is_member and district.blank_walks(at) > 0 { return "{full} Some walks aren't entered yet." }
   }
@@ -89,10 +100,16 @@ pub fn built_lots(plan: Plan) -> Text? {
     if site.is_built { names.push(plan.district.lots[at].name) }
   }
 
-  if names.is_empty() { none } else { "With housing on {listed(names)}." }
+  if names.is_empty() { none } else { "With housing on {listed(names, Brevity {})}." }
 }
 
-pub fn what_if(plan: Plan, lot: Size, garage_spaces: Int, missing_walks: Int) -> Text {
+pub fn what_if(
+  plan: Plan,
+  lot: Size,
+  garage_spaces: Int,
+  missing_walks: Int,
+  brevity: Brevity = Brevity {},
+) -> Text {
   site = plan.housing[lot]
   change = if site.is_built {
     "stays parking"
@@ -108,11 +125,12 @@ pub fn what_if(plan: Plan, lot: Size, garage_spaces: Int, missing_walks: Int) ->
     "a garage needs at least {garage_spaces.with_noun("space", "spaces")}."
   }
 
-  "If {plan.district.lots[lot].name} {change}, {need}"
+  "If {tui.truncate(plan.district.lots[lot].name, brevity.name_width)} {change}, {need}"
 }
 
 // A long list would push the rest off the screen. The Cars screen marks every member of a group.
-fn listed(names: [Text]) -> Text {
-  if names.size <= 10 { return names.join(", ") }
-  "{names[..8].join(", ")} and {names.size - 8} more"
+fn listed(names: [Text], brevity: Brevity) -> Text {
+  count = min(if names.size <= most_names { names.size } else { 8 }, brevity.names)
+  shown = names[..count].map(name => tui.truncate(name, brevity.name_width)).join(", ")
+  if count == names.size { shown } else { "{shown} and {names.size - count} more" }
 }

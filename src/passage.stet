@@ -1,0 +1,55 @@
+// Paragraphs that have names in them, shortened to fit the room that they're given. Each passage
+// comes as a function that writes it as briefly as it's asked to.
+import extra/term_ui as ui
+import extra/tui { Run, Style }
+import ./wording { Brevity }
+
+pub data Paragraph { text: Text, style: Style = Style {}, indent: Size = 0 }
+
+// Before a name is cut to less than this, the passage asks for more rows.
+const legible_width = 12
+
+// The rows to give a passage: the `usual` number, unless it needs more even with its names
+// shortened and there are `spare` ones to take.
+pub fn room(columns: Size, usual: Int, spare: Int, write: fn(Brevity) -> List<Paragraph>) -> Int {
+  whole = height(write(Brevity {}), columns)
+  if whole <= usual { return usual }
+
+  brief = height(write(Brevity { names: 1, name_width: legible_width }), columns)
+  max(usual, min(min(whole, brief), spare))
+}
+
+// Lists fewer names until the passage fits, and then cuts the ones that are left.
+pub fn fitted(columns: Size, rows: Int, write: fn(Brevity) -> List<Paragraph>) -> List<Paragraph> {
+  for names in reverse 1..=wording.most_names {
+    paragraphs = write(Brevity { names })
+    if height(paragraphs, columns) <= rows { return paragraphs }
+  }
+
+  var name_width = 1, too_wide = columns * rows
+  while name_width + 1 < too_wide {
+    middle = (name_width + too_wide) / 2
+    if height(write(Brevity { names: 1, name_width: middle }), columns) <= rows {
+      name_width = middle
+    } else {
+      too_wide = middle
+    }
+  }
+
+  write(Brevity { names: 1, name_width })
+}
+
+pub fn show(paragraphs: [Paragraph]) {
+  for paragraph in paragraphs {
+    ui.column(padding: (paragraph.indent, 0), () => ui.text(paragraph.text, style: paragraph.style))
+  }
+}
+
+fn height(paragraphs: [Paragraph], columns: Size) -> Int {
+  paragraphs.sum(paragraph => text_height(paragraph.text, columns - 2 * paragraph.indent))
+}
+
+// The rows that `ui.text` wraps it into.
+pub fn text_height(text: Str, columns: Int) -> Int {
+  tui.wrap([Run { text }], max(columns, 1)).size
+}
