@@ -63,6 +63,9 @@ For any district, and each of its 48 hours (src/rules.stet):
 For both days together (src/study.stet):
 - The garage's size is the most cars that are unplaced in any hour, so no smaller garage would do.
   "No garage is needed" is the verdict just when there are none.
+- The verdict says "may" just when a building that's ever in a short group has a walk that's allowed
+  but not entered, to a lot that has spaces. If none has, no distances for the plan's blank walks
+  would make the garage smaller, whichever lots are housing (src/blanks.stet).
 - The Overview's list has each group that's ever short, once, and worst first. Each has just the
   hours at which it's short, and its largest shortage. A group that gains or loses a building counts
   as another, so one building can be in several entries.
@@ -74,13 +77,14 @@ For any plan and any edits (src/housing_rules.stet, src/plan.stet and src/draft.
 - Adding or removing a building or a lot keeps every other walk, reservation and housing site with
   its owner.
 - The 48 fitted hours are always those of the plan as it is now, after any edit, undo or redo. So is
-  each what-if, which has the garage and the groups that switching just that lot would give.
+  each what-if, which has the garage, the groups and the missing walks that switching just that lot
+  would give.
 - Undo and redo step through the plan's versions without skipping one, and a refused edit changes
   nothing.
 
 The proofs are about the code that runs, and don't rely on a check of its answer at run time. They
-cover the calls that return, so they don't rule out a hang or a panic. Apart from the words "No
-garage is needed", they stop before the keys, the screens and the file.
+cover the calls that return, so they don't rule out a hang or a panic. Apart from the verdict's
+"No garage is needed" and "may", they stop before the keys, the screens and the file.
 
 ## What's only tested
 - That the fitting always finishes, and that it prefers reserved spaces and short walks. Small
@@ -92,6 +96,8 @@ garage is needed", they stop before the keys, the screens and the file.
 - That the screens show the proved numbers, and the sentences that describe a group. For random
   plans, the Cars screen is added up, and the screens after some edits are compared with those of
   the same plan just opened. The marks for walks and reservations are compared with what was fitted.
+- How many walks are missing, and the "may" and `?` on Housing. For random plans they're compared
+  with a plain count, and with the garage once every blank walk is 0 feet.
 - That long names don't hide a group's shortage or its hours, or any of Housing's columns, which is
   tried with random plans and names at 80 by 24 and larger.
 - Saving, which is tried with kills, power cuts, a full disk and several windows, and that a change

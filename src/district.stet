@@ -1,4 +1,5 @@
 // The buildings and lots of a district, and which building can park where.
+import ./rules
 
 // A size, a distance or a number of spaces. Nine digits keep every product of them within an Int.
 pub type Count = Int where 0 <= it <= 999_999_999
@@ -52,6 +53,8 @@ pub fn Lot.shared_spaces(self) -> Int { @spaces - @reserved.sum() }
 
 // How many of the building's walks are allowed but not entered, and go to a lot that has spaces.
 pub fn District.blank_walks(self, building: Size) -> Int {
+  claim result >= 0 and (result > 0) == rules.has_blank_walk(self, building)
+
   var count = 0
   for lot, walk in @buildings[building].reach.walks {
     if walk.is_allowed and walk.feet is none and @lots[lot].spaces > 0 { count += 1 }

@@ -43,6 +43,7 @@ pub spec fn Fit.is_right(self, district: District, demand: [Cars]) -> Bool {
         and shortage.cars > 0
         and shortage.cars == rules.left_out(shortage.group, @cars)
         and rules.is_unavoidable(district, demand, shortage.group, shortage.cars)
+        and is_stuck(district, @cars.parked, shortage.group)
         and rules.has_no_bystander(district, demand, @cars, shortage.group)
         and rules.is_connected(district, shortage.group)
     }

@@ -110,7 +110,7 @@ pub proof fn only_residents_park_on_a_site(
 }
 
 // Each new building is the homes on one of the first `count` lots.
-spec fn lot_of_homes(before: District, sites: [Housing], building: Int, count: Int) -> Int {
+pub spec fn lot_of_homes(before: District, sites: [Housing], building: Int, count: Int) -> Int {
   claim if 0 <= count <= sites.size
       and before.buildings.size <= building < position_of_homes(before, sites, count) {
     0 <= result < count

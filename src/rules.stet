@@ -195,6 +195,17 @@ pub spec fn is_connected(district: District, group: [Bool]) -> Bool {
   every part: List<Bool> { not splits(district, group, part) }
 }
 
+// One of its walks, to a lot that has spaces, is neither entered nor forbidden.
+pub spec fn has_blank_walk(district: District, building: Int) -> Bool {
+  0 <= building < district.buildings.size
+    and any lot, walk in district.buildings[building].reach.walks {
+      walk.is_allowed
+        and walk.feet is none
+        and lot < district.lots.size
+        and district.lots[lot].spaces > 0
+    }
+}
+
 // No lawful arrangement leaves fewer cars unplaced.
 pub spec fn parks_the_most(district: District, demand: [Cars], cars: Arrangement) -> Bool {
   every other: Arrangement {

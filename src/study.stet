@@ -106,13 +106,24 @@ pub fn Study.garage_spaces(self) -> Int {
 // The blank walks of the buildings that ever run short. Entering one might make the garage smaller.
 // A lot that's housing has none, since only its own homes are allowed there.
 pub fn Study.missing_walks(self) -> Int {
+  claim result >= 0
+    and (result > 0) == any building in 0..@district.buildings.size { @misses_a_walk(building) }
+
   var count = 0
   for building in 0..@district.buildings.size {
+    invariant count >= 0 and (count > 0) == any earlier in 0..building { @misses_a_walk(earlier) }
+
     blank = @district.blank_walks(building)
     if blank > 0 and @is_ever_short(building) { count += blank }
   }
 
   count
+}
+
+spec fn Study.misses_a_walk(self, building: Int) -> Bool {
+  rules.has_blank_walk(@district, building) and any hour in @hours {
+    any shortage in hour.fit.shortages { rules.is_member(shortage.group, building) }
+  }
 }
 
 fn Study.is_ever_short(self, building: Size) -> Bool {

@@ -18,6 +18,8 @@ pub fn verdict(study: Study) -> Text {
     every cars in hour.fit.cars.unplaced { cars == 0 }
   }
 
+  claim result.starts_with("A garage may") == (study.missing_walks() > 0)
+
   needed = study.garage_spaces()
   if needed == 0 { return no_garage }
 
