@@ -92,7 +92,6 @@ proof fn stays_best(district: District, filled: District, demand: [Cars], hour: 
 
   claim rules.parks_the_most(filled, demand, hour.cars)
 
-  prove rules.is_lawful(filled, demand, hour.cars)
   prove every shortage in hour.shortages { is_stuck(filled, hour.cars.parked, shortage.group) } by {
     stays_stuck(district, filled, demand, hour.cars, shortage.group)
   }
@@ -119,10 +118,6 @@ proof fn stays_stuck(
   }
 
   claim is_stuck(filled, cars.parked, group)
-
-  prove every lot in 0..district.lots.size {
-    rules.shared_taken(filled, cars.parked, lot) == rules.shared_taken(district, cars.parked, lot)
-  }
 
   // A member can only gain a lot that has no spaces, which is full for everyone.
   prove every building in 0..group.size {

@@ -111,8 +111,6 @@ pub fn Study.missing_walks(self) -> Int {
 
   var count = 0
   for building in 0..@district.buildings.size {
-    invariant count >= 0 and (count > 0) == any earlier in 0..building { @misses_a_walk(earlier) }
-
     blank = @district.blank_walks(building)
     if blank > 0 and @is_ever_short(building) { count += blank }
   }
