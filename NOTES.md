@@ -1,13 +1,7 @@
 # Notes
 
 ## Open questions about the spec
-- **Do the homes on a former lot bring cars of their own?** Taken as yes. The lot's spaces and
-  reservations go, and the new homes follow the pattern for homes. They may have spaces of their own.
-- **Is "a weekend" one day or two?** Taken as one typical day, so a plan has 48 hours.
-- **Does a car have to stay in one lot from hour to hour?** Taken as no. Each hour is fitted by
-  itself, so a real district, where parked cars don't move, may need much more room.
-
-REVIEWS.md has an example of that, and more for the owner to decide.
+None.
 
 ## Rules that must always hold
 1. No lot holds more cars than it has spaces.
@@ -23,6 +17,10 @@ REVIEWS.md has an example of that, and more for the owner to decide.
 10. Long names never hide how short a group is, or when.
 
 ## Other rules that a user would notice
+- A weekend is one typical day, so a plan has 48 hours.
+- Each hour is fitted by itself, so a car needn't stay in one lot from hour to hour.
+- The program is meant for up to about 300 buildings and 60 lots. Larger plans still open, and need
+  no tuning.
 - Sizes are in square feet or homes, and distances in feet. A walk of exactly the limit is allowed.
 - Buildings of one use share its pattern. Demand is size × rate × the hour's percent, rounded up to
   a whole car for each building.
@@ -37,8 +35,11 @@ REVIEWS.md has an example of that, and more for the owner to decide.
   moved only to make room, so the total walk isn't always the least possible.
 - A group is the buildings that compete for the same full lots. Which member's cars are shown as
   unplaced is arbitrary, but the group's total isn't.
-- The garage's size is enough if every building of every short group may use it and can walk to it.
-  Buildings that are far apart may need more, in more than one place.
+- The garage's size is one figure, a floor for the whole district. It's enough if every building of
+  every short group may use it and can walk to it. Buildings that are far apart may need more, in
+  more than one place.
+- Homes on a former lot bring their own cars, by the pattern for homes, and may have spaces of their
+  own. The lot's spaces and reservations go.
 - A lot that's made housing keeps its numbers, so it can be made parking again, but no screen marks
   it as usable. Several can be housing at once, and a what-if switches one lot from the plan as it
   is.

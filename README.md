@@ -26,6 +26,7 @@ Build it with `stet release`, and run it in a terminal of at least 80 by 24.
     out/main --empty town.json    # starts town.json with no buildings or lots
 
 Changes are saved as you make them. The sample's rates and patterns are made up, so put in your own.
+It's meant for up to about 300 buildings and 60 lots. Larger plans still open, but are slow.
 
 | Key | Screen | What it has |
 |-|-|-|
@@ -47,7 +48,8 @@ is only that a garage "may be needed", and Housing's figures end in `?`. Enter o
 
 ## What's proved
 Each hour is fitted by itself, as if parked cars could change lots on the hour. A district whose
-cars stay put may need more room than these rules find.
+cars stay put may need more room than these rules find. Reserving spaces keeps residents' cars in
+place.
 
 For any district, and each of its 48 hours (src/rules.stet):
 - A building's demand is its size × its use's rate × the hour's percent, rounded up to a whole car.

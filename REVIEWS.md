@@ -28,8 +28,9 @@ All five are fixed, and each has a test that failed before.
 5. **The last message about a failed save was garbled.** With `no/x.json`, in a folder that doesn't
    exist, it had `\x22` for each quote.
 
-### For the owner to decide
-Each was tried, and is left as it was built because SPEC.md doesn't settle it.
+### Put to the owner
+Each was tried, and is described as it was then. The owner has since settled all six, and NOTES.md
+has the rules: 3, 4 and 6 were mended, and the others stay as they were built.
 
 1. **Should parked cars stay put?** Take two lots of 100. Homes with 100 cars reach both, an office
    with 100 reaches only the first, and a restaurant with 100 only the second. The verdict is "No
