@@ -580,14 +580,14 @@ type Few = Int where 0 <= it <= 7
 // All that takes room on a screen, besides the plan that it starts from.
 data Crowding {
   lettering: Lettering,
-  building_length: u8,
-  lot_length: u8,
-  has_large_numbers: Bool,
-  is_short_every_other_hour: Bool,
-  has_failed_to_save: Bool,
-  extra_size: (Few, Few)?,
-  cursor: (Few, Few),
-  comes_from_below: Bool,
+  building_length: u8 = 0,
+  lot_length: u8 = 0,
+  has_large_numbers: Bool = false,
+  is_short_every_other_hour: Bool = false,
+  has_failed_to_save: Bool = false,
+  extra_size: (Few, Few)? = none,
+  cursor: (Few, Few) = (0, 0),
+  comes_from_below: Bool = false,
 }
 
 fn Crowding.app(self, seed: Int, screen: Screen) -> App {
@@ -676,6 +676,20 @@ test "whatever the names, the cars' screen shows its hour and how short a group 
   expect screen.contains(squeezed("Cars at {app.time}."))
   expect shortages.is_empty()
     or shortages.any(shortage => screen.contains("is{shortage.cars.with_commas()}short:"))
+}
+
+test "a name that fills its rows, line breaks and scattered hours leave a group's hours in view" {
+  crowding = each(
+    Crowding { lettering: :wide, building_length: 73 },
+    Crowding { lettering: :control, building_length: 5 },
+    Crowding { lettering: :words, is_short_every_other_hour: true, has_failed_to_save: true },
+  )
+
+  var app = crowding.app(0, each(:overview, :housing))
+  screen = crowding.screen(edit app)
+  plan = if app.screen == :housing { app.draft.plan.switched(0) } else { app.draft.plan.value }
+  study = plan.study()
+  expect_group(screen, study.district, study.short_groups()[0])
 }
 
 test "Housing's columns all fit with the largest numbers below a million" {
