@@ -27,9 +27,9 @@ None.
 - Sizes, distances and spaces go up to 999,999,999, rates to 999.99 and percentages to 100.
 - A walk that hasn't been entered can't be used, and a shortage that it touches says so.
 - A walk is missing when it's allowed but not entered, starts from a member of a group that's short
-  at any hour, and goes to a lot that's parking and has spaces. While any is, the verdict says that a
-  garage "may be needed" and counts each once. A what-if does the same for its own switched plan, and
-  each figure in Housing's table that rests on missing walks ends in `?`.
+  at any hour, and goes to a lot that's parking and has spaces. While any is, the verdict says that
+  a garage "may be needed" and counts each once. A what-if does the same for its own switched plan,
+  and each figure in Housing's table that rests on missing walks ends in `?`.
 - A reservation holds at all hours, even if its owner can't use the lot.
 - Owners fill their reserved spaces first, and shorter walks get shared spaces first. Cars are then
   moved only to make room, so the total walk isn't always the least possible.
@@ -51,8 +51,8 @@ None.
   million, and cuts lots' names to fit.
 - An edit that's out of range, or that leaves a lot with more reservations than spaces, is refused.
 - `x` asks first, naming the building or lot, with Keep chosen. Left and Right choose, Enter carries
-  out the choice, Esc keeps, and letters, digits and space do nothing. Keeping adds no undo step, and
-  a removal adds one.
+  out the choice, Esc keeps, and letters, digits and space do nothing. Keeping adds no undo step,
+  and a removal adds one.
 - Undo goes back as far as the start of this run.
 - Each change is saved before it's shown, and no file is written before the first one.
   A file that can't be read as a plan is left alone, and the program exits with 1.

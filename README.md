@@ -43,8 +43,9 @@ Move with the arrows, and type a number or press Enter to edit. `u` undoes, `?` 
 `q` quits. To try it, press `l`, End and Right, type `91` and press Enter. With 91 spaces at the
 Wharf, the sample needs no garage.
 
-A walk that isn't entered can't be used. While a building that runs short has such walks, the answer
-is only that a garage "may be needed", and Housing's figures end in `?`. Enter or forbid them on Walks.
+A walk that isn't entered can't be used. While a building that runs short has such a walk to a lot
+with spaces, the answer is only that a garage "may be needed", and the figures on Housing that rest
+on it end in `?`. Enter or forbid the walk on Walks.
 
 ## What's proved
 Each hour is fitted by itself, as if parked cars could change lots on the hour. A district whose
