@@ -4,7 +4,7 @@
 None.
 
 ## Rules that must always hold
-1. No lot holds more cars than it has spaces.
+1. No lot holds more cars than it has spaces, counting its garage's.
 2. A reserved space serves only its owner, even while it stands empty.
 3. Nobody parks in a lot that their building may not use, or beyond its walking limit.
 4. Parked and unplaced cars add up to demand, for every building in every hour.
@@ -15,6 +15,10 @@ None.
 9. When I'm told that a garage is needed, with no "may" or `?`, no distances that I could enter for
    the blank walks would make it smaller.
 10. Long names never hide how short a group is, or when.
+11. Adding the proposal leaves just the shortage that it promised, and no other garages within the
+    Rooms would leave less at any hour.
+12. No proposed garage could be one space smaller and still park as many cars.
+13. No garage is ever larger than its Room.
 
 ## Other rules that a user would notice
 - A weekend is one typical day, so a plan has 48 hours.
@@ -27,19 +31,36 @@ None.
 - Sizes, distances and spaces go up to 999,999,999, rates to 999.99 and percentages to 100.
 - A walk that hasn't been entered can't be used, and a shortage that it touches says so.
 - A walk is missing when it's allowed but not entered, starts from a member of a group that's short
-  at any hour, and goes to a lot that's parking and has spaces. While any is, the verdict says that
-  a garage "may be needed" and counts each once. A what-if does the same for its own switched plan,
-  and each figure in Housing's table that rests on missing walks ends in `?`.
+  at any hour, and goes to a lot that's parking and has spaces or a garage. While any is, the
+  verdict says that a garage "may be needed" and counts each once. A what-if does the same for its
+  own switched plan, and each figure in Housing's table that rests on missing walks ends in `?`.
+- On Garages, such a walk is also missing if it goes to a site whose Room is above its Garage. While
+  any is, each number in the last three columns ends in `?`, and the sentence counts the walks.
 - A reservation holds at all hours, even if its owner can't use the lot.
 - Owners fill their reserved spaces first, and shorter walks get shared spaces first. Cars are then
   moved only to make room, so the total walk isn't always the least possible.
 - A group is the buildings that compete for the same full lots. Which member's cars are shown as
   unplaced is arbitrary, but the group's total isn't.
-- The garage's size is one figure, a floor for the whole district. It's enough if every building of
-  every short group may use it and can walk to it. Buildings that are far apart may need more, in
-  more than one place.
+- The verdict's garage is one figure, a floor for the whole district. It's enough if every building
+  of every short group may use it and can walk to it. Garages says where to build, and how much.
+- A garage adds shared spaces to a lot, with that lot's walks and permissions. They count wherever
+  the lot's do, but reservations must fit in the lot's own Spaces. A vacant site is a lot with none.
+- Room is the largest garage that a site could take. It starts at 500, also in old files, and 0
+  rules the site out. Garage starts at 0, and only my edits change it.
+- While any garage counts, the verdict says "Another garage" or "No other garage", and Overview
+  names the lots. A what-if's wording goes by its own switched plan.
+- Add alone is the fewest further spaces on one site that park as many cars, at every hour, as
+  filling its Room would. Then short is the most cars unplaced in any hour after adding just those.
+- The proposal parks as many cars, at every hour, as filling every Room would. Sites rank by the
+  further cars that Add alone would park over the 48 hours, and ties go to the earlier lot. The
+  lowest-ranked site gets as few spaces as any such proposal could give it, then the next lowest,
+  and so on. If it leaves a shortage, its sentence names the first worst hour.
+- On Garages, Space adds the row's Add alone and `a` adds the proposal. Each is one undo step, or
+  none if it adds nothing.
+- Garages answers keys while it works, and shows "…" for what isn't ready. Space works out its row
+  first if it has to. Until the proposal is ready, `a` only says that it isn't.
 - Homes on a former lot bring their own cars, by the pattern for homes, and may have spaces of their
-  own. The lot's spaces and reservations go.
+  own. The lot's spaces, garage and reservations go, and it's no longer a site for a garage.
 - A lot that's made housing keeps its numbers, so it can be made parking again, but no screen marks
   it as usable. Several can be housing at once, and a what-if switches one lot from the plan as it
   is.
@@ -47,9 +68,10 @@ None.
   shortage, its worst hour, all its hours and any word of missing walks. If that doesn't fit, fewer
   names are listed, ending "and N more", with the hours on a row of their own. Then names are cut
   with "…", and last the chart or the table gives up rows.
-- At 80 by 24 and larger, Housing's table shows all its columns while its numbers are below a
-  million, and cuts lots' names to fit.
-- An edit that's out of range, or that leaves a lot with more reservations than spaces, is refused.
+- At 80 by 24 and larger, the tables on Housing and Garages show all their columns while their
+  numbers are below a million, and cut lots' names to fit.
+- An edit is refused if it's out of range, or leaves a lot with more reservations than its own
+  spaces or with a Garage above its Room.
 - `x` asks first, naming the building or lot, with Keep chosen. Left and Right choose, Enter carries
   out the choice, Esc keeps, and letters, digits and space do nothing. Keeping adds no undo step,
   and a removal adds one.
