@@ -123,13 +123,13 @@ proof fn stays_stuck(
   prove every building in 0..group.size {
     every lot in 0..district.lots.size {
       if group[building] and may_park(filled, building, lot) {
-        may_park(district, building, lot) or district.lots[lot].spaces == 0
+        may_park(district, building, lot) or rules.capacity(district.lots[lot]) == 0
       }
     }
   }
 
   prove every lot in 0..district.lots.size {
-    if district.lots[lot].spaces == 0 {
+    if rules.capacity(district.lots[lot]) == 0 {
       rules.shared_taken(district, cars.parked, lot) == 0
         and district.lots[lot].reserved.sum() == 0
         and every building in 0..group.size {

@@ -22,7 +22,7 @@ pub spec fn is_full_for(district: District, parked: [List<Int>], building: Int, 
   0 <= lot < district.lots.size
     and cars_in(parked, building, lot) >= reserved_for(district, building, lot)
     and shared_taken(district, parked, lot)
-      == district.lots[lot].spaces - district.lots[lot].reserved.sum()
+      == rules.capacity(district.lots[lot]) - district.lots[lot].reserved.sum()
 }
 
 pub spec fn holds_only(district: District, parked: [List<Int>], group: [Bool], lot: Int) -> Bool {

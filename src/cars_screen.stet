@@ -86,9 +86,9 @@ fn total_rows(district: District, hour: FittedHour) -> List<List<Cell>> {
     var empty_reserved = 0
     for building, count in lot.reserved { empty_reserved += max(count - parked[building][at], 0) }
     all.push(number(cars))
-    shared.push(number(lot.spaces - cars - empty_reserved))
+    shared.push(number(lot.all_spaces() - cars - empty_reserved))
     reserved.push(number(empty_reserved))
-    spaces.push(number(lot.spaces))
+    spaces.push(number(lot.all_spaces()))
   }
 
   for edit cell in all { cell.style.bold = true }

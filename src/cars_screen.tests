@@ -36,7 +36,7 @@ test "the numbers that are shown for any plan keep the rules" (seed: Int, time: 
     }
 
     in_shared_spaces = number_in(all[5 + at]) - in_own_spaces
-    expect number_in(spaces[5 + at]) == lot.spaces
+    expect number_in(spaces[5 + at]) == lot.spaces + lot.garage
     expect number_in(empty_reserved[5 + at]) == lot.reserved.sum() - in_own_spaces
     expect 0 <= number_in(empty_shared[5 + at]) == lot.shared_spaces() - in_shared_spaces
   }

@@ -27,7 +27,7 @@ pub fn draw(edit frame: Frame, study: Study, selected: Time) {
 
   bar_width = max((frame.columns - axis_width - legend_width - 2) / 48, 1)
   day_width = 24 * bar_width + 1
-  spaces = study.district.lots.sum(lot => Int(lot.spaces))
+  spaces = study.district.lots.sum(lot => lot.all_spaces())
   top = max(max(spaces, study.busiest_hour().demand.sum()), 1)
 
   // The line for the spaces is in the highest row that as many cars would fill.

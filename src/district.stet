@@ -21,8 +21,16 @@ pub data Reach { limit: Count, walks: List<Walk> }
 
 pub data Building { name: Name, use: Use, size: Count, reach: Reach }
 
-// `reserved` has the number of spaces that are kept for each building of the district.
-pub data Lot { name: Name, spaces: Count, reserved: List<Count> }
+pub data Lot {
+  name: Name,
+  spaces: Count,
+  // How many of its own `spaces` are kept for each building of the district.
+  reserved: List<Count>,
+  // The largest garage that the site could take.
+  room: Count = 500,
+  // Further spaces, which are all shared.
+  garage: Count = 0,
+}
 
 pub data District { buildings: List<Building> = [], lots: List<Lot> = [] }
 
@@ -31,6 +39,7 @@ pub type Flaw =
   | wrong_reservation_count(Text)
   | wrong_housing_count
   | overbooked(Text, Count)
+  | garage_too_large(Text, Count)
 
 pub Flaw is Shown {
   fn text(self) -> Text {
@@ -39,6 +48,7 @@ pub Flaw is Shown {
       :wrong_reservation_count(name) => "{name} needs one reservation for each building"
       :wrong_housing_count => "each lot needs one entry for housing"
       :overbooked(name, spaces) => "{name} would have more reservations than its {spaces} spaces"
+      :garage_too_large(name, room) => "{name} would have a garage larger than its room for {room}"
     }
   }
 }
@@ -48,8 +58,10 @@ pub fn Reach.can_use(self, lot: Size) -> Bool {
   walk.is_allowed and walk.feet is some(feet) and feet <= @limit
 }
 
+pub fn Lot.all_spaces(self) -> Int { @spaces + @garage }
+
 // The spaces that aren't reserved.
-pub fn Lot.shared_spaces(self) -> Int { @spaces - @reserved.sum() }
+pub fn Lot.shared_spaces(self) -> Int { @all_spaces() - @reserved.sum() }
 
 // How many of the building's walks are allowed but not entered, and go to a lot that has spaces.
 pub fn District.blank_walks(self, building: Size) -> Int {
@@ -57,7 +69,7 @@ pub fn District.blank_walks(self, building: Size) -> Int {
 
   var count = 0
   for lot, walk in @buildings[building].reach.walks {
-    if walk.is_allowed and walk.feet is none and @lots[lot].spaces > 0 { count += 1 }
+    if walk.is_allowed and walk.feet is none and @lots[lot].all_spaces() > 0 { count += 1 }
   }
 
   count
@@ -66,7 +78,9 @@ pub fn District.blank_walks(self, building: Size) -> Int {
 pub spec fn District.is_sound(self) -> Bool {
   (every building in @buildings { building.reach.walks.size == @lots.size })
     and every lot in @lots {
-      lot.reserved.size == @buildings.size and lot.reserved.sum() <= lot.spaces
+      lot.reserved.size == @buildings.size
+        and lot.reserved.sum() <= lot.spaces
+        and lot.garage <= lot.room
     }
 }
 
@@ -79,6 +93,7 @@ pub fn District.check(self) {
 
   for lot in @lots {
     if lot.reserved.size != @buildings.size { fail Flaw.wrong_reservation_count(lot.name) }
-    if lot.shared_spaces() < 0 { fail Flaw.overbooked(lot.name, lot.spaces) }
+    if lot.reserved.sum() > lot.spaces { fail Flaw.overbooked(lot.name, lot.spaces) }
+    if lot.garage > lot.room { fail Flaw.garage_too_large(lot.name, lot.room) }
   }
 }

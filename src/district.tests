@@ -22,3 +22,11 @@ test "a district whose lists don't line up is refused" {
   district.buildings[0].reach.walks.clear()
   expect district.check() fails :wrong_walk_count(_)
 }
+
+test "a garage can fill its room, but no more" {
+  var district = sample.district()
+  district.lots[2].garage = 500
+  district.check()
+  district.lots[2].room = 499
+  expect district.check() fails :garage_too_large("Depot", 499)
+}

@@ -13,7 +13,7 @@ test "any plan's marks and shared spaces are those that its cars were fitted by"
   (walks, reserved) = (texts(plan, forms.walks(draft)), texts(plan, forms.reserved(draft)))
   lots = texts(plan, forms.lots(draft))
   for at, lot in plan.district.lots {
-    shared = lots[at][3].to_int() else 0
+    shared = lots[at][4].to_int() else 0
     expect shared == fitted.lots[at].shared_spaces()
     for building, count in lot.reserved {
       can_use = fitted.buildings[building].reach.can_use(at)

@@ -32,6 +32,7 @@ pub fn lots(draft: Draft) -> Form {
     rows.push([
       :editable(:lot_name(at)),
       :editable(:spaces(at)),
+      :fixed(lot.garage.with_commas()),
       :fixed(lot.reserved.sum().with_commas()),
       if is_built { :finding("HOUSING") } else { :fixed(lot.shared_spaces().with_commas()) },
     ])
@@ -39,7 +40,7 @@ pub fn lots(draft: Draft) -> Form {
 
   Form {
     intro: "Each lot's spaces. To try a garage, add it as a lot and enter its walks.",
-    titles: ["Lot", "Spaces", "Reserved", "Shared"],
+    titles: ["Lot", "Spaces", "Garage", "Reserved", "Shared"],
     rows,
   }
 }

@@ -92,8 +92,8 @@ pub fn Sketch.fewest_unplaced(self) -> Int {
   0
 }
 
-// Up to five buildings and four lots, with fractional rates. Most such plans run short at some
-// hours.
+// Up to five buildings and four lots, with fractional rates, and some garages and vacant sites.
+// Most such plans run short at some hours.
 pub fn random_plan(seed: Int) -> Plan {
   var rng = random.new(seed)
   (building_count, lot_count) = (rng.below(6), rng.below(5))
@@ -121,6 +121,14 @@ pub fn random_plan(seed: Int) -> Plan {
       edit pattern = plan.patterns.of(use, day)
       pattern.rate = Rate(Hundredths.units(rng.below(300)))
       for edit percent in pattern.percents { percent = rng.below(101) }
+    }
+  }
+
+  for edit lot in plan.district.lots {
+    lot.room = [0, 500, rng.below(10), rng.below(30)][rng.below(4)]
+    if rng.below(3) == 0 { lot.garage = min(rng.below(10), lot.room) }
+    if rng.below(6) == 0 {
+      (lot.spaces, lot.reserved) = (0, List.filled(building_count, 0))
     }
   }
 

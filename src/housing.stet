@@ -1,5 +1,5 @@
 // Turning lots into housing.
-import ./district { Building, Count, District, Reach, Walk }
+import ./district { Building, Count, District, Lot, Reach, Walk }
 import ./housing_rules { is_built_on, is_kept, is_still_parking, line_up, position_of_homes }
 
 // What would be built on a lot. `own_spaces` are on the site, and only for its residents. The walk
@@ -58,7 +58,7 @@ fn homes_on(district: District, sites: [Housing], lot: Size) -> Building {
   Building { name: name_on(district.lots[lot].name), use: :homes, size: sites[lot].homes, reach }
 }
 
-// Adds the homes, and leaves the lot with only their own spaces.
+// Adds the homes, and leaves the lot with only their own spaces, and no room for a garage.
 fn build(edit district: District, lot: Size, take homes: Building, own_spaces: Count) {
   proved require district.is_sound() and homes.reach.walks.size == district.lots.size
   claim district.is_sound() and district.buildings == (old district).buildings + [homes]
@@ -66,15 +66,19 @@ fn build(edit district: District, lot: Size, take homes: Building, own_spaces: C
     now = district.lots[at]
     now.name == was.name
       and if at == lot {
-        now.spaces == own_spaces and every b, count in now.reserved {
-          count == if b == was.reserved.size { own_spaces } else { 0 }
-        }
+        now.spaces == own_spaces
+          and now.room == 0
+          and now.garage == 0
+          and every b, count in now.reserved {
+            count == if b == was.reserved.size { own_spaces } else { 0 }
+          }
       } else {
-        now.spaces == was.spaces and now.reserved == was.reserved + [0]
+        now == Lot { ..was, reserved: now.reserved } and now.reserved == was.reserved + [0]
       }
   }
 
   district.lots[lot].spaces = own_spaces
+  (district.lots[lot].room, district.lots[lot].garage) = (0, 0)
   district.lots[lot].reserved = List.filled(district.buildings.size, 0)
   for at, edit other in district.lots {
     other.reserved.push(if at == lot { own_spaces } else { 0 })

@@ -49,18 +49,21 @@ pub spec fn is_kept(before: Building, sites: [Housing], after: Building) -> Bool
     }
 }
 
-// The lot keeps its spaces and its reservations, and the new homes have none there.
+// The lot keeps its spaces, room, garage and reservations, and the new homes have none there.
 pub spec fn is_still_parking(before: District, after: District, lot: Int) -> Bool {
   0 <= lot < before.lots.size
     and lot < after.lots.size
     and after.lots[lot].name == before.lots[lot].name
     and after.lots[lot].spaces == before.lots[lot].spaces
+    and after.lots[lot].room == before.lots[lot].room
+    and after.lots[lot].garage == before.lots[lot].garage
     and every building, count in after.lots[lot].reserved {
       count == reserved_for(before, building, lot)
     }
 }
 
-// The lot's spaces and reservations are gone. It has only the homes' own spaces, kept for them.
+// The lot's spaces, garage and reservations are gone, and it has no room for a garage. It has only
+// the homes' own spaces, kept for them.
 pub spec fn is_built_on(before: District, sites: [Housing], after: District, lot: Int) -> Bool {
   homes = position_of_homes(before, sites, lot)
   0 <= lot < sites.size
@@ -70,6 +73,8 @@ pub spec fn is_built_on(before: District, sites: [Housing], after: District, lot
     and are_homes_on(before, sites, lot, after.buildings[homes])
     and after.lots[lot].name == before.lots[lot].name
     and after.lots[lot].spaces == sites[lot].own_spaces
+    and after.lots[lot].room == 0
+    and after.lots[lot].garage == 0
     and every building, count in after.lots[lot].reserved {
       count == if building == homes { sites[lot].own_spaces } else { 0 }
     }

@@ -255,6 +255,7 @@ test "a file that isn't a sound plan is refused, and left alone" with scenarios 
     good.replace(`"spaces":280`, `"spaces":19`),
     good.replace(`"spaces":280`, `"spaces":280,"floors":2`),
     good.replace(`[20,0,`, `[20,`),
+    good.replace(`"garage":0`, `"garage":501`),
   )
 
   on_machine(() => {

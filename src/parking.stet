@@ -15,7 +15,8 @@ pub spec fn Parking.is_sound(self, district: District) -> Bool {
     and rules.is_lawful(district, @demand, @cars)
     and @free.size == district.lots.size
     and every at, lot in district.lots {
-      @free[at] == lot.spaces - lot.reserved.sum() - rules.shared_taken(district, @cars.parked, at)
+      @free[at]
+        == rules.capacity(lot) - lot.reserved.sum() - rules.shared_taken(district, @cars.parked, at)
     }
 }
 

@@ -141,7 +141,7 @@ pub fn Plan.add_lot(edit self) {
     @is_sound() and (old self).lacks_only_lot(self, (old self).district.lots.size)
   }
 
-  claim @district.lots.last() is some(added) and added.spaces == 0
+  claim @district.lots.last() is some(added) and added.spaces == 0 and added.garage == 0
   claim @housing.last() is some(site) and not site.is_built and is_unknown(site.reach)
   claim every building in @district.buildings { building.reach.walks.last() == Walk {} }
   claim every site in @housing { site.reach.walks.last() == Walk {} }

@@ -9,7 +9,7 @@ fn belongings(plan: Plan) -> List<(Text, Text, Text)> {
       (
         "",
         lot.name,
-        "{lot.spaces} {site.is_built} {site.homes} {site.own_spaces} {site.reach.limit}",
+        "{lot.spaces} {lot.room} {lot.garage} {site.is_built} {site.homes} {site.own_spaces} {site.reach.limit}",
       )
     )
     for owner, building in plan.district.buildings {

@@ -106,3 +106,12 @@ test "a save that failed isn't later taken for someone else's" {
   file.save(with_spaces(200))
   expect reloaded() == with_spaces(200)
 }
+
+test "a file from before garages opens with room for 500 on each lot, and no garage" {
+  old_file = json.encode(sample.plan()).replace(`,"room":500,"garage":0`, "")
+  expect not old_file.contains("room") and not old_file.contains("garage")
+  io.save("plan.json", old_file)
+  plan = reloaded() else panic("it was just saved")
+  expect plan == sample.plan()
+  expect plan.district.lots.all(lot => lot.room == 500 and lot.garage == 0)
+}

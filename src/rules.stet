@@ -1,7 +1,7 @@
 // How many cars come, and what makes an arrangement of them lawful, in the brief's terms. Nothing
 // here runs, and nothing here calls the code that it judges.
 import ./demand { Cars, Patterns, Time }
-import ./district { Building, District }
+import ./district { Building, District, Lot }
 
 // `cars` is size × rate × the hour's percent, rounded up. A rate is for one home, or for 1,000
 // square feet.
@@ -38,6 +38,9 @@ pub spec fn reserved_for(district: District, building: Int, lot: Int) -> Int {
     0
   }
 }
+
+// A garage's spaces count wherever its lot's do.
+pub spec fn capacity(lot: Lot) -> Int { lot.spaces + lot.garage }
 
 pub spec fn may_park(district: District, building: Int, lot: Int) -> Bool {
   if not 0 <= building < district.buildings.size { return false }
@@ -82,7 +85,7 @@ pub spec fn keeps_walking_limits(district: District, cars: Arrangement) -> Bool 
 // The cars that aren't in their own building's spaces fit in the spaces that nobody has reserved.
 pub spec fn keeps_reservations(district: District, cars: Arrangement) -> Bool {
   every at, lot in district.lots {
-    shared_taken(district, cars.parked, at) <= lot.spaces - lot.reserved.sum()
+    shared_taken(district, cars.parked, at) <= capacity(lot) - lot.reserved.sum()
   }
 }
 
@@ -167,7 +170,7 @@ pub spec fn has_no_bystander(
 // Both may park in some lot that has shared spaces.
 pub spec fn compete(district: District, first: Int, second: Int) -> Bool {
   any at, lot in district.lots {
-    lot.spaces > lot.reserved.sum()
+    capacity(lot) > lot.reserved.sum()
       and may_park(district, first, at)
       and may_park(district, second, at)
   }
@@ -202,7 +205,7 @@ pub spec fn has_blank_walk(district: District, building: Int) -> Bool {
       walk.is_allowed
         and walk.feet is none
         and lot < district.lots.size
-        and district.lots[lot].spaces > 0
+        and capacity(district.lots[lot]) > 0
     }
 }
 
@@ -218,7 +221,7 @@ pub spec fn parks_the_most(district: District, demand: [Cars], cars: Arrangement
 pub proof fn no_lot_overflows(district: District, demand: [Cars], cars: Arrangement, lot: Int) {
   require district.is_sound(), is_lawful(district, demand, cars), 0 <= lot < district.lots.size
   claim range_list(0, demand.size).sum(building => cars_in(cars.parked, building, lot))
-    <= district.lots[lot].spaces
+    <= capacity(district.lots[lot])
 
   sum_by_position(
     district.lots[lot].reserved.map(count => Int(count)),

@@ -86,3 +86,18 @@ test "for any plan, a garage of the size that's named is just enough" (seed: Int
 test "an empty district needs no garage" {
   expect Study.of(District {}, sample.patterns()).garage_spaces() == 0
 }
+
+test "in any plan, a garage is just like more spaces in its lot" (seed: Int) {
+  plan = random_plan(seed)
+  var paved = copy plan
+  for edit lot in paved.district.lots { (lot.spaces, lot.garage) = (lot.spaces + lot.garage, 0) }
+  expect plan.study().hours == paved.study().hours
+  expect plan.study().missing_walks() == paved.study().missing_walks()
+}
+
+test "the largest lot can have the largest garage" {
+  var district = district_of([999_999_999], [[100]])
+  (district.lots[0].room, district.lots[0].garage) = (999_999_999, 999_999_999)
+  (district.buildings[0].use, district.buildings[0].size) = (:homes, 999_999_999)
+  expect Study.of(district, sample.patterns()).garage_spaces() == 0
+}

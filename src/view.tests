@@ -87,8 +87,8 @@ const wharf = "l" + down.repeat(3) + right
 
 test "typing a number changes the answer, and it can be undone and redone" {
   expect screen_after("{wharf}91\r").has(no_garage)
-  expect screen_after("{wharf}91\ru").has("Wharf 80 30 50")
-  expect screen_after("{wharf}91\ruU").has("Wharf 91 30 61")
+  expect screen_after("{wharf}91\ru").has("Wharf 80 0 30 50")
+  expect screen_after("{wharf}91\ruU").has("Wharf 91 0 30 61")
   expect screen_after("u").has("Nothing to undo.")
 }
 
@@ -100,7 +100,7 @@ test "a shortage of just one car is shown" {
 }
 
 test "Esc leaves the value as it was" {
-  expect screen_after("{wharf}91{escape}").has("Wharf 80 30 50")
+  expect screen_after("{wharf}91{escape}").has("Wharf 80 0 30 50")
 }
 
 test "a refused value says why, and stays to be corrected" {
@@ -163,7 +163,7 @@ test "a walking limit or a percentage is set for the row and the column that it'
 
 test "a garage can be tried as a new lot" {
   garage = "laGarage\r{right}11\r"
-  expect screen_after(garage).has("Garage 11 0 11") and not screen_after(garage).has(no_garage)
+  expect screen_after(garage).has("Garage 11 0 0 11") and not screen_after(garage).has(no_garage)
   expect screen_after("{garage}w{down.repeat(6)}{right.repeat(5)}100\r").has(no_garage)
 }
 
@@ -175,7 +175,7 @@ test "a new building can't park until it has a walk" {
 
 test "removing a building or a lot keeps the others' walks and reservations" {
   expect screen_after("b{remove}r").has("City Hall 0 10 0 0")
-    and screen_after("b{remove}l").has("Main St 280 0 280")
+    and screen_after("b{remove}l").has("Main St 280 0 0 280")
   expect screen_after("l{remove}w").has("Bank Tower 600 ✓ 1,100 far 1,400 far")
   expect screen_after("l{remove}").has("Removed Main St. Press u to undo.")
 }
@@ -334,7 +334,7 @@ test "a lot that's made housing shows on every screen, and can be made parking a
 test "a lot that's made housing isn't shown as parking that can be used" {
   expect screen_after("{depot_housing} w").has("Dock Grill 1,500 far 1,000 far 550 ⌂ 200 ✓")
   expect screen_after("{depot_housing} r{down}{right.repeat(3)}5\r").has("City Hall 0 10 ! 5 0")
-  expect screen_after("{depot_housing} l").has("Depot 70 0 HOUSING")
+  expect screen_after("{depot_housing} l").has("Depot 70 0 0 HOUSING")
 }
 
 test "the other lots' what-ifs fill in by themselves" {
@@ -450,7 +450,8 @@ fn count_missing_walks(plan: Plan) -> Int {
   for short in plan.study().short_groups() {
     for member, reach in reaches {
       for lot, walk in reach.walks {
-        has_parking = not plan.housing[lot].is_built and plan.district.lots[lot].spaces > 0
+        site = plan.district.lots[lot]
+        has_parking = not plan.housing[lot].is_built and (site.spaces > 0 or site.garage > 0)
         if short.group[member] and walk.is_allowed and walk.feet is none and has_parking {
           _ = missing.add((member, lot))
         }
@@ -701,4 +702,22 @@ test "Housing's columns all fit with the largest numbers below a million" {
   plan.district.buildings[0].reach.walks[1].feet = none
   var app = App.new(Draft.new(plan))
   expect type_keys(edit app, "h").has("Municipal Su… parking 999,999 999,999 999,999 64? 199,868?")
+}
+
+// The sample, with a garage at the Depot that just ends its shortage.
+fn depot_garage_after(keys: Str) -> List<Text> {
+  var plan = sample.plan()
+  plan.district.lots[2].garage = 11
+  var app = App.new(Draft.new(plan))
+  type_keys(edit app, keys)
+}
+
+test "a garage's spaces count wherever its lot's do, but can't be reserved" {
+  expect depot_garage_after("").any(line => line.ends_with("Spaces 611"))
+  expect depot_garage_after("c").has("Spaces 280 170 81 80")
+  expect depot_garage_after("l").has("Lot Spaces Garage Reserved Shared")
+  expect depot_garage_after("l").has("Depot 70 11 0 81")
+  expect depot_garage_after("r{right.repeat(3)}70\rl").has("Depot 70 11 70 11")
+  expect depot_garage_after("r{right.repeat(3)}71\r")
+    .any(line => line.contains("Not changed: Depot would have more reservations than its 70"))
 }

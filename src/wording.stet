@@ -73,7 +73,7 @@ pub fn members(district: District, group: Group, brevity: Brevity = Brevity {}) 
 pub fn cause(district: District, group: Group, brevity: Brevity = Brevity {}) -> Text {
   var names = List<Text>()
   for at, lot in district.lots {
-    if lot.spaces == 0 { continue }
+    if lot.all_spaces() == 0 { continue }
     var is_in_reach = false
     for position, building in district.buildings {
       if group[position] and building.reach.can_use(at) { is_in_reach = true }

@@ -39,3 +39,10 @@ test "a long list of names is cut short" {
   district = district_of([], List.filled(11, []))
   expect members(district, List.filled(11, true)) == "A, B, C, D, E, F, G, H and 3 more"
 }
+
+test "a vacant site is named once it has a garage" {
+  var district = district_of([0], [[100]])
+  expect cause(district, [true]) == "No lot is in reach."
+  district.lots[0].garage = 1
+  expect cause(district, [true]) == "No room left in P1."
+}
