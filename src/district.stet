@@ -63,6 +63,8 @@ pub fn Lot.all_spaces(self) -> Int { @spaces + @garage }
 // The spaces that aren't reserved.
 pub fn Lot.shared_spaces(self) -> Int { @all_spaces() - @reserved.sum() }
 
+pub fn District.has_garage(self) -> Bool { @lots.any(lot => lot.garage > 0) }
+
 // How many of the building's walks are allowed but not entered, and go to a lot that has spaces.
 pub fn District.blank_walks(self, building: Size) -> Int {
   claim result >= 0 and (result > 0) == rules.has_blank_walk(self, building)

@@ -97,7 +97,7 @@ fn garage(spaces: Int, missing_walks: Int) -> Text {
 }
 
 fn describe(plan: Plan, lot: Size, what_if: WhatIf, brevity: Brevity) -> List<Paragraph> {
-  sentence = wording.what_if(plan, lot, what_if.garage_spaces, what_if.missing_walks, brevity)
+  sentence = wording.what_if(plan, lot, what_if, brevity)
   var paragraphs: List<Paragraph> = [Paragraph { text: sentence, style: Style { bold: true } }]
   [worst, ..] = what_if.short_groups else return paragraphs
   paragraphs += overview_screen.describe(what_if.district, worst, brevity)

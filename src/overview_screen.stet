@@ -8,7 +8,10 @@ import ./passage { Paragraph }
 import ./study { ShortGroup }
 import ./wording { Brevity }
 
+const most_garage_rows = 2
+
 pub fn show(edit app: App) {
+  if app.draft.study.district.has_garage() { name_garages(app.draft.study.district) }
   ui.text(wording.sharing(app.draft.study))
   if ui.is_pressed(:left) { app.step_time(-1) }
   if ui.is_pressed(:right) { app.step_time(1) }
@@ -21,6 +24,15 @@ pub fn show(edit app: App) {
     ui.label("Groups that run short: {groups.size}", style: Style { bold: true })
     show_groups(edit app, groups, columns, rows - 1)
   })
+}
+
+fn name_garages(district: District) {
+  ui.with_size(
+    height: :fit,
+    (columns, _) => passage.show(passage.fitted(columns, most_garage_rows, brevity => [
+      Paragraph { text: wording.garages(district, brevity), style: Style { color: :magenta } },
+    ])),
+  )
 }
 
 // The list has two fifths of the rows that it shares with the chart, or more if the selected group

@@ -81,6 +81,7 @@ test "Tab and Shift-Tab go around the screens" {
 }
 
 const no_garage = "No garage is needed: every car parks, at every hour."
+const no_other_garage = "No other garage is needed: every car parks, at every hour."
 
 // The keys that go to the Wharf's spaces.
 const wharf = "l" + down.repeat(3) + right
@@ -720,4 +721,38 @@ test "a garage's spaces count wherever its lot's do, but can't be reserved" {
   expect depot_garage_after("r{right.repeat(3)}70\rl").has("Depot 70 11 70 11")
   expect depot_garage_after("r{right.repeat(3)}71\r")
     .any(line => line.contains("Not changed: Depot would have more reservations than its 70"))
+}
+
+test "while a garage counts, the verdict is about another, and Overview names it" {
+  expect depot_garage_after("")[1] == no_other_garage
+  expect depot_garage_after("").has("With garages on Depot.")
+  expect depot_garage_after("{wharf}-")[1]
+    == "Another garage is needed: at least 1 space, for weekend 20:00."
+  expect depot_garage_after(with_annex)[1]
+    == "Another garage may be needed: 28 short at weekday 10:00. Walks not entered: 4."
+  expect not screen_after("").any(line => line.contains("With garages"))
+}
+
+test "a lot that's housing loses its garage, and each what-if is worded for its own plan" {
+  expect depot_garage_after("h")
+    .has("If Main St becomes 120 homes, another garage needs at least 239 spaces.")
+  expect depot_garage_after(depot_housing)
+    .has("If Depot becomes 30 homes, a garage needs at least 81 spaces.")
+  expect depot_garage_after("{with_annex}h")
+    .join(" ")
+    .contains("homes, another garage may be needed")
+
+  lines = depot_garage_after("{depot_housing} ")
+  expect lines[1] == "A garage is needed: at least 81 spaces, for weekend 20:00."
+  expect lines.has("If Depot stays parking, no other garage is needed.")
+  expect depot_garage_after("{depot_housing} ot") == screen_after("{depot_housing} ot")
+  expect depot_garage_after("{depot_housing} l").has("Depot 70 11 0 HOUSING")
+}
+
+test "Overview says how many garages it has no room to name" {
+  var plan = riverside()
+  for edit lot in plan.district.lots { lot.garage = 1 }
+  var app = App.new(Draft.new(plan))
+  text = type_keys(edit app, "").join(" ")
+  expect count_listed(text, "With garages on", ". Separate", "Municipal") == 8
 }

@@ -5,6 +5,7 @@ import ./district { District }
 import ./fit { Group }
 import ./plan { Plan }
 import ./study { Study }
+import ./what_if { WhatIf }
 
 pub const most_names = 10
 
@@ -12,23 +13,30 @@ pub const most_names = 10
 pub data Brevity { names: Size = most_names, name_width: Size = Size.largest() }
 
 const no_garage = "No garage is needed: every car parks, at every hour."
+const no_other_garage = "No other garage is needed: every car parks, at every hour."
 
 pub fn verdict(study: Study) -> Text {
-  claim (result == no_garage) == every hour in study.hours {
+  claim (result == no_garage or result == no_other_garage) == every hour in study.hours {
     every cars in hour.fit.cars.unplaced { cars == 0 }
   }
 
-  claim result.starts_with("A garage may") == (study.missing_walks() > 0)
+  claim (result.starts_with("A garage may") or result.starts_with("Another garage may"))
+    == (study.missing_walks() > 0)
+  claim (result == no_other_garage or result.starts_with("Another"))
+    == any lot in study.district.lots { lot.garage > 0 }
 
-  needed = study.garage_spaces()
-  if needed == 0 { return no_garage }
-
-  (time, missing) = (study.worst_hour().time, study.missing_walks())
-  if missing > 0 {
-    return "A garage may be needed: {needed.with_commas()} short at {time}. {not_entered(missing)}"
+  (needed, has_garage) = (study.garage_spaces(), study.district.has_garage())
+  if needed == 0 {
+    return if has_garage { no_other_garage } else { no_garage }
   }
 
-  "A garage is needed: at least {needed.with_noun("space", "spaces")}, for {time}."
+  garage = if has_garage { "Another garage" } else { "A garage" }
+  (time, missing) = (study.worst_hour().time, study.missing_walks())
+  if missing > 0 {
+    return "{garage} may be needed: {needed.with_commas()} short at {time}. {not_entered(missing)}"
+  }
+
+  "{garage} is needed: at least {needed.with_noun("space", "spaces")}, for {time}."
 }
 
 fn not_entered(walks: Int) -> Text { "Walks not entered: {walks.with_commas()}." }
@@ -105,13 +113,14 @@ pub fn built_lots(plan: Plan) -> Text? {
   if names.is_empty() { none } else { "With housing on {listed(names, Brevity {})}." }
 }
 
-pub fn what_if(
-  plan: Plan,
-  lot: Size,
-  garage_spaces: Int,
-  missing_walks: Int,
-  brevity: Brevity = Brevity {},
-) -> Text {
+// The lots whose garages are in the answer.
+pub fn garages(district: District, brevity: Brevity) -> Text {
+  names = district.lots.filter(lot => lot.garage > 0).map(lot => Text(lot.name))
+  "With garages on {listed(names, brevity)}."
+}
+
+pub fn what_if(plan: Plan, lot: Size, switched: WhatIf, brevity: Brevity = Brevity {}) -> Text {
+  WhatIf { district, garage_spaces, missing_walks, .. } = switched
   site = plan.housing[lot]
   change = if site.is_built {
     "stays parking"
@@ -119,12 +128,18 @@ pub fn what_if(
     "becomes {site.homes.with_noun("home", "homes")}"
   }
 
-  need = if garage_spaces == 0 {
-    "no garage is needed."
-  } else if missing_walks > 0 {
-    "a garage may be needed: {garage_spaces.with_commas()} short. {not_entered(missing_walks)}"
+  (garage, none_at_all) = if district.has_garage() {
+    ("another garage", "no other garage")
   } else {
-    "a garage needs at least {garage_spaces.with_noun("space", "spaces")}."
+    ("a garage", "no garage")
+  }
+
+  need = if garage_spaces == 0 {
+    "{none_at_all} is needed."
+  } else if missing_walks > 0 {
+    "{garage} may be needed: {garage_spaces.with_commas()} short. {not_entered(missing_walks)}"
+  } else {
+    "{garage} needs at least {garage_spaces.with_noun("space", "spaces")}."
   }
 
   "If {tui.truncate(plan.district.lots[lot].name, brevity.name_width)} {change}, {need}"

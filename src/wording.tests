@@ -30,9 +30,17 @@ test "an unknown walk isn't blamed if its lot is forbidden or has no spaces" {
 
 test "a what-if says which way the lot is switched, and that even one space is needed" {
   var plan = sample.plan()
-  expect what_if(plan, 2, 0, 0) == "If Depot becomes 30 homes, no garage is needed."
+  switched = WhatIf {
+    district: plan.district,
+    garage_spaces: 0,
+    missing_walks: 0,
+    short_groups: [],
+  }
+
+  expect what_if(plan, 2, switched) == "If Depot becomes 30 homes, no garage is needed."
   plan.toggle_built(2)
-  expect what_if(plan, 2, 1, 0) == "If Depot stays parking, a garage needs at least 1 space."
+  expect what_if(plan, 2, WhatIf { ..switched, garage_spaces: 1 })
+    == "If Depot stays parking, a garage needs at least 1 space."
 }
 
 test "a long list of names is cut short" {
