@@ -16,6 +16,7 @@ pub table Screen | title: Str  | key: Char {
   reserved       | "Reserved"  | 'r'
   patterns       | "Patterns"  | 'p'
   housing        | "Housing"   | 'h'
+  garages        | "Garages"   | 'g'
 }
 
 pub data Typing { field: Field, text: Text }

@@ -11,6 +11,8 @@ pub type Field =
   | walk_limit(Walker)
   | lot_name(Size)
   | spaces(Size)
+  | room(lot: Size)
+  | garage(lot: Size)
   | distance(Walker, lot: Size)
   | reserved(building: Size, lot: Size)
   | homes(lot: Size)
@@ -36,6 +38,8 @@ pub fn Field.title(self, plan: Plan) -> Text {
     :walk_limit(walker) => "Longest walk from {plan.name(walker)}, in feet"
     :lot_name(_) => "The lot's name"
     :spaces(at) => "Spaces in {lots[at].name}, reserved or not"
+    :room(lot) => "Spaces in the largest garage that {lots[lot].name} could take"
+    :garage(lot) => "Spaces in the garage on {lots[lot].name}"
     :distance(walker, lot) => "Feet from {plan.name(walker)} to {lots[lot].name}"
     :reserved(building, lot) => "Spaces in {lots[lot].name} for {buildings[building].name} alone"
     :homes(lot) => "Homes that would be built on {lots[lot].name}"
@@ -52,7 +56,7 @@ pub fn Field.step(self, plan: Plan) -> Hundredths? {
     :building_name(_) | :use(_) | :lot_name(_) => none
     :size(at) => if plan.district.buildings[at].use == :homes { 5 } else { 1000 }
     :walk_limit(_) | :distance(_, _) => 50
-    :spaces(_) | :reserved(_, _) | :own_spaces(_) => 1
+    :spaces(_) | :room(_) | :garage(_) | :reserved(_, _) | :own_spaces(_) => 1
     :homes(_) => 5
     :rate(_, _) => 0.1
     :percent(_, _, _) => 5
@@ -75,6 +79,8 @@ pub fn Field.value(self, plan: Plan) -> Text {
     :walk_limit(walker) => plan.reach(walker).limit.with_commas()
     :lot_name(at) => lots[at].name
     :spaces(at) => lots[at].spaces.with_commas()
+    :room(lot) => lots[lot].room.with_commas()
+    :garage(lot) => lots[lot].garage.with_commas()
     :distance(walker, lot) => plan.reach(walker).walks[lot].feet?.with_commas() else ""
     :reserved(building, lot) => lots[lot].reserved[building].with_commas()
     :homes(lot) => plan.housing[lot].homes.with_commas()
@@ -93,6 +99,8 @@ pub fn Field.set(self, edit plan: Plan, typed: Str) {
     :walk_limit(walker) => plan.reach(walker).limit = read_count(text)
     :lot_name(at) => plan.district.lots[at].name = read_name(text)
     :spaces(at) => plan.district.lots[at].spaces = read_count(text)
+    :room(lot) => plan.district.lots[lot].room = read_count(text)
+    :garage(lot) => plan.district.lots[lot].garage = read_count(text)
     :distance(walker, lot) => {
       feet: Count? = if text.is_empty() { none } else { read_count(text) }
       plan.reach(walker).walks[lot].feet = feet

@@ -9,6 +9,8 @@ const fields: List<Field> = [
   :walk_limit(:homes_on(1)),
   :lot_name(2),
   :spaces(2),
+  :room(2),
+  :garage(2),
   :distance(:building(1), 2),
   :distance(:homes_on(1), 2),
   :homes(2),
@@ -47,7 +49,14 @@ fn all_fields(plan: Plan) -> List<Field> {
   }
 
   for lot in 0..plan.housing.size {
-    all.append([:lot_name(lot), :spaces(lot), :homes(lot), :own_spaces(lot)])
+    all.append([
+      :lot_name(lot),
+      :spaces(lot),
+      :room(lot),
+      :garage(lot),
+      :homes(lot),
+      :own_spaces(lot),
+    ])
     walkers.push(:homes_on(lot))
   }
 

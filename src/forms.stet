@@ -39,7 +39,7 @@ pub fn lots(draft: Draft) -> Form {
   }
 
   Form {
-    intro: "Each lot's spaces. To try a garage, add it as a lot and enter its walks.",
+    intro: "Each lot's spaces. A vacant site is a lot with none. Press g to plan garages.",
     titles: ["Lot", "Spaces", "Garage", "Reserved", "Shared"],
     rows,
   }

@@ -151,6 +151,8 @@ pub table Edit    | keys: Str {
   raise_rate      | "p\x1b[C+\x1b[D"
   add_homes       | "h\x1b[C\x1b[C+\x1b[D\x1b[D"
   switch_lot      | "h "
+  shrink_room     | "g\x1b[C-\x1b[D"
+  grow_garage     | "g\x1b[C\x1b[C+\x1b[D\x1b[D"
   next_row        | "\x1b[B"
   undo            | "u"
   redo            | "U"

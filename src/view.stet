@@ -5,6 +5,7 @@ import ./app { Answer, App, Screen }
 import ./cars_screen
 import ./form
 import ./forms
+import ./garages_screen
 import ./housing_screen
 import ./overview_screen
 import ./wording
@@ -83,6 +84,7 @@ fn show_screen(edit app: App) {
     :reserved => _ = form.show(forms.reserved(app.draft), edit app)
     :patterns => _ = form.show(forms.patterns(), edit app)
     :housing => housing_screen.show(edit app)
+    :garages => garages_screen.show(edit app)
   }
 }
 

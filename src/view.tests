@@ -756,3 +756,19 @@ test "Overview says how many garages it has no room to name" {
   text = type_keys(edit app, "").join(" ")
   expect count_listed(text, "With garages on", ". Separate", "Municipal") == 8
 }
+
+// The keys that go to the Depot's room.
+const depot_room = "g" + down.repeat(2) + right
+
+test "Garages comes after Housing, and a room and a garage are edited like spaces" {
+  expect screen_after("h\t") == screen_after("g")
+  expect screen_after("{depot_room}1,200\r+").any(line => line.starts_with("Depot 1,201 0"))
+  expect screen_after("{depot_room}{right}12\r-")[1] == no_other_garage
+  expect screen_after("{depot_room}{right}12\r--")[1].starts_with("Another garage is needed")
+}
+
+test "an edit that leaves a garage above its room is refused" {
+  keys = each("10\r", "11\r-", "11\r{right}+", "{right}501\r")
+  expect depot_garage_after(depot_room + keys)
+    .any(line => line.contains("Not changed: Depot would have a garage larger than its room"))
+}
