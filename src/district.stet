@@ -63,6 +63,14 @@ pub fn Lot.all_spaces(self) -> Int { @spaces + @garage }
 // The spaces that aren't reserved.
 pub fn Lot.shared_spaces(self) -> Int { @all_spaces() - @reserved.sum() }
 
+// How much larger its garage could be.
+pub fn Lot.spare_room(self) -> Count { @room - @garage }
+
+// `added` has the further spaces for each lot.
+pub fn District.add_to_garages(edit self, added: [Count]) {
+  for at, edit lot in @lots { lot.garage += added[at] }
+}
+
 pub fn District.has_garage(self) -> Bool { @lots.any(lot => lot.garage > 0) }
 
 // How many of the building's walks are allowed but not entered, and go to a lot that has spaces.

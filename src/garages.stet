@@ -1,0 +1,57 @@
+// Where further garage spaces would help, and how many. Each answer fails with the trial that it's
+// waiting for, until `work` has run them all.
+import ./district { Count }
+import ./trials { Added, Trials, Untried }
+
+// What one site could do by itself. `cars_gained` is summed over the 48 hours.
+pub data Alone { spaces: Count, then_short: Int, cars_gained: Int }
+
+// How much `work` does at a time, as walks in the districts that it fits. That's a hundredth of a
+// second or so, and all that a small plan needs.
+const walks_per_turn = 100_000
+
+pub fn alone(trials: Trials, lot: Size) -> Alone {
+  lots = trials.study.district.lots
+  nothing = List<Count>.filled(lots.size, 0)
+  filled = with_spaces(nothing, lot, lots[lot].spare_room())
+  (before, after) = (trials.unplaced(nothing), trials.unplaced(filled))
+  Alone {
+    spaces: fewest_spaces(before, after),
+    then_short: after.max() else panic("a trial has 48 hours"),
+    cars_gained: before.sum() - after.sum(),
+  }
+}
+
+// The fewest spaces on one site that take the unplaced cars from `before` to `after`, if some
+// number does. At each hour, every space parks one more car until no more would help.
+fn fewest_spaces(before: [Int], after: [Int]) -> Count {
+  var spaces = 0
+  for hour, cars in before { spaces = max(spaces, cars - after[hour]) }
+  spaces
+}
+
+fn with_spaces(take added: Added, lot: Size, spaces: Count) -> Added {
+  added[lot] = spaces
+  added
+}
+
+// Runs some of the trials that answers are waiting for, starting with those for `first_lot`.
+pub fn work(edit trials: Trials, first_lot: Size) {
+  district = trials.study.district
+  var allowance: Size =
+    walks_per_turn.ceil_div((district.buildings.size + 1) * (district.lots.size + 1))
+  while allowance > 0 and next_trial(trials, first_lot) is some(added) {
+    trials.run(added, edit allowance)
+  }
+}
+
+pub fn is_finished(trials: Trials) -> Bool { next_trial(trials, 0) is none }
+
+fn next_trial(trials: Trials, first_lot: Size) -> Added? {
+  count = trials.study.district.lots.size
+  for step in 0..count {
+    _ = alone(trials, (first_lot + step) % count) catch Untried { added } { return added }
+  }
+
+  none
+}

@@ -1,0 +1,45 @@
+// The cars that would be unplaced with larger garages. Each trial is a whole study, so it's fitted
+// a few hours at a time, and kept.
+import ./district { Count }
+import ./fit
+import ./study { Study }
+
+// Further spaces for each lot's garage.
+pub type Added = List<Count>
+
+// An answer has to wait until these spaces have been tried.
+pub data Untried { added: Added }
+
+pub type Trials {
+  pub readonly study: Frozen<Study>,
+  // The cars that each trial leaves unplaced, for the hours that are fitted so far.
+  fitted: Map<Added, List<Int>> = Map(),
+}
+
+pub fn Trials.new(take study: Frozen<Study>) -> Trials { Trials { study } }
+
+pub fn Trials.has_begun(self) -> Bool { not @fitted.is_empty() }
+
+// The cars that would be unplaced at each of the 48 hours.
+pub fn Trials.unplaced(self, added: Added) -> List<Int> {
+  if @fitted.get(added) is some(counts) and counts.size == 48 { return counts }
+  fail Untried { added }
+}
+
+// Goes on with a trial until it's finished or `allowance`, a number of fits, is used up.
+pub fn Trials.run(edit self, added: Added, edit allowance: Size) {
+  var district = copy @study.district
+  district.add_to_garages(added)
+  district.check() catch flaw { panic("a trial stays within the rooms, but {flaw}") }
+
+  edit counts = @fitted.get_or_insert(added, [])
+  while counts.size < 48 and allowance > 0 {
+    hour = @study.hours[counts.size]
+    if hour.unplaced() == 0 {
+      counts.push(0)
+    } else {
+      counts.push(fit.fit(district, hour.demand).cars.unplaced.sum())
+      allowance -= 1
+    }
+  }
+}
