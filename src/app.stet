@@ -3,6 +3,7 @@
 import ./demand { Time }
 import ./draft { Draft }
 import ./field { Field, Typo }
+import ./garages
 import ./plan { Plan }
 import ./sheet { Cursor }
 
@@ -112,6 +113,18 @@ pub fn App.add_lot(edit self) {
   @change((edit plan) => plan.add_lot())
   @cursor() = Cursor { row: at }
   @start_typing(:lot_name(at), "")
+}
+
+// One site's trials take about as long as an edit, so this finishes them if it has to.
+pub fn App.add_alone(edit self, lot: Size) {
+  loop {
+    alone = garages.alone(@draft.trials, lot) catch _ {
+      @draft.try_garages(lot)
+      continue
+    }
+
+    return @change((edit plan) => plan.district.lots[lot].garage += alone.spaces)
+  }
 }
 
 pub fn Removal.name(self, plan: Plan) -> Text {

@@ -1,7 +1,9 @@
 // The plan that's being worked on, with its study and its earlier versions. Every change goes
 // through here.
+import ./garages
 import ./plan { Plan }
 import ./study { Study }
+import ./trials { Trials }
 import ./what_if { WhatIf }
 
 // The whole state is copied at each key, so its large parts are shared.
@@ -10,11 +12,14 @@ pub type Draft {
   pub readonly study: Frozen<Study>,
   // One for each lot, which is none until `work_out` is called.
   pub readonly what_ifs: List<Frozen<WhatIf>?>,
+  // There are none until `try_garages` is called.
+  pub readonly trials: Trials,
   past: List<Frozen<Plan>> = [],
   future: List<Frozen<Plan>> = [],
 }
-  // The study is never out of date, and nor is any what-if.
+  // The study is never out of date, and nor is any what-if or trial.
   claim @plan.has_study(@study) and @study.value == @plan.study()
+  claim @trials.study == @study
   claim @what_ifs.size == @plan.housing.size and every lot, kept in @what_ifs {
     if kept is some(what_if) { what_if.value == WhatIf.of(@plan, lot) }
   }
@@ -29,9 +34,9 @@ pub fn Draft.new(take plan: Plan) -> Draft {
     result.plan.value == plan and result.past.is_empty() and result.future.is_empty()
   }
 
-  study = plan.study()
+  study = Frozen.of(plan.study())
   what_ifs = List<Frozen<WhatIf>?>.filled(plan.housing.size, none)
-  Draft { plan: Frozen.of(plan), study: Frozen.of(study), what_ifs }
+  Draft { plan: Frozen.of(plan), study, what_ifs, trials: Trials.new(study) }
 }
 
 // Fails, and changes nothing, if the new plan has a flaw.
@@ -92,8 +97,16 @@ pub fn Draft.work_out(edit self, lot: Size) {
   if @what_ifs[lot] is none { @what_ifs[lot] = Frozen.of(WhatIf.of(@plan, lot)) }
 }
 
+// Does a moment's work toward the answers on Garages, starting with this lot's.
+pub fn Draft.try_garages(edit self, lot: Size) {
+  claim identical(self, Draft { ..old self, trials: @trials })
+
+  garages.work(edit @trials, lot)
+}
+
 fn Draft.open(edit self, take plan: Frozen<Plan>) {
   @study = Frozen.of(plan.study())
   @what_ifs = List.filled(plan.housing.size, none)
+  @trials = Trials.new(@study)
   @plan = plan
 }

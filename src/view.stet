@@ -10,13 +10,14 @@ import ./housing_screen
 import ./overview_screen
 import ./wording
 
-const help: [(Str, Str); 12] = [
+const help: [(Str, Str); 13] = [
   ("tab", "next screen, or press a screen's first letter"),
   ("arrows", "move, as do Page Up, Page Down, Home and End"),
   ("0-9", "type a new number"),
   ("enter", "edit a cell, or see the cars of a short group"),
   ("+ -", "change a number by one step"),
   ("space", "allow a lot (Walks), or make it housing (Housing)"),
+  ("space", "add the lot's Add alone to its garage (Garages)"),
   ("a x", "add or remove (Buildings, Lots)"),
   (", .", "an hour earlier or later (Overview, Cars)"),
   ("d t", "the other day, or the tightest hour"),

@@ -294,7 +294,7 @@ test "after any edits, the answers are those of the same plan just opened" (
   for change in edits {
     session.send_keys(change.keys, uses_alt: false)
     var fresh_session = ui.Session.new((80, 24))
-    for screen in "och".chars {
+    for screen in "ochg".chars {
       session.send_keys("{screen}", uses_alt: false)
       shown = settled_screen(edit app, edit session)
       var fresh = App { ..app, draft: Draft.new(app.draft.plan.value) }
@@ -771,4 +771,11 @@ test "an edit that leaves a garage above its room is refused" {
   keys = each("10\r", "11\r-", "11\r{right}+", "{right}501\r")
   expect depot_garage_after(depot_room + keys)
     .any(line => line.contains("Not changed: Depot would have a garage larger than its room"))
+}
+
+test "Space adds what the row could do alone, as one undo step or none" {
+  expect screen_after("g").any(line => line.starts_with("Wharf 500 0 11 none"))
+  expect screen_after("g{end} ").any(line => line.starts_with("Wharf 500 11 0 none"))
+  expect screen_after("g{end}  u")[..23] == screen_after("g")[..23]
+  expect screen_after("g u").has("Nothing to undo.")
 }
