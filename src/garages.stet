@@ -6,6 +6,9 @@ import ./trials { Added, Trials, Untried }
 // What one site could do by itself. `cars_gained` is summed over the 48 hours.
 pub data Alone { spaces: Count, then_short: Int, cars_gained: Int }
 
+// The further spaces for each lot, and the cars that they'd leave unplaced at each hour.
+pub data Proposal { added: Added, unplaced: List<Int> }
+
 // How much `work` does at a time, as walks in the districts that it fits. That's a hundredth of a
 // second or so, and all that a small plan needs.
 const walks_per_turn = 100_000
@@ -22,6 +25,25 @@ pub fn alone(trials: Trials, lot: Size) -> Alone {
   }
 }
 
+// Fills every room, and then takes back from each site in turn all that the others can do without.
+pub fn propose(trials: Trials) -> Proposal {
+  order = lowest_ranked_first(trials)
+  var added = trials.study.district.lots.map(lot => lot.spare_room())
+  unplaced = trials.unplaced(added)
+  for lot in order {
+    added[lot] = 0
+    added[lot] = fewest_spaces(trials.unplaced(added), unplaced)
+  }
+
+  Proposal { added, unplaced }
+}
+
+fn lowest_ranked_first(trials: Trials) -> List<Size> {
+  count = trials.study.district.lots.size
+  gains = List.filled_by(count, lot => alone(trials, lot).cars_gained)
+  List<Size>.filled_by(count, lot => lot).sorted_by(lot => (gains[lot], -lot))
+}
+
 // The fewest spaces on one site that take the unplaced cars from `before` to `after`, if some
 // number does. At each hour, every space parks one more car until no more would help.
 fn fewest_spaces(before: [Int], after: [Int]) -> Count {
@@ -35,7 +57,8 @@ fn with_spaces(take added: Added, lot: Size, spaces: Count) -> Added {
   added
 }
 
-// Runs some of the trials that answers are waiting for, starting with those for `first_lot`.
+// Runs some of the trials that answers are waiting for, starting with those for `first_lot` if
+// there is such a lot.
 pub fn work(edit trials: Trials, first_lot: Size) {
   district = trials.study.district
   var allowance: Size =
@@ -53,5 +76,6 @@ fn next_trial(trials: Trials, first_lot: Size) -> Added? {
     _ = alone(trials, (first_lot + step) % count) catch Untried { added } { return added }
   }
 
+  _ = propose(trials) catch Untried { added } { return added }
   none
 }

@@ -14,7 +14,7 @@ pub fn show(edit app: App) {
   // The first turn's work is done now, and the rest between keys.
   if not garages.is_finished(app.draft.trials) {
     if not app.draft.trials.has_begun() or ui.every("garages", 1ms) {
-      app.draft.try_garages(min(app.cursor().row, app.draft.plan.housing.size - 1))
+      app.draft.try_garages(app.cursor().row)
     }
   }
 
