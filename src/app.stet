@@ -127,6 +127,16 @@ pub fn App.add_alone(edit self, lot: Size) {
   }
 }
 
+// A large plan's proposal takes too long to wait for with the keys held up.
+pub fn App.add_proposal(edit self) {
+  proposal = garages.propose(@draft.trials) catch _ {
+    @notice = "Not changed: the proposal isn't ready yet."
+    return
+  }
+
+  @change((edit plan) => plan.district.add_to_garages(proposal.added))
+}
+
 pub fn Removal.name(self, plan: Plan) -> Text {
   match @target {
     :building(at) => plan.district.buildings[at].name

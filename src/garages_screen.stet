@@ -1,9 +1,11 @@
 // Where to build garages, and how large.
 import extra/term_ui as ui
+import extra/tui { Style }
 import ./app { App }
 import ./draft { Draft }
 import ./form { Entry, Form }
-import ./garages
+import ./garages { Alone, Proposal }
+import ./wording
 
 // The caption has a lot's name in it, which mustn't push the rest off the screen.
 const most_caption_rows = 3
@@ -18,11 +20,19 @@ pub fn show(edit app: App) {
     }
   }
 
-  row = form.show(garages_form(app.draft), edit app, caption_height: :at_most(most_caption_rows))
+  proposal: Proposal? = garages.propose(app.draft.trials) catch _ { none }
+  sites = garages_form(app.draft, proposal)
+  row = form.show(sites, edit app, caption_height: :at_most(most_caption_rows))
+  ui.separator()
+  ui.text(proposal.map(found => wording.proposal(found)) else not_ready, style: Style {
+    bold: true,
+  })
+
   if row is some(lot) and ui.is_pressed(:char(' '), help: "add alone") { app.add_alone(lot) }
+  if ui.is_pressed(:char('a'), help: "add all") { app.add_proposal() }
 }
 
-fn garages_form(draft: Draft) -> Form {
+fn garages_form(draft: Draft, proposal: Proposal?) -> Form {
   var rows = List<List<Entry>>()
   for lot, site in draft.plan.housing {
     var row: List<Entry> = [
@@ -31,9 +41,12 @@ fn garages_form(draft: Draft) -> Form {
       :editable(:garage(lot)),
     ]
     if site.is_built {
-      row.grow_by(2, :fixed("housing"))
+      row.grow_by(3, :fixed("housing"))
     } else {
-      for text in findings(draft, lot) { row.push(:finding(text)) }
+      alone: Alone? = garages.alone(draft.trials, lot) catch _ { none }
+      row.push(figure(alone?.spaces))
+      row.push(if alone?.then_short == 0 { :finding("none") } else { figure(alone?.then_short) })
+      row.push(figure(proposal?.added[lot]))
     }
 
     rows.push(row)
@@ -41,16 +54,10 @@ fn garages_form(draft: Draft) -> Form {
 
   Form {
     intro: "The room for a garage on each lot, the garage in the plan, and what to add.",
-    titles: ["Lot", "Room", "Garage", "Add alone", "Then short"],
+    titles: ["Lot", "Room", "Garage", "Add alone", "Then short", "Proposed"],
     rows,
     keeps_columns: true,
   }
 }
 
-fn findings(draft: Draft, lot: Size) -> List<Text> {
-  alone = garages.alone(draft.trials, lot) catch _ { return [not_ready, not_ready] }
-  [
-    alone.spaces.with_commas(),
-    if alone.then_short == 0 { "none" } else { alone.then_short.with_commas() },
-  ]
-}
+fn figure(count: Int?) -> Entry { :finding(count?.with_commas() else not_ready) }

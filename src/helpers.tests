@@ -154,6 +154,7 @@ pub table Edit    | keys: Str {
   shrink_room     | "g\x1b[C-\x1b[D"
   grow_garage     | "g\x1b[C\x1b[C+\x1b[D\x1b[D"
   add_alone       | "g "
+  add_proposal    | "ga"
   next_row        | "\x1b[B"
   undo            | "u"
   redo            | "U"

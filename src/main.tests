@@ -272,3 +272,23 @@ test "it says so if there's no terminal" with scenarios {
     expect result.exit_code == 1 and result.stderr.contains("can't use the terminal")
   })
 }
+
+test "a file from before garages gets its proposal, which is there the next time" with scenarios {
+  on_machine(() => {
+    write_file("parking.json", json.encode(sample.plan()).replace(`,"room":500,"garage":0`, ""))
+    first = start()
+    press(first, "g", "Add 11 spaces on 1 site, and every car parks.")
+    first.type_text("aq")
+    expect first.wait_for_exit(2s) == 0
+
+    second = start()
+    for text in ["No other garage is needed", "With garages on Depot.", "611"] {
+      press(second, "", text)
+    }
+
+    press(second, "l", "Depot        70      11         0      81")
+    press(second, "r\x1b[C\x1b[C\x1b[C71\r", "Not changed: Depot would have more reservations")
+    press(second, "\x1bg", "Nothing to add.")
+    press(second, "\x1b[B\x1b[B\x1b[C10\r", "Not changed: Depot would have a garage larger")
+  })
+}

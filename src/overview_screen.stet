@@ -30,7 +30,7 @@ fn name_garages(district: District) {
   ui.with_size(
     height: :fit,
     (columns, _) => passage.show(passage.fitted(columns, most_garage_rows, brevity => [
-      Paragraph { text: wording.garages(district, brevity), style: Style { color: :magenta } },
+      Paragraph { text: wording.garage_lots(district, brevity), style: Style { color: :magenta } },
     ])),
   )
 }

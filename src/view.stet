@@ -10,7 +10,7 @@ import ./housing_screen
 import ./overview_screen
 import ./wording
 
-const help: [(Str, Str); 13] = [
+const help: [(Str, Str); 14] = [
   ("tab", "next screen, or press a screen's first letter"),
   ("arrows", "move, as do Page Up, Page Down, Home and End"),
   ("0-9", "type a new number"),
@@ -18,6 +18,7 @@ const help: [(Str, Str); 13] = [
   ("+ -", "change a number by one step"),
   ("space", "allow a lot (Walks), or make it housing (Housing)"),
   ("space", "add the lot's Add alone to its garage (Garages)"),
+  ("a", "add the whole proposal (Garages)"),
   ("a x", "add or remove (Buildings, Lots)"),
   (", .", "an hour earlier or later (Overview, Cars)"),
   ("d t", "the other day, or the tightest hour"),

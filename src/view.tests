@@ -779,3 +779,106 @@ test "Space adds what the row could do alone, as one undo step or none" {
   expect screen_after("g{end}  u")[..23] == screen_after("g")[..23]
   expect screen_after("g u").has("Nothing to undo.")
 }
+
+// A column of the table on Garages, from the top.
+fn column(lines: [Text], title: Str) -> Text {
+  from_right =
+    ["Proposed", "Then short", "Add alone", "Garage", "Room"].find(title) else panic("no {title}")
+  top = lines.find("Lot Room Garage Add alone Then short Proposed") else panic("there's no table")
+  rows = lines[top + 1..]
+  end_row = rows.find("") else panic("the table doesn't end")
+  rows[..end_row].map(row => Text(row.words().list().reversed()[from_right])).join(" ")
+}
+
+test "the sample's proposal goes to the earlier of two sites that tie" {
+  lines = screen_after("g")
+  expect column(lines, "Room") == "500 500 500 500" and column(lines, "Garage") == "0 0 0 0"
+  expect column(lines, "Add alone") == "0 0 11 11"
+  expect column(lines, "Then short") == "11 11 none none"
+  expect column(lines, "Proposed") == "0 0 11 0"
+  expect lines.has("Add 11 spaces on 1 site, and every car parks.")
+  expect screen_after("{wharf}90\rg").has("Add 1 space on 1 site, and every car parks.")
+}
+
+test "a adds the proposal, as one undo step or none" {
+  lines = screen_after("ga")
+  expect lines[1] == no_other_garage and lines.has("Nothing to add.")
+  expect screen_after("gal") == depot_garage_after("l")
+  expect screen_after("gaau")[..23] == screen_after("g")[..23]
+  expect screen_after("gaauu").has("Nothing to undo.")
+}
+
+test "a lot that's housing isn't a site, but keeps its numbers" {
+  var app = sample_app(), session = ui.Session.new((80, 24))
+  session.send_keys("gah", uses_alt: false)
+  sites = settled_screen(edit app, edit session).lines()[5..9]
+  expect sites.map(row => Text(row.words().last() else "")).join(" ") == "239 132 81 101"
+
+  lines = type_keys(edit app, "{down.repeat(2)} g")
+  expect lines.has("Depot 500 11 housing housing housing")
+  expect column(lines, "Proposed") == "0 0 housing 81"
+  expect column(type_keys(edit app, "{down.repeat(2)} a"), "Garage") == "0 0 11 81"
+  expect type_keys(edit app, "uh ")[1] == no_other_garage
+}
+
+test "rooms that are too small leave a shortage, which the proposal names" {
+  var app = sample_app()
+  lines = type_keys(edit app, "{depot_room}4\r{down}5\r")
+  expect column(lines, "Add alone") == "0 0 4 5" and column(lines, "Proposed") == "0 0 4 5"
+  expect column(lines, "Then short") == "11 11 7 6"
+  expect lines.has("Add 9 spaces on 2 sites. That leaves 2 short at weekend 20:00.")
+
+  added = type_keys(edit app, "a")
+  expect added.has("No site with room would help.")
+  expect added[1] == "Another garage is needed: at least 2 spaces, for weekend 20:00."
+  expect column(type_keys(edit app, "u"), "Garage") == "0 0 0 0"
+}
+
+test "the lowest-ranked site gets the fewest spaces that it could" {
+  lines = screen_after("h g")
+  expect column(lines, "Add alone") == "housing 249 173 81"
+  expect column(lines, "Then short") == "housing 11 108 183"
+  expect column(lines, "Proposed") == "housing 239 11 0"
+  expect lines.has("Add 250 spaces on 2 sites, and every car parks.")
+}
+
+// An office and a restaurant, each of which can walk to only one of two lots.
+fn apart() -> App {
+  var district = district_of([20, 20], [[100, 3000], [3000, 100]])
+  (district.lots[0].name, district.lots[1].name) = ("North", "South")
+  district.buildings[0].size = 25_000
+  (district.buildings[1].use, district.buildings[1].size) = (:restaurant, 5000)
+  for edit building in district.buildings { building.reach.limit = 600 }
+  site = Housing { homes: 0, reach: district.buildings[0].reach }
+  App.new(Draft.new(Plan { district, patterns: sample.patterns(), housing: [site, site] }))
+}
+
+test "buildings that are far apart need more than the verdict's floor, and a garage isn't resized" {
+  var app = apart()
+  lines = type_keys(edit app, "g")
+  expect lines[1] == "A garage is needed: at least 61 spaces, for weekday 12:00."
+  expect column(lines, "Add alone") == "50 40" and column(lines, "Then short") == "40 50"
+  expect lines.has("Add 90 spaces on 2 sites, and every car parks.")
+
+  added = type_keys(edit app, " ")
+  expect added[1] == "Another garage is needed: at least 40 spaces, for weekend 19:00."
+  expect column(added, "Proposed") == "0 40"
+  expect column(type_keys(edit app, "b{right.repeat(2)}1,000\rg"), "Garage") == "50 0"
+}
+
+test "a vacant site that both can walk to is filled first, and outlasts another lot's removal" {
+  var app = apart()
+  lines = type_keys(edit app, "laMiddle\rw{right.repeat(3)}600\r{down}600\rg")
+  expect column(lines, "Proposed") == "0 0 61"
+
+  smaller = type_keys(edit app, "{end}{right}45\r")
+  expect smaller.has("Middle 45 0 45 16 45") and column(smaller, "Proposed") == "5 11 45"
+
+  removed = type_keys(edit app, "al{up.repeat(2)}{remove}g")
+  expect column(removed, "Room") == "500 45" and column(removed, "Garage") == "11 45"
+}
+
+test "the key line and the help list the keys that add garages" {
+  expect screen_after("g{right}")[23].contains("space add alone a add all")
+  expect screen_after("g?").count(line => line.contains("(Garages)")) == 2
+}

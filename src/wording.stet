@@ -3,6 +3,7 @@ import extra/tui
 import ./demand { Day, Time }
 import ./district { District }
 import ./fit { Group }
+import ./garages { Proposal }
 import ./plan { Plan }
 import ./study { Study }
 import ./what_if { WhatIf }
@@ -114,9 +115,23 @@ pub fn built_lots(plan: Plan) -> Text? {
 }
 
 // The lots whose garages are in the answer.
-pub fn garages(district: District, brevity: Brevity) -> Text {
+pub fn garage_lots(district: District, brevity: Brevity) -> Text {
   names = district.lots.filter(lot => lot.garage > 0).map(lot => Text(lot.name))
   "With garages on {listed(names, brevity)}."
+}
+
+pub fn proposal(proposed: Proposal) -> Text {
+  (spaces, sites) =
+    (proposed.added.sum(count => Int(count)), proposed.added.count(count => count > 0))
+  worst = proposed.unplaced.find_max_by(cars => cars) else panic("a proposal has 48 hours")
+  short = proposed.unplaced[worst]
+  if sites == 0 {
+    return if short == 0 { "Nothing to add." } else { "No site with room would help." }
+  }
+
+  add = "Add {spaces.with_noun("space", "spaces")} on {sites.with_noun("site", "sites")}"
+  if short == 0 { return "{add}, and every car parks." }
+  "{add}. That leaves {short.with_commas()} short at {demand.all_times()[worst]}."
 }
 
 pub fn what_if(plan: Plan, lot: Size, switched: WhatIf, brevity: Brevity = Brevity {}) -> Text {

@@ -54,3 +54,10 @@ test "a vacant site is named once it has a garage" {
   district.lots[0].garage = 1
   expect cause(district, [true]) == "No room left in P1."
 }
+
+test "a proposal's sentence names the first of its worst hours" {
+  var unplaced = List.filled(48, 1)
+  (unplaced[9], unplaced[30]) = (1200, 1200)
+  expect proposal(Proposal { added: [1000, 0, 1], unplaced })
+    == "Add 1,001 spaces on 2 sites. That leaves 1,200 short at weekday 09:00."
+}
