@@ -53,6 +53,9 @@ pub Flaw is Shown {
   }
 }
 
+// It's allowed, but not entered.
+pub fn Walk.is_blank(self) -> Bool { @is_allowed and @feet is none }
+
 pub fn Reach.can_use(self, lot: Size) -> Bool {
   walk = @walks[lot]
   walk.is_allowed and walk.feet is some(feet) and feet <= @limit
@@ -79,7 +82,7 @@ pub fn District.blank_walks(self, building: Size) -> Int {
 
   var count = 0
   for lot, walk in @buildings[building].reach.walks {
-    if walk.is_allowed and walk.feet is none and @lots[lot].all_spaces() > 0 { count += 1 }
+    if walk.is_blank() and @lots[lot].all_spaces() > 0 { count += 1 }
   }
 
   count

@@ -21,18 +21,17 @@ pub fn show(edit app: App) {
   }
 
   proposal: Proposal? = garages.propose(app.draft.trials) catch _ { none }
-  sites = garages_form(app.draft, proposal)
+  missing_walks = garages.missing_walks(app.draft.study)
+  sites = garages_form(app.draft, proposal, is_in_doubt: missing_walks > 0)
   row = form.show(sites, edit app, caption_height: :at_most(most_caption_rows))
   ui.separator()
-  ui.text(proposal.map(found => wording.proposal(found)) else not_ready, style: Style {
-    bold: true,
-  })
+  ui.text(summary(proposal, missing_walks), style: Style { bold: true })
 
   if row is some(lot) and ui.is_pressed(:char(' '), help: "add alone") { app.add_alone(lot) }
   if ui.is_pressed(:char('a'), help: "add all") { app.add_proposal() }
 }
 
-fn garages_form(draft: Draft, proposal: Proposal?) -> Form {
+fn garages_form(draft: Draft, proposal: Proposal?, is_in_doubt: Bool) -> Form {
   var rows = List<List<Entry>>()
   for lot, site in draft.plan.housing {
     var row: List<Entry> = [
@@ -44,9 +43,15 @@ fn garages_form(draft: Draft, proposal: Proposal?) -> Form {
       row.grow_by(3, :fixed("housing"))
     } else {
       alone: Alone? = garages.alone(draft.trials, lot) catch _ { none }
-      row.push(figure(alone?.spaces))
-      row.push(if alone?.then_short == 0 { :finding("none") } else { figure(alone?.then_short) })
-      row.push(figure(proposal?.added[lot]))
+      row.push(figure(alone?.spaces, is_in_doubt))
+      row.push(
+        if alone?.then_short == 0 {
+          :finding("none")
+        } else {
+          figure(alone?.then_short, is_in_doubt)
+        }
+      )
+      row.push(figure(proposal?.added[lot], is_in_doubt))
     }
 
     rows.push(row)
@@ -60,4 +65,12 @@ fn garages_form(draft: Draft, proposal: Proposal?) -> Form {
   }
 }
 
-fn figure(count: Int?) -> Entry { :finding(count?.with_commas() else not_ready) }
+fn figure(count: Int?, is_in_doubt: Bool) -> Entry {
+  number = count?.with_commas() else return :finding(not_ready)
+  :finding(if is_in_doubt { "{number}?" } else { number })
+}
+
+fn summary(proposal: Proposal?, missing_walks: Int) -> Text {
+  sentence = proposal.map(found => wording.proposal(found)) else not_ready
+  if missing_walks > 0 { "{sentence} {wording.not_entered(missing_walks)}" } else { sentence }
+}

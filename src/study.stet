@@ -124,7 +124,7 @@ spec fn Study.misses_a_walk(self, building: Int) -> Bool {
   }
 }
 
-fn Study.is_ever_short(self, building: Size) -> Bool {
+pub fn Study.is_ever_short(self, building: Size) -> Bool {
   @hours.any(hour => hour.fit.shortages.any(shortage => shortage.group[building]))
 }
 

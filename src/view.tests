@@ -1,6 +1,7 @@
 // A Session runs the view with no terminal.
 import ./demand { Day }
 import ./district
+import ./garages
 import ./helpers { Edits, district_of, random_plan }
 import ./housing { Housing }
 import ./plan { Plan }
@@ -444,7 +445,7 @@ test "no distances for the blank walks would shrink a garage that's shown as sur
 }
 
 // A slow model, which counts in the plan as it was entered and not in the district that's fitted.
-fn count_missing_walks(plan: Plan) -> Int {
+fn count_missing_walks(plan: Plan, is_on_garages: Bool = false) -> Int {
   reaches = plan.district.buildings.map(building => building.reach)
     + plan.housing.filter(site => site.is_built).map(site => site.reach)
   var missing = Set<(Int, Int)>()
@@ -452,7 +453,9 @@ fn count_missing_walks(plan: Plan) -> Int {
     for member, reach in reaches {
       for lot, walk in reach.walks {
         site = plan.district.lots[lot]
-        has_parking = not plan.housing[lot].is_built and (site.spaces > 0 or site.garage > 0)
+        has_room = is_on_garages and site.room > site.garage
+        has_parking =
+          not plan.housing[lot].is_built and (site.spaces > 0 or site.garage > 0 or has_room)
         if short.group[member] and walk.is_allowed and walk.feet is none and has_parking {
           _ = missing.add((member, lot))
         }
@@ -881,4 +884,68 @@ test "a vacant site that both can walk to is filled first, and outlasts another 
 test "the key line and the help list the keys that add garages" {
   expect screen_after("g{right}")[23].contains("space add alone a add all")
   expect screen_after("g?").count(line => line.contains("(Garages)")) == 2
+}
+
+test "on Garages, a blank walk to a vacant site is missing while the site has room" {
+  var app = apart()
+  lines = type_keys(edit app, "laMiddle\rg")
+  expect lines[1] == "A garage is needed: at least 61 spaces, for weekday 12:00."
+  expect column(lines, "Add alone") == "50? 40? 0?" and column(lines, "Proposed") == "50? 40? 0?"
+  expect column(lines, "Then short") == "40? 50? 61?"
+  expect lines.has("Add 90 spaces on 2 sites, and every car parks. Walks not entered: 2.")
+
+  ruled_out = type_keys(edit app, "{end}{right}0\r")
+  expect not ruled_out[..23].any(line => line.contains("?") or line.contains("not entered"))
+  expect type_keys(edit app, "500\r{right}10\r")[1]
+    == "Another garage may be needed: 61 short at weekday 12:00. Walks not entered: 2."
+}
+
+test "a word on Garages has no ?, even with walks missing" {
+  expect screen_after("laVacant\rg").has("Depot 500 0 11? none 11?")
+  expect screen_after("laVacant\rh g").has("Main St 500 0 housing housing housing")
+}
+
+fn garages_of(plan: Plan) -> List<Text> {
+  var app = App.new(Draft.new(plan))
+  type_keys(edit app, "g", size: (200, 24))[..23]
+}
+
+test "Garages counts its missing walks, and with none, no distances would change it" (seed: Int) {
+  plan = random_plan(seed)
+  (lines, count) = (garages_of(plan), count_missing_walks(plan, is_on_garages: true))
+  if count == 0 {
+    expect lines == garages_of(with_blanks_filled(plan))
+  } else {
+    expect lines[22].ends_with(". Walks not entered: {count}.")
+  }
+
+  for title in ["Add alone", "Then short", "Proposed"] {
+    for text in column(lines, title).words() {
+      expect text.ends_with("?") == (count > 0 and text != "none" and text != "housing")
+    }
+  }
+}
+
+test "whatever the names, Garages shows all its columns and its whole sentence" (
+  seed: Int,
+  crowding: Crowding,
+) {
+  var app = crowding.app(seed, :garages)
+  screen = crowding.screen(edit app)
+  expect screen.contains(squeezed(wording.proposal(garages.propose(app.draft.trials))))
+  if not crowding.has_large_numbers {
+    expect screen.contains("LotRoomGarageAddaloneThenshortProposed")
+  }
+}
+
+test "Garages' columns all fit with the largest numbers below a million" {
+  var plan = riverside()
+  (plan.district.buildings[0].use, plan.district.buildings[0].size) = (:homes, 830_000)
+  for edit lot in plan.district.lots { lot.room = 0 }
+  (plan.district.lots[0].room, plan.district.lots[0].garage) = (999_999, 100_000)
+  plan.district.buildings[0].reach.walks[2].feet = none
+  plan.district.lots[1].room = 100_000
+  var app = App.new(Draft.new(plan))
+  expect type_keys(edit app, "g")
+    .has("Municipal Surface Par… 999,999 100,000 895,860? none 895,860?")
 }

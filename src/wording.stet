@@ -40,7 +40,7 @@ pub fn verdict(study: Study) -> Text {
   "{garage} is needed: at least {needed.with_noun("space", "spaces")}, for {time}."
 }
 
-fn not_entered(walks: Int) -> Text { "Walks not entered: {walks.with_commas()}." }
+pub fn not_entered(walks: Int) -> Text { "Walks not entered: {walks.with_commas()}." }
 
 pub fn sharing(study: Study) -> Text {
   busiest = study.busiest_hour()
