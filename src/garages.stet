@@ -12,7 +12,7 @@ pub data Proposal { added: Added, unplaced: List<Int> }
 
 // How much `work` does at a time, as walks in the districts that it fits. That's a hundredth of a
 // second or so, and all that a small plan needs.
-const walks_per_turn = 100_000
+const walks_per_turn = 400_000
 
 pub fn alone(trials: Trials, lot: Size) -> Alone {
   lots = trials.study.district.lots

@@ -1,8 +1,8 @@
 // The cars that would be unplaced with larger garages. Each trial is a whole study, so it's fitted
 // a few hours at a time, and kept.
 import ./district { Count }
-import ./fit
 import ./study { Study }
+import ./waves
 
 // Further spaces for each lot's garage.
 pub type Added = List<Count>
@@ -35,10 +35,12 @@ pub fn Trials.run(edit self, added: Added, edit allowance: Size) {
   edit counts = @fitted.get_or_insert(added, [])
   while counts.size < 48 and allowance > 0 {
     hour = @study.hours[counts.size]
+
+    // Larger garages can't make an hour short.
     if hour.unplaced() == 0 {
       counts.push(0)
     } else {
-      counts.push(fit.fit(district, hour.demand).cars.unplaced.sum())
+      counts.push(waves.fewest_unplaced(district, hour.demand, hour.fit.cars))
       allowance -= 1
     }
   }
