@@ -949,3 +949,43 @@ test "Garages' columns all fit with the largest numbers below a million" {
   expect type_keys(edit app, "g")
     .has("Municipal Surface Par… 999,999 100,000 895,860? none 895,860?")
 }
+
+// Too large for one turn's work. Each of 40 offices has a vacant site of its own.
+fn office_park() -> App {
+  distances = List.filled_by(40, at => List<district.Count>.filled_by(40, lot => if lot == at {
+    100
+  } else {
+    900
+  }))
+
+  var district = district_of(List.filled(40, 0), distances)
+  for edit building in district.buildings { building.size = 10_000 }
+  site = Housing { homes: 0, reach: district.buildings[0].reach }
+  App.new(Draft.new(Plan { district, patterns: sample.patterns(), housing: List.filled(40, site) }))
+}
+
+test "while Garages works, it answers keys, and adds nothing that isn't worked out" {
+  var app = office_park()
+  lines = type_keys(edit app, "g{end}")
+  expect lines.has("P40 500 0 … … …") and lines[22] == "…"
+  expect type_keys(edit app, "a").has("Not changed: the proposal isn't ready yet.")
+  expect app.draft.plan == office_park().draft.plan
+
+  expect type_keys(edit app, " ").has("P40 500 28 0 1,092 …")
+}
+
+test "Garages fills in by itself, then rests, and starts again after an edit" {
+  var app = App { ..office_park(), screen: :garages }, session = ui.Session.new((80, 24))
+  expect settled_screen(edit app, edit session).contains("Add 1,120 spaces on 40 sites, and every")
+  expect session.next_timeout() is none
+
+  expect type_keys(edit app, "{right}27\r")[22] == "…"
+  expect settled_screen(edit app, edit session)
+    .contains("Add 1,119 spaces on 40 sites. That leaves 1 short at weekday 10:00.")
+}
+
+test "no other screen does any of Garages' work" {
+  var app = sample_app()
+  _ = type_keys(edit app, "{each(Screen.all.filter(screen => screen != :garages)).key}{down}")
+  expect not app.draft.trials.has_begun()
+}

@@ -1,7 +1,8 @@
 #!/usr/bin/env python3
-"""Opens a downtown of 300 buildings and 60 lots, and compares its garage with a separate solver's."""
+"""Opens a downtown of 300 buildings and 60 lots, and compares its garages with a separate solver's."""
 import json
 import random
+import re
 import time
 
 from terminal import Program
@@ -33,9 +34,9 @@ def pattern():
     return {"rate": rng.randrange(2, 6), "percents": [rng.randrange(101) for _ in range(24)]}
 
 
-def unplaced(day, hour):
+def unplaced(day, hour, garages):
     """Uses up each building's reserved spaces, and then finds augmenting paths depth first."""
-    free = [lot["spaces"] - sum(lot["reserved"]) for lot in lots]
+    free = [lot["spaces"] + garage - sum(lot["reserved"]) for lot, garage in zip(lots, garages)]
     parked = [{} for _ in lots]
 
     def push(who, count, seen):
@@ -72,14 +73,17 @@ buildings = [building(number) for number in range(BUILDINGS)]
 lots = [lot(number) for number in range(LOTS)]
 patterns = {use: {"weekday": pattern(), "weekend": pattern()} for use in ["office", "homes", "restaurant"]}
 housing = [{"homes": 50, "reach": reach_from(x, y)} for x, y in places]
+plan = {"district": {"buildings": buildings, "lots": lots}, "patterns": patterns, "housing": housing}
 with open("large.json", "w") as file:
-    json.dump({"district": {"buildings": buildings, "lots": lots}, "patterns": patterns, "housing": housing}, file)
+    json.dump(plan, file)
 
 usable = [
     [at for at, walk in enumerate(reach["walks"]) if walk["is_allowed"] and walk["feet"] <= reach["limit"]]
     for reach in (each["reach"] for each in buildings)
 ]
-garage = max(unplaced(day, hour) for day in ["weekday", "weekend"] for hour in range(24))
+times = [(day, hour) for day in ["weekday", "weekend"] for hour in range(24)]
+before = [unplaced(*when, [0] * LOTS) for when in times]
+garage = max(before)
 
 program = Program("large.json")
 for keys, text in [
@@ -98,3 +102,35 @@ for keys, text in [
 
 program.type("q")
 assert program.finish() == 0
+
+# The proposal is for the plan as it was before those keys.
+with open("garages.json", "w") as file:
+    json.dump(plan, file)
+
+program = Program("garages.json")
+program.wait_for("at least")
+program.type("g?")
+program.wait_for("close this help")
+before_help, title, _ = program.output.partition(b"Keys")
+assert title and b"sites" not in before_help, "the key should be answered before the proposal is ready"
+
+started = time.monotonic()
+program.type("?")
+program.read_until(lambda: re.match(r"Add .*(parks|:00)\.", program.screen().splitlines()[22]))
+print(f"{time.monotonic() - started:.2f} s: the proposal")
+sentence = program.screen().splitlines()[22]
+program.type("aq")
+assert program.finish() == 0
+
+with open("garages.json") as file:
+    garages = [lot["garage"] for lot in json.load(file)["district"]["lots"]]
+sites = [at for at, spaces in enumerate(garages) if spaces]
+least = {when: unplaced(*when, [500] * LOTS) for when, cars in zip(times, before) if cars}
+assert sentence.startswith(f"Add {sum(garages):,} spaces on {len(sites)} sites")
+assert all(unplaced(*when, garages) == cars for when, cars in least.items())
+
+# The worst hours come first, since they're the likeliest to miss a space.
+worst_first = sorted(least, key=lambda when: -before[times.index(when)])
+for site in sites:
+    smaller = [spaces - (at == site) for at, spaces in enumerate(garages)]
+    assert any(unplaced(*when, smaller) > least[when] for when in worst_first)
