@@ -41,11 +41,11 @@ pub spec fn is_stuck(district: District, parked: [List<Int>], group: [Bool]) -> 
   }
 }
 
-spec fn member_cars(group: [Bool], cars: Arrangement, building: Int, lot: Int) -> Int {
+pub spec fn member_cars(group: [Bool], cars: Arrangement, building: Int, lot: Int) -> Int {
   if is_member(group, building) { cars_in(cars.parked, building, lot) } else { 0 }
 }
 
-spec fn group_in_lot(group: [Bool], cars: Arrangement, lot: Int) -> Int {
+pub spec fn group_in_lot(group: [Bool], cars: Arrangement, lot: Int) -> Int {
   range_list(0, group.size).sum(building => member_cars(group, cars, building, lot))
 }
 
@@ -83,12 +83,12 @@ proof fn lot_holds_no_more(
   }
 }
 
-spec fn member_demand(group: [Bool], demand: [Cars], building: Int) -> Int {
+pub spec fn member_demand(group: [Bool], demand: [Cars], building: Int) -> Int {
   if is_member(group, building) and building < demand.size { demand[building] } else { 0 }
 }
 
 // The group's cars in every lot, and those left out, add up to its demand.
-proof fn group_adds_up(district: District, demand: [Cars], cars: Arrangement, group: [Bool]) {
+pub proof fn group_adds_up(district: District, demand: [Cars], cars: Arrangement, group: [Bool]) {
   require rules.adds_up(district, demand, cars), group.size == demand.size
   claim range_list(0, district.lots.size).sum(lot => group_in_lot(group, cars, lot))
       + left_out(group, cars)

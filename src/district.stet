@@ -1,4 +1,5 @@
 // The buildings and lots of a district, and which building can park where.
+import ./garage_rules
 import ./rules
 
 // A size, a distance or a number of spaces. Nine digits keep every product of them within an Int.
@@ -71,6 +72,9 @@ pub fn Lot.spare_room(self) -> Count { @room - @garage }
 
 // `added` has the further spaces for each lot.
 pub fn District.add_to_garages(edit self, added: [Count]) {
+  require added.size == @lots.size
+  claim garage_rules.is_enlarged(old self, added, self)
+
   for at, edit lot in @lots { lot.garage += added[at] }
 }
 

@@ -1,6 +1,8 @@
 // The cars that would be unplaced with larger garages. Each trial is a whole study, so it's fitted
 // a few hours at a time, and kept.
 import ./district { Count }
+import ./excess
+import ./garage_rules { leaves }
 import ./study { Study }
 import ./waves
 
@@ -15,13 +17,25 @@ pub type Trials {
   // The cars that each trial leaves unplaced, for the hours that are fitted so far.
   fitted: Map<Added, List<Int>> = Map(),
 }
+  claim every added, counts in @fitted { begins_trial(@study, added, counts) }
+
+spec fn begins_trial(study: Study, added: [Count], counts: [Int]) -> Bool {
+  counts.size <= study.hours.size
+    and every at, count in counts { leaves(study.district, study.hours[at].demand, added, count) }
+}
+
+// With the further spaces, these are the cars that would be unplaced at each of the 48 hours.
+pub spec fn would_leave(study: Study, added: [Count], counts: [Int]) -> Bool {
+  counts.size == 48 and begins_trial(study, added, counts)
+}
 
 pub fn Trials.new(take study: Frozen<Study>) -> Trials { Trials { study } }
 
 pub fn Trials.has_begun(self) -> Bool { not @fitted.is_empty() }
 
-// The cars that would be unplaced at each of the 48 hours.
 pub fn Trials.unplaced(self, added: Added) -> List<Int> {
+  claim if succeeds { would_leave(@study, added, result) }
+
   if @fitted.get(added) is some(counts) and counts.size == 48 { return counts }
   fail Untried { added }
 }
@@ -34,13 +48,17 @@ pub fn Trials.run(edit self, added: Added, edit allowance: Size) {
 
   edit counts = @fitted.get_or_insert(added, [])
   while counts.size < 48 and allowance > 0 {
-    hour = @study.hours[counts.size]
+    invariant begins_trial(@study, added, counts)
 
-    // Larger garages can't make an hour short.
+    hour = @study.hours[counts.size]
     if hour.unplaced() == 0 {
+      proof excess.fit_is_short_by(@study.district, hour.demand, hour.fit)
+      proof excess.garages_make_no_shortage(@study.district, hour.demand, added)
       counts.push(0)
     } else {
-      counts.push(waves.fewest_unplaced(district, hour.demand, hour.fit.cars))
+      count = waves.fewest_unplaced(district, hour.demand, hour.fit.cars)
+      proof excess.enlarged_is_short_by(@study.district, added, district, hour.demand, count)
+      counts.push(count)
       allowance -= 1
     }
   }

@@ -1,8 +1,10 @@
 // Counts an hour's unplaced cars many times faster than `fit`, since it names no groups and takes
 // no care over walks. One search from all the unplaced cars finds how many moves away each lot is,
 // and then a wave of moves brings every empty space toward them.
+import ./bottleneck
 import ./demand { Cars }
 import ./district { District }
+import ./excess
 import ./fit { Group }
 import ./parking { Parking }
 import ./rules { Arrangement }
@@ -14,11 +16,18 @@ data Distances { buildings: List<Int?>, lots: List<Int?>, nearest_lots_first: Li
 // with the unplaced cars stuck, as they do when owners were using their reserved spaces first.
 pub fn fewest_unplaced(district: District, demand: [Cars], earlier: Arrangement) -> Int {
   proved require district.is_sound() and demand.size == district.buildings.size
+  claim excess.is_short_by(district, demand, result)
 
   var parking = resumed(district, demand, earlier)
   short = settle(district, edit parking)
-  if is_final(district, parking, short) { return parking.cars.unplaced.sum() }
-  fit.fit(district, demand).cars.unplaced.sum()
+  if is_final(district, parking, short) {
+    proof excess.final_is_short_by(district, demand, parking.cars, short)
+    return parking.cars.unplaced.sum()
+  }
+
+  fitted = fit.fit(district, demand)
+  proof excess.fit_is_short_by(district, demand, fitted)
+  fitted.cars.unplaced.sum()
 }
 
 fn resumed(district: District, demand: [Cars], earlier: Arrangement) -> Parking {
@@ -38,26 +47,55 @@ fn resumed(district: District, demand: [Cars], earlier: Arrangement) -> Parking 
 // The group has every unplaced car, and has all the shared spaces that it can reach.
 fn is_final(district: District, parking: Parking, group: Group) -> Bool {
   proved require parking.is_sound(district)
-
-  if group.size != district.buildings.size { return false }
-  var is_reached = List.filled(district.lots.size, false)
-  for building, is_member in group {
-    if not is_member { continue }
-    for lot in 0..district.lots.size {
-      if parking.room(district, building, lot) > 0 { return false }
-      if district.buildings[building].reach.can_use(lot) { is_reached[lot] = true }
-    }
+  claim if result {
+    excess.is_final(district, parking.demand, parking.cars, group)
   }
 
-  for building, is_member in group {
-    if is_member { continue }
-    if parking.cars.unplaced[building] > 0 { return false }
-    for lot in 0..district.lots.size {
-      if is_reached[lot] and parking.overflow(district, building, lot) > 0 { return false }
-    }
+  if group.size != district.buildings.size { return false }
+  for building, cars in parking.cars.unplaced {
+    if cars > 0 and not group[building] { return false }
+  }
+
+  for lot in 0..district.lots.size {
+    if not is_closed(district, parking, group, lot) { return false }
   }
 
   true
+}
+
+// Either no member can use the lot, or it has no room for them and no outsider to move.
+fn is_closed(district: District, parking: Parking, group: Group, lot: Size) -> Bool {
+  proved require parking.is_sound(district)
+  proved require group.size == district.buildings.size and lot < district.lots.size
+  claim if result {
+    every building in 0..group.size {
+      if group[building] and rules.may_park(district, building, lot) {
+        bottleneck.is_blocked(district, parking.cars.parked, group, building, lot)
+      }
+    }
+  }
+
+  var is_used = false, has_outsider = false
+  for building, is_member in group {
+    invariant every b in 0..building {
+      if group[b] and rules.may_park(district, b, lot) {
+        is_used and bottleneck.is_full_for(district, parking.cars.parked, b, lot)
+      }
+    }
+
+    invariant has_outsider or every b in 0..building {
+      group[b] or rules.overflow(district, parking.cars.parked, b, lot) == 0
+    }
+
+    if not is_member {
+      if parking.overflow(district, building, lot) > 0 { has_outsider = true }
+    } else if district.buildings[building].reach.can_use(lot) {
+      if parking.room(district, building, lot) > 0 { return false }
+      is_used = true
+    }
+  }
+
+  not (is_used and has_outsider)
 }
 
 // Returns the buildings that are still short. Cars only move away from the unplaced ones, so no
