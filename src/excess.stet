@@ -52,7 +52,6 @@ proof fn lot_holds_its_usable_spaces(
       b => own_spaces(district, group, b, lot) + overflow(district, cars.parked, b, lot),
     )
     if is_stuck(district, cars.parked, group) {
-      prove bottleneck.holds_only(district, cars.parked, group, lot)
       sum_same(
         buildings,
         b => member_cars(group, cars, b, lot),
@@ -82,14 +81,6 @@ proof fn excess_is_left_out(district: District, demand: [Cars], cars: Arrangemen
   }
 
   bottleneck.group_adds_up(district, demand, cars, group)
-  sum_le(lots, lot => group_in_lot(group, cars, lot), lot => usable_spaces(district, group, lot))
-  if is_stuck(district, cars.parked, group) {
-    sum_same(
-      lots,
-      lot => group_in_lot(group, cars, lot),
-      lot => usable_spaces(district, group, lot),
-    )
-  }
 }
 
 pub proof fn final_is_short_by(
@@ -101,21 +92,13 @@ pub proof fn final_is_short_by(
   require is_final(district, demand, cars, short)
   claim is_short_by(district, demand, cars.unplaced.sum())
 
-  rules.sum_by_position(cars.unplaced, b => cars.unplaced.get(b) else 0)
   prove every group: List<Bool> {
     if group.size == demand.size { excess(district, demand, group) <= cars.unplaced.sum() }
   } by {
     excess_is_left_out(district, demand, cars, group)
-    sum_le(
-      range_list(0, demand.size),
-      b => rules.member_unplaced(group, cars, b),
-      b => cars.unplaced.get(b) else 0,
-    )
   }
 
   excess_is_left_out(district, demand, cars, short)
-  rules.sum_by_position(cars.unplaced, b => rules.member_unplaced(short, cars, b))
-  prove excess(district, demand, short) == cars.unplaced.sum()
 }
 
 pub proof fn fit_is_short_by(district: District, demand: [Cars], hour: Fit) {
@@ -154,24 +137,6 @@ pub proof fn garages_relieve(
         }
   } by {
     prove reaches(after, group, lot) == reaches(before, group, lot)
-    sum_same(
-      range_list(0, group.size),
-      b => own_spaces(after, group, b, lot),
-      b => own_spaces(before, group, b, lot),
-    )
-  }
-
-  sum_le(
-    lots,
-    lot => usable_spaces(after, group, lot),
-    lot => usable_spaces(before, group, lot) + relief_at(before, added, group, lot),
-  )
-  if is_enlarged(before, added, after) {
-    sum_same(
-      lots,
-      lot => usable_spaces(after, group, lot),
-      lot => usable_spaces(before, group, lot) + relief_at(before, added, group, lot),
-    )
   }
 }
 
@@ -195,8 +160,6 @@ pub proof fn enlarged_is_short_by(
 pub proof fn garages_make_no_shortage(district: District, demand: [Cars], added: [Count]) {
   require is_short_by(district, demand, 0), added.size == district.lots.size
   claim leaves(district, demand, added, 0)
-
-  prove every group: List<Bool> { relief(district, added, group) >= 0 }
 
   nobody = range_list(0, demand.size).map(_ => false)
   prove every lot: Int { not reaches(district, nobody, lot) }

@@ -64,9 +64,7 @@ pub fn alone(trials: Trials, lot: Size) -> Alone {
   filled = with_spaces(nothing, lot, lots[lot].spare_room())
   (before, after) = (trials.unplaced(nothing), trials.unplaced(filled))
   spaces = largest_gain(before, after)
-  prove filled.with_item_at(lot, 0) == nothing
   proof sizing.largest_gain_is_fewest(trials.study, filled, lot, before, after, spaces)
-  prove filled.with_item_at(lot, spaces) == nothing.with_item_at(lot, spaces)
   Alone {
     spaces,
     then_short: after.max() else panic("a trial has 48 hours"),
@@ -86,10 +84,12 @@ pub fn propose(trials: Trials) -> Proposal {
   prove added == spare_rooms(trials.study)
   unplaced = trials.unplaced(added)
   for turn, lot in order {
+    // The same cars are unplaced throughout, and a site that's been sized stays as small as it can
+    // be.
     invariant is_within(added, spare_rooms(trials.study))
       and would_leave(trials.study, added, unplaced)
-    invariant every later in order[turn..] { added[later] == spare_rooms(trials.study)[later] }
     invariant every earlier in order[..turn] { is_fewest(trials.study, added, earlier, unplaced) }
+    invariant every later in order[turn..] { added[later] == spare_rooms(trials.study)[later] }
     invariant Proposal { added, unplaced }.spares_in_order(trials.study, order[..turn])
 
     without = trials.unplaced(with_spaces(copy added, lot, 0))

@@ -64,7 +64,6 @@ pub proof fn no_garages_do_better(
     hour.fit.cars.unplaced.sum() >= proposal.unplaced[at]
   } by {
     excess.fit_is_short_by(restudy.district, hour.demand, hour.fit)
-    prove leaves(study.district, hour.demand, spare_rooms(study), proposal.unplaced[at])
     prove every group: List<Bool> {
       garage_rules.excess(restudy.district, hour.demand, group)
         >= garage_rules.excess(study.district, hour.demand, group)
@@ -97,7 +96,6 @@ pub proof fn no_space_is_wasted(
 
   added_is_tried(plan, study, fewer, next, restudy)
   no_garages_do_better(plan, study, proposal, next, restudy)
-  prove not would_leave(study, fewer, proposal.unplaced)
 }
 
 // What a trial says is what the plan's own study says, once the spaces are added to it.
@@ -107,7 +105,6 @@ proof fn added_is_tried(plan: Plan, study: Study, added: [Count], next: Plan, re
   claim would_leave(study, added, unplaced(restudy))
 
   housing_keeps_garages(plan, study, next, restudy)
-  prove is_enlarged(study.district, added, restudy.district)
   prove every hour in restudy.hours {
     leaves(study.district, hour.demand, added, hour.fit.cars.unplaced.sum())
   } by {

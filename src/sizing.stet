@@ -48,17 +48,6 @@ proof fn relief_of_one_site(
   )
 }
 
-proof fn relief_grows(district: District, smaller: [Count], larger: [Count], group: [Bool]) {
-  require is_within(smaller, larger)
-  claim relief(district, smaller, group) <= relief(district, larger, group)
-
-  sum_le(
-    range_list(0, district.lots.size),
-    l => relief_at(district, smaller, group, l),
-    l => relief_at(district, larger, group, l),
-  )
-}
-
 // The hour has `before` cars unplaced with nothing added on the lot, and `after` with all of
 // `full`. In between, each space parks one more car until no more would help.
 proof fn each_space_parks_a_car(
@@ -89,8 +78,6 @@ proof fn each_space_parks_a_car(
     relief(district, full.with_item_at(lot, spaces), group)
       == relief(district, full, group)
         + if reaches(district, group, lot) { spaces - full[lot] } else { 0 }
-  } by {
-    relief_of_one_site(district, full, lot, spaces, group)
   }
 }
 
@@ -108,8 +95,6 @@ proof fn smaller_leaves_more(
 
   prove every group: List<Bool> {
     relief(district, smaller, group) <= relief(district, larger, group)
-  } by {
-    relief_grows(district, smaller, larger, group)
   }
 }
 
@@ -128,17 +113,7 @@ pub proof fn largest_gain_is_fewest(
   claim spaces <= full[lot] and would_leave(study, sized, after)
   claim is_fewest(study, sized, lot, after)
 
-  prove every at in 0..48 { before[at] - after[at] <= full[lot] } by {
-    each_space_parks_a_car(
-      study.district,
-      study.hours[at].demand,
-      full,
-      lot,
-      before[at],
-      after[at],
-      0,
-    )
-  }
+  prove every at in 0..48 { before[at] - after[at] <= full[lot] }
 
   prove every at in 0..48 {
     leaves(study.district, study.hours[at].demand, sized, after[at])
