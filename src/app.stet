@@ -130,7 +130,7 @@ pub fn App.add_alone(edit self, lot: Size) {
 // A large plan's proposal takes too long to wait for with the keys held up.
 pub fn App.add_proposal(edit self) {
   proposal = garages.propose(@draft.trials) catch _ {
-    @notice = "Not changed: the proposal isn't ready yet."
+    @notice = "Not changed: the proposal wasn't ready. Press a again once it's shown."
     return
   }
 

@@ -968,7 +968,8 @@ test "while Garages works, it answers keys, and adds nothing that isn't worked o
   var app = office_park()
   lines = type_keys(edit app, "g{end}")
   expect lines.has("P40 500 0 … … …") and lines[22] == "…"
-  expect type_keys(edit app, "a").has("Not changed: the proposal isn't ready yet.")
+  expect type_keys(edit app, "a")
+    .has("Not changed: the proposal wasn't ready. Press a again once it's shown.")
   expect app.draft.plan == office_park().draft.plan
 
   expect type_keys(edit app, " ").has("P40 500 28 0 1,092 …")
