@@ -58,7 +58,7 @@ None.
 - On Garages, Space adds the row's Add alone and `a` adds the proposal. Each is one undo step, or
   none if it adds nothing.
 - Garages answers keys while it works, and shows "…" for what isn't ready. Space works out its row
-  first if it has to. Until the proposal is ready, `a` only says that it isn't.
+  first if it has to. Until the proposal is ready, `a` adds nothing and says why.
 - Homes on a former lot bring their own cars, by the pattern for homes, and may have spaces of their
   own. The lot's spaces, garage and reservations go, and it's no longer a site for a garage.
 - A lot that's made housing keeps its numbers, so it can be made parking again, but no screen marks

@@ -2,7 +2,8 @@
 
 A planning table for the terminal. It fits the cars of offices, homes and restaurants into shared
 lots for every hour of a weekday and a weekend, and says whether a garage is needed, which groups of
-buildings run short, and what happens if a lot becomes housing.
+buildings run short, where to build garages and how large, and what happens if a lot becomes
+housing.
 
     A garage is needed: at least 11 spaces, for weekend 20:00.
     ─────────────────────────────────────────────────────────────────────────────
@@ -33,11 +34,12 @@ It's meant for up to about 300 buildings and 60 lots. Larger plans still open, b
 | `o` | Overview | Demand through both days, and the groups that run short |
 | `c` | Cars | Where every car is at one hour. `,` and `.` change the hour, and `d` the day |
 | `b` | Buildings | Uses, sizes and walking limits. `a` adds one, and `x` asks whether to remove one |
-| `l` | Lots | Spaces. `a` adds a lot, such as a garage to try, and `x` asks whether to remove one |
+| `l` | Lots | Spaces, and garages. `a` adds a lot, such as a vacant site, and `x` asks whether to remove one |
 | `w` | Walks | Feet from each building to each lot. Space allows or forbids the lot |
 | `r` | Reserved | Spaces that are kept for one building |
 | `p` | Patterns | Each use's peak rate, and its percent of that at each hour |
 | `h` | Housing | The garage needed if each lot becomes homes. Space makes the switch, or takes it back |
+| `g` | Garages | Where to build, and how large. Space adds the row's Add alone, and `a` the whole proposal |
 
 Move with the arrows, and type a number or press Enter to edit. `u` undoes, `?` lists every key and
 `q` quits. To try it, press `l`, End and Right, type `91` and press Enter. With 91 spaces at the
@@ -47,6 +49,30 @@ A walk that isn't entered can't be used. While a building that runs short has su
 with spaces, the answer is only that a garage "may be needed", and the figures on Housing that rest
 on it end in `?`. Enter or forbid the walk on Walks.
 
+### Garages
+A garage adds shared spaces to a lot, with that lot's walks and permissions. A vacant site is a lot
+with no spaces, and a lot that's housing isn't a site. In the sample, press `g` and then `a`.
+
+| Column | What it is |
+|-|-|
+| Room | The largest garage that the site could take. It starts at 500, and 0 rules the site out |
+| Garage | Its spaces in your plan. Only your edits change it |
+| Add alone | The fewest further spaces here that park as many cars, at every hour, as filling this Room would |
+| Then short | The most cars unplaced in any hour after adding just those |
+| Proposed | The further spaces here under the proposal |
+
+The proposal parks as many cars, at every hour, as filling every Room would. Sites rank by the
+further cars that Add alone would park over the 48 hours, and ties go to the earlier lot. The
+lowest-ranked site gets as few spaces as it could, then the next lowest, and so on. No proposed
+garage could be smaller, but **the total needn't be the least possible**: other sites might do the
+same with fewer spaces in all.
+
+On this screen, a short building's blank walk to a site with room left is missing too, and the
+figures then end in `?`. A large plan shows "…" for a few seconds while it's worked out. The keys
+still work, but `a` adds nothing until the proposal is shown.
+
+A file from before garages opens as it is. Once it's saved again, earlier versions can't open it.
+
 ## What's proved
 Each hour is fitted by itself, as if parked cars could change lots on the hour. A district whose
 cars stay put may need more room than these rules find. Reserving spaces keeps residents' cars in
@@ -54,7 +80,8 @@ place.
 
 For any district, and each of its 48 hours (src/rules.stet):
 - A building's demand is its size × its use's rate × the hour's percent, rounded up to a whole car.
-- No lot holds more cars than it has spaces, and reserved spaces serve only their owners.
+- No lot holds more cars than it and its garage have spaces, and reserved spaces serve only their
+  owners.
 - Cars park only in lots that their building may use, within its walking limit.
 - Each building's parked and unplaced cars add up to its demand.
 - Every unplaced car belongs to just one group that's reported short, and no rearrangement within
@@ -65,29 +92,38 @@ For any district, and each of its 48 hours (src/rules.stet):
 
 For both days together (src/study.stet):
 - The garage's size is the most cars that are unplaced in any hour, so no smaller garage would do.
-  "No garage is needed" is the verdict just when there are none.
+  "No garage is needed" is the verdict just when there are none. It says "No other garage" or
+  "Another garage" just when a garage counts.
 - The verdict says "may" just when a building that's ever in a short group has a walk that's allowed
-  but not entered, to a lot that has spaces. If none has, no distances for the plan's blank walks
-  would make the garage smaller, whichever lots are housing (src/blanks.stet).
+  but not entered, to a lot that has spaces or a garage. If none has, no distances for the plan's
+  blank walks would make the garage smaller, whichever lots are housing (src/blanks.stet).
 - The Overview's list has each group that's ever short, once, and worst first. Each has just the
   hours at which it's short, and its largest shortage. A group that gains or loses a building counts
   as another, so one building can be in several entries.
 
 For any plan and any edits (src/housing_rules.stet, src/plan.stet and src/draft.stet):
-- A lot that's made housing loses its spaces and reservations, and its homes are added as a building
-  with cars of its own. The spaces that are built with them serve nobody else. Every other building,
-  walk, lot and reservation is as it was.
-- Adding or removing a building or a lot keeps every other walk, reservation and housing site with
-  its owner.
+- A lot that's made housing loses its spaces, garage and reservations, and its homes are added as a
+  building with cars of its own. The spaces that are built with them serve nobody else. Every other
+  building, walk, lot and reservation is as it was.
+- Adding or removing a building or a lot keeps every other walk, reservation, Room, garage and
+  housing site with its owner.
+- No garage is ever larger than its Room.
 - The 48 fitted hours are always those of the plan as it is now, after any edit, undo or redo. So is
   each what-if, which has the garage, the groups and the missing walks that switching just that lot
-  would give.
+  would give. So are the figures for Garages.
 - Undo and redo step through the plan's versions without skipping one, and a refused edit changes
   nothing.
 
-The proofs are about the code that runs, and don't rely on a check of its answer at run time. They
-cover the calls that return, so they don't rule out a hang or a panic. Apart from the verdict's
-"No garage is needed" and "may", they stop before the keys, the screens and the file.
+For any plan's garages (src/garages.stet and src/promises.stet):
+- Add alone, Then short, the sites' ranks and the proposal are just as they're described above.
+- The proposal fits in the Rooms, and puts nothing on a lot that's housing.
+- Adding it leaves just the shortage that it promised at every hour, and no other garages within the
+  Rooms would leave less at any hour.
+- With even one space fewer on any proposed site, more cars would be unplaced at some hour.
+
+The proofs are about the code that runs. Only Garages relies on a check at run time, which is
+described below. They cover the calls that return, so they don't rule out a hang or a panic. Apart
+from those words of the verdict, they stop before the keys, the screens and the file.
 
 ## What's only tested
 - That the fitting always finishes, and that it prefers reserved spaces and short walks. Small
@@ -101,15 +137,22 @@ cover the calls that return, so they don't rule out a hang or a panic. Apart fro
   the same plan just opened. The marks for walks and reservations are compared with what was fitted.
 - How many walks are missing, and the "may" and `?` on Housing. For random plans they're compared
   with a plain count, and with the garage once every blank walk is 0 feet.
-- That long names don't hide a group's shortage or its hours, or any of Housing's columns, which is
-  tried with random plans and names at 80 by 24 and larger.
+- That Garages shows the proved figures, its sentence, and that Space and `a` add what's shown. Its
+  missing walks are compared with a plain count, and when there are none, with the same screen once
+  every blank walk is 0 feet. That its work finishes, and that it answers keys meanwhile.
+- That long names don't hide a group's shortage or its hours, or any column on Housing or Garages,
+  which is tried with random plans and names at 80 by 24 and larger.
 - Saving, which is tried with kills, power cuts, a full disk and several windows, and that a change
   is in the file by the time that it's on the screen.
 - Size. A downtown of 300 buildings and 60 lots is compared with a separate solver. An edit at
   that size takes 0.3 to 0.8 seconds. With 1,000 buildings and 150 lots it took about 14 seconds.
   The Housing screen does that work again for each lot, and is slow to answer keys until it's done.
+  Garages takes 1 to 3 seconds to fill in, or about 40 at the larger size.
 
 ## What's checked at run time
-Numbers' ranges, and that a lot's reservations fit in it, are checked at each edit and as a file is
-opened. The check of the reservations is proved to refuse just the plans that break it, or whose
-lists don't line up.
+Numbers' ranges, that a lot's reservations fit in its own spaces and that its garage fits in its
+Room are checked at each edit and as a file is opened. The check of the last two is proved to refuse
+just the plans that break one, or whose lists don't line up.
+
+Garages counts unplaced cars by a quicker method that isn't proved itself (src/waves.stet). A proved
+check confirms each count, and if it can't, the hour is fitted in the usual way.
