@@ -1,7 +1,9 @@
 # Notes
 
 ## Open questions about the spec
-None.
+- Should an export guard against formulas? Names are exported as they are, as the ticket has it, so
+  a spreadsheet may run one that starts with `=`, `+`, `-` or `@`. A `'` before it would stop that,
+  but would show in the table.
 
 ## Rules that must always hold
 1. No lot holds more cars than it has spaces, counting its garage's.
@@ -19,6 +21,8 @@ None.
     Rooms would leave less at any hour.
 12. No proposed garage could be one space smaller and still park as many cars.
 13. No garage is ever larger than its Room.
+14. Every exported number is the one that Cars shows for that hour.
+15. An export is written whole, or not at all.
 
 ## Other rules that a user would notice
 - A weekend is one typical day, so a plan has 48 hours.
@@ -76,7 +80,19 @@ None.
   out the choice, Esc keeps, and letters, digits and space do nothing. Keeping adds no undo step,
   and a removal adds one.
 - Undo goes back as far as the start of this run.
-- Each change is saved before it's shown, and no file is written before the first one.
+- On Overview and Cars, `e` asks for a file name, and offers `cars.csv` or the last name that an
+  export was written to in this run. Exporting adds no undo step.
+- An export's name is used as typed, from the folder where the program was started. Nothing is
+  trimmed, added or expanded, it may lead out of that folder, and no folder is made for it.
+- An export replaces the file that's there without asking. But by rule 7, it's refused if that's
+  this plan's file, even before the first save, or any other file that holds a plan.
+- An export that's refused or fails says "Not exported:" and why, changes no file, and leaves the
+  name to be corrected. A blank name is refused.
+- An export is CSV in UTF-8, with a line feed after each line, and a row for each hour and building
+  in the order of Cars. It has no totals and no commas in numbers, and a cell is empty where Cars
+  has a dot or nothing. A name with a comma, a double quote or a line break is quoted.
+- After an export, the screen counts its rows, and then the verdict's missing walks if it has any.
+- Each change is saved before it's shown, and the plan's file isn't written before the first one.
   A file that can't be read as a plan is left alone, and the program exits with 1.
 - A file that another program has changed isn't overwritten. While saving fails, the screen says so.
   If it still fails at the end, the plan is printed as JSON, and the program exits with 1.
