@@ -2,10 +2,12 @@
 import extra/term_ui as ui
 import extra/tui { Style }
 import ./app { App }
+import ./demand { Time }
 import ./district { District }
 import ./fit { Shortage }
 import ./sheet { Cell, Cursor, Sheet }
-import ./study { FittedHour }
+import ./study { FittedHour, Study }
+import ./tally { Tally }
 import ./wording
 
 const alarm = Style { color: :red, bold: true }
@@ -13,7 +15,7 @@ const muted = Style { dim: true }
 
 pub fn show(edit app: App) {
   ui.label("Cars at {app.time}. A dot marks a lot that the building can't use.")
-  cars = cars_sheet(app.draft.study.district, app.draft.study.at(app.time))
+  cars = cars_sheet(app.draft.study, app.time)
   sheet.show(cars, edit app.cursor())
   name_cell(cars, app.cursor())
   describe_shortage(
@@ -41,29 +43,26 @@ fn describe_shortage(district: District, shortages: [Shortage], row: Size) {
   ui.text("Group {at + 1} is {cars.with_commas()} short: {members}. {cause}", style: alarm)
 }
 
-fn cars_sheet(district: District, hour: FittedHour) -> Sheet {
-  var titles: List<Text> = ["Building", "Demand", "Parked", "Unplaced", "Group"]
-  for lot in district.lots { titles.push(lot.name) }
-  rows = List.filled_by(district.buildings.size, building => building_row(district, hour, building))
-  Sheet { titles, rows: rows + total_rows(district, hour) }
+fn cars_sheet(study: Study, time: Time) -> Sheet {
+  buildings = study.district.buildings
+  rows = List.filled_by(
+    buildings.size,
+    at => building_row(buildings[at].name, Tally.of(study, time, at)),
+  )
+  Sheet { titles: tally.titles(study), rows: rows + total_rows(study.district, study.at(time)) }
 }
 
-fn building_row(district: District, hour: FittedHour, at: Size) -> List<Cell> {
-  building = district.buildings[at]
-  parked = hour.fit.cars.parked[at]
-  group = hour.fit.shortages.find_where(shortage => shortage.group[at])
+fn building_row(name: Str, cars: Tally) -> List<Cell> {
   var cells: List<Cell> = [
-    Cell { text: building.name, style: if group is none { Style {} } else { alarm } },
-    number(hour.demand[at]),
-    number(parked.sum()),
-    unplaced(hour.fit.cars.unplaced[at]),
-    Cell { text: if group is some(index) { "{index + 1}" } else { "" }, style: alarm },
+    Cell { text: name, style: if cars.group is none { Style {} } else { alarm } },
+    number(cars.demand),
+    number(cars.parked),
+    unplaced(cars.unplaced),
+    Cell { text: if cars.group is some(group) { "{group}" } else { "" }, style: alarm },
   ]
 
-  for lot, count in parked {
-    cells.push(
-      if building.reach.can_use(lot) { number(count) } else { Cell { text: "·", style: muted } }
-    )
+  for in_lot in cars.in_lots {
+    cells.push(if in_lot is some(count) { number(count) } else { Cell { text: "·", style: muted } })
   }
 
   cells

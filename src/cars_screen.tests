@@ -1,4 +1,3 @@
-import ./demand { Time }
 import ./helpers { random_plan }
 
 // A dot stands for no cars.
@@ -10,7 +9,7 @@ fn number_in(cell: Cell) -> Int {
 test "the numbers that are shown for any plan keep the rules" (seed: Int, time: Time) {
   study = random_plan(seed).study()
   District { buildings, lots } = study.district
-  rows = cars_sheet(study.district, study.at(time)).rows
+  rows = cars_sheet(study, time).rows
   [all, empty_shared, empty_reserved, spaces] =
     rows[buildings.size..] else panic("there are four rows of totals")
   by_building = rows[..buildings.size]
