@@ -20,6 +20,11 @@ pub ChangedElsewhere is Shown {
 
 pub fn PlanFile.new(take path: Path) -> PlanFile { PlanFile { path } }
 
+pub fn is_plan(contents: [u8]) -> Bool {
+  _ = json.decode_saved<Plan>(contents) catch _ { return false }
+  true
+}
+
 // Returns none if there's no file yet.
 pub fn PlanFile.load(edit self) -> Draft? {
   contents = io.read(@path) catch io.Error { reason: :missing, .. } { return none }
