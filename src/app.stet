@@ -6,6 +6,7 @@ import ./field { Field, Typo }
 import ./garages
 import ./plan { Plan }
 import ./sheet { Cursor }
+import ./wording
 
 // A screen's key is the first letter of its title.
 pub table Screen | title: Str  | key: Char {
@@ -32,6 +33,9 @@ pub table Answer | title: Str {
 // The question that's asked before anything is removed, and the answer that's chosen so far.
 pub data Removal { target: Removable, answer: Answer = :keep }
 
+// The name that's being typed for an export. Once it's entered, main writes the file.
+pub data Exporting { name: Text, is_entered: Bool = false }
+
 pub data App {
   draft: Draft,
   time: Time,
@@ -39,6 +43,9 @@ pub data App {
   cursors: List<Cursor> = List.filled(Screen.all.size, Cursor {}),
   typing: Typing? = none,
   removal: Removal? = none,
+  exporting: Exporting? = none,
+  // The name that the next export offers.
+  export_name: Text = "cars.csv",
   is_help_open: Bool = false,
   // Why the last key did nothing, or what it did. The next key clears it.
   notice: Text = "",
@@ -135,6 +142,20 @@ pub fn App.add_proposal(edit self) {
   }
 
   @change((edit plan) => plan.district.add_to_garages(proposal.added))
+}
+
+pub fn App.ask_to_export(edit self) { @exporting = Exporting { name: @export_name } }
+
+// `problem` is why the file wasn't written. The name then stays, to be corrected.
+pub fn App.finish_export(edit self, name: Str, problem: Text?) {
+  claim @draft == old @draft
+
+  if problem is some(why) {
+    (@exporting, @notice) = (Exporting { name }, "Not exported: {why}.")
+  } else {
+    (@exporting, @export_name) = (none, name)
+    @notice = wording.exported(@draft.study, name)
+  }
 }
 
 pub fn Removal.name(self, plan: Plan) -> Text {

@@ -4,7 +4,6 @@ import ./cars_screen
 import ./district { District, Name }
 import ./draft { Draft }
 import ./helpers { district_of, random_plan }
-import ./plan { Plan }
 import ./sample
 
 fn total(text: Str, title: Str) -> Int {

@@ -11,6 +11,8 @@ import extra/term_ui as ui
 import ./app { App }
 import ./district { District }
 import ./draft { Draft }
+import ./export
+import ./export_file
 import ./plan { Plan }
 import ./plan_file { PlanFile }
 import ./sample
@@ -62,6 +64,19 @@ fn State.save(edit self) {
   @file.save(@tried) catch e { @app.save_problem = "{e}" }
 }
 
+// Writes the export whose name has just been entered, if there is one.
+fn State.export_if_asked(edit self) {
+  exporting = @app.exporting else return
+  if not exporting.is_entered { return }
+
+  var problem: Text? = none
+  export_file.save(exporting.name, export.csv_text(@app.draft.study), @file.path) catch e {
+    problem = "{e}"
+  }
+
+  @app.finish_export(exporting.name, problem)
+}
+
 // Takes over the terminal, runs the view until it ends, and then puts the terminal back.
 fn run_on_screen(edit state: State) -> ui.Ending {
   (ending, received) = terminal.full_screen(time_to_stop, screen => with ScreenIo = screen.io() {
@@ -74,6 +89,7 @@ fn run_on_screen(edit state: State) -> ui.Ending {
         // A change is saved before it's drawn. On a timer, it could wait behind a slow what-if.
         if current.has_changed() { current.save() }
         if current.has_failed() and ui.every("retry", retry_interval) { current.save() }
+        current.export_if_asked()
       },
     )
   })

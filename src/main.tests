@@ -292,3 +292,99 @@ test "a file from before garages gets its proposal, which is there the next time
     press(second, "\x1b[B\x1b[B\x1b[C10\r", "Not changed: Depot would have a garage larger")
   })
 }
+
+const clear = "\x15"
+
+fn exported_lines(name: Str = "cars.csv") -> List<Text> {
+  text = read_file(name) else panic("{name} wasn't written")
+  text.lines().map(line => Text(line))
+}
+
+test "e and Enter export with no undo step, and the next export writes over it" with scenarios {
+  on_machine(() => {
+    program = start()
+    press(program, "e\r", "Exported 336 rows to cars.csv.")
+    expect read_file("cars.csv") == export.csv_text(sample.plan().study())
+    expect not screen(program).contains("Walks not entered")
+    press(program, "u", "Nothing to undo.")
+    expect read_file("parking.json") is none
+
+    press(program, "gace\r", "Exported 336 rows to cars.csv.")
+    expect exported_lines().size == 337
+    expect exported_lines().has("weekend,20:00,Dock Grill,96,96,0,,,,81,15")
+  })
+}
+
+test "an export counts the rows of homes on a former lot" with scenarios {
+  on_machine(() => {
+    press(start(), "h\x1b[B\x1b[B oe\r", "Exported 384 rows to cars.csv.")
+    expect exported_lines().has("weekend,20:00,Homes on Depot,33,33,0,,,13,20,0")
+  })
+}
+
+test "an export says how many walks are missing" with scenarios {
+  on_machine(() => {
+    keys = "laYard\r\x1b[C5\roe\r"
+    press(start(), keys, "Exported 336 rows to cars.csv. Walks not entered: 3.")
+    expect exported_lines()[0].ends_with("Wharf,Yard")
+  })
+}
+
+test "an empty plan exports just its heading" with scenarios {
+  on_machine(() => {
+    press(start("--empty"), "oe\r", "Exported 0 rows to cars.csv.")
+    expect read_file("cars.csv") == "Day,Hour,Building,Demand,Parked,Unplaced,Group\n"
+  })
+}
+
+test "a name that fails stays to be corrected, and one that works is offered next" with scenarios {
+  on_machine(() => {
+    program = start()
+    press(program, "e\x1bu", "Nothing to undo.")
+    press(program, "e{clear}nowhere/cars.csv\r", `Not exported: "nowhere/cars.csv": no such file`)
+    expect screen(program).count("nowhere/cars.csv") == 2
+    press(program, "{clear}\r", "Not exported: the name can't be blank.")
+    expect read_file("cars.csv") is none
+
+    press(program, "quay study.csv\r", "Exported 336 rows to quay study.csv.")
+    expect exported_lines("quay study.csv").size == 337
+    press(program, "e", "esc cancel")
+    expect screen(program).contains("quay study.csv")
+
+    // Neither a name that failed nor one that was canceled is offered.
+    press(program, "/x\r", "Not exported:")
+    press(program, "\x1be\r", "Exported 336 rows to quay study.csv.")
+  })
+}
+
+test "after any edits, an export is of the plan as it is now" (edits: Edits) with scenarios {
+  on_machine(() => {
+    write_file("parking.json", json.encode(sample.plan()))
+    program = start()
+    program.type_text("e\r{edits.map(change => Text(change.keys)).join("")}ce\rq")
+    expect program.wait_for_exit(10s) == 0
+    plan = saved_plan() else panic("the plan is in its file")
+    expect read_file("cars.csv") == export.csv_text(plan.study())
+  })
+}
+
+test "an export doesn't replace this window's plan, or another's" with scenarios {
+  on_machine(() => {
+    (first, second) = (start(), start("town.json"))
+    press(first, "e{clear}parking.json\r", "Not exported: that's the file that this plan is")
+    press(first, "\x1b{to_spaces}333\r", "313")
+    press(second, "e{clear}parking.json\r", "Not exported: that file holds a plan")
+    expect saved_spaces() == 333
+  })
+}
+
+test "of two windows that export at once, one's whole file is kept" with scenarios {
+  on_machine(() => {
+    (first, second) = (start(), start("town.json --empty"))
+    first.type_text("e\rq")
+    second.type_text("oe\rq")
+    expect (first.wait_for_exit(5s), second.wait_for_exit(5s)) == (0, 0)
+    expect read_file("cars.csv") == export.csv_text(sample.plan().study())
+      or read_file("cars.csv") == "Day,Hour,Building,Demand,Parked,Unplaced,Group\n"
+  })
+}

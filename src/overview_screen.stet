@@ -60,7 +60,7 @@ fn show_groups(edit app: App, groups: [ShortGroup], columns: Size, rows: Int) {
     ),
   )
   app.cursor().row = selected
-  if ui.is_pressed(:enter, help: "its cars") {
+  if ui.is_pressed(:enter, help: "cars") {
     (app.screen, app.time) = (:cars, groups[selected].worst)
   }
 }

@@ -10,7 +10,7 @@ import ./housing_screen
 import ./overview_screen
 import ./wording
 
-const help: [(Str, Str); 14] = [
+const help: [(Str, Str); 15] = [
   ("tab", "next screen, or press a screen's first letter"),
   ("arrows", "move, as do Page Up, Page Down, Home and End"),
   ("0-9", "type a new number"),
@@ -22,6 +22,7 @@ const help: [(Str, Str); 14] = [
   ("a x", "add or remove (Buildings, Lots)"),
   (", .", "an hour earlier or later (Overview, Cars)"),
   ("d t", "the other day, or the tightest hour"),
+  ("e", "export the cars of all 48 hours (Overview, Cars)"),
   ("u U", "undo or redo"),
   ("q", "quit (changes are saved as you make them)"),
   ("esc", "close this help"),
@@ -48,12 +49,16 @@ pub fn show(edit app: App) {
   ui.separator()
   ui.column(height: :fill, () => show_screen(edit app))
 
-  if app.screen is :overview | :cars { time_keys(edit app) }
+  if app.screen is :overview | :cars {
+    time_keys(edit app)
+    if ui.is_pressed(:char('e'), help: "export") { app.ask_to_export() }
+  }
+
   if ui.is_pressed(:char('u'), help: "undo") { app.undo() }
   if ui.is_pressed(:char('U')) { app.redo() }
   if ui.is_pressed(:char('?'), help: "help") { app.is_help_open = true }
   if ui.is_pressed(:char('q'), help: "quit") { ui.quit() }
-  if app.notice.is_empty() or app.typing is not none {
+  if app.notice.is_empty() or app.typing is not none or app.exporting is not none {
     ui.key_help()
   } else {
     ui.text(app.notice, style: Style { color: :yellow })
@@ -61,6 +66,7 @@ pub fn show(edit app: App) {
 
   form.typing_dialog(edit app)
   removal_dialog(edit app)
+  export_dialog(edit app)
   if app.is_help_open { help_dialog(edit app) }
 }
 
@@ -110,8 +116,8 @@ fn tabs(edit app: App) {
 }
 
 fn time_keys(edit app: App) {
-  if ui.is_pressed(:char(','), help: "earlier") { app.step_time(-1) }
-  if ui.is_pressed(:char('.'), help: "later") { app.step_time(1) }
+  if ui.is_pressed(:char(','), help: "back") { app.step_time(-1) }
+  if ui.is_pressed(:char('.'), help: "next") { app.step_time(1) }
   if ui.is_pressed(:char('d'), help: "day") { app.step_time(24) }
   if ui.is_pressed(:char('t'), help: "tightest") { app.time = app.draft.study.tightest_time() }
 }
@@ -139,6 +145,20 @@ fn removal_dialog(edit app: App) {
 
   if is_entered { app.finish_removal() }
   if is_canceled { app.removal = none }
+}
+
+fn export_dialog(edit app: App) {
+  edit exporting = app.exporting else return
+  var is_canceled = false
+  ui.dialog("export", "Export", width: :fixed(64), () => {
+    ui.text("File name for the cars of all 48 hours, as CSV", style: Style { color: :cyan })
+    if ui.text_input("name", edit exporting.name) { exporting.is_entered = true }
+    is_canceled = ui.is_pressed(:escape)
+    if not app.notice.is_empty() { ui.text(app.notice, style: Style { color: :red }) }
+    ui.label("enter export  esc cancel  ctrl-u clear", style: Style { dim: true })
+  })
+
+  if is_canceled { app.exporting = none }
 }
 
 fn help_dialog(edit app: App) {

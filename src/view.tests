@@ -990,3 +990,25 @@ test "no other screen does any of Garages' work" {
   _ = type_keys(edit app, "{each(Screen.all.filter(screen => screen != :garages)).key}{down}")
   expect not app.draft.trials.has_begun()
 }
+
+test "e asks for a file name on Overview and Cars alone, and their key lines list it" {
+  screen = each(Screen.all)
+  has_key = screen is :overview | :cars
+  expect screen_after("{screen.key}")[23].contains("e export") == has_key
+  expect screen_after("{screen.key}e").any(line => line.contains("cars.csv")) == has_key
+  expect screen_after("{screen.key}e{escape}") == screen_after("{screen.key}")
+  expect screen_after("{screen.key}?").any(line => line.contains("e export the cars"))
+}
+
+test "however long an export's name is, its notice is whole and leaves the group in view" (
+  seed: Int,
+  crowding: Crowding,
+) {
+  var app = crowding.app(seed, :overview)
+  app.finish_export(crowding.lettering.piece.repeat(400), none)
+  screen = squeezed(type_keys(edit app, "").join(""))
+  study = app.draft.study
+  expect screen.contains("Exported{48 * study.district.buildings.size}rowsto")
+  expect screen.contains("….Walksnotentered:") == (study.missing_walks() > 0)
+  if study.short_groups().first() is some(short) { expect_group(screen, study.district, short) }
+}

@@ -1,7 +1,9 @@
 // A study's findings, as sentences.
+import printf
 import extra/tui
 import ./demand { Day, Time }
 import ./district { District }
+import ./export
 import ./fit { Group }
 import ./garages { Proposal }
 import ./plan { Plan }
@@ -9,6 +11,9 @@ import ./study { Study }
 import ./what_if { WhatIf }
 
 pub const most_names = 10
+
+// A longer name in a notice, or one with line breaks, could push a short group off the screen.
+const most_file_name_width = 160
 
 // How many names a list may show, and how many columns each may take.
 pub data Brevity { names: Size = most_names, name_width: Size = Size.largest() }
@@ -41,6 +46,14 @@ pub fn verdict(study: Study) -> Text {
 }
 
 pub fn not_entered(walks: Int) -> Text { "Walks not entered: {walks.with_commas()}." }
+
+pub fn exported(study: Study, name: Str) -> Text {
+  rows = export.row_count(study).with_commas()
+  shown = tui.truncate(printf.replace_control_chars(name), most_file_name_width)
+  done = "Exported {rows} rows to {shown}."
+  missing = study.missing_walks()
+  if missing > 0 { "{done} {not_entered(missing)}" } else { done }
+}
 
 pub fn sharing(study: Study) -> Text {
   busiest = study.busiest_hour()

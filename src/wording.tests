@@ -61,3 +61,8 @@ test "a proposal's sentence names the first of its worst hours" {
   expect proposal(Proposal { added: [1000, 0, 1], unplaced })
     == "Add 1,001 spaces on 2 sites. That leaves 1,200 short at weekday 09:00."
 }
+
+test "a line break that was pasted into an export's name adds no row to its notice" {
+  notice = exported(sample.plan().study(), "a{each("\n", "\u{b}", "\u{85}", "\u{2028}")}b")
+  expect tui.wrap([tui.Run { text: notice }], 80).size == 1
+}
