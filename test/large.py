@@ -1,5 +1,6 @@
 #!/usr/bin/env python3
 """Opens a downtown of 300 buildings and 60 lots, and compares its garages with a separate solver's."""
+import csv
 import json
 import random
 import re
@@ -89,6 +90,7 @@ program = Program("large.json")
 for keys, text in [
     ("", f"at least {garage:,} spaces"),
     ("c", "Unplaced"),
+    ("e\r", "Exported 14,400 rows to cars.csv."),
     ("w", "Feet to each lot"),
     ("r", "Spaces kept"),
     ("l\x1b[C98765\r", "98,765"),
@@ -102,6 +104,16 @@ for keys, text in [
 
 program.type("q")
 assert program.finish() == 0
+
+with open("cars.csv", newline="") as file:
+    heading, *rows = csv.reader(file)
+assert heading[7:] == [lot["name"] for lot in lots]
+assert [row[:3] for row in rows] == [[day, f"{hour:02}:00", each["name"]] for day, hour in times for each in buildings]
+for at, cars in enumerate(before):
+    assert sum(int(row[5]) for row in rows[at * BUILDINGS : (at + 1) * BUILDINGS]) == cars
+for at, row in enumerate(rows):
+    assert [lot for lot, cell in enumerate(row[7:]) if cell] == usable[at % BUILDINGS]
+    assert sum(int(cell) for cell in row[7:] if cell) == int(row[4]) == int(row[3]) - int(row[5])
 
 # The proposal is for the plan as it was before those keys.
 with open("garages.json", "w") as file:
