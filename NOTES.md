@@ -87,11 +87,13 @@
 - An export replaces the file that's there without asking. But by rule 7, it's refused if that's
   this plan's file, even before the first save, or any other file that holds a plan.
 - An export that's refused or fails says "Not exported:" and why, changes no file, and leaves the
-  name to be corrected. A blank name is refused.
+  name to be corrected. A blank name is refused, and so is a folder, a pipe or a device. If the disk
+  fails and the file can't then be read back, the reason says that it may be the old one or the new.
 - An export is CSV in UTF-8, with a line feed after each line, and a row for each hour and building
   in the order of Cars. It has no totals and no commas in numbers, and a cell is empty where Cars
   has a dot or nothing. A name with a comma, a double quote or a line break is quoted.
 - After an export, the screen counts its rows, and then the verdict's missing walks if it has any.
+  A file name of over 160 columns is cut there with "…".
 - Each change is saved before it's shown, and the plan's file isn't written before the first one.
   A file that can't be read as a plan is left alone, and the program exits with 1.
 - A file that another program has changed isn't overwritten. While saving fails, the screen says so.

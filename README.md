@@ -31,8 +31,8 @@ It's meant for up to about 300 buildings and 60 lots. Larger plans still open, b
 
 | Key | Screen | What it has |
 |-|-|-|
-| `o` | Overview | Demand through both days, and the groups that run short |
-| `c` | Cars | Where every car is at one hour. `,` and `.` change the hour, and `d` the day |
+| `o` | Overview | Demand through both days, and the groups that run short. `e` exports the cars |
+| `c` | Cars | Where every car is at one hour. `,` and `.` change the hour, and `d` the day. `e` exports all 48 hours |
 | `b` | Buildings | Uses, sizes and walking limits. `a` adds one, and `x` asks whether to remove one |
 | `l` | Lots | Spaces, and garages. `a` adds a lot, such as a vacant site, and `x` asks whether to remove one |
 | `w` | Walks | Feet from each building to each lot. Space allows or forbids the lot |
@@ -73,6 +73,23 @@ still work, but `a` adds nothing until the proposal is shown.
 
 A file from before garages opens as it is. Once it's saved again, earlier versions can't open it.
 
+### Exporting
+On Overview or Cars, `e` asks for a file name, and Enter writes the Cars table for all 48 hours as
+CSV. Esc cancels. It offers `cars.csv`, or the name that you last exported to in this run.
+
+    Day,Hour,Building,Demand,Parked,Unplaced,Group,Main St,Elm St,Depot,Wharf
+    weekend,20:00,Dock Grill,96,85,11,1,,,70,15
+
+There's a row for each hour and building, and no totals. A cell is empty where Cars has a dot or
+nothing. The file is UTF-8 with no byte-order mark, so tell your spreadsheet that if accents look
+wrong. Names are written as they are, so a spreadsheet may take one such as `=A` for a formula.
+
+The file's name is used as typed, from the folder where you started the program. **The file that's
+there is replaced without asking**, unless it's this plan's file or holds another plan. If the
+export can't be written, the screen says why, and no file changes. Only a disk that keeps failing
+can leave a hidden temporary file, or a doubt whether the file is the old one or the new, and the
+screen tells you of that doubt.
+
 ## What's proved
 Each hour is fitted by itself, as if parked cars could change lots on the hour. A district whose
 cars stay put may need more room than these rules find. Reserving spaces keeps residents' cars in
@@ -101,6 +118,10 @@ For both days together (src/study.stet):
   hours at which it's short, and its largest shortage. A group that gains or loses a building counts
   as another, so one building can be in several entries.
 
+For a building's row at any hour, as both Cars and the export get it (src/tally.stet):
+- Its numbers and its group are those that were fitted for that hour, and a lot has no number just
+  when the building can't use it. Its lots add up to Parked, and Parked and Unplaced to Demand.
+
 For any plan and any edits (src/housing_rules.stet, src/plan.stet and src/draft.stet):
 - A lot that's made housing loses its spaces, garage and reservations, and its homes are added as a
   building with cars of its own. The spaces that are built with them serve nobody else. Every other
@@ -123,7 +144,7 @@ For any plan's garages (src/garages.stet and src/promises.stet):
 
 The proofs are about the code that runs. Only Garages relies on a check at run time, which is
 described below. They cover the calls that return, so they don't rule out a hang or a panic. Apart
-from those words of the verdict, they stop before the keys, the screens and the file.
+from those words of the verdict, they stop before the keys, the screens and the files.
 
 ## What's only tested
 - That the fitting always finishes, and that it prefers reserved spaces and short walks. Small
@@ -144,10 +165,15 @@ from those words of the verdict, they stop before the keys, the screens and the 
   which is tried with random plans and names at 80 by 24 and larger.
 - Saving, which is tried with kills, power cuts, a full disk and several windows, and that a change
   is in the file by the time that it's on the screen.
+- That an export has every row, in order, with the numbers that Cars shows. For random plans, the
+  CSV is read back and compared with the screen at all 48 hours.
+- That an export is written whole or not at all, and never over a plan, which is tried with power
+  cuts, a full or failing disk, links and two windows.
 - Size. A downtown of 300 buildings and 60 lots is compared with a separate solver. An edit at
   that size takes 0.3 to 0.8 seconds. With 1,000 buildings and 150 lots it took about 14 seconds.
   The Housing screen does that work again for each lot, and is slow to answer keys until it's done.
-  Garages takes 1 to 3 seconds to fill in, or about 40 at the larger size.
+  Garages takes 1 to 3 seconds to fill in, or about 40 at the larger size. Exporting the 14,400 rows
+  of 300 buildings takes about 0.1 seconds.
 
 ## What's checked at run time
 Numbers' ranges, that a lot's reservations fit in its own spaces and that its garage fits in its
