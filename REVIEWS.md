@@ -53,3 +53,51 @@ has the rules: 3, 4 and 6 were mended, and the others stay as they were built.
    matter, it needs tuning, and the what-ifs need a thread of their own.
 6. **Is 80 by 24 enough for long names?** With eight names of 35 characters in a group, the end of
    its description is cut off on Overview and Housing. The alternative is to list fewer names.
+
+## 2027-01-09: review after garages and exporting
+
+### What was tried
+The built program was run on a pseudo-terminal. For 600 random small plans, with reservations,
+housing, garages, Rooms, blank walks and ties, the verdict, every row of the export, Housing,
+Garages and the saved proposal were compared with a separate search of every set of buildings. All
+agreed. Twelve shapes of downtown at 300 by 60 took up to 0.7 seconds for an edit and 3.7 for
+Garages. Exports were sent to odd names, links, devices and plans, cut off by signals and by a limit
+on file size, and made from two windows at once, and each file was whole or untouched. Odd and
+pasted numbers and names were typed, as were 40,000 random keys while the terminal was resized.
+Nothing panicked. Files that the user may not write weren't tried, since the review ran as root.
+
+### Bugs
+One, which is small. No wrong number was found.
+
+1. **Long names push the whole table off Cars.** At 80 by 24, take ten offices of 50,000 sq ft and
+   ten lots of 50 spaces, with every walk 100 feet and every name 62 characters long, such as
+   "Building 0 of the Consolidated Mutual Life Insurance Company,". Press `c`. It should show where
+   the cars are, as README.md says of Cars. It shows no heading and no row, however the cursor is
+   moved, and the sentence about the group fills the screen. With names of 50 characters, three rows
+   are left. With 30 buildings and 12 lots, the last row goes at about 72 characters.
+
+### For the owner to decide
+Each was tried. None breaks a rule outright.
+
+1. **Should a word that's typed without Enter be able to undo?** In the sample, set the Wharf to 91.
+   On Buildings, move to Use and type `restaurant`. Its `u` undoes the 91, that's saved, and the
+   next letter clears "Undone." After one more edit, redo can't bring it back. Likewise, `office`
+   and Enter there exports over `cars.csv`. The alternative is to keep the notice of an undo until
+   the next change, or to let letters start typing in a cell that holds words.
+2. **Should an export spare a plan that's damaged?** Copy a plan to `town.json`, and delete its last
+   brace, write a size as `70000.5` or add a field `"note"`. Export to `town.json`. The plan, which
+   could have been mended by hand, is replaced with no warning, though an intact one is refused. The
+   alternative is to refuse any file that starts as JSON does.
+3. **Should the proposal look for the smallest total?** Take three vacant sites. An office of 20,000
+   sq ft reaches West and Middle, and a restaurant of 5,000 reaches East and Middle. 40 homes reach
+   only West, and 40 only East. With the sample's patterns it proposes 189 spaces: 85 on West and
+   104 on East. But 152 park every car: 48, 48, and 56 on Middle. That follows the ranking in
+   NOTES.md, and README.md warns of it, but the screen doesn't. The alternative is to say so there,
+   or to search for the least total.
+4. **Should an export guard against formulas?** This is the open question in NOTES.md. Buildings
+   named `=1+1` and `-Diner` are written just so, and a spreadsheet may show a result or an error in
+   place of the name. It matters most for a plan that came from someone else.
+5. **Should Enter on a group take the cursor to it?** In the sample, set the walking limits of Bank
+   Tower and City Hall to 0. On Overview, choose "126 short at weekday 10:00: City Hall" and press
+   Enter. Cars opens at that hour, but says "Group 1 is 196 short: Bank Tower." In a large plan, the
+   chosen group's rows may not be on the screen at all.
