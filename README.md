@@ -85,15 +85,19 @@ nothing. The file is UTF-8 with no byte-order mark, so tell your spreadsheet tha
 wrong. Names are written as they are, so a spreadsheet may take one such as `=A` for a formula.
 
 The file's name is used as typed, from the folder where you started the program. **The file that's
-there is replaced without asking**, unless it's this plan's file or holds another plan. If the
-export can't be written, the screen says why, and no file changes. Only a disk that keeps failing
-can leave a hidden temporary file, or a doubt whether the file is the old one or the new, and the
-screen tells you of that doubt.
+there is replaced without asking**, unless it's this plan's file or holds another plan. A plan that
+can't be read, such as one that was cut short, is replaced like any other file. If the export can't
+be written, the screen says why, and no file changes. Only a disk that keeps failing can leave a
+hidden temporary file, or a doubt whether the file is the old one or the new, and the screen tells
+you of that doubt.
 
 ## What's proved
-Each hour is fitted by itself, as if parked cars could change lots on the hour. A district whose
-cars stay put may need more room than these rules find. Reserving spaces keeps residents' cars in
-place.
+The proofs are about how the answers are worked out, in the code that runs. They don't cover the
+keys, the screens or the files, which are only tested, and they don't rule out a hang or a crash.
+The answers rest on two assumptions:
+- Parked cars can change lots on the hour, since each hour is fitted by itself. A district whose
+  cars stay put may need more room. Reserving spaces keeps residents' cars in place.
+- A walk that isn't entered can't be used. Entering it may shrink a shortage or change the proposal.
 
 For any district, and each of its 48 hours (src/rules.stet):
 - A building's demand is its size × its use's rate × the hour's percent, rounded up to a whole car.
@@ -102,25 +106,28 @@ For any district, and each of its 48 hours (src/rules.stet):
 - Cars park only in lots that their building may use, within its walking limit.
 - Each building's parked and unplaced cars add up to its demand.
 - Every unplaced car belongs to just one group that's reported short, and no rearrangement within
-  those rules would leave fewer of that group's cars unplaced, or fewer cars in all.
+  those rules would leave fewer of that group's cars unplaced, or park more cars in all.
 - A group is short by at least one car, and the groups' shortages add up to the unplaced cars.
-- A group names no bystander: each member goes without in some arrangement that parks as many cars.
-  Nor is it two unrelated shortages: its members are linked by lots that have shared spaces.
+- Any member of a group could be left with an unplaced car, with just as many cars parked in all.
+- A group is never two unrelated shortages: its members are linked by lots that have shared spaces.
 
 For both days together (src/study.stet):
-- The garage's size is the most cars that are unplaced in any hour, so no smaller garage would do.
-  "No garage is needed" is the verdict just when there are none. It says "No other garage" or
-  "Another garage" just when a garage counts.
-- The verdict says "may" just when a building that's ever in a short group has a walk that's allowed
-  but not entered, to a lot that has spaces or a garage. If none has, no distances for the plan's
-  blank walks would make the garage smaller, whichever lots are housing (src/blanks.stet).
+- The size of the garage that's needed is the most cars that are unplaced in any hour. No fewer
+  spaces would do, but short groups that are far apart may need more.
+- The verdict says that no garage is needed just when every car parks at every hour. It says "No
+  other garage" or "Another garage" just when the plan has a garage on a lot that isn't housing.
+- It says that a garage "may be needed" just when a walk is missing. That's a walk that's allowed
+  but not entered, from a building that's ever in a short group to a parking lot that has spaces or
+  a garage. If none is missing, no distances for the plan's blank walks would make the garage
+  smaller (src/blanks.stet).
 - The Overview's list has each group that's ever short, once, and worst first. Each has just the
   hours at which it's short, and its largest shortage. A group that gains or loses a building counts
   as another, so one building can be in several entries.
 
 For a building's row at any hour, as both Cars and the export get it (src/tally.stet):
 - Its numbers and its group are those that were fitted for that hour, and a lot has no number just
-  when the building can't use it. Its lots add up to Parked, and Parked and Unplaced to Demand.
+  when the building can't use it.
+- Its cars in the lots add up to Parked, and Parked and Unplaced add up to Demand.
 
 For any plan and any edits (src/housing_rules.stet, src/plan.stet and src/draft.stet):
 - A lot that's made housing loses its spaces, garage and reservations, and its homes are added as a
@@ -128,10 +135,11 @@ For any plan and any edits (src/housing_rules.stet, src/plan.stet and src/draft.
   building, walk, lot and reservation is as it was.
 - Adding or removing a building or a lot keeps every other walk, reservation, Room, garage and
   housing site with its owner.
-- No garage is ever larger than its Room.
-- The 48 fitted hours are always those of the plan as it is now, after any edit, undo or redo. So is
-  each what-if, which has the garage, the groups and the missing walks that switching just that lot
-  would give. So are the figures for Garages.
+- No garage is ever larger than its Room, since an edit or a file that has one is refused.
+- The 48 hours, the what-ifs on Housing and the figures for Garages are always those of the plan as
+  it is now, after any edit, undo or redo.
+- A lot's what-if has the garage, the groups and the missing walks that you'd get by making just
+  that lot housing, or parking again.
 - Undo and redo step through the plan's versions without skipping one, and a refused edit changes
   nothing.
 
@@ -140,11 +148,8 @@ For any plan's garages (src/garages.stet and src/promises.stet):
 - The proposal fits in the Rooms, and puts nothing on a lot that's housing.
 - Adding it leaves just the shortage that it promised at every hour, and no other garages within the
   Rooms would leave less at any hour.
-- With even one space fewer on any proposed site, more cars would be unplaced at some hour.
-
-The proofs are about the code that runs. Only Garages relies on a check at run time, which is
-described below. They cover the calls that return, so they don't rule out a hang or a panic. Apart
-from those words of the verdict, they stop before the keys, the screens and the files.
+- With even one space fewer on any proposed site, more cars would be unplaced at some hour. Other
+  sites might still do the same with fewer spaces in all.
 
 ## What's only tested
 - That the fitting always finishes, and that it prefers reserved spaces and short walks. Small
@@ -153,9 +158,10 @@ from those words of the verdict, they stop before the keys, the screens and the 
   of the separate needs. That total is only proved to be no less than any hour's demand.
 - Reading what's typed, and that a key edits the value that the cursor is on and no other.
 - That a building or lot goes only when Remove is chosen for it, which is tried with random keys.
-- That the screens show the proved numbers, and the sentences that describe a group. For random
-  plans, the Cars screen is added up, and the screens after some edits are compared with those of
-  the same plan just opened. The marks for walks and reservations are compared with what was fitted.
+- That the screens show the proved numbers, including the verdict's size and hour, and the sentences
+  that describe a group. For random plans, the Cars screen is added up, and the screens after some
+  edits are compared with those of the same plan just opened. The marks for walks and reservations
+  are compared with what was fitted.
 - How many walks are missing, and the "may" and `?` on Housing. For random plans they're compared
   with a plain count, and with the garage once every blank walk is 0 feet.
 - That Garages shows the proved figures, its sentence, and that Space and `a` add what's shown. Its
@@ -167,8 +173,8 @@ from those words of the verdict, they stop before the keys, the screens and the 
   is in the file by the time that it's on the screen.
 - That an export has every row, in order, with the numbers that Cars shows. For random plans, the
   CSV is read back and compared with the screen at all 48 hours.
-- That an export is written whole or not at all, and never over a plan, which is tried with power
-  cuts, a full or failing disk, links and two windows.
+- That an export is written whole or not at all, and never over a plan that can be read, which is
+  tried with power cuts, a full or failing disk, links and two windows.
 - Size. A downtown of 300 buildings and 60 lots is compared with a separate solver. An edit at
   that size takes 0.3 to 0.8 seconds. With 1,000 buildings and 150 lots it took about 14 seconds.
   The Housing screen does that work again for each lot, and is slow to answer keys until it's done.
