@@ -101,3 +101,57 @@ Each was tried. None breaks a rule outright.
    Tower and City Hall to 0. On Overview, choose "126 short at weekday 10:00: City Hall" and press
    Enter. Cars opens at that hour, but says "Group 1 is 196 short: Bank Tower." In a large plan, the
    chosen group's rows may not be on the screen at all.
+
+## 2027-01-09: second review after garages and exporting
+
+### What was tried
+This looked where the last review didn't, with the built program on a pseudo-terminal and in tmux.
+- **Editing.** About 3,600 random edits, removals, undos and redos were made on scrolled tables, and
+  after each, the saved file matched a separate model. For 120 runs of 70 keys, sending them in one
+  burst left the same screen and files as typing them one at a time.
+- **Permissions.** With file modes enforced, a read-only plan, export or folder and an unreadable
+  export were each refused with the reason, and no file changed.
+- **Files.** The plan was deleted and reformatted while open, and its folder renamed and deleted.
+  Files had a byte-order mark, CRLF, Latin-1, a doubled field, an exponent, a million `[` or a hard
+  link. An export was sent to another window's unsaved plan. A printed plan was opened again.
+- **Finishing.** Garages finished at once for 500 plans of up to 45 by 16, with chains of lots and
+  numbers up to 999,999,999. At 300 by 60, with 206 short groups or with saving failing, a move took
+  at most 5 ms, apart from Housing.
+- **The terminal.** The program was stopped and resumed, given pipes for its input and output, and
+  shown Japanese, Arabic, emoji and escape codes in names.
+
+No wrong number was found, and nothing panicked.
+
+### Bugs
+One, which is small. The last review's bug on Cars hasn't been fixed yet.
+
+1. **Garages doesn't say which site a figure is for, if long names start alike.** Name the sample's
+   lots "Municipal Parking Lot 1" to "Municipal Parking Lot 4", press `g`, and move to the 11 under
+   Proposed. The screen should name lot 3, since it's there to say where to build, and NOTES.md has
+   names cut only to fit. All four rows read "Municipal Parking Lot…", even at 200 columns, and the
+   caption is blank. Only moving to Room or Garage shows the name.
+
+### For the owner to decide
+Each was tried. None breaks a rule outright.
+
+1. **Is printing enough to rescue a large plan that can't be saved?** Open a plan of 300 by 60, add
+   a blank line to its file from outside, make an edit, and press `q`. It quits without asking, and
+   prints about 760 KB. With its default history, tmux kept only the last 155 KB, so the edit was
+   lost. The program won't start with its output sent to a file. Moving the plan's file aside before
+   quitting does let it save, but nothing says so. The alternative is to ask first, or to save under
+   another name.
+2. **Should a window that says NOT SAVED be able to save later by itself?** Open a file that the
+   program has saved in two windows, with Main St at 280. Set it to 400 in the first, and to 500 in
+   the second, which says NOT SAVED. Undo in the first. Within a second the file has 500, while the
+   first window shows 280 with no warning, and both exit with 0. The alternative is to stop retrying
+   once another program has changed the file.
+3. **Should a spreadsheet's habits work when typing a number?** On Wharf's Spaces, `45`, Down or
+   Tab, `30` and Enter sets 4,530, since those keys don't end the entry. On Depot's 70, `+20` and
+   Enter sets 20. Both show before Enter, and can be undone. The alternative is for Down and Tab to
+   set the value and move on.
+4. **Should undo have a limit?** At 300 by 60, memory grew from 17 MB to about 470 MB over 1,000
+   presses of `+`. Such a plan has 18,000 walks to enter, so a long sitting could take gigabytes.
+   The alternative is to keep only so many steps, or only what each one changed.
+5. **Should two lots be able to share a name?** In the sample, on Lots, press `a` and Esc, remove
+   Main St, and press `a` and Esc again. Both new lots are "Lot 5", and so are two of the export's
+   columns. The alternative is to offer a name that's free, and to refuse one that's taken.
