@@ -223,6 +223,49 @@ test "a save that still fails at the end says why, in plain words" with scenario
     program.type_text("{to_spaces}333\rq")
     expect program.wait_for_exit(2s) == 1
     expect program.terminal_output().contains(`above: "nowhere/town.json": no such file or folder`)
+    expect has_printed_plan(program)
+  })
+}
+
+const down = "\x1b[B"
+
+fn all_saved_spaces(name: Str) -> List<Int>? {
+  plan = try saved_plan(name)
+  plan.district.lots.map(lot => Int(lot.spaces))
+}
+
+// Changes the file as another program might, and returns what it then holds.
+fn add_blank_line(name: Str) -> Text {
+  contents = read_file(name) else panic("{name} wasn't written")
+  write_file(name, "{contents}\n")
+  "{contents}\n"
+}
+
+fn has_printed_plan(program: HostProcess) -> Bool {
+  program.terminal_output().contains(`"spaces":`)
+}
+
+test "quitting or closing the terminal while it says NOT SAVED leaves a copy" with scenarios {
+  on_machine(() => {
+    first = start("town.json")
+    press(first, "{to_spaces}281\r", "261")
+    left = add_blank_line("town.json")
+    press(first, "{down.repeat(3)}91\r", "NOT SAVED")
+    first.type_text("q")
+    expect first.wait_for_exit(2s) == 1 and not has_printed_plan(first)
+    expect first.terminal_output()
+      .contains(`saved, so it's in "town.json.unsaved-1": another program has changed the file`)
+    expect all_saved_spaces("town.json.unsaved-1") == [281, 170, 70, 91]
+    expect screen(start("town.json.unsaved-1")).contains("No garage is needed")
+    expect read_file("town.json") == left
+
+    (second, first_copy) = (start("town.json"), read_file("town.json.unsaved-1"))
+    left_again = add_blank_line("town.json")
+    press(second, "{to_spaces}{down.repeat(2)}75\r", "NOT SAVED")
+    second.signal(:hup)
+    expect second.wait_for_exit(2s) == 129
+    expect all_saved_spaces("town.json.unsaved-2") == [281, 170, 75, 80]
+    expect read_file("town.json") == left_again and read_file("town.json.unsaved-1") == first_copy
   })
 }
 
