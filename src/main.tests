@@ -269,6 +269,91 @@ test "quitting or closing the terminal while it says NOT SAVED leaves a copy" wi
   })
 }
 
+// What stops the plan's own file from being saved, while others can be written beside it.
+type Trouble = changed_elsewhere | denied | replaced_by_folder
+
+fn Trouble.begin(self, name: Str) {
+  match self {
+    :changed_elsewhere => _ = add_blank_line(name)
+    :denied => scenarios.main_host().edit_disk(disk => disk.denied = [Text(name)])
+    :replaced_by_folder => {
+      scenarios.remove_file(name)
+      write_file("{name}/notes", "someone's notes")
+    }
+  }
+}
+
+table Exit | code: Int {
+  quit     | 1
+  ctrl_c   | 1
+  hangup   | 129
+  sigterm  | 143
+}
+
+fn Exit.carry_out(self, program: HostProcess) {
+  match self {
+    :quit => program.type_text("q")
+    :ctrl_c => program.type_text("\x03")
+    :hangup => program.signal(:hup)
+    :sigterm => program.signal(:term)
+  }
+}
+
+fn all_files() -> Map<Text, List<u8>> {
+  var files = Map<Text, List<u8>>()
+  scenarios.main_host().edit_disk(disk => files = disk.files)
+  files
+}
+
+test "however it ends, a plan that couldn't be saved is in one new file, and no other changes" (
+  edits: Edits,
+  trouble: Trouble,
+  exit: Exit,
+  is_taken: [Bool; 3],
+) with scenarios {
+  on_machine(() => {
+    write_file("town.json", json.encode(sample.plan()))
+    program = start("town.json")
+    trouble.begin("town.json")
+    for at in 0..3 {
+      if is_taken[at] { write_file("town.json.unsaved-{at + 1}", "someone's work") }
+    }
+
+    before = all_files()
+    keys = "{to_spaces}333\r\x1b[D{edits.map(change => Text(change.keys)).join("")}c"
+    press(program, keys, "Cars at")
+    expect screen(program).contains("NOT SAVED")
+    exit.carry_out(program)
+    expect program.wait_for_exit(5s) == exit.code and not has_printed_plan(program)
+
+    // This is given the same keys, and has no file.
+    var twin = App.new(Draft.new(sample.plan())), session = ui.Session.new((80, 24))
+    session.send_keys(keys, uses_alt: false)
+    _ = session.render((edit provider) => with ui.View = edit provider { view.show(edit twin) })
+
+    name = "town.json.unsaved-{(is_taken.find(false) else 3) + 1}"
+    expect saved_plan(name) == twin.draft.plan.value and program.terminal_output().contains(name)
+    var others = all_files()
+    others.retain((path, _) => not path.ends_with(name))
+    expect others == before
+  })
+}
+
+test "windows that end at once with unsaved plans each leave a copy of their own" with scenarios {
+  on_machine(() => {
+    programs = List.filled_by(3, _ => start())
+    write_file("parking.json", "someone's work")
+    for at, program in programs { program.type_text("{to_spaces}30{at}\rq") }
+    for program in programs { expect program.wait_for_exit(5s) == 1 }
+    for at, program in programs {
+      name = ["1", "2", "3"]
+        .map(number => "parking.json.unsaved-{number}")
+        .first_where(name => program.terminal_output().contains(name))
+      expect name is some(named) and saved_spaces(named) == 300 + at
+    }
+  })
+}
+
 test "an undo after a failed save is saved, which ends the warning" with scenarios {
   on_machine(() => {
     program = start()
