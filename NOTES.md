@@ -23,6 +23,8 @@
 13. No garage is ever larger than its Room.
 14. Every exported number is the one that Cars shows for that hour.
 15. An export is written whole, or not at all.
+16. A plan that couldn't be saved is never lost while a file can be written beside it, and never
+    replaces anyone else's.
 
 ## Other rules that a user would notice
 - A weekend is one typical day, so a plan has 48 hours.
@@ -97,4 +99,10 @@
 - Each change is saved before it's shown, and the plan's file isn't written before the first one.
   A file that can't be read as a plan is left alone, and the program exits with 1.
 - A file that another program has changed isn't overwritten. While saving fails, the screen says so.
-  If it still fails at the end, the plan is printed as JSON, and the program exits with 1.
+- If saving still fails at the end, by `q`, Ctrl-C or a signal, the plan is written whole to a new
+  file. That has the plan's name with `.unsaved-1` added, or the first number that nothing has. The
+  last message says why saving failed, and names the copy. Only if the copy can't be written, as when
+  its name would be too long, is the plan printed as JSON. Either way the program exits with 1, or by
+  the signal.
+- After a signal, such as the terminal closing, the program finishes the keys that it has read and
+  saves, however long that takes.

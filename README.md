@@ -49,6 +49,11 @@ A walk that isn't entered can't be used. While a building that runs short has su
 with spaces, the answer is only that a garage "may be needed", and the figures on Housing that rest
 on it end in `?`. Enter or forbid the walk on Walks.
 
+### If it says NOT SAVED
+The screen says why. When you then quit or close the terminal, the plan is written beside its file,
+as `town.json.unsaved-1` or the first number that's free. That copy replaces nothing, and opens like
+any plan. Only if it can't be written is the plan printed instead.
+
 ### Garages
 A garage adds shared spaces to a lot, with that lot's walks and permissions. A vacant site is a lot
 with no spaces, and a lot that's housing isn't a site. In the sample, press `g` and then `a`.
@@ -171,6 +176,8 @@ For any plan's garages (src/garages.stet and src/promises.stet):
   which is tried with random plans and names at 80 by 24 and larger.
 - Saving, which is tried with kills, power cuts, a full disk and several windows, and that a change
   is in the file by the time that it's on the screen.
+- That a plan that couldn't be saved is left in a new file and changes no other, which is tried with
+  random edits, each way of ending, names that are taken and several windows that end at once.
 - That an export has every row, in order, with the numbers that Cars shows. For random plans, the
   CSV is read back and compared with the screen at all 48 hours.
 - That an export is written whole or not at all, and never over a plan that can be read, which is

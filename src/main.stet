@@ -27,8 +27,9 @@ data Options {
 
 Options is cli.Cli { file as "FILE" }
 
-// How long the program has to finish after a signal such as SIGTERM.
-const time_to_stop = 5s
+// How long the program has to finish after a signal such as SIGHUP. A large plan may have many
+// seconds of work in hand, and to be stopped during that would lose an unsaved plan.
+const time_to_stop: Duration = forever
 const retry_interval = 250ms
 
 // With the mouse off, numbers can be selected and copied. No key uses Alt, so a quick key after Esc
@@ -62,6 +63,16 @@ fn State.has_failed(self) -> Bool { @app.save_problem is not none }
 fn State.save(edit self) {
   (@tried, @app.save_problem) = (@app.draft.plan, none)
   @file.save(@tried) catch e { @app.save_problem = "{e}" }
+}
+
+// Puts a plan that couldn't be saved somewhere else, and says where.
+fn State.rescue(self) -> Text {
+  path = @file.save_copy(@app.draft.plan) catch _ {
+    Console.print(json.encode(@app.draft.plan.value))
+    return "printed above"
+  }
+
+  "in \"{path.display().trim_prefix("./")}\""
 }
 
 // Writes the export whose name has just been entered, if there is one.
@@ -114,9 +125,9 @@ fn main() -> u8 {
   // short.
   if state.has_failed() { state.save() }
   if state.app.save_problem is some(problem) {
-    Console.print(json.encode(state.app.draft.plan.value))
-    reason = system.unquoted_line(problem)
-    return io.report(1, "parking: the plan couldn't be saved, so it's printed above: {reason}")
+    outcome = state.rescue()
+    message = system.unquoted_line("the plan couldn't be saved, so it's {outcome}: {problem}")
+    return io.report(1, "parking: {message}")
   }
 
   match ending {

@@ -166,14 +166,14 @@ test "a change outlasts a signal" with scenarios {
   })
 }
 
-test "a second window doesn't overwrite the first, and prints its plan instead" with scenarios {
+test "a second window doesn't overwrite the first, and leaves a copy instead" with scenarios {
   on_machine(() => {
     (first, second) = (start(), start())
     first.type_text("{to_spaces}333\r")
     expect becomes_true(2s, () => saved_spaces() == 333)
     press(second, "{to_spaces}444\r", "NOT SAVED: another program has changed the file")
     second.type_text("q")
-    expect second.wait_for_exit(2s) == 1 and second.terminal_output().contains(`"spaces":444`)
+    expect second.wait_for_exit(2s) == 1 and saved_spaces("parking.json.unsaved-1") == 444
     expect saved_spaces() == 333
   })
 }

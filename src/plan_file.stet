@@ -35,7 +35,7 @@ pub fn PlanFile.load(edit self) -> Draft? {
 
 // Replaces the whole file at once, unless that would overwrite someone else's changes.
 pub fn PlanFile.save(edit self, plan: Plan) {
-  version = Frozen.of("{json.pretty(json.encode(plan))}\n".into_bytes())
+  version = Frozen.of(encoded(plan))
   io.update(@path, wait: 1s, contents => {
     in_doubt = @in_doubt.take()
     if contents is some(found) {
@@ -52,3 +52,22 @@ pub fn PlanFile.save(edit self, plan: Plan) {
 
   (@known, @in_doubt) = (version, none)
 }
+
+// Writes a plan that couldn't be saved to a new file beside this one, and returns that file's path.
+pub fn PlanFile.save_copy(self, plan: Plan) -> Path {
+  // A copy replaces nothing.
+  claim never uses files except [io.save_new]
+
+  contents = encoded(plan)
+  var number = 0
+  loop {
+    number += 1
+    path: Path = "{@path}.unsaved-{number}"
+
+    // Another window that's ending may be writing to this name, which is worth waiting for.
+    io.save_new(path, contents, wait: 3s) catch io.Error { reason: :exists, .. } { continue }
+    return path
+  }
+}
+
+fn encoded(plan: Plan) -> List<u8> { "{json.pretty(json.encode(plan))}\n".into_bytes() }

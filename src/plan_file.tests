@@ -1,3 +1,4 @@
+import file_details
 import sim
 import system { FakeDisk }
 import ./district { Count }
@@ -12,8 +13,8 @@ fn with_spaces(spaces: Count) -> Plan {
   plan
 }
 
-fn reloaded() -> Plan? {
-  var file = PlanFile.new("plan.json")
+fn reloaded(path: Path = "plan.json") -> Plan? {
+  var file = PlanFile.new(path)
   draft = try file.load()
   draft.plan.value
 }
@@ -105,6 +106,35 @@ test "a save that failed isn't later taken for someone else's" {
 
   file.save(with_spaces(200))
   expect reloaded() == with_spaces(200)
+}
+
+test "a copy takes the first name that's free, whatever has the others" {
+  io.make_folders("plan.json.unsaved-1")
+  file_details.make_symlink("nothing", "plan.json.unsaved-2")
+  io.save("plan.json.unsaved-3", "")
+  io.save("plan.json.unsaved-5", "")
+  path = PlanFile.new("plan.json").save_copy(with_spaces(100))
+  expect io.is_same_file(path, "plan.json.unsaved-4")
+  expect reloaded("plan.json.unsaved-4") == with_spaces(100) and not io.exists("nothing")
+}
+
+test "a copy that can't be written makes no file or folder" {
+  (path, free_bytes) = each(("no/plan.json", 1 << 30), ("plan.json", 100))
+  Disk.free_bytes = free_bytes
+  expect PlanFile.new(system.any_path(path)).save_copy(sample.plan()) fails io.Error { .. }
+  expect io.list_names(".").is_empty()
+}
+
+test "whatever fails, a copy is whole or isn't there, and one that's named outlasts a power cut" {
+  var is_named = false
+  simulate(() => {
+    _ = PlanFile.new("plan.json").save_copy(with_spaces(100)) catch _ { return }
+    is_named = true
+  })
+
+  Disk.restart(Sim.below(9))
+  found = reloaded("plan.json.unsaved-1")
+  expect found == with_spaces(100) or (found is none and not is_named)
 }
 
 test "a file from before garages opens with room for 500 on each lot, and no garage" {

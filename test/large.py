@@ -4,6 +4,7 @@ import csv
 import json
 import random
 import re
+import signal
 import time
 
 from terminal import Program
@@ -114,6 +115,26 @@ for at, cars in enumerate(before):
 for at, row in enumerate(rows):
     assert [lot for lot, cell in enumerate(row[7:]) if cell] == usable[at % BUILDINGS]
     assert sum(int(cell) for cell in row[7:] if cell) == int(row[4]) == int(row[3]) - int(row[5])
+
+# An edit that can't be saved is in a copy, even if the terminal closes with much work in hand.
+for number, end in [(1, "quit"), (2, "close")]:
+    program = Program("large.json")
+    program.wait_for("at least")
+    with open("large.json", "a") as file:
+        file.write("\n")
+    program.type(f"l\x1b[C5432{number}\rh")
+    program.wait_for("If L0 stays parking")
+    if end == "quit":
+        program.type("q")
+        assert program.finish() == 1 and b'"spaces"' not in program.output
+        assert b'"large.json.unsaved-1"' in program.output
+    else:
+        program.type("l" + "+-" * 20)
+        time.sleep(1)
+        assert program.close_terminal() == -signal.SIGHUP
+    for name, spaces in [("large.json", 98765), (f"large.json.unsaved-{number}", 54320 + number)]:
+        with open(name) as file:
+            assert json.load(file)["district"]["lots"][0]["spaces"] == spaces
 
 # The proposal is for the plan as it was before those keys.
 with open("garages.json", "w") as file:

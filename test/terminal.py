@@ -4,6 +4,7 @@ import os
 import pty
 import re
 import select
+import signal
 import struct
 import subprocess
 import termios
@@ -18,7 +19,7 @@ class Program:
         fcntl.ioctl(self.terminal, termios.TIOCSWINSZ, struct.pack("4H", 24, 80, 0, 0))
         self.modes = termios.tcgetattr(self.terminal)
         command = [os.environ["PROGRAM"], *arguments]
-        self.process = subprocess.Popen(command, stdin=self.terminal, stdout=self.terminal)
+        self.process = subprocess.Popen(command, stdin=self.terminal, stdout=self.terminal, stderr=self.terminal)
         self.output = b""
 
     def type(self, keys):
@@ -41,9 +42,16 @@ class Program:
     def wait_for(self, text):
         self.read_until(lambda: text in self.screen())
 
+    def close_terminal(self):
+        """Hangs up, as closing a window does, and returns the exit code."""
+        os.close(self.keyboard)
+        self.process.send_signal(signal.SIGHUP)
+        return self.process.wait(120)
+
     def finish(self):
         """Returns the exit code, after checking that the terminal was put back."""
         self.read_until(lambda: self.process.poll() is not None)
+        self.read_until(lambda: not select.select([self.keyboard], [], [], 0)[0])
         assert termios.tcgetattr(self.terminal) == self.modes
         return self.process.returncode
 
