@@ -194,6 +194,27 @@ test "a change that the second window couldn't save gives it no right to the fil
   })
 }
 
+test "a window that says NOT SAVED doesn't save once the other one undoes" with scenarios {
+  on_machine(() => {
+    maker = start("town.json")
+    maker.type_text("{to_spaces}+-q")
+    expect maker.wait_for_exit(2s) == 0 and saved_spaces("town.json") == 280
+
+    (first, second) = (start("town.json"), start("town.json"))
+    press(first, "{to_spaces}400\r", "380")
+    press(second, "{to_spaces}500\r", "NOT SAVED")
+    press(first, "u", "260")
+    _ = tasks.sleep(2s)
+    expect saved_spaces("town.json") == 280 and screen(second).contains("NOT SAVED")
+
+    first.type_text("q")
+    expect first.wait_for_exit(2s) == 0 and read_file("town.json.unsaved-1") is none
+    second.type_text("q")
+    expect second.wait_for_exit(2s) == 1
+    expect saved_spaces("town.json") == 280 and saved_spaces("town.json.unsaved-1") == 500
+  })
+}
+
 test "of two windows that save at once, one is kept and the other is told" with scenarios {
   on_machine(() => {
     (first, second) = (start(), start())
