@@ -4,7 +4,7 @@ import extra/tui
 import server/scenarios {
   HostProcess, becomes_true, read_file, run_command, start_command, write_file,
 }
-import ./helpers { Edits }
+import ./helpers { Edit, Edits }
 
 // The keys that go from a new screen to the spaces of the first lot.
 const to_spaces = "l\x1b[C"
@@ -357,6 +357,44 @@ test "however it ends, a plan that couldn't be saved is in one new file, and no 
     var others = all_files()
     others.retain((path, _) => not path.ends_with(name))
     expect others == before
+  })
+}
+
+// What may come after a window has found its file changed.
+type Sequel = file_restored | file_removed | file_replaced | keys(Edit)
+type Sequels = List<Sequel> where it.size <= 6
+
+test "once a window has said that the file was changed, it says so to the end and writes only a copy" (
+  sequels: Sequels,
+) with scenarios {
+  on_machine(() => {
+    original = json.encode(sample.plan())
+    write_file("town.json", original)
+    program = start("town.json")
+    var left: Text? = add_blank_line("town.json")
+    press(program, "{to_spaces}333\r\x1b[D", "NOT SAVED")
+    for sequel in sequels {
+      match sequel {
+        :file_restored => left = original
+        :file_removed => left = none
+        :file_replaced => left = "someone's work"
+        :keys(change) => program.type_text(change.keys)
+      }
+
+      if left is some(text) {
+        write_file("town.json", text)
+      } else {
+        scenarios.remove_file("town.json")
+      }
+
+      _ = tasks.sleep(300ms)
+      expect read_file("town.json") == left
+      expect screen(program).contains("NOT SAVED: another program has changed the file")
+    }
+
+    program.type_text("q")
+    expect program.wait_for_exit(2s) == 1 and read_file("town.json") == left
+    expect saved_plan("town.json.unsaved-1") is not none
   })
 }
 

@@ -45,28 +45,34 @@ test "another window's change is kept, even if it goes back to a version of ours
   expect reloaded() == with_spaces(100)
 }
 
+type Act = save | reopen | remove_file
+
 // There are few plans, so that the windows often arrive at the same one.
-data Turn { window: Int where 0 <= it <= 2, spaces: Count where 100 <= it <= 103, reopens: Bool }
+data Turn { window: Int where 0 <= it <= 2, spaces: Count where 100 <= it <= 103, act: Act }
 type Turns = List<Turn> where it.size <= 20
 
-test "a window replaces just the plan that it last opened or saved, whatever it was refused" (
+test "a window replaces just the plan that it last opened or saved, and none once it's refused" (
   turns: Turns,
 ) {
   var windows = List.filled_by(3, _ => PlanFile.new("plan.json"))
-  var seen = List<Plan?>.filled(3, none)
-  for Turn { window, spaces, reopens } in turns {
+  var seen = List<Plan?>.filled(3, none), was_refused = List.filled(3, false)
+  for Turn { window, spaces, act } in turns {
     (before, plan) = (reloaded(), with_spaces(spaces))
-    if reopens {
+    if act == :remove_file {
+      io.remove("plan.json")
+    } else if act == :reopen {
       windows[window] = PlanFile.new("plan.json")
       _ = windows[window].load()
-      seen[window] = before
-    } else if before == seen[window] or before == plan {
+      (seen[window], was_refused[window]) = (before, false)
+    } else if not was_refused[window]
+        and (before is none or before == seen[window] or before == plan) {
       windows[window].save(plan)
       expect reloaded() == plan
       seen[window] = plan
     } else {
       expect windows[window].save(plan) fails ChangedElsewhere {}
       expect reloaded() == before
+      was_refused[window] = true
     }
   }
 }
