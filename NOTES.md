@@ -98,7 +98,9 @@
   A file name of over 160 columns is cut there with "…".
 - Each change is saved before it's shown, and the plan's file isn't written before the first one.
   A file that can't be read as a plan is left alone, and the program exits with 1.
-- A file that another program has changed isn't overwritten. While saving fails, the screen says so.
+- While saving fails, the screen says NOT SAVED. Once a window has said that another program changed
+  the file, it never writes there again, whatever becomes of the file, and says so until it ends.
+  Other failures, such as a full disk, are retried.
 - If saving still fails at the end, by `q`, Ctrl-C or a signal, the plan is written whole to a new
   file. That has the plan's name with `.unsaved-1` added, or the first number that nothing has. The
   last message says why saving failed, and names the copy. Only if the copy can't be written, as when

@@ -50,7 +50,10 @@ with spaces, the answer is only that a garage "may be needed", and the figures o
 on it end in `?`. Enter or forbid the walk on Walks.
 
 ### If it says NOT SAVED
-The screen says why. When you then quit or close the terminal, the plan is written beside its file,
+The screen says why. If another program or window has changed the file, this window never writes
+there again. Other failures, such as a full disk, are retried.
+
+If it still says NOT SAVED when you quit or close the terminal, the plan is written beside its file,
 as `town.json.unsaved-1` or the first number that's free. That copy replaces nothing, and opens like
 any plan. Only if it can't be written is the plan printed instead.
 
@@ -178,6 +181,8 @@ For any plan's garages (src/garages.stet and src/promises.stet):
   is in the file by the time that it's on the screen.
 - That a plan that couldn't be saved is left in a new file and changes no other, which is tried with
   random edits, each way of ending, names that are taken and several windows that end at once.
+- That a window never writes to a file again once it has said that another program changed it, even
+  if the file is put back or removed.
 - That an export has every row, in order, with the numbers that Cars shows. For random plans, the
   CSV is read back and compared with the screen at all 48 hours.
 - That an export is written whole or not at all, and never over a plan that can be read, which is

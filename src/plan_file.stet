@@ -10,6 +10,8 @@ pub type PlanFile {
   known: Frozen<List<u8>>? = none,
   // What the last save tried to write, if it failed. It may still have replaced the file.
   in_doubt: Frozen<List<u8>>? = none,
+  // Another program has changed the file, which is then that program's for good.
+  is_given_up: Bool = false,
 }
 
 pub data ChangedElsewhere {}
@@ -33,13 +35,17 @@ pub fn PlanFile.load(edit self) -> Draft? {
   draft
 }
 
-// Replaces the whole file at once, unless that would overwrite someone else's changes.
+// Replaces the whole file at once, unless this or an earlier save finds someone else's changes.
 pub fn PlanFile.save(edit self, plan: Plan) {
+  claim if old @is_given_up { fails and @is_given_up and io.update never called }
+
+  if @is_given_up { fail ChangedElsewhere {} }
   version = Frozen.of(encoded(plan))
   io.update(@path, wait: 1s, contents => {
     in_doubt = @in_doubt.take()
     if contents is some(found) {
       if found != version.value and found != @known?.value and found != in_doubt?.value {
+        @is_given_up = true
         fail ChangedElsewhere {}
       }
 
