@@ -1012,3 +1012,21 @@ test "however long an export's name is, its notice is whole and leaves the group
   expect screen.contains("….Walksnotentered:") == (study.missing_walks() > 0)
   if study.short_groups().first() is some(short) { expect_group(screen, study.district, short) }
 }
+
+const one_undone = "Undone: 1 change. U redoes."
+
+fn says_undone(lines: [Text]) -> Bool { lines.any(line => line.contains("Undone")) }
+
+test "a stray word's undo is on every screen, until it's redone or there's another change" {
+  var app = sample_app()
+  _ = type_keys(edit app, "l{down.repeat(2)}{right}71\r{down}91\r")
+  expect type_keys(edit app, "b{right}restaurant").has(one_undone)
+  for screen in Screen.all { expect type_keys(edit app, "{screen.key}").has(one_undone) }
+
+  lines = type_keys(edit app, "u")
+  expect lines.has("Undone: 2 changes. U redoes.") and lines[23].ends_with("q quit")
+  redone = type_keys(edit app, "UU")
+  expect not says_undone(redone) and redone[1] == no_garage
+  expect type_keys(edit app, "u").has(one_undone)
+  expect not says_undone(type_keys(edit app, "l{up.repeat(3)}281\r"))
+}
