@@ -2,7 +2,7 @@
 import ./demand { Day }
 import ./district
 import ./garages
-import ./helpers { Edits, district_of, random_plan }
+import ./helpers { Edit, Edits, district_of, random_plan }
 import ./housing { Housing }
 import ./plan { Plan }
 import ./sample
@@ -1029,4 +1029,63 @@ test "a stray word's undo is on every screen, until it's redone or there's anoth
   expect not says_undone(redone) and redone[1] == no_garage
   expect type_keys(edit app, "u").has(one_undone)
   expect not says_undone(type_keys(edit app, "l{up.repeat(3)}281\r"))
+}
+
+// A slow model, which redoes until it can't.
+fn undone_words(take draft: Draft) -> Text? {
+  var count = 0
+  while draft.redo() { count += 1 }
+  match count {
+    0 => none
+    1 => one_undone
+    else => "Undone: {count} changes. U redoes."
+  }
+}
+
+type Stroke = press(Press) | change(Edit) | screen(Screen) | undo | help
+type Strokes = List<Stroke> where it.size <= 12
+
+fn Stroke.keys(self) -> List<Text> {
+  match self {
+    :press(press) => press.keys()
+    :change(change) => [Text(change.keys)]
+    :screen(screen) => ["{screen.key}"]
+    :undo => ["u"]
+    :help => ["?"]
+  }
+}
+
+test "after any keys, the screen counts what there is to redo, and keeps its key line" (
+  seed: Int,
+  crowding: Crowding,
+  strokes: Strokes,
+) {
+  var app = crowding.app(seed, :overview)
+  _ = type_keys(edit app, "p{right}+++u")
+  for keys in strokes.flat_map(stroke => stroke.keys()) {
+    lines = type_keys(edit app, keys)
+    if undone_words(app.draft) is some(words) {
+      expect lines.has(words)
+    } else {
+      expect not says_undone(lines)
+    }
+
+    has_dialog = app.typing is not none or app.removal is not none or app.exporting is not none
+    if app.notice.is_empty() and not has_dialog and not app.is_help_open {
+      expect lines[23].ends_with("q quit")
+    }
+  }
+}
+
+test "no dialog or notice covers what's undone, however long its words are" {
+  var plan = sample.plan()
+  plan.district.lots[0].name = each(Lettering.all).piece.repeat(255) + "Lot"
+  var app = App.new(Draft.new(plan))
+  if each(true, false) { app.save_problem = "folder/".repeat(500) }
+  keys = each("\r", "1\r", "x", "?", "r{right}\r", "g{right}{right}501\r", "g{right}{right}-")
+  expect type_keys(edit app, "l{right}+u{keys}").has(one_undone)
+
+  var exporting = App { ..app, typing: none, removal: none, is_help_open: false }
+  exporting.finish_export("cars.csv", "folder/".repeat(500))
+  expect type_keys(edit exporting, "").has(one_undone)
 }
