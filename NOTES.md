@@ -25,6 +25,7 @@
 15. An export is written whole, or not at all.
 16. A plan that couldn't be saved is never lost while a file can be written beside it, and never
     replaces anyone else's.
+17. While I have undone changes, the screen says so.
 
 ## Other rules that a user would notice
 - A weekend is one typical day, so a plan has 48 hours.
@@ -81,7 +82,11 @@
 - `x` asks first, naming the building or lot, with Keep chosen. Left and Right choose, Enter carries
   out the choice, Esc keeps, and letters, digits and space do nothing. Keeping adds no undo step,
   and a removal adds one.
-- Undo goes back as far as the start of this run.
+- Undo goes back as far as the start of this run. While there's anything to redo, every screen says
+  "Undone: 1 change. U redoes.", or "2 changes" and so on, on a row above the key line or the notice.
+  An undo has no other notice. The words go when everything is redone, or at the next change.
+- So that no dialog covers that row, a title or a refusal in one is cut after 8 rows. The reason
+  after NOT SAVED is cut after 4.
 - On Overview and Cars, `e` asks for a file name, and offers `cars.csv` or the last name that an
   export was written to in this run. Exporting adds no undo step.
 - An export's name is used as typed, from the folder where the program was started. Nothing is

@@ -45,6 +45,10 @@ Move with the arrows, and type a number or press Enter to edit. `u` undoes, `?` 
 `q` quits. To try it, press `l`, End and Right, type `91` and press Enter. With 91 spaces at the
 Wharf, the sample needs no garage.
 
+**Letters typed outside an edit box are commands**, so press Enter before you type a name. The `u`
+in a stray word undoes your last change. While there's anything to redo, every screen says so, as in
+"Undone: 1 change. U redoes."
+
 A walk that isn't entered can't be used. While a building that runs short has such a walk to a lot
 with spaces, the answer is only that a garage "may be needed", and the figures on Housing that rest
 on it end in `?`. Enter or forbid the walk on Walks.
@@ -166,6 +170,7 @@ For any plan's garages (src/garages.stet and src/promises.stet):
   of the separate needs. That total is only proved to be no less than any hour's demand.
 - Reading what's typed, and that a key edits the value that the cursor is on and no other.
 - That a building or lot goes only when Remove is chosen for it, which is tried with random keys.
+- That every screen counts the changes that are undone, which is tried with random keys and names.
 - That the screens show the proved numbers, including the verdict's size and hour, and the sentences
   that describe a group. For random plans, the Cars screen is added up, and the screens after some
   edits are compared with those of the same plan just opened. The marks for walks and reservations

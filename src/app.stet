@@ -99,8 +99,9 @@ pub fn App.finish_typing(edit self) {
   if @try_change((edit plan) => typing.field.set(edit plan, typing.text)) { @typing = none }
 }
 
+// An undo needs no notice, since the screen counts what there is to redo.
 pub fn App.undo(edit self) {
-  @notice = if @draft.undo() { "Undone." } else { "Nothing to undo." }
+  if not @draft.undo() { @notice = "Nothing to undo." }
 }
 
 pub fn App.redo(edit self) {

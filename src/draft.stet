@@ -90,6 +90,9 @@ pub fn Draft.redo(edit self) -> Bool {
   true
 }
 
+// How many changes there are to redo.
+pub fn Draft.undone_count(self) -> Size { @future.size }
+
 pub fn Draft.work_out(edit self, lot: Size) {
   claim @what_ifs[lot] is not none
   claim self == Draft { ..old self, what_ifs: @what_ifs }

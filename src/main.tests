@@ -140,7 +140,7 @@ test "a lot goes once Remove is chosen, and one undo brings all of it back" with
     press(program, "l\x1b[Fx", "Remove Wharf?")
     press(program, "\x1b[C\r", "Removed Wharf.")
     expect saved_plan()?.district.lots == sample.district().lots[..3]
-    press(program, "u", "Undone.")
+    press(program, "u", "Undone: 1 change.")
     expect saved_plan() == sample.plan()
   })
 }
@@ -418,7 +418,7 @@ test "an undo after a failed save is saved, which ends the warning" with scenari
     program = start()
     scenarios.main_host().edit_disk(disk => disk.free_bytes = 0)
     press(program, "{to_spaces}333\r", "NOT SAVED")
-    press(program, "u", "Undone.")
+    press(program, "u", "Undone: 1 change.")
     scenarios.main_host().edit_disk(disk => disk.free_bytes = 1 << 30)
     program.type_text("q")
     expect program.wait_for_exit(2s) == 0 and saved_spaces() == 280

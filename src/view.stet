@@ -28,6 +28,9 @@ const help: [(Str, Str); 15] = [
   ("esc", "close this help"),
 ]
 
+// Why saving failed may have a long path in it, which mustn't push the rest off the screen.
+const most_problem_rows = 4
+
 // This runs again after every key, so it changes the state only inside a handler.
 pub fn show(edit app: App) {
   ui.intercept_keys(_ => {
@@ -43,7 +46,10 @@ pub fn show(edit app: App) {
   }
 
   if app.save_problem is some(problem) {
-    ui.text("NOT SAVED: {problem}", style: Style { color: :red, reverse: true })
+    ui.column(
+      height: :at_most(most_problem_rows),
+      () => ui.text("NOT SAVED: {problem}", style: Style { color: :red, reverse: true }),
+    )
   }
 
   ui.separator()
@@ -58,6 +64,12 @@ pub fn show(edit app: App) {
   if ui.is_pressed(:char('U')) { app.redo() }
   if ui.is_pressed(:char('?'), help: "help") { app.is_help_open = true }
   if ui.is_pressed(:char('q'), help: "quit") { ui.quit() }
+
+  undone = app.draft.undone_count()
+  if undone > 0 {
+    ui.label(wording.undone(undone), style: Style { color: :yellow, bold: true })
+  }
+
   if app.notice.is_empty() or app.typing is not none or app.exporting is not none {
     ui.key_help()
   } else {
@@ -154,7 +166,7 @@ fn export_dialog(edit app: App) {
     ui.text("File name for the cars of all 48 hours, as CSV", style: Style { color: :cyan })
     if ui.text_input("name", edit exporting.name) { exporting.is_entered = true }
     is_canceled = ui.is_pressed(:escape)
-    if not app.notice.is_empty() { ui.text(app.notice, style: Style { color: :red }) }
+    if not app.notice.is_empty() { form.dialog_text(app.notice, :red) }
     ui.label("enter export  esc cancel  ctrl-u clear", style: Style { dim: true })
   })
 

@@ -294,12 +294,16 @@ test "after any edits, the answers are those of the same plan just opened" (
   var app = App.new(Draft.new(random_plan(seed))), session = ui.Session.new((80, 24))
   for change in edits {
     session.send_keys(change.keys, uses_alt: false)
-    var fresh_session = ui.Session.new((80, 24))
+
+    // A plan that's just been opened has nothing undone, and so needs no row to say so.
+    undone = undone_words(app.draft)
+    var fresh_session = ui.Session.new((80, if undone is none { 24 } else { 23 }))
     for screen in "ochg".chars {
       session.send_keys("{screen}", uses_alt: false)
       shown = settled_screen(edit app, edit session)
       var fresh = App { ..app, draft: Draft.new(app.draft.plan.value) }
-      expect shown == settled_screen(edit fresh, edit fresh_session)
+      expect shown.lines().filter(line => line.trim_end() != undone)
+        == settled_screen(edit fresh, edit fresh_session).lines()
     }
   }
 }
@@ -590,6 +594,7 @@ data Crowding {
   has_large_numbers: Bool = false,
   is_short_every_other_hour: Bool = false,
   has_failed_to_save: Bool = false,
+  has_undone: Bool = false,
   extra_size: (Few, Few)? = none,
   cursor: (Few, Few) = (0, 0),
   comes_from_below: Bool = false,
@@ -617,6 +622,11 @@ fn Crowding.app(self, seed: Int, screen: Screen) -> App {
 
   var app = App { ..App.new(Draft.new(plan)), screen }
   if @has_failed_to_save { app.save_problem = "another program has changed the file" }
+  if @has_undone {
+    app.change((edit other) => other.add_lot())
+    app.undo()
+  }
+
   app
 }
 
@@ -776,10 +786,18 @@ test "an edit that leaves a garage above its room is refused" {
     .any(line => line.contains("Not changed: Depot would have a garage larger than its room"))
 }
 
+// The sample's Garages, which gives up a row to say that a change was undone.
+fn garages_with_one_undone() -> List<Text> {
+  var app = sample_app()
+  var lines = type_keys(edit app, "g", size: (80, 23))
+  lines.insert(22, one_undone)
+  lines
+}
+
 test "Space adds what the row could do alone, as one undo step or none" {
   expect screen_after("g").any(line => line.starts_with("Wharf 500 0 11 none"))
   expect screen_after("g{end} ").any(line => line.starts_with("Wharf 500 11 0 none"))
-  expect screen_after("g{end}  u")[..23] == screen_after("g")[..23]
+  expect screen_after("g{end}  u") == garages_with_one_undone()
   expect screen_after("g u").has("Nothing to undo.")
 }
 
@@ -807,7 +825,7 @@ test "a adds the proposal, as one undo step or none" {
   lines = screen_after("ga")
   expect lines[1] == no_other_garage and lines.has("Nothing to add.")
   expect screen_after("gal") == depot_garage_after("l")
-  expect screen_after("gaau")[..23] == screen_after("g")[..23]
+  expect screen_after("gaau") == garages_with_one_undone()
   expect screen_after("gaauu").has("Nothing to undo.")
 }
 

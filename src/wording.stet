@@ -47,6 +47,10 @@ pub fn verdict(study: Study) -> Text {
 
 pub fn not_entered(walks: Int) -> Text { "Walks not entered: {walks.with_commas()}." }
 
+pub fn undone(changes: Int) -> Text {
+  "Undone: {changes.with_noun("change", "changes")}. U redoes."
+}
+
 pub fn exported(study: Study, name: Str) -> Text {
   rows = export.row_count(study).with_commas()
   shown = tui.truncate(printf.replace_control_chars(name), most_file_name_width)
