@@ -1107,3 +1107,32 @@ test "no dialog or notice covers what's undone, however long its words are" {
   exporting.finish_export("cars.csv", "folder/".repeat(500))
   expect type_keys(edit exporting, "").has(one_undone)
 }
+
+// The sample, with its lots named "{words} 1" to "{words} 4".
+fn numbered_lots(words: Str) -> App {
+  var plan = sample.plan()
+  for at, edit lot in plan.district.lots { lot.name = "{words} {at + 1}" }
+  App.new(Draft.new(plan))
+}
+
+test "Garages and Housing show lots' names whole where they fit" {
+  var app = numbered_lots("Municipal Parking Lot")
+  garages_lines = type_keys(edit app, "g")
+  expect garages_lines.has("Lot Room Garage Add alone Then short Proposed")
+  expect garages_lines.has("Municipal Parking Lot 3 500 0 11 none 11")
+
+  housing_lines = type_keys(edit app, "h", size: (200, 24))
+  for number in 1..=4 {
+    expect garages_lines.any(line => line.starts_with("Municipal Parking Lot {number} 500 "))
+    expect housing_lines.any(line => line.starts_with("Municipal Parking Lot {number} parking "))
+  }
+}
+
+test "where Garages or Lots has to cut the names, the cursor's is given in every column" {
+  var app = numbered_lots("Municipal Surface Parking Lot No.")
+  lines = type_keys(edit app, "g")
+  expect lines.has("Lot Room Garage Add alone Then short Proposed")
+  expect type_keys(edit app, "{each("g", "l")}{down.repeat(2)}{right.repeat(each(0..6))}")
+    .any(line => line.contains("Municipal Surface Parking Lot No. 3"))
+  expect lines.has("Municipal Surface Parking Lot N… 500 0 11 none 11")
+}
