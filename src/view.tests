@@ -630,14 +630,20 @@ fn Crowding.app(self, seed: Int, screen: Screen) -> App {
   app
 }
 
-// Moves the cursor, and returns the screen without its spaces, line breaks and scrollbar, so that a
-// sentence is found wherever it's wrapped.
-fn Crowding.screen(self, edit app: App) -> Text {
+fn Crowding.size(self) -> (Int, Int) {
   (columns, rows) = @extra_size else (0, 0)
-  to_row = if @comes_from_below { end + up.repeat(@cursor.0) } else { down.repeat(@cursor.0) }
-  keys = to_row + right.repeat(@cursor.1)
-  squeezed(type_keys(edit app, keys, size: (80 + 5 * columns, 24 + rows)).join(""))
+  (80 + 5 * columns, 24 + rows)
 }
+
+// Moves the cursor, and returns the screen's lines.
+fn Crowding.lines(self, edit app: App) -> List<Text> {
+  to_row = if @comes_from_below { end + up.repeat(@cursor.0) } else { down.repeat(@cursor.0) }
+  type_keys(edit app, to_row + right.repeat(@cursor.1), size: @size())
+}
+
+// The same without spaces, line breaks or a scrollbar, so that a sentence is found wherever it's
+// wrapped.
+fn Crowding.screen(self, edit app: App) -> Text { squeezed(@lines(edit app).join("")) }
 
 fn squeezed(text: Str) -> Text { text.replace(" ", "").replace("┃", "") }
 
@@ -1135,4 +1141,101 @@ test "where Garages or Lots has to cut the names, the cursor's is given in every
   expect type_keys(edit app, "{each("g", "l")}{down.repeat(2)}{right.repeat(each(0..6))}")
     .any(line => line.contains("Municipal Surface Parking Lot No. 3"))
   expect lines.has("Municipal Surface Parking Lot N… 500 0 11 none 11")
+}
+
+table Listing | screen: Screen | first_title: Str {
+  cars        | :cars          | "Building"
+  buildings   | :buildings     | "Building"
+  lots        | :lots          | "Lot"
+  walks       | :walks         | "Building"
+  reserved    | :reserved      | "Building"
+  housing     | :housing       | "Lot"
+  garages     | :garages       | "Lot"
+}
+
+fn Listing.row_names(self, app: App) -> List<Text> {
+  lots = app.draft.plan.district.lots.map(lot => Text(lot.name))
+  buildings = app.draft.plan.district.buildings.map(building => Text(building.name))
+  match self {
+    :cars => app.draft.study.district.buildings.map(building => Text(building.name))
+      + ["All buildings", "Empty, shared", "Empty, reserved", "Spaces"]
+    :buildings | :reserved => buildings
+    :walks => buildings + lots.map(name => "Homes on {name}")
+    :lots | :housing | :garages => lots
+  }
+}
+
+// The screen has the table's heading and the cursor's row, and on one line the row's whole name, or
+// if that can't fit, its start.
+fn expect_row_named(listing: Listing, app: App, lines: [Text], columns: Int) {
+  name = listing.row_names(app).get(app.cursor().row) else return
+  heading = lines.find_where(line => line.starts_with(listing.first_title))
+  expect heading is some(top)
+    and lines[top + 1..].any(line => line.starts_with(name.first_bytes(2)))
+
+  var drawn = tui.Frame.new((columns, 1))
+  drawn.put(0, 0, tui.truncate(name, columns), Style {})
+  words = drawn.text().words().list().join(" ")
+  expect lines.any(line => line.contains(words))
+}
+
+test "wherever the cursor is, a table is in view and the screen names the cursor's row" (
+  seed: Int,
+  crowding: Crowding,
+  listing: Listing,
+) {
+  // Most drawn names are far longer than a line, so this tries those around a line's length too.
+  names = each(crowding, Crowding {
+    ..crowding,
+    building_length: crowding.building_length % 12,
+    lot_length: crowding.lot_length % 12,
+  })
+
+  var app = names.app(seed, listing.screen)
+  lines = names.lines(edit app)
+  expect_row_named(listing, app, lines, names.size().0)
+}
+
+test "a name that just fills a line is whole in every table and column" {
+  (listing, moves) = (each(Listing.all), right.repeat(each(0..7)))
+  var plan = sample.plan()
+  plan.district.buildings[0].name = "Bank " + "Tower ".repeat(12) + "One"
+  plan.district.lots[0].name = "Main " + "Cross ".repeat(12) + "Lot"
+  var app = App { ..App.new(Draft.new(plan)), screen: listing.screen }
+  lines = type_keys(edit app, moves)
+  expect_row_named(listing, app, lines, 80)
+}
+
+test "a notice with a long name in it is whole, and leaves the table in view" (crowding: Crowding) {
+  (listing, keys, ending) = each(
+    (Listing.lots, "{right}-", "would have more reservations than its 20 spaces."),
+    (Listing.garages, "{right}-", "would have a garage larger than its room for 0."),
+    (Listing.lots, remove, ". Press u to undo."),
+  )
+
+  var plan = sample.plan()
+  for at, edit lot in plan.district.lots {
+    lot.name = "P{at}{crowding.lettering.piece.repeat(crowding.lot_length)}"
+  }
+
+  edit first = plan.district.lots[0]
+  (first.spaces, first.reserved[0], first.room, first.garage) = (21, 21, 1, 1)
+  var app = App { ..App.new(Draft.new(plan)), screen: listing.screen }
+  lines = type_keys(edit app, keys)
+  expect squeezed(lines.join("")).ends_with(squeezed(ending))
+  expect_row_named(listing, app, lines, 80)
+}
+
+test "Garages and Housing cut a name only once the table is as wide as the screen" (
+  length: u8,
+  extra_columns: u8,
+) {
+  (screen, last_title) = each((Screen.garages, "Proposed"), (Screen.housing, "If housing"))
+  (words, columns) = ("P".repeat(length), 80 + Int(extra_columns))
+  var app = App { ..numbered_lots("P{words}"), screen }, session = ui.Session.new((columns, 24))
+  lines = settled_screen(edit app, edit session).lines().map(line => Text(line.trim_end()))
+  top = lines.find_where(line => line.ends_with(last_title)) else panic("there's no heading")
+
+  // The last column is kept for the marks that say there's more.
+  expect lines[top + 1].starts_with("P{words} 1 ") or lines[top].size == columns - 1
 }
