@@ -26,6 +26,7 @@
 16. A plan that couldn't be saved is never lost while a file can be written beside it, and never
     replaces anyone else's.
 17. While I have undone changes, the screen says so.
+18. Long names never hide a table, or which row I'm on.
 
 ## Other rules that a user would notice
 - A weekend is one typical day, so a plan has 48 hours.
@@ -76,7 +77,11 @@
   names are listed, ending "and N more", with the hours on a row of their own. Then names are cut
   with "…", and last the chart or the table gives up rows.
 - At 80 by 24 and larger, the tables on Housing and Garages show all their columns while their
-  numbers are below a million, and cut lots' names to fit.
+  numbers are below a million. A lot's name is cut there only if the table wouldn't otherwise fit,
+  counting the last column, which is kept for the marks that say there's more.
+- Below every table of buildings or lots, a caption gives the name of the cursor's row, whole and
+  unbroken if that fits on one line. A caption is cut, down to just that name, to leave the table five
+  rows.
 - An edit is refused if it's out of range, or leaves a lot with more reservations than its own
   spaces or with a Garage above its Room.
 - `x` asks first, naming the building or lot, with Keep chosen. Left and Right choose, Enter carries
@@ -100,7 +105,7 @@
   in the order of Cars. It has no totals and no commas in numbers, and a cell is empty where Cars
   has a dot or nothing. A name with a comma, a double quote or a line break is quoted.
 - After an export, the screen counts its rows, and then the verdict's missing walks if it has any.
-  A file name of over 160 columns is cut there with "…".
+- In a notice, the name of a file that's exported, a building or a lot is cut with "…" at 160 columns.
 - Each change is saved before it's shown, and the plan's file isn't written before the first one.
   A file that can't be read as a plan is left alone, and the program exits with 1.
 - While saving fails, the screen says NOT SAVED. Once a window has said that another program changed

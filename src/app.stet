@@ -84,7 +84,7 @@ fn App.try_change(edit self, apply: fn(edit Plan) fails Typo) -> Bool {
   }
 
   @draft.replace(plan) catch flaw {
-    @notice = "Not changed: {flaw}."
+    @notice = wording.refused(flaw)
     return false
   }
 
@@ -175,7 +175,7 @@ pub fn App.finish_removal(edit self) {
   removal = @removal.take() else return
   if removal.answer == :keep { return }
 
-  @notice = "Removed {removal.name(@draft.plan)}. Press u to undo."
+  @notice = wording.removed(removal.name(@draft.plan))
   @change((edit plan) => match removal.target {
     :building(at) => plan.remove_building(at)
     :lot(at) => plan.remove_lot(at)

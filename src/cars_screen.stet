@@ -2,6 +2,7 @@
 import extra/term_ui as ui
 import extra/tui { Style }
 import ./app { App }
+import ./caption { Caption }
 import ./demand { Time }
 import ./district { District }
 import ./fit { Shortage }
@@ -16,21 +17,18 @@ const muted = Style { dim: true }
 pub fn show(edit app: App) {
   ui.label("Cars at {app.time}. A dot marks a lot that the building can't use.")
   cars = cars_sheet(app.draft.study, app.time)
-  sheet.show(cars, edit app.cursor())
-  name_cell(cars, app.cursor())
+  ui.with_size((columns, rows) => {
+    sheet.show(cars, edit app.cursor())
+    Cursor { row, column } = cars.nearest(app.cursor().row, app.cursor().column)
+    Caption.of_cell(cars.rows[row][0].text, column, cars.titles[column])
+      .show(columns, cars.spare_rows(rows))
+  })
+
   describe_shortage(
     app.draft.study.district,
     app.draft.study.at(app.time).fit.shortages,
     app.cursor().row,
   )
-}
-
-// The sheet cuts a long name, which may then look like another.
-fn name_cell(cars: Sheet, cursor: Cursor) {
-  Cursor { row, column } = cars.nearest(cursor.row, cursor.column)
-  name = cars.rows[row][0].text
-  text = if column == 0 { name } else { "{name}: {cars.titles[column]}" }
-  ui.text(text, style: Style { color: :cyan })
 }
 
 // Describes the group of the building in the cursor's row, or else the first group.

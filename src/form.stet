@@ -2,6 +2,7 @@
 import extra/term_ui as ui
 import extra/tui { Style }
 import ./app { App }
+import ./caption { Caption }
 import ./demand { Percent }
 import ./field { Field }
 import ./plan { Plan, Walker }
@@ -14,12 +15,14 @@ pub data Form {
   titles: List<Text>,
   rows: List<List<Entry>>,
   keeps_columns: Bool = false,
+  // The first column has the names of buildings or lots.
+  has_names: Bool = true,
 }
 
 const muted = Style { dim: true }
 
 // Returns the row that the cursor is in, or none if there are no rows.
-pub fn show(form: Form, edit app: App, caption_height: ui.Length = :auto) -> Size? {
+pub fn show(form: Form, edit app: App, most_caption_rows: Size = Size.largest()) -> Size? {
   grid = Sheet {
     titles: form.titles,
     rows: form.rows.map(row => row.map(entry => cell(app.draft.plan, entry))),
@@ -27,24 +30,30 @@ pub fn show(form: Form, edit app: App, caption_height: ui.Length = :auto) -> Siz
   }
 
   ui.text(form.intro)
-  sheet.show(grid, edit app.cursor())
+  ui.with_size((columns, rows) => {
+    sheet.show(grid, edit app.cursor())
+    form.caption(app.draft.plan, grid.nearest(app.cursor().row, app.cursor().column))
+      .show(columns, min(grid.spare_rows(rows), most_caption_rows))
+  })
 
   at = grid.nearest(app.cursor().row, app.cursor().column)
-  if form.field_at(at) is some(field) {
-    caption = field.title(app.draft.plan)
-    ui.column(height: caption_height, () => ui.text(caption, style: Style { color: :cyan }))
-    edit_keys(edit app, field)
-  } else {
-    ui.label("")
-  }
-
+  if form.field_at(at) is some(field) { edit_keys(edit app, field) }
   if form.rows.is_empty() { none } else { at.row }
 }
 
-// The value that's under the cursor, if it can be edited. Its title is the sheet's caption.
-pub fn Form.field_at(self, cursor: Cursor) -> Field? {
+// The value that's under the cursor, if it can be edited.
+fn Form.field_at(self, cursor: Cursor) -> Field? {
   row = try @rows.get(cursor.row)
   if row[cursor.column] is :editable(field) { field } else { none }
+}
+
+pub fn Form.caption(self, plan: Plan, cursor: Cursor) -> Caption {
+  title = @field_at(cursor)?.title(plan)
+  if @rows.is_empty() or not @has_names { return Caption { row_name: "", text: title else " " } }
+
+  row_name = cell(plan, @rows[cursor.row][0]).text
+  text = title else return Caption.of_cell(row_name, cursor.column, @titles[cursor.column])
+  Caption { row_name, text: if cursor.column == 0 { "{text}: {row_name}" } else { text } }
 }
 
 fn cell(plan: Plan, entry: Entry) -> Cell {

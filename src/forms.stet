@@ -104,5 +104,6 @@ pub fn patterns() -> Form {
     intro: "Each use's peak rate, and its percent at each hour. * is the weekend.",
     titles,
     rows,
+    has_names: false,
   }
 }

@@ -23,7 +23,7 @@ pub fn show(edit app: App) {
   proposal: Proposal? = garages.propose(app.draft.trials) catch _ { none }
   missing_walks = garages.missing_walks(app.draft.study)
   sites = garages_form(app.draft, proposal, is_in_doubt: missing_walks > 0)
-  row = form.show(sites, edit app, caption_height: :at_most(most_caption_rows))
+  row = form.show(sites, edit app, most_caption_rows)
   ui.separator()
   ui.text(summary(proposal, missing_walks), style: Style { bold: true })
 

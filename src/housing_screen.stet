@@ -40,11 +40,11 @@ pub fn show(edit app: App) {
 fn show_sites(edit app: App, lot: Size, columns: Size, rows: Size) {
   (plan, sites) = (app.draft.plan, housing_form(app.draft))
   what_if = app.draft.what_ifs[lot] else panic("the selected lot's what-if is worked out first")
-  caption = sites.field_at(Cursor { ..app.cursor(), row: lot })?.title(plan) else " "
+  caption = sites.caption(plan, Cursor { ..app.cursor(), row: lot })
 
   // A separator takes the first of the what-if's rows.
   shared = rows - passage.text_height(sites.intro, columns) - 1
-  half = (shared - passage.text_height(caption, columns)) / 2
+  half = (shared - caption.height(columns)) / 2
   height = passage.room(
     columns,
     half,
@@ -53,11 +53,7 @@ fn show_sites(edit app: App, lot: Size, columns: Size, rows: Size) {
   )
   paragraphs = passage.fitted(columns, height, brevity => describe(plan, lot, what_if, brevity))
 
-  _ = form.show(
-    sites,
-    edit app,
-    caption_height: :at_most(max(shared - height - (min_sheet_rows - 1), 1)),
-  )
+  _ = form.show(sites, edit app)
   ui.separator()
   ui.column(height: :fixed(max(height, 0)), () => passage.show(paragraphs))
 }

@@ -5,8 +5,8 @@ import extra/tui { Frame, Style }
 
 pub data Cell { text: Text, style: Style = Style {} }
 
-// Each row has a cell for each title. With `keeps_columns`, the names in the first column are cut
-// if that lets every column fit.
+// Each row has a cell for each title. With `keeps_columns`, the names in the first column take all
+// the room that the other columns leave, and no more.
 pub data Sheet { titles: List<Text>, rows: List<List<Cell>>, keeps_columns: Bool = false }
 
 pub data Cursor { row: Size = 0, column: Size = 0 }
@@ -15,6 +15,7 @@ pub data Cursor { row: Size = 0, column: Size = 0 }
 const max_column_width = 22
 const min_name_width = 8
 const gap = 2
+const min_rows = 5
 
 // The nearest place that's on the sheet, which may have shrunk since the cursor last moved.
 pub fn Sheet.nearest(self, row: Int, column: Int) -> Cursor {
@@ -23,6 +24,10 @@ pub fn Sheet.nearest(self, row: Int, column: Int) -> Cursor {
     column: column.clamp(0, max(@titles.size - 1, 0)),
   }
 }
+
+// How many of a screen's rows the words below the sheet may take, and still leave it its titles and
+// a few rows.
+pub fn Sheet.spare_rows(self, rows: Size) -> Int { rows - 1 - min(@rows.size, min_rows) }
 
 pub fn show(sheet: Sheet, edit cursor: Cursor) {
   at = sheet.nearest(cursor.row, cursor.column)
@@ -68,16 +73,16 @@ fn draw(edit frame: Frame, sheet: Sheet, cursor: Cursor) {
 }
 
 fn Sheet.widths(self, room: Int) -> List<Int> {
-  var widths = List.filled_by(@titles.size, column => @width(column))
+  var widths = List.filled_by(@titles.size, column => min(@width(column), max_column_width))
   for_names = room - widths[1..].sum(width => gap + width)
-  if @keeps_columns and for_names >= min_name_width { widths[0] = min(widths[0], for_names) }
+  if @keeps_columns and for_names >= min_name_width { widths[0] = min(@width(0), for_names) }
   widths
 }
 
 fn Sheet.width(self, column: Size) -> Int {
   var widest = tui.display_width(@titles[column])
   for row in @rows { widest = max(widest, tui.display_width(row[column].text)) }
-  min(widest, max_column_width)
+  widest
 }
 
 // The first column, and as many whole ones around the cursor as fit. Part of a number would

@@ -793,9 +793,9 @@ test "an edit that leaves a garage above its room is refused" {
 }
 
 // The sample's Garages, which gives up a row to say that a change was undone.
-fn garages_with_one_undone() -> List<Text> {
+fn garages_with_one_undone(moves: Str = "") -> List<Text> {
   var app = sample_app()
-  var lines = type_keys(edit app, "g", size: (80, 23))
+  var lines = type_keys(edit app, "g{moves}", size: (80, 23))
   lines.insert(22, one_undone)
   lines
 }
@@ -803,7 +803,7 @@ fn garages_with_one_undone() -> List<Text> {
 test "Space adds what the row could do alone, as one undo step or none" {
   expect screen_after("g").any(line => line.starts_with("Wharf 500 0 11 none"))
   expect screen_after("g{end} ").any(line => line.starts_with("Wharf 500 11 0 none"))
-  expect screen_after("g{end}  u") == garages_with_one_undone()
+  expect screen_after("g{end}  u") == garages_with_one_undone(end)
   expect screen_after("g u").has("Nothing to undo.")
 }
 
@@ -971,7 +971,7 @@ test "Garages' columns all fit with the largest numbers below a million" {
   plan.district.lots[1].room = 100_000
   var app = App.new(Draft.new(plan))
   expect type_keys(edit app, "g")
-    .has("Municipal Surface Par… 999,999 100,000 895,860? none 895,860?")
+    .has("Municipal Surface Parking L… 999,999 100,000 895,860? none 895,860?")
 }
 
 // Too large for one turn's work. Each of 40 offices has a vacant site of its own.

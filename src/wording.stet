@@ -2,7 +2,7 @@
 import printf
 import extra/tui
 import ./demand { Day, Time }
-import ./district { District }
+import ./district { District, Flaw }
 import ./export
 import ./fit { Group }
 import ./garages { Proposal }
@@ -12,8 +12,9 @@ import ./what_if { WhatIf }
 
 pub const most_names = 10
 
-// A longer name in a notice, or one with line breaks, could push a short group off the screen.
-const most_file_name_width = 160
+// A longer name in a notice, or one with line breaks, could push a table or a short group off the
+// screen.
+const most_notice_name_width = 160
 
 // How many names a list may show, and how many columns each may take.
 pub data Brevity { names: Size = most_names, name_width: Size = Size.largest() }
@@ -53,10 +54,25 @@ pub fn undone(changes: Int) -> Text {
 
 pub fn exported(study: Study, name: Str) -> Text {
   rows = export.row_count(study).with_commas()
-  shown = tui.truncate(printf.replace_control_chars(name), most_file_name_width)
-  done = "Exported {rows} rows to {shown}."
+  done = "Exported {rows} rows to {in_notice(name)}."
   missing = study.missing_walks()
   if missing > 0 { "{done} {not_entered(missing)}" } else { done }
+}
+
+pub fn removed(name: Str) -> Text { "Removed {in_notice(name)}. Press u to undo." }
+
+pub fn refused(flaw: Flaw) -> Text {
+  shortened: Flaw = match flaw {
+    :overbooked(name, spaces) => :overbooked(in_notice(name), spaces)
+    :garage_too_large(name, room) => :garage_too_large(in_notice(name), room)
+    else => flaw
+  }
+
+  "Not changed: {shortened}."
+}
+
+fn in_notice(name: Str) -> Text {
+  tui.truncate(printf.replace_control_chars(name), most_notice_name_width)
 }
 
 pub fn sharing(study: Study) -> Text {
