@@ -1239,3 +1239,38 @@ test "Garages and Housing cut a name only once the table is as wide as the scree
   // The last column is kept for the marks that say there's more.
   expect lines[top + 1].starts_with("P{words} 1 ") or lines[top].size == columns - 1
 }
+
+// Offices of 50,000 sq ft that can all walk to lots of 50 spaces, and so are one short group.
+fn one_group(building_names: [district.Name], lot_names: [district.Name]) -> Plan {
+  (buildings, lots) = (building_names.size, lot_names.size)
+  var district = district_of(List.filled(lots, 50), List.filled(buildings, List.filled(lots, 100)))
+  for at, edit building in district.buildings {
+    (building.name, building.size) = (building_names[at], 50_000)
+  }
+
+  for at, edit lot in district.lots { lot.name = lot_names[at] }
+  site = Housing { homes: 10, reach: district.buildings[0].reach }
+  Plan { district, patterns: sample.patterns(), housing: List.filled(lots, site) }
+}
+
+test "a group of twenty long names leaves Cars its table, and Down reaches every row" {
+  company = "of the Consolidated Mutual Life Insurance Company,"
+  var app = App.new(
+    Draft.new(
+      one_group(
+        List<district.Name>.filled_by(10, at => "Building {at} {company}"),
+        List<district.Name>.filled_by(10, at => "Lot {at} {company} North"),
+      )
+    )
+  )
+
+  for at in 0..14 {
+    lines = type_keys(edit app, if at == 0 { "c" } else { down })
+    expect lines.any(line => line.starts_with("Cars at weekday 10:00."))
+    expect lines.any(line => line.starts_with("Building Demand Parked Unplaced Group"))
+    expect lines.count(line => line.starts_with("Building ") and line.contains("… 140 ")) >= 5
+    expect lines.any(line => line.starts_with("Group 1 is 900 short: Building 0 of the"))
+    expect at >= 10 or lines.any(line => line.starts_with("Building {at} of the Con… 140 "))
+    expect app.cursor().row == at
+  }
+}
