@@ -620,6 +620,10 @@ fn Crowding.app(self, seed: Int, screen: Screen) -> App {
     }
   }
 
+  @open(plan, screen)
+}
+
+fn Crowding.open(self, plan: Plan, screen: Screen) -> App {
   var app = App { ..App.new(Draft.new(plan)), screen }
   if @has_failed_to_save { app.save_problem = "another program has changed the file" }
   if @has_undone {
@@ -1273,4 +1277,49 @@ test "a group of twenty long names leaves Cars its table, and Down reaches every
     expect at >= 10 or lines.any(line => line.starts_with("Building {at} of the Con… 140 "))
     expect app.cursor().row == at
   }
+}
+
+type Dozen = Int where 0 <= it <= 12
+
+test "whatever the names, Cars has its heading, five rows and all that its sentence has to say" (
+  crowding: Crowding,
+  more_buildings: Dozen,
+  lots: Dozen,
+  has_blank_walk: Bool,
+  has_exported: Bool,
+) {
+  (piece, buildings) = (crowding.lettering.piece, more_buildings + 1)
+  var plan = one_group(
+    List<district.Name>.filled_by(
+      buildings,
+      at => "B{at.zero_pad(2)}-{piece.repeat(crowding.building_length)}",
+    ),
+    List<district.Name>.filled_by(lots, at => "P{at}{piece.repeat(crowding.lot_length)}"),
+  )
+
+  is_missing = has_blank_walk and lots > 0
+  if is_missing { plan.district.buildings[0].reach.walks[0].feet = none }
+  for edit building in plan.district.buildings {
+    building.size = if crowding.has_large_numbers { 999_999_999 } else { 500_000 }
+  }
+
+  var app = crowding.open(plan, :cars)
+  _ = crowding.lines(edit app)
+  if has_exported { app.finish_export(piece.repeat(400), none) }
+  lines = type_keys(edit app, "", size: crowding.size())
+
+  // Five rows in order follow the heading. The cursor's name starts both its row and the caption.
+  starts = Listing.cars.row_names(app).map(name => Text(name.cut('-').0))
+  top = lines.find_where(line => line.starts_with("Building")) else panic("no heading")
+  first = starts.find_where(start => lines[top + 1].starts_with(start)) else panic("no row")
+  for at in 0..5 { expect lines[top + 1 + at].starts_with(starts[first + at]) }
+  expect lines[top + 1..].count(line => line.starts_with(starts[app.cursor().row])) >= 2
+  expect_row_named(:cars, app, lines, crowding.size().0)
+
+  // A building that can reach no lot is a group of its own.
+  (screen, shortages) = (squeezed(lines.join("")), app.draft.study.at(app.time).fit.shortages)
+  at = shortages.find_where(shortage => shortage.group.get(app.cursor().row) == true) else 0
+  expect screen.contains("Group{at + 1}is{shortages[at].cars.with_commas()}short:")
+  expect screen.contains(squeezed("Some walks aren't entered yet."))
+    == (is_missing and shortages[at].group[0])
 }
