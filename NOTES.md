@@ -76,6 +76,10 @@
   shortage, its worst hour, all its hours and any word of missing walks. If that doesn't fit, fewer
   names are listed, ending "and N more", with the hours on a row of their own. Then names are cut
   with "…", and last the chart or the table gives up rows.
+- At 80 by 24 and larger, Cars keeps its heading and at least five rows, totals included, or all of
+  them if there are fewer. The sentence about a group has up to two fifths of the rows, and keeps the
+  group's number, its shortage and any word of missing walks. It lists fewer names to fit, and then
+  cuts them.
 - At 80 by 24 and larger, the tables on Housing and Garages show all their columns while their
   numbers are below a million. A lot's name is cut there only if the table wouldn't otherwise fit,
   counting the last column, which is kept for the marks that say there's more.

@@ -6,10 +6,11 @@ import ./caption { Caption }
 import ./demand { Time }
 import ./district { District }
 import ./fit { Shortage }
+import ./passage { Paragraph }
 import ./sheet { Cell, Cursor, Sheet }
 import ./study { FittedHour, Study }
 import ./tally { Tally }
-import ./wording
+import ./wording { Brevity }
 
 const alarm = Style { color: :red, bold: true }
 const muted = Style { dim: true }
@@ -17,28 +18,36 @@ const muted = Style { dim: true }
 pub fn show(edit app: App) {
   ui.label("Cars at {app.time}. A dot marks a lot that the building can't use.")
   cars = cars_sheet(app.draft.study, app.time)
-  ui.with_size((columns, rows) => {
-    sheet.show(cars, edit app.cursor())
-    Cursor { row, column } = cars.nearest(app.cursor().row, app.cursor().column)
-    Caption.of_cell(cars.rows[row][0].text, column, cars.titles[column])
-      .show(columns, cars.spare_rows(rows))
-  })
+  ui.with_size((columns, rows) => show_cars(edit app, cars, columns, rows))
+}
 
-  describe_shortage(
-    app.draft.study.district,
-    app.draft.study.at(app.time).fit.shortages,
-    app.cursor().row,
-  )
+// As on Overview, the sentence has up to two fifths of the rows. But the table's first rows and the
+// caption's first come before it.
+fn show_cars(edit app: App, cars: Sheet, columns: Size, rows: Size) {
+  sheet.show(cars, edit app.cursor())
+  Cursor { row, column } = cars.nearest(app.cursor().row, app.cursor().column)
+  spare = cars.spare_rows(rows)
+  sentence = passage.fitted(columns, min((2 * rows).ceil_div(5), spare - 1), brevity => [
+    describe_shortage(app.draft.study, app.time, row, brevity),
+  ])
+
+  caption = Caption.of_cell(cars.rows[row][0].text, column, cars.titles[column])
+  caption.show(columns, spare - passage.height(sentence, columns))
+  passage.show(sentence)
 }
 
 // Describes the group of the building in the cursor's row, or else the first group.
-fn describe_shortage(district: District, shortages: [Shortage], row: Size) {
-  if shortages.is_empty() { return ui.label("Every car is parked.") }
+fn describe_shortage(study: Study, time: Time, row: Size, brevity: Brevity) -> Paragraph {
+  shortages = study.at(time).fit.shortages
+  if shortages.is_empty() { return Paragraph { text: "Every car is parked." } }
   at = shortages.find_where(shortage => shortage.group.get(row) == true) else 0
   Shortage { group, cars } = shortages[at]
-  members = wording.members(district, group)
-  cause = wording.cause(district, group)
-  ui.text("Group {at + 1} is {cars.with_commas()} short: {members}. {cause}", style: alarm)
+  members = wording.members(study.district, group, brevity)
+  cause = wording.cause(study.district, group, brevity)
+  Paragraph {
+    text: "Group {at + 1} is {cars.with_commas()} short: {members}. {cause}",
+    style: alarm,
+  }
 }
 
 fn cars_sheet(study: Study, time: Time) -> Sheet {

@@ -45,7 +45,7 @@ pub fn show(paragraphs: [Paragraph]) {
   }
 }
 
-fn height(paragraphs: [Paragraph], columns: Size) -> Int {
+pub fn height(paragraphs: [Paragraph], columns: Size) -> Int {
   paragraphs.sum(paragraph => text_height(paragraph.text, columns - 2 * paragraph.indent))
 }
 
