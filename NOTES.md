@@ -1,9 +1,7 @@
 # Notes
 
 ## Open questions about the spec
-- Should an export guard against formulas? Names are exported as they are, as the ticket has it, so
-  a spreadsheet may run one that starts with `=`, `+`, `-` or `@`. A `'` before it would stop that,
-  but would show in the table.
+None.
 
 ## Rules that must always hold
 1. No lot holds more cars than it has spaces, counting its garage's.
@@ -107,7 +105,8 @@
   fails and the file can't then be read back, the reason says that it may be the old one or the new.
 - An export is CSV in UTF-8, with a line feed after each line, and a row for each hour and building
   in the order of Cars. It has no totals and no commas in numbers, and a cell is empty where Cars
-  has a dot or nothing. A name with a comma, a double quote or a line break is quoted.
+  has a dot or nothing. A name with a comma, a double quote or a line break is quoted. Names
+  are otherwise exported as they are, with no `'` added to one that looks like a formula.
 - After an export, the screen counts its rows, and then the verdict's missing walks if it has any.
 - In a notice, the name of a file that's exported, a building or a lot is cut with "…" at 160 columns.
 - Each change is saved before it's shown, and the plan's file isn't written before the first one.
