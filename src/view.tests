@@ -294,6 +294,7 @@ test "after any edits, the answers are those of the same plan just opened" (
   var app = App.new(Draft.new(random_plan(seed))), session = ui.Session.new((80, 24))
   for change in edits {
     session.send_keys(change.keys, uses_alt: false)
+    _ = session.render((edit provider) => with ui.View = edit provider { show(edit app) })
 
     // A plan that's just been opened has nothing undone, and so needs no row to say so.
     undone = undone_words(app.draft)
