@@ -1179,7 +1179,7 @@ fn expect_row_named(listing: Listing, app: App, lines: [Text], columns: Int) {
     and lines[top + 1..].any(line => line.starts_with(name.first_bytes(2)))
 
   var drawn = tui.Frame.new((columns, 1))
-  drawn.put(0, 0, tui.truncate(name, columns), Style {})
+  drawn.put(0, 0, tui.truncate(name.trim_end(), columns), Style {})
   words = drawn.text().words().list().join(" ")
   expect lines.any(line => line.contains(words))
 }
