@@ -75,23 +75,24 @@ None.
   names are listed, ending "and N more", with the hours on a row of their own. Then names are cut
   with "…", and last the chart or the table gives up rows.
 - At 80 by 24 and larger, Cars keeps its heading and at least five rows, totals included, or all of
-  them if there are fewer. The sentence about a group has up to two fifths of the rows, and keeps the
-  group's number, its shortage and any word of missing walks. It lists fewer names to fit, and then
-  cuts them.
+  them if there are fewer. The sentence about a group has up to two fifths of the rows, and keeps
+  the group's number, its shortage and any word of missing walks. It lists fewer names to fit, and
+  then cuts them.
 - At 80 by 24 and larger, the tables on Housing and Garages show all their columns while their
   numbers are below a million. A lot's name is cut there only if the table wouldn't otherwise fit,
   counting the last column, which is kept for the marks that say there's more.
 - Below every table of buildings or lots, a caption gives the name of the cursor's row, whole and
-  unbroken if that fits on one line. A caption is cut, down to just that name, to leave the table five
-  rows.
+  unbroken if that fits on one line. A caption is cut, down to just that name, to leave the table
+  five rows.
 - An edit is refused if it's out of range, or leaves a lot with more reservations than its own
   spaces or with a Garage above its Room.
 - `x` asks first, naming the building or lot, with Keep chosen. Left and Right choose, Enter carries
   out the choice, Esc keeps, and letters, digits and space do nothing. Keeping adds no undo step,
   and a removal adds one.
 - Undo goes back as far as the start of this run. While there's anything to redo, every screen says
-  "Undone: 1 change. U redoes.", or "2 changes" and so on, on a row above the key line or the notice.
-  An undo has no other notice. The words go when everything is redone, or at the next change.
+  "Undone: 1 change. U redoes.", or "2 changes" and so on, on a row above the key line or the
+  notice. An undo has no other notice. The words go when everything is redone, or at the next
+  change.
 - So that no dialog covers that row, a title or a refusal in one is cut after 8 rows. The reason
   after NOT SAVED is cut after 4.
 - On Overview and Cars, `e` asks for a file name, and offers `cars.csv` or the last name that an
@@ -108,7 +109,8 @@ None.
   has a dot or nothing. A name with a comma, a double quote or a line break is quoted. Names
   are otherwise exported as they are, with no `'` added to one that looks like a formula.
 - After an export, the screen counts its rows, and then the verdict's missing walks if it has any.
-- In a notice, the name of a file that's exported, a building or a lot is cut with "…" at 160 columns.
+- In a notice, the name of a file that's exported, a building or a lot is cut with "…" at 160
+  columns.
 - Each change is saved before it's shown, and the plan's file isn't written before the first one.
   A file that can't be read as a plan is left alone, and the program exits with 1.
 - While saving fails, the screen says NOT SAVED. Once a window has said that another program changed
@@ -116,8 +118,8 @@ None.
   Other failures, such as a full disk, are retried.
 - If saving still fails at the end, by `q`, Ctrl-C or a signal, the plan is written whole to a new
   file. That has the plan's name with `.unsaved-1` added, or the first number that nothing has. The
-  last message says why saving failed, and names the copy. Only if the copy can't be written, as when
-  its name would be too long, is the plan printed as JSON. Either way the program exits with 1, or by
-  the signal.
+  last message says why saving failed, and names the copy. Only if the copy can't be written, as
+  when its name would be too long, is the plan printed as JSON. Either way the program exits with 1,
+  or by the signal.
 - After a signal, such as the terminal closing, the program finishes the keys that it has read and
   saves, however long that takes.

@@ -181,8 +181,8 @@ For any plan's garages (src/garages.stet and src/promises.stet):
   missing walks are compared with a plain count, and when there are none, with the same screen once
   every blank walk is 0 feet. That its work finishes, and that it answers keys meanwhile.
 - That long names don't hide a group's shortage or its hours, or any column on Housing or Garages,
-  that every table of buildings or lots stays in view and names the cursor's row, and that Cars keeps
-  five rows. Those are tried with random plans and names at 80 by 24 and larger.
+  that every table of buildings or lots stays in view and names the cursor's row, and that Cars
+  keeps five rows. Those are tried with random plans and names at 80 by 24 and larger.
 - Saving, which is tried with kills, power cuts, a full disk and several windows, and that a change
   is in the file by the time that it's on the screen.
 - That a plan that couldn't be saved is left in a new file and changes no other, which is tried with
