@@ -139,25 +139,3 @@ fn random_reach(edit rng: Rng, lot_count: Size) -> Reach {
   walks = List.filled_by(lot_count, _ => Way.all[rng.below(Way.all.size)].walk)
   Reach { limit: 499 + rng.below(3), walks }
 }
-
-// Keys that change a plan, from any screen.
-pub table Edit    | keys: Str {
-  remove_building | "bx\x1b[C\r"
-  remove_lot      | "lx\x1b[C\r"
-  add_lot         | "laNew\r"
-  change_use      | "b\x1b[C\r\x1b[D"
-  add_spaces      | "l\x1b[C+\x1b[D"
-  forbid_lot      | "w\x1b[C \x1b[D"
-  raise_rate      | "p\x1b[C+\x1b[D"
-  add_homes       | "h\x1b[C\x1b[C+\x1b[D\x1b[D"
-  switch_lot      | "h "
-  shrink_room     | "g\x1b[C-\x1b[D"
-  grow_garage     | "g\x1b[C\x1b[C+\x1b[D\x1b[D"
-  add_alone       | "g "
-  add_proposal    | "ga"
-  next_row        | "\x1b[B"
-  undo            | "u"
-  redo            | "U"
-}
-
-pub type Edits = List<Edit> where it.size <= 6

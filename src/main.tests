@@ -4,10 +4,10 @@ import extra/tui
 import server/scenarios {
   HostProcess, becomes_true, read_file, run_command, start_command, write_file,
 }
-import ./helpers { Edit, Edits }
+import ./keyboard { Edit, Edits, clear, ctrl_c, down, end, escape, left, right }
 
 // The keys that go from a new screen to the spaces of the first lot.
-const to_spaces = "l\x1b[C"
+const to_spaces = "l{right}"
 
 fn on_machine(scene: fn()) { scenarios.run(main, autostart: false, scene) }
 
@@ -125,7 +125,7 @@ test "just looking writes no file" with scenarios {
 }
 
 test "a stray x removes nothing, writes no file and leaves nothing to undo" with scenarios {
-  keys = each("Annex\r", "xyq \r", "x\x1b[C\x1b")
+  keys = each("Annex\r", "xyq \r", "x{right}{escape}")
   on_machine(() => {
     program = start()
     press(program, "b{keys}u", "Nothing to undo.")
@@ -137,8 +137,8 @@ test "a stray x removes nothing, writes no file and leaves nothing to undo" with
 test "a lot goes once Remove is chosen, and one undo brings all of it back" with scenarios {
   on_machine(() => {
     program = start()
-    press(program, "l\x1b[Fx", "Remove Wharf?")
-    press(program, "\x1b[C\r", "Removed Wharf.")
+    press(program, "l{end}x", "Remove Wharf?")
+    press(program, "{right}\r", "Removed Wharf.")
     expect saved_plan()?.district.lots == sample.district().lots[..3]
     press(program, "u", "Undone: 1 change.")
     expect saved_plan() == sample.plan()
@@ -152,7 +152,7 @@ test "an empty plan starts with no buildings" with scenarios {
 test "Ctrl-C saves, but isn't a success" with scenarios {
   on_machine(() => {
     program = start()
-    program.type_text("{to_spaces}333\r\x03")
+    program.type_text("{to_spaces}333\r{ctrl_c}")
     expect program.wait_for_exit(2s) == 130 and saved_spaces() == 333
   })
 }
@@ -248,8 +248,6 @@ test "a save that still fails at the end says why, in plain words" with scenario
   })
 }
 
-const down = "\x1b[B"
-
 fn all_saved_spaces(name: Str) -> List<Int>? {
   plan = try saved_plan(name)
   plan.district.lots.map(lot => Int(lot.spaces))
@@ -270,7 +268,7 @@ test "quitting or closing the terminal while it says NOT SAVED leaves a copy" wi
   on_machine(() => {
     first = start("town.json")
     press(first, "{to_spaces}281\r", "261")
-    left = add_blank_line("town.json")
+    theirs = add_blank_line("town.json")
     press(first, "{down.repeat(3)}91\r", "NOT SAVED")
     first.type_text("q")
     expect first.wait_for_exit(2s) == 1 and not has_printed_plan(first)
@@ -278,15 +276,15 @@ test "quitting or closing the terminal while it says NOT SAVED leaves a copy" wi
       .contains(`saved, so it's in "town.json.unsaved-1": another program has changed the file`)
     expect all_saved_spaces("town.json.unsaved-1") == [281, 170, 70, 91]
     expect screen(start("town.json.unsaved-1")).contains("No garage is needed")
-    expect read_file("town.json") == left
+    expect read_file("town.json") == theirs
 
     (second, first_copy) = (start("town.json"), read_file("town.json.unsaved-1"))
-    left_again = add_blank_line("town.json")
+    theirs_again = add_blank_line("town.json")
     press(second, "{to_spaces}{down.repeat(2)}75\r", "NOT SAVED")
     second.signal(:hup)
     expect second.wait_for_exit(2s) == 129
     expect all_saved_spaces("town.json.unsaved-2") == [281, 170, 75, 80]
-    expect read_file("town.json") == left_again and read_file("town.json.unsaved-1") == first_copy
+    expect read_file("town.json") == theirs_again and read_file("town.json.unsaved-1") == first_copy
   })
 }
 
@@ -314,7 +312,7 @@ table Exit | code: Int {
 fn Exit.carry_out(self, program: HostProcess) {
   match self {
     :quit => program.type_text("q")
-    :ctrl_c => program.type_text("\x03")
+    :ctrl_c => program.type_text(ctrl_c)
     :hangup => program.signal(:hup)
     :sigterm => program.signal(:term)
   }
@@ -341,7 +339,7 @@ test "however it ends, a plan that couldn't be saved is in one new file, and no 
     }
 
     before = all_files()
-    keys = "{to_spaces}333\r\x1b[D{edits.map(change => Text(change.keys)).join("")}c"
+    keys = "{to_spaces}333\r{left}{edits.map(change => Text(change.keys)).join("")}c"
     press(program, keys, "Cars at")
     expect screen(program).contains("NOT SAVED")
     exit.carry_out(program)
@@ -371,29 +369,29 @@ test "once a window has said that the file was changed, it says so to the end an
     original = json.encode(sample.plan())
     write_file("town.json", original)
     program = start("town.json")
-    var left: Text? = add_blank_line("town.json")
-    press(program, "{to_spaces}333\r\x1b[D", "NOT SAVED")
+    var theirs: Text? = add_blank_line("town.json")
+    press(program, "{to_spaces}333\r{left}", "NOT SAVED")
     for sequel in sequels {
       match sequel {
-        :file_restored => left = original
-        :file_removed => left = none
-        :file_replaced => left = "someone's work"
+        :file_restored => theirs = original
+        :file_removed => theirs = none
+        :file_replaced => theirs = "someone's work"
         :keys(change) => program.type_text(change.keys)
       }
 
-      if left is some(text) {
+      if theirs is some(text) {
         write_file("town.json", text)
       } else {
         scenarios.remove_file("town.json")
       }
 
       _ = tasks.sleep(300ms)
-      expect read_file("town.json") == left
+      expect read_file("town.json") == theirs
       expect screen(program).contains("NOT SAVED: another program has changed the file")
     }
 
     program.type_text("q")
-    expect program.wait_for_exit(2s) == 1 and read_file("town.json") == left
+    expect program.wait_for_exit(2s) == 1 and read_file("town.json") == theirs
     expect saved_plan("town.json.unsaved-1") is not none
   })
 }
@@ -474,13 +472,11 @@ test "a file from before garages gets its proposal, which is there the next time
     }
 
     press(second, "l", "Depot        70      11         0      81")
-    press(second, "r\x1b[C\x1b[C\x1b[C71\r", "Not changed: Depot would have more reservations")
-    press(second, "\x1bg", "Nothing to add.")
-    press(second, "\x1b[B\x1b[B\x1b[C10\r", "Not changed: Depot would have a garage larger")
+    press(second, "r{right.repeat(3)}71\r", "Not changed: Depot would have more reservations")
+    press(second, "{escape}g", "Nothing to add.")
+    press(second, "{down}{down}{right}10\r", "Not changed: Depot would have a garage larger")
   })
 }
-
-const clear = "\x15"
 
 fn exported_lines(name: Str = "cars.csv") -> List<Text> {
   text = read_file(name) else panic("{name} wasn't written")
@@ -504,14 +500,14 @@ test "e and Enter export with no undo step, and the next export writes over it" 
 
 test "an export counts the rows of homes on a former lot" with scenarios {
   on_machine(() => {
-    press(start(), "h\x1b[B\x1b[B oe\r", "Exported 384 rows to cars.csv.")
+    press(start(), "h{down}{down} oe\r", "Exported 384 rows to cars.csv.")
     expect exported_lines().has("weekend,20:00,Homes on Depot,33,33,0,,,13,20,0")
   })
 }
 
 test "an export says how many walks are missing" with scenarios {
   on_machine(() => {
-    keys = "laYard\r\x1b[C5\roe\r"
+    keys = "laYard\r{right}5\roe\r"
     press(start(), keys, "Exported 336 rows to cars.csv. Walks not entered: 3.")
     expect exported_lines()[0].ends_with("Wharf,Yard")
   })
@@ -527,7 +523,7 @@ test "an empty plan exports just its heading" with scenarios {
 test "a name that fails stays to be corrected, and one that works is offered next" with scenarios {
   on_machine(() => {
     program = start()
-    press(program, "e\x1bu", "Nothing to undo.")
+    press(program, "e{escape}u", "Nothing to undo.")
     press(program, "e{clear}nowhere/cars.csv\r", `Not exported: "nowhere/cars.csv": no such file`)
     expect screen(program).count("nowhere/cars.csv") == 2
     press(program, "{clear}\r", "Not exported: the name can't be blank.")
@@ -540,7 +536,7 @@ test "a name that fails stays to be corrected, and one that works is offered nex
 
     // Neither a name that failed nor one that was canceled is offered.
     press(program, "/x\r", "Not exported:")
-    press(program, "\x1be\r", "Exported 336 rows to quay study.csv.")
+    press(program, "{escape}e\r", "Exported 336 rows to quay study.csv.")
   })
 }
 
@@ -559,7 +555,7 @@ test "an export doesn't replace this window's plan, or another's" with scenarios
   on_machine(() => {
     (first, second) = (start(), start("town.json"))
     press(first, "e{clear}parking.json\r", "Not exported: that's the file that this plan is")
-    press(first, "\x1b{to_spaces}333\r", "313")
+    press(first, "{escape}{to_spaces}333\r", "313")
     press(second, "e{clear}parking.json\r", "Not exported: that file holds a plan")
     expect saved_spaces() == 333
   })

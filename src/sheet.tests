@@ -1,6 +1,4 @@
-const down = "\x1b[B"
-const right = "\x1b[C"
-const end = "\x1b[F"
+import ./keyboard { down, end, right }
 
 // A sheet of 20 rows and 10 columns, on a screen with room for only a few of them.
 fn frame_after(keys: Str) -> Frame {

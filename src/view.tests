@@ -2,21 +2,15 @@
 import ./demand { Day }
 import ./district
 import ./garages
-import ./helpers { Edit, Edits, district_of, random_plan }
+import ./helpers { district_of, random_plan }
 import ./housing { Housing }
+import ./keyboard {
+  Edit, Edits, backspace, clear, delete, down, end, escape, left, remove, right, shift_tab, up,
+}
 import ./plan { Plan }
 import ./sample
 import ./study { ShortGroup }
 import ./draft { Draft }
-
-const up = "\x1b[A"
-const down = "\x1b[B"
-const left = "\x1b[D"
-const right = "\x1b[C"
-const end = "\x1b[F"
-const escape = "\x1b"
-const clear = "\x15"
-const remove = "x" + right + "\r"
 
 fn sample_app() -> App { App.new(Draft.new(sample.plan())) }
 
@@ -77,7 +71,7 @@ test "Tab and Shift-Tab go around the screens" {
   var app = sample_app()
   _ = type_keys(edit app, "\t")
   expect app.screen == :cars
-  _ = type_keys(edit app, "\x1b[Z\x1b[Z")
+  _ = type_keys(edit app, "{shift_tab}{shift_tab}")
   expect app.screen == Screen.all.last()
 }
 
@@ -228,7 +222,7 @@ fn Press.keys(self) -> List<Text> {
     :left => [left]
     :escape => [escape]
     :other(code) if code < 95 => ["{Char(code + 32)}"]
-    :other(code) => [["\t", "\x7f", up, end, "\x1b[3~", right][code % 6]]
+    :other(code) => [["\t", backspace, up, end, delete, right][code % 6]]
   }
 }
 
