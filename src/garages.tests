@@ -1,9 +1,7 @@
 import random
 import ./district { Use }
-import ./helpers { district_of, random_plan }
-import ./housing { Housing }
+import ./helpers { district_of, plan_of, random_plan }
 import ./plan { Plan }
-import ./sample
 
 fn finished(plan: Plan) -> Trials {
   var trials = Trials.new(Frozen.of(plan.study()))
@@ -90,8 +88,7 @@ fn crowded_plan(seed: Int) -> Plan {
     lot.room = rng.below(12)
   }
 
-  site = Housing { homes: 0, reach: district.buildings[0].reach }
-  Plan { district, patterns: sample.patterns(), housing: List.filled(4, site) }
+  plan_of(district)
 }
 
 test "the proposal is the one that adding a space at a time finds" (seed: Int) {

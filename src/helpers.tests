@@ -23,7 +23,14 @@ pub fn district_of(spaces: [Count], distances: [List<Count>]) -> District {
   district
 }
 
-type Few = Int where 0 <= it <= 3
+// The district with the sample's patterns. Each lot could take as many `homes`, which would have
+// the first building's walks.
+pub fn plan_of(take district: District, homes: Count = 0) -> Plan {
+  site = Housing { homes, reach: district.buildings[0].reach }
+  Plan { housing: List.filled(district.lots.size, site), district, patterns: sample.patterns() }
+}
+
+pub type Few = Int where 0 <= it <= 3
 
 table Way      | walk: Walk {
   near         | Walk { feet: 100 }

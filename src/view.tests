@@ -2,8 +2,7 @@
 import ./demand { Day }
 import ./district
 import ./garages
-import ./helpers { district_of, random_plan }
-import ./housing { Housing }
+import ./helpers { district_of, plan_of, random_plan }
 import ./keyboard {
   Edit, Edits, backspace, clear, delete, down, end, escape, left, remove, right, shift_tab, up,
 }
@@ -542,8 +541,7 @@ fn riverside() -> Plan {
   }
 
   for at, edit lot in district.lots { lot.name = "Municipal Surface Parking Lot No. {at + 1}" }
-  site = Housing { homes: 10, reach: district.buildings[0].reach }
-  Plan { district, patterns: sample.patterns(), housing: List.filled(8, site) }
+  plan_of(district, homes: 10)
 }
 
 // How many names the list between the two texts stands for. Each name has `word` once.
@@ -579,7 +577,7 @@ table Lettering | piece: Str {
   control       | "a\tb\n\x1b"
 }
 
-type Few = Int where 0 <= it <= 7
+type Offset = Int where 0 <= it <= 7
 
 // All that takes room on a screen, besides the plan that it starts from.
 data Crowding {
@@ -590,8 +588,8 @@ data Crowding {
   is_short_every_other_hour: Bool = false,
   has_failed_to_save: Bool = false,
   has_undone: Bool = false,
-  extra_size: (Few, Few)? = none,
-  cursor: (Few, Few) = (0, 0),
+  extra_size: (Offset, Offset)? = none,
+  cursor: (Offset, Offset) = (0, 0),
   comes_from_below: Bool = false,
 }
 
@@ -875,8 +873,7 @@ fn apart() -> App {
   district.buildings[0].size = 25_000
   (district.buildings[1].use, district.buildings[1].size) = (:restaurant, 5000)
   for edit building in district.buildings { building.reach.limit = 600 }
-  site = Housing { homes: 0, reach: district.buildings[0].reach }
-  App.new(Draft.new(Plan { district, patterns: sample.patterns(), housing: [site, site] }))
+  App.new(Draft.new(plan_of(district)))
 }
 
 test "buildings that are far apart need more than the verdict's floor, and a garage isn't resized" {
@@ -983,8 +980,7 @@ fn office_park() -> App {
 
   var district = district_of(List.filled(40, 0), distances)
   for edit building in district.buildings { building.size = 10_000 }
-  site = Housing { homes: 0, reach: district.buildings[0].reach }
-  App.new(Draft.new(Plan { district, patterns: sample.patterns(), housing: List.filled(40, site) }))
+  App.new(Draft.new(plan_of(district)))
 }
 
 test "while Garages works, it answers keys, and adds nothing that isn't worked out" {
@@ -1248,8 +1244,7 @@ fn one_group(building_names: [district.Name], lot_names: [district.Name]) -> Pla
   }
 
   for at, edit lot in district.lots { lot.name = lot_names[at] }
-  site = Housing { homes: 10, reach: district.buildings[0].reach }
-  Plan { district, patterns: sample.patterns(), housing: List.filled(lots, site) }
+  plan_of(district, homes: 10)
 }
 
 test "a group of twenty long names leaves Cars its table, and Down reaches every row" {

@@ -1,6 +1,4 @@
-import ./helpers { Sketch, district_of }
-
-type Few = Int where 0 <= it <= 3
+import ./helpers { Few, Sketch, district_of }
 
 test "with any garages, the waves alone park as many cars as trying every arrangement" (
   sketch: Sketch,
