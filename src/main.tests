@@ -5,6 +5,7 @@ import server/scenarios {
   HostProcess, becomes_true, read_file, run_command, start_command, write_file,
 }
 import ./keyboard { Edit, Edits, clear, ctrl_c, down, end, escape, left, right }
+import ./sessions
 
 // The keys that go from a new screen to the spaces of the first lot.
 const to_spaces = "l{right}"
@@ -40,6 +41,13 @@ fn saved_plan(name: Str = "parking.json") -> Plan? { json.try_decode<Plan>(try r
 fn saved_spaces(name: Str = "parking.json") -> Int? {
   plan = try saved_plan(name)
   plan.district.lots[0].spaces
+}
+
+// The interface with no file. It's given the same keys as the program, to say what should be saved.
+type Twin { app: App = sessions.sample_app(), session: ui.Session = ui.Session.new((80, 24)) }
+
+fn Twin.screen_after(edit self, keys: Str) -> Text {
+  sessions.render(edit @app, edit @session, keys).text()
 }
 
 test "a change is saved, and is there the next time" with scenarios {
@@ -100,18 +108,13 @@ test "after any edits, the plan is in the file by the time that it's on the scre
   on_machine(() => {
     write_file("parking.json", json.encode(sample.plan()))
     program = start()
-
-    // This is given the same keys, and has no file.
-    var twin = App.new(Draft.new(sample.plan())), session = ui.Session.new((80, 24))
+    var twin = Twin {}
     for change in edits {
       // Not every edit changes the Overview, so it's the return to it that shows the keys were
       // read.
       press(program, "c", "Cars at")
-      session.send_keys("c{change.keys}o", uses_alt: false)
-      frame =
-        session.render((edit provider) => with ui.View = edit provider { view.show(edit twin) })
-      press(program, "{change.keys}o", frame.text())
-      expect saved_plan() == twin.draft.plan.value
+      press(program, "{change.keys}o", twin.screen_after("c{change.keys}o"))
+      expect saved_plan() == twin.app.draft.plan.value
     }
   })
 }
@@ -345,13 +348,11 @@ test "however it ends, a plan that couldn't be saved is in one new file, and no 
     exit.carry_out(program)
     expect program.wait_for_exit(5s) == exit.code and not has_printed_plan(program)
 
-    // This is given the same keys, and has no file.
-    var twin = App.new(Draft.new(sample.plan())), session = ui.Session.new((80, 24))
-    session.send_keys(keys, uses_alt: false)
-    _ = session.render((edit provider) => with ui.View = edit provider { view.show(edit twin) })
-
+    var twin = Twin {}
+    _ = twin.screen_after(keys)
     name = "town.json.unsaved-{(is_taken.find(false) else 3) + 1}"
-    expect saved_plan(name) == twin.draft.plan.value and program.terminal_output().contains(name)
+    expect saved_plan(name) == twin.app.draft.plan.value
+      and program.terminal_output().contains(name)
     var others = all_files()
     others.retain((path, _) => not path.ends_with(name))
     expect others == before

@@ -1,4 +1,3 @@
-// A Session runs the view with no terminal.
 import ./demand { Day }
 import ./district
 import ./garages
@@ -8,23 +7,11 @@ import ./keyboard {
 }
 import ./plan { Plan }
 import ./sample
+import ./sessions {
+  app_of, render, sample_app, screen_after, settled_screen, tidy_lines, type_keys,
+}
 import ./study { ShortGroup }
 import ./draft { Draft }
-
-fn sample_app() -> App { App.new(Draft.new(sample.plan())) }
-
-// Types the keys, and returns the screen's lines with each run of spaces cut to one.
-fn type_keys(edit app: App, keys: Str, size: (Int, Int) = (80, 24)) -> List<Text> {
-  var session = ui.Session.new(size)
-  session.send_keys(keys, uses_alt: false)
-  frame = session.render((edit provider) => with ui.View = edit provider { show(edit app) })
-  frame.text().lines().map(line => line.words().list().join(" "))
-}
-
-fn screen_after(keys: Str) -> List<Text> {
-  var app = sample_app()
-  type_keys(edit app, keys)
-}
 
 test "the worst hour shows who is short, and where every car and space is" {
   lines = screen_after("c")
@@ -195,11 +182,11 @@ test "whatever keys are pressed, on a screen of any size, undo brings the first 
   rows: u8,
 ) {
   var app = sample_app(), session = ui.Session.new((Int(columns), Int(rows)))
-  _ = session.render((edit provider) => with ui.View = edit provider { show(edit app) })
+  _ = render(edit app, edit session)
   for choice in choices.first_items(60) {
     events = session.active_events()
     session.send_event(events[choice % events.size])
-    _ = session.render((edit provider) => with ui.View = edit provider { show(edit app) })
+    _ = render(edit app, edit session)
   }
 
   while app.draft.undo() {}
@@ -239,11 +226,10 @@ test "apart from undo and redo, a building or a lot goes just when Remove is cho
 ) {
   var app = App { ..sample_app(), screen: each(:buildings, :lots) }
   var session = ui.Session.new((80, 24))
-  var frame = session.render((edit provider) => with ui.View = edit provider { show(edit app) })
+  var frame = render(edit app, edit session)
   for key in presses.flat_map(press => press.keys()) {
     (before, asked) = (copy app, copy frame)
-    session.send_keys(key, uses_alt: false)
-    frame = session.render((edit provider) => with ui.View = edit provider { show(edit app) })
+    frame = render(edit app, edit session, key)
     if session.has_quit() and not asked.text().contains("Keep") { break }
 
     if is_chosen(asked, "Remove") and key == "\r" {
@@ -270,31 +256,19 @@ test "apart from undo and redo, a building or a lot goes just when Remove is cho
   }
 }
 
-// Waits for the what-ifs to fill in, and returns the screen.
-fn settled_screen(edit app: App, edit session: ui.Session) -> Text {
-  for _ in 0..app.draft.what_ifs.size {
-    _ = session.render((edit provider) => with ui.View = edit provider { show(edit app) })
-    session.advance(1ms)
-  }
-
-  session.render((edit provider) => with ui.View = edit provider { show(edit app) }).text()
-}
-
 test "after any edits, the answers are those of the same plan just opened" (
   seed: Int,
   edits: Edits,
 ) {
-  var app = App.new(Draft.new(random_plan(seed))), session = ui.Session.new((80, 24))
+  var app = app_of(random_plan(seed)), session = ui.Session.new((80, 24))
   for change in edits {
-    session.send_keys(change.keys, uses_alt: false)
-    _ = session.render((edit provider) => with ui.View = edit provider { show(edit app) })
+    _ = render(edit app, edit session, change.keys)
 
     // A plan that's just been opened has nothing undone, and so needs no row to say so.
     undone = undone_words(app.draft)
     var fresh_session = ui.Session.new((80, if undone is none { 24 } else { 23 }))
     for screen in "ochg".chars {
-      session.send_keys("{screen}", uses_alt: false)
-      shown = settled_screen(edit app, edit session)
+      shown = settled_screen(edit app, edit session, "{screen}")
       var fresh = App { ..app, draft: Draft.new(app.draft.plan.value) }
       expect shown.lines().filter(line => line.trim_end() != undone)
         == settled_screen(edit fresh, edit fresh_session).lines()
@@ -340,7 +314,7 @@ test "a lot that's made housing isn't shown as parking that can be used" {
 test "the other lots' what-ifs fill in by themselves" {
   var app = App { ..sample_app(), screen: :housing }, session = ui.Session.new((80, 24))
   for _ in 0..4 {
-    _ = session.render((edit provider) => with ui.View = edit provider { show(edit app) })
+    _ = render(edit app, edit session)
     session.advance(1ms)
   }
 
@@ -357,8 +331,7 @@ test "with walks missing, a garage only may be needed" {
 
 test "each what-if counts its own missing walks, and marks the figures that rest on them" {
   var app = sample_app(), session = ui.Session.new((80, 24))
-  session.send_keys("{with_annex}h", uses_alt: false)
-  lines = settled_screen(edit app, edit session).lines().map(line => line.words().list().join(" "))
+  lines = tidy_lines(settled_screen(edit app, edit session, "{with_annex}h"))
   expect lines[5..9] == [
     "Main St parking 120 80 500 28? 265?",
     "Elm St parking 80 50 500 28? 158?",
@@ -412,7 +385,7 @@ fn with_blanks_filled(take plan: Plan) -> Plan {
 
 // The verdict, and a lot's what-if and its two figures, each with the plan that it's about.
 fn findings(plan: Plan, lot: Size) -> List<(Text, Plan)> {
-  var app = App.new(Draft.new(plan))
+  var app = app_of(plan)
   lines = type_keys(edit app, "h{down.repeat(lot)}", size: (200, 40))
   var found: List<(Text, Plan)> = [(lines[1], plan)]
   if lot >= plan.housing.size { return found }
@@ -505,7 +478,7 @@ test "wherever a screen has a number for a building and a lot, it names both in 
   var plan = sample.plan()
   for at, edit other in plan.district.buildings { other.name = "{words}Bank Building {at}" }
   for at, edit other in plan.district.lots { other.name = "{words}Parking Lot {at}" }
-  var app = App.new(Draft.new(plan))
+  var app = app_of(plan)
   keys = key + down.repeat(building) + right.repeat(first_lot_column + lot)
 
   // The sentence about a short group has names too, so this looks at an hour that has none.
@@ -528,7 +501,7 @@ test "any name that a file can hold is drawn, on every screen" (
   var plan = sample.plan()
   plan.district.buildings[6].name = name
   plan.district.lots[3].name = "{name}東京\u{301}\x1b[2J\n".repeat(3)
-  var app = App { ..App.new(Draft.new(plan)), screen }
+  var app = app_of(plan, screen)
   expect type_keys(edit app, "").size == 24
 }
 
@@ -555,7 +528,7 @@ test "a group of long names shows when it's short, and says how many names are l
   // The what-if's group has the new homes too, and the site counts as a lot only if it has spaces.
   (key, shortage, members, lots) =
     each(("o", "64 short at weekday 10:00", 8, 8), ("h", "92 short at weekday 15:00", 9, 7))
-  var app = App.new(Draft.new(riverside()))
+  var app = app_of(riverside())
   lines = type_keys(edit app, key)
   expect lines.any(line => line.starts_with(shortage))
   expect lines.any(line => line.contains("Short on weekday 08:00–17:00."))
@@ -617,7 +590,7 @@ fn Crowding.app(self, seed: Int, screen: Screen) -> App {
 }
 
 fn Crowding.open(self, plan: Plan, screen: Screen) -> App {
-  var app = App { ..App.new(Draft.new(plan)), screen }
+  var app = app_of(plan, screen)
   if @has_failed_to_save { app.save_problem = "another program has changed the file" }
   if @has_undone {
     app.change((edit other) => other.add_lot())
@@ -717,7 +690,7 @@ test "Housing's columns all fit with the largest numbers below a million" {
   }
 
   plan.district.buildings[0].reach.walks[1].feet = none
-  var app = App.new(Draft.new(plan))
+  var app = app_of(plan)
   expect type_keys(edit app, "h").has("Municipal Su… parking 999,999 999,999 999,999 64? 199,868?")
 }
 
@@ -725,7 +698,7 @@ test "Housing's columns all fit with the largest numbers below a million" {
 fn depot_garage_after(keys: Str) -> List<Text> {
   var plan = sample.plan()
   plan.district.lots[2].garage = 11
-  var app = App.new(Draft.new(plan))
+  var app = app_of(plan)
   type_keys(edit app, keys)
 }
 
@@ -768,7 +741,7 @@ test "a lot that's housing loses its garage, and each what-if is worded for its 
 test "Overview says how many garages it has no room to name" {
   var plan = riverside()
   for edit lot in plan.district.lots { lot.garage = 1 }
-  var app = App.new(Draft.new(plan))
+  var app = app_of(plan)
   text = type_keys(edit app, "").join(" ")
   expect count_listed(text, "With garages on", ". Separate", "Municipal") == 8
 }
@@ -834,8 +807,7 @@ test "a adds the proposal, as one undo step or none" {
 
 test "a lot that's housing isn't a site, but keeps its numbers" {
   var app = sample_app(), session = ui.Session.new((80, 24))
-  session.send_keys("gah", uses_alt: false)
-  sites = settled_screen(edit app, edit session).lines()[5..9]
+  sites = settled_screen(edit app, edit session, "gah").lines()[5..9]
   expect sites.map(row => Text(row.words().last() else "")).join(" ") == "239 132 81 101"
 
   lines = type_keys(edit app, "{down.repeat(2)} g")
@@ -873,7 +845,7 @@ fn apart() -> App {
   district.buildings[0].size = 25_000
   (district.buildings[1].use, district.buildings[1].size) = (:restaurant, 5000)
   for edit building in district.buildings { building.reach.limit = 600 }
-  App.new(Draft.new(plan_of(district)))
+  app_of(plan_of(district))
 }
 
 test "buildings that are far apart need more than the verdict's floor, and a garage isn't resized" {
@@ -926,7 +898,7 @@ test "a word on Garages has no ?, even with walks missing" {
 }
 
 fn garages_of(plan: Plan) -> List<Text> {
-  var app = App.new(Draft.new(plan))
+  var app = app_of(plan)
   type_keys(edit app, "g", size: (200, 24))[..23]
 }
 
@@ -965,7 +937,7 @@ test "Garages' columns all fit with the largest numbers below a million" {
   (plan.district.lots[0].room, plan.district.lots[0].garage) = (999_999, 100_000)
   plan.district.buildings[0].reach.walks[2].feet = none
   plan.district.lots[1].room = 100_000
-  var app = App.new(Draft.new(plan))
+  var app = app_of(plan)
   expect type_keys(edit app, "g")
     .has("Municipal Surface Parking L… 999,999 100,000 895,860? none 895,860?")
 }
@@ -980,7 +952,7 @@ fn office_park() -> App {
 
   var district = district_of(List.filled(40, 0), distances)
   for edit building in district.buildings { building.size = 10_000 }
-  App.new(Draft.new(plan_of(district)))
+  app_of(plan_of(district))
 }
 
 test "while Garages works, it answers keys, and adds nothing that isn't worked out" {
@@ -1099,7 +1071,7 @@ test "after any keys, the screen counts what there is to redo, and keeps its key
 test "no dialog or notice covers what's undone, however long its words are" {
   var plan = sample.plan()
   plan.district.lots[0].name = each(Lettering.all).piece.repeat(255) + "Lot"
-  var app = App.new(Draft.new(plan))
+  var app = app_of(plan)
   if each(true, false) { app.save_problem = "folder/".repeat(500) }
   keys = each("\r", "1\r", "x", "?", "r{right}\r", "g{right}{right}501\r", "g{right}{right}-")
   expect type_keys(edit app, "l{right}+u{keys}").has(one_undone)
@@ -1113,7 +1085,7 @@ test "no dialog or notice covers what's undone, however long its words are" {
 fn numbered_lots(words: Str) -> App {
   var plan = sample.plan()
   for at, edit lot in plan.district.lots { lot.name = "{words} {at + 1}" }
-  App.new(Draft.new(plan))
+  app_of(plan)
 }
 
 test "Garages and Housing show lots' names whole where they fit" {
@@ -1196,7 +1168,7 @@ test "a name that just fills a line is whole in every table and column" {
   var plan = sample.plan()
   plan.district.buildings[0].name = "Bank " + "Tower ".repeat(12) + "One"
   plan.district.lots[0].name = "Main " + "Cross ".repeat(12) + "Lot"
-  var app = App { ..App.new(Draft.new(plan)), screen: listing.screen }
+  var app = app_of(plan, listing.screen)
   lines = type_keys(edit app, moves)
   expect_row_named(listing, app, lines, 80)
 }
@@ -1215,7 +1187,7 @@ test "a notice with a long name in it is whole, and leaves the table in view" (c
 
   edit first = plan.district.lots[0]
   (first.spaces, first.reserved[0], first.room, first.garage) = (21, 21, 1, 1)
-  var app = App { ..App.new(Draft.new(plan)), screen: listing.screen }
+  var app = app_of(plan, listing.screen)
   lines = type_keys(edit app, keys)
   expect squeezed(lines.join("")).ends_with(squeezed(ending))
   expect_row_named(listing, app, lines, 80)
@@ -1249,12 +1221,10 @@ fn one_group(building_names: [district.Name], lot_names: [district.Name]) -> Pla
 
 test "a group of twenty long names leaves Cars its table, and Down reaches every row" {
   company = "of the Consolidated Mutual Life Insurance Company,"
-  var app = App.new(
-    Draft.new(
-      one_group(
-        List<district.Name>.filled_by(10, at => "Building {at} {company}"),
-        List<district.Name>.filled_by(10, at => "Lot {at} {company} North"),
-      )
+  var app = app_of(
+    one_group(
+      List<district.Name>.filled_by(10, at => "Building {at} {company}"),
+      List<district.Name>.filled_by(10, at => "Lot {at} {company} North"),
     )
   )
 
