@@ -37,3 +37,32 @@ pub table Edit    | keys: Str {
 }
 
 pub type Edits = List<Edit> where it.size <= 6
+
+// The keys that lead to a removal come often, and the rest are any that a terminal has.
+pub type Press =
+  | buildings
+  | lots
+  | remove
+  | remove_and_right
+  | enter
+  | down
+  | left
+  | escape
+  | other(u8)
+
+pub type Presses = List<Press> where it.size <= 30
+
+pub fn Press.keys(self) -> List<Text> {
+  match self {
+    :buildings => ["b"]
+    :lots => ["l"]
+    :remove => ["x"]
+    :remove_and_right => ["x", right]
+    :enter => ["\r"]
+    :down => [down]
+    :left => [left]
+    :escape => [escape]
+    :other(code) if code < 95 => ["{Char(code + 32)}"]
+    :other(code) => [["\t", backspace, up, end, delete, right][code % 6]]
+  }
+}

@@ -3,6 +3,7 @@ import extra/term_ui as ui
 import extra/tui { Frame }
 import ./app { App, Screen }
 import ./draft { Draft }
+import ./keyboard { down, right }
 import ./plan { Plan }
 import ./sample
 import ./view
@@ -45,4 +46,25 @@ pub fn settled_screen(edit app: App, edit session: ui.Session, keys: Str = "") -
   }
 
   frame.text()
+}
+
+pub const no_garage = "No garage is needed: every car parks, at every hour."
+pub const no_other_garage = "No other garage is needed: every car parks, at every hour."
+pub const one_undone = "Undone: 1 change. U redoes."
+
+// The keys that go to the Wharf's spaces.
+pub const wharf = "l" + down.repeat(3) + right
+
+// The keys that go to the Depot on Housing.
+pub const depot_housing = "h" + down.repeat(2)
+
+// The Wharf has enough spaces for the sample, and there's a new office with no walks.
+pub const with_annex = wharf + "91\rbaAnnex\r" + right.repeat(2) + "10000\r"
+
+// The sample, with a garage at the Depot that just ends its shortage.
+pub fn depot_garage_after(keys: Str) -> List<Text> {
+  var plan = sample.plan()
+  plan.district.lots[2].garage = 11
+  var app = app_of(plan)
+  type_keys(edit app, keys)
 }

@@ -1,17 +1,20 @@
-import ./demand { Day }
-import ./district
+import ./crowding {
+  Crowding, Lettering, Listing, count_listed, expect_group, expect_row_named, numbered_lots,
+  riverside, squeezed,
+}
+import ./district { Count, Name }
+import ./draft { Draft }
 import ./garages
 import ./helpers { district_of, plan_of, random_plan }
 import ./keyboard {
-  Edit, Edits, backspace, clear, delete, down, end, escape, left, remove, right, shift_tab, up,
+  Edit, Edits, Press, Presses, clear, down, end, escape, left, remove, right, shift_tab, up,
 }
 import ./plan { Plan }
 import ./sample
 import ./sessions {
-  app_of, render, sample_app, screen_after, settled_screen, tidy_lines, type_keys,
+  app_of, depot_garage_after, depot_housing, no_garage, no_other_garage, one_undone, render,
+  sample_app, screen_after, settled_screen, tidy_lines, type_keys, wharf, with_annex,
 }
-import ./study { ShortGroup }
-import ./draft { Draft }
 
 test "the worst hour shows who is short, and where every car and space is" {
   lines = screen_after("c")
@@ -60,12 +63,6 @@ test "Tab and Shift-Tab go around the screens" {
   _ = type_keys(edit app, "{shift_tab}{shift_tab}")
   expect app.screen == Screen.all.last()
 }
-
-const no_garage = "No garage is needed: every car parks, at every hour."
-const no_other_garage = "No other garage is needed: every car parks, at every hour."
-
-// The keys that go to the Wharf's spaces.
-const wharf = "l" + down.repeat(3) + right
 
 test "typing a number changes the answer, and it can be undone and redone" {
   expect screen_after("{wharf}91\r").has(no_garage)
@@ -193,25 +190,6 @@ test "whatever keys are pressed, on a screen of any size, undo brings the first 
   expect app.draft.plan.value == sample.plan()
 }
 
-// The keys that lead to a removal come often, and the rest are any that a terminal has.
-type Press = buildings | lots | remove | remove_and_right | enter | down | left | escape | other(u8)
-type Presses = List<Press> where it.size <= 30
-
-fn Press.keys(self) -> List<Text> {
-  match self {
-    :buildings => ["b"]
-    :lots => ["l"]
-    :remove => ["x"]
-    :remove_and_right => ["x", right]
-    :enter => ["\r"]
-    :down => [down]
-    :left => [left]
-    :escape => [escape]
-    :other(code) if code < 95 => ["{Char(code + 32)}"]
-    :other(code) => [["\t", backspace, up, end, delete, right][code % 6]]
-  }
-}
-
 fn names_in(app: App) -> List<Text> {
   district = app.draft.plan.district
   district.buildings.map(building => Text(building.name)) + district.lots.map(lot => Text(lot.name))
@@ -283,8 +261,6 @@ test "the homes that could be built on a lot have walks of their own" {
   expect screen_after("l{remove}aNew\rw").has("Homes on Depot 500 ✓ on site 400 ✓ ?")
 }
 
-const depot_housing = "h" + down.repeat(2)
-
 test "a what-if names the garage and the groups, and leaves the plan alone" {
   var app = sample_app()
   lines = type_keys(edit app, depot_housing)
@@ -320,9 +296,6 @@ test "the other lots' what-ifs fill in by themselves" {
 
   expect app.draft.what_ifs.all(what_if => what_if is not none)
 }
-
-// The Wharf has enough spaces for the sample, and there's a new office with no walks.
-const with_annex = wharf + "91\rbaAnnex\r" + right.repeat(2) + "10000\r"
 
 test "with walks missing, a garage only may be needed" {
   expect screen_after(with_annex)[1]
@@ -494,34 +467,12 @@ test "the largest numbers are shown whole, on every screen" {
     .starts_with("A garage is needed: at least 999,990,")
 }
 
-test "any name that a file can hold is drawn, on every screen" (
-  name: district.Name,
-  screen: Screen,
-) {
+test "any name that a file can hold is drawn, on every screen" (name: Name, screen: Screen) {
   var plan = sample.plan()
   plan.district.buildings[6].name = name
   plan.district.lots[3].name = "{name}東京\u{301}\x1b[2J\n".repeat(3)
   var app = app_of(plan, screen)
   expect type_keys(edit app, "").size == 24
-}
-
-// Eight offices that share eight lots, all with long names.
-fn riverside() -> Plan {
-  var district = district_of(List.filled(8, 20), List.filled(8, List.filled(8, 100)))
-  for at, edit building in district.buildings {
-    building.name = "Riverside Professional Building No{at + 1}"
-    (building.size, building.reach.limit) = (10_000, 600)
-  }
-
-  for at, edit lot in district.lots { lot.name = "Municipal Surface Parking Lot No. {at + 1}" }
-  plan_of(district, homes: 10)
-}
-
-// How many names the list between the two texts stands for. Each name has `word` once.
-fn count_listed(text: Str, before: Str, after: Str, word: Str) -> Int {
-  list = (text.cut_text(before).1 else panic("no {before}")).cut_text(after).0
-  more = list.cut_text(" and ").1 else return list.count(word)
-  list.count(word) + (more.trim_suffix(" more").to_int() else panic("no number in {more}"))
 }
 
 test "a group of long names shows when it's short, and says how many names are left out" {
@@ -541,87 +492,6 @@ test "a lot's long name is cut to keep all of Housing's columns, and is whole in
   expect lines.has("Lot Now Homes Own spaces Walk limit If parking If housing")
   expect lines.has("Church Street … parking 120 80 500 11 250")
   expect lines.any(line => line.starts_with("If Church Street Lot becomes 120 homes"))
-}
-
-table Lettering | piece: Str {
-  words         | "Old Mill "
-  unbroken      | "Riverside"
-  wide          | "東京e\u{301}"
-  control       | "a\tb\n\x1b"
-}
-
-type Offset = Int where 0 <= it <= 7
-
-// All that takes room on a screen, besides the plan that it starts from.
-data Crowding {
-  lettering: Lettering,
-  building_length: u8 = 0,
-  lot_length: u8 = 0,
-  has_large_numbers: Bool = false,
-  is_short_every_other_hour: Bool = false,
-  has_failed_to_save: Bool = false,
-  has_undone: Bool = false,
-  extra_size: (Offset, Offset)? = none,
-  cursor: (Offset, Offset) = (0, 0),
-  comes_from_below: Bool = false,
-}
-
-fn Crowding.app(self, seed: Int, screen: Screen) -> App {
-  var plan = random_plan(seed)
-  for at, edit building in plan.district.buildings {
-    building.name = "B{at}{@lettering.piece.repeat(@building_length)}"
-    if @has_large_numbers { building.size *= 40_000 }
-  }
-
-  for at, edit lot in plan.district.lots {
-    lot.name = "P{at}{@lettering.piece.repeat(@lot_length)}"
-    if @has_large_numbers { plan.housing[at].homes = 999_999 }
-  }
-
-  for use in district.Use.all {
-    for day in Day.all {
-      for hour, edit percent in plan.patterns.of(use, day).percents {
-        if @is_short_every_other_hour { percent = hour % 2 * 100 }
-      }
-    }
-  }
-
-  @open(plan, screen)
-}
-
-fn Crowding.open(self, plan: Plan, screen: Screen) -> App {
-  var app = app_of(plan, screen)
-  if @has_failed_to_save { app.save_problem = "another program has changed the file" }
-  if @has_undone {
-    app.change((edit other) => other.add_lot())
-    app.undo()
-  }
-
-  app
-}
-
-fn Crowding.size(self) -> (Int, Int) {
-  (columns, rows) = @extra_size else (0, 0)
-  (80 + 5 * columns, 24 + rows)
-}
-
-// Moves the cursor, and returns the screen's lines.
-fn Crowding.lines(self, edit app: App) -> List<Text> {
-  to_row = if @comes_from_below { end + up.repeat(@cursor.0) } else { down.repeat(@cursor.0) }
-  type_keys(edit app, to_row + right.repeat(@cursor.1), size: @size())
-}
-
-// The same without spaces, line breaks or a scrollbar, so that a sentence is found wherever it's
-// wrapped.
-fn Crowding.screen(self, edit app: App) -> Text { squeezed(@lines(edit app).join("")) }
-
-fn squeezed(text: Str) -> Text { text.replace(" ", "").replace("┃", "") }
-
-fn expect_group(screen: Str, district: district.District, short: ShortGroup) {
-  has_blanks = wording.cause(district, short.group).ends_with("Some walks aren't entered yet.")
-  warning = if has_blanks { "Some walks aren't entered yet." } else { "" }
-  expect screen.contains(squeezed("{short.cars.with_commas()} short at {short.worst}:"))
-  expect screen.contains(squeezed("{warning} Short on {wording.periods(short.times)}."))
 }
 
 test "whatever the names, the selected group shows how short it is, and when" (
@@ -692,14 +562,6 @@ test "Housing's columns all fit with the largest numbers below a million" {
   plan.district.buildings[0].reach.walks[1].feet = none
   var app = app_of(plan)
   expect type_keys(edit app, "h").has("Municipal Su… parking 999,999 999,999 999,999 64? 199,868?")
-}
-
-// The sample, with a garage at the Depot that just ends its shortage.
-fn depot_garage_after(keys: Str) -> List<Text> {
-  var plan = sample.plan()
-  plan.district.lots[2].garage = 11
-  var app = app_of(plan)
-  type_keys(edit app, keys)
 }
 
 test "a garage's spaces count wherever its lot's do, but can't be reserved" {
@@ -944,11 +806,8 @@ test "Garages' columns all fit with the largest numbers below a million" {
 
 // Too large for one turn's work. Each of 40 offices has a vacant site of its own.
 fn office_park() -> App {
-  distances = List.filled_by(40, at => List<district.Count>.filled_by(40, lot => if lot == at {
-    100
-  } else {
-    900
-  }))
+  distances =
+    List.filled_by(40, at => List<Count>.filled_by(40, lot => if lot == at { 100 } else { 900 }))
 
   var district = district_of(List.filled(40, 0), distances)
   for edit building in district.buildings { building.size = 10_000 }
@@ -1003,8 +862,6 @@ test "however long an export's name is, its notice is whole and leaves the group
   expect screen.contains("….Walksnotentered:") == (study.missing_walks() > 0)
   if study.short_groups().first() is some(short) { expect_group(screen, study.district, short) }
 }
-
-const one_undone = "Undone: 1 change. U redoes."
 
 fn says_undone(lines: [Text]) -> Bool { lines.any(line => line.contains("Undone")) }
 
@@ -1081,13 +938,6 @@ test "no dialog or notice covers what's undone, however long its words are" {
   expect type_keys(edit exporting, "").has(one_undone)
 }
 
-// The sample, with its lots named "{words} 1" to "{words} 4".
-fn numbered_lots(words: Str) -> App {
-  var plan = sample.plan()
-  for at, edit lot in plan.district.lots { lot.name = "{words} {at + 1}" }
-  app_of(plan)
-}
-
 test "Garages and Housing show lots' names whole where they fit" {
   var app = numbered_lots("Municipal Parking Lot")
   garages_lines = type_keys(edit app, "g")
@@ -1108,42 +958,6 @@ test "where Garages or Lots has to cut the names, the cursor's is given in every
   expect type_keys(edit app, "{each("g", "l")}{down.repeat(2)}{right.repeat(each(0..6))}")
     .any(line => line.contains("Municipal Surface Parking Lot No. 3"))
   expect lines.has("Municipal Surface Parking Lot N… 500 0 11 none 11")
-}
-
-table Listing | screen: Screen | first_title: Str {
-  cars        | :cars          | "Building"
-  buildings   | :buildings     | "Building"
-  lots        | :lots          | "Lot"
-  walks       | :walks         | "Building"
-  reserved    | :reserved      | "Building"
-  housing     | :housing       | "Lot"
-  garages     | :garages       | "Lot"
-}
-
-fn Listing.row_names(self, app: App) -> List<Text> {
-  lots = app.draft.plan.district.lots.map(lot => Text(lot.name))
-  buildings = app.draft.plan.district.buildings.map(building => Text(building.name))
-  match self {
-    :cars => app.draft.study.district.buildings.map(building => Text(building.name))
-      + ["All buildings", "Empty, shared", "Empty, reserved", "Spaces"]
-    :buildings | :reserved => buildings
-    :walks => buildings + lots.map(name => "Homes on {name}")
-    :lots | :housing | :garages => lots
-  }
-}
-
-// The screen has the table's heading and the cursor's row, and on one line the row's whole name, or
-// if that can't fit, its start.
-fn expect_row_named(listing: Listing, app: App, lines: [Text], columns: Int) {
-  name = listing.row_names(app).get(app.cursor().row) else return
-  heading = lines.find_where(line => line.starts_with(listing.first_title))
-  expect heading is some(top)
-    and lines[top + 1..].any(line => line.starts_with(name.first_bytes(2)))
-
-  var drawn = tui.Frame.new((columns, 1))
-  drawn.put(0, 0, tui.truncate(name.trim_end(), columns), Style {})
-  words = drawn.text().words().list().join(" ")
-  expect lines.any(line => line.contains(words))
 }
 
 test "wherever the cursor is, a table is in view and the screen names the cursor's row" (
@@ -1208,7 +1022,7 @@ test "Garages and Housing cut a name only once the table is as wide as the scree
 }
 
 // Offices of 50,000 sq ft that can all walk to lots of 50 spaces, and so are one short group.
-fn one_group(building_names: [district.Name], lot_names: [district.Name]) -> Plan {
+fn one_group(building_names: [Name], lot_names: [Name]) -> Plan {
   (buildings, lots) = (building_names.size, lot_names.size)
   var district = district_of(List.filled(lots, 50), List.filled(buildings, List.filled(lots, 100)))
   for at, edit building in district.buildings {
@@ -1223,8 +1037,8 @@ test "a group of twenty long names leaves Cars its table, and Down reaches every
   company = "of the Consolidated Mutual Life Insurance Company,"
   var app = app_of(
     one_group(
-      List<district.Name>.filled_by(10, at => "Building {at} {company}"),
-      List<district.Name>.filled_by(10, at => "Lot {at} {company} North"),
+      List<Name>.filled_by(10, at => "Building {at} {company}"),
+      List<Name>.filled_by(10, at => "Lot {at} {company} North"),
     )
   )
 
@@ -1250,11 +1064,11 @@ test "whatever the names, Cars has its heading, five rows and all that its sente
 ) {
   (piece, buildings) = (crowding.lettering.piece, more_buildings + 1)
   var plan = one_group(
-    List<district.Name>.filled_by(
+    List<Name>.filled_by(
       buildings,
       at => "B{at.zero_pad(2)}-{piece.repeat(crowding.building_length)}",
     ),
-    List<district.Name>.filled_by(lots, at => "P{at}{piece.repeat(crowding.lot_length)}"),
+    List<Name>.filled_by(lots, at => "P{at}{piece.repeat(crowding.lot_length)}"),
   )
 
   is_missing = has_blank_walk and lots > 0
