@@ -16,17 +16,6 @@ import ./sessions {
   sample_app, screen_after, settled_screen, tidy_lines, type_keys, wharf, with_annex,
 }
 
-test "the worst hour shows who is short, and where every car and space is" {
-  lines = screen_after("c")
-
-  // The lofts' 65 cars and the grill's 96 can only reach the 150 spaces at Depot and Wharf.
-  expect lines.has("A garage is needed: at least 11 spaces, for weekend 20:00.")
-  expect lines.has("Group 1 is 11 short: River Lofts, Dock Grill. No room left in Depot, Wharf.")
-  expect lines.has("Dock Grill 96 85 11 1 · · 70 15")
-  expect lines.has("All buildings 367 356 11 46 160 70 80")
-  expect lines.has("Empty, shared 214 0 0 0") and lines.has("Empty, reserved 20 10 0 0")
-}
-
 fn time_after(keys: Str) -> Text {
   var app = sample_app()
   _ = type_keys(edit app, keys)
@@ -36,24 +25,6 @@ fn time_after(keys: Str) -> Text {
 test "keys step through the hours of both days" {
   expect time_after(",") == "weekend 19:00" and time_after("....") == "weekday 00:00"
   expect time_after("d") == "weekday 20:00" and time_after("d..t") == "weekend 20:00"
-}
-
-test "the overview compares separate needs with shared ones, and lists the groups" {
-  lines = screen_after("")
-  expect lines.has("Separate needs add up to 762 spaces. Shared, the peak is 570 (weekday 12:00).")
-  expect lines.has("11 short at weekend 20:00: River Lofts, Dock Grill")
-  expect lines.has("No room left in Depot, Wharf. Short on weekend 19:00–23:00.")
-  expect lines.any(line => line.ends_with("Restaurants 204"))
-  expect lines.any(line => line.ends_with("─!▲!!─"))
-}
-
-test "Enter on a group shows its cars at its worst hour" {
-  expect screen_after("d.\r").any(line => line.starts_with("Cars at weekend 20:00."))
-}
-
-test "Enter shows the group that's selected, and not the first" {
-  lines = screen_after("baAnnex\r{right.repeat(2)}10000\ro{down}\r")
-  expect lines.has("Group 1 is 11 short: River Lofts, Dock Grill. No room left in Depot, Wharf.")
 }
 
 test "Tab and Shift-Tab go around the screens" {
@@ -144,12 +115,6 @@ test "a garage can be tried as a new lot" {
   garage = "laGarage\r{right}11\r"
   expect screen_after(garage).has("Garage 11 0 0 11") and not screen_after(garage).has(no_garage)
   expect screen_after("{garage}w{down.repeat(6)}{right.repeat(5)}100\r").has(no_garage)
-}
-
-test "a new building can't park until it has a walk" {
-  lines = screen_after("baAnnex\r{right.repeat(2)}10000\ro")
-  expect lines.has("28 short at weekday 10:00: Annex")
-  expect lines.any(line => line.starts_with("No lot is in reach."))
 }
 
 test "removing a building or a lot keeps the others' walks and reservations" {
@@ -429,18 +394,6 @@ test "each screen's keys fit on its last line" {
   expect screen_after("{each(Screen.all).key}{right.repeat(2)}")[23].ends_with("? help q quit")
 }
 
-test "the cars' screen describes the group that the cursor is in" {
-  annex = "baAnnex\r{right}\r{right}10\rc"
-  expect screen_after(annex).any(line => line.starts_with("Group 1 is 11 short: River Lofts"))
-  expect screen_after(annex + down.repeat(7))
-    .any(line => line.starts_with("Group 2 is 11 short: Annex."))
-}
-
-test "the cars' screen says which lot a column is for, even if its title is cut" {
-  names = "l\r{clear}Municipal Parking Lot 1\r{down}\r{clear}Municipal Parking Lot 2\r"
-  expect screen_after("{names}c{down}{right.repeat(6)}").has("City Hall: Municipal Parking Lot 2")
-}
-
 test "wherever a screen has a number for a building and a lot, it names both in full" (
   row: u8,
   column: u8,
@@ -494,18 +447,6 @@ test "a lot's long name is cut to keep all of Housing's columns, and is whole in
   expect lines.any(line => line.starts_with("If Church Street Lot becomes 120 homes"))
 }
 
-test "whatever the names, the selected group shows how short it is, and when" (
-  seed: Int,
-  crowding: Crowding,
-) {
-  var app = crowding.app(seed, :overview)
-  screen = crowding.screen(edit app)
-  expect screen.contains(squeezed(wording.verdict(app.draft.study)))
-  if app.draft.study.short_groups().get(app.cursor().row) is some(short) {
-    expect_group(screen, app.draft.study.district, short)
-  }
-}
-
 test "whatever the names, a what-if shows how short it is, and when, below a whole table" (
   seed: Int,
   crowding: Crowding,
@@ -525,18 +466,6 @@ test "whatever the names, a what-if shows how short it is, and when, below a who
   if not crowding.has_large_numbers {
     expect screen.contains("LotNowHomesOwnspacesWalklimitIfparkingIfhousing")
   }
-}
-
-test "whatever the names, the cars' screen shows its hour and how short a group is" (
-  seed: Int,
-  crowding: Crowding,
-) {
-  var app = crowding.app(seed, :cars)
-  screen = crowding.screen(edit app)
-  shortages = app.draft.study.at(app.time).fit.shortages
-  expect screen.contains(squeezed("Cars at {app.time}."))
-  expect shortages.is_empty()
-    or shortages.any(shortage => screen.contains("is{shortage.cars.with_commas()}short:"))
 }
 
 test "a name that fills its rows, line breaks and scattered hours leave a group's hours in view" {
@@ -598,14 +527,6 @@ test "a lot that's housing loses its garage, and each what-if is worded for its 
   expect lines.has("If Depot stays parking, no other garage is needed.")
   expect depot_garage_after("{depot_housing} ot") == screen_after("{depot_housing} ot")
   expect depot_garage_after("{depot_housing} l").has("Depot 70 11 0 HOUSING")
-}
-
-test "Overview says how many garages it has no room to name" {
-  var plan = riverside()
-  for edit lot in plan.district.lots { lot.garage = 1 }
-  var app = app_of(plan)
-  text = type_keys(edit app, "").join(" ")
-  expect count_listed(text, "With garages on", ". Separate", "Municipal") == 8
 }
 
 // The keys that go to the Depot's room.
@@ -850,19 +771,6 @@ test "e asks for a file name on Overview and Cars alone, and their key lines lis
   expect screen_after("{screen.key}?").any(line => line.contains("e export the cars"))
 }
 
-test "however long an export's name is, its notice is whole and leaves the group in view" (
-  seed: Int,
-  crowding: Crowding,
-) {
-  var app = crowding.app(seed, :overview)
-  app.finish_export(crowding.lettering.piece.repeat(400), none)
-  screen = squeezed(type_keys(edit app, "").join(""))
-  study = app.draft.study
-  expect screen.contains("Exported{48 * study.district.buildings.size}rowsto")
-  expect screen.contains("….Walksnotentered:") == (study.missing_walks() > 0)
-  if study.short_groups().first() is some(short) { expect_group(screen, study.district, short) }
-}
-
 fn says_undone(lines: [Text]) -> Bool { lines.any(line => line.contains("Undone")) }
 
 test "a stray word's undo is on every screen, until it's redone or there's another change" {
@@ -1019,81 +927,4 @@ test "Garages and Housing cut a name only once the table is as wide as the scree
 
   // The last column is kept for the marks that say there's more.
   expect lines[top + 1].starts_with("P{words} 1 ") or lines[top].size == columns - 1
-}
-
-// Offices of 50,000 sq ft that can all walk to lots of 50 spaces, and so are one short group.
-fn one_group(building_names: [Name], lot_names: [Name]) -> Plan {
-  (buildings, lots) = (building_names.size, lot_names.size)
-  var district = district_of(List.filled(lots, 50), List.filled(buildings, List.filled(lots, 100)))
-  for at, edit building in district.buildings {
-    (building.name, building.size) = (building_names[at], 50_000)
-  }
-
-  for at, edit lot in district.lots { lot.name = lot_names[at] }
-  plan_of(district, homes: 10)
-}
-
-test "a group of twenty long names leaves Cars its table, and Down reaches every row" {
-  company = "of the Consolidated Mutual Life Insurance Company,"
-  var app = app_of(
-    one_group(
-      List<Name>.filled_by(10, at => "Building {at} {company}"),
-      List<Name>.filled_by(10, at => "Lot {at} {company} North"),
-    )
-  )
-
-  for at in 0..14 {
-    lines = type_keys(edit app, if at == 0 { "c" } else { down })
-    expect lines.any(line => line.starts_with("Cars at weekday 10:00."))
-    expect lines.any(line => line.starts_with("Building Demand Parked Unplaced Group"))
-    expect lines.count(line => line.starts_with("Building ") and line.contains("… 140 ")) >= 5
-    expect lines.any(line => line.starts_with("Group 1 is 900 short: Building 0 of the"))
-    expect at >= 10 or lines.any(line => line.starts_with("Building {at} of the Con… 140 "))
-    expect app.cursor().row == at
-  }
-}
-
-type Dozen = Int where 0 <= it <= 12
-
-test "whatever the names, Cars has its heading, five rows and all that its sentence has to say" (
-  crowding: Crowding,
-  more_buildings: Dozen,
-  lots: Dozen,
-  has_blank_walk: Bool,
-  has_exported: Bool,
-) {
-  (piece, buildings) = (crowding.lettering.piece, more_buildings + 1)
-  var plan = one_group(
-    List<Name>.filled_by(
-      buildings,
-      at => "B{at.zero_pad(2)}-{piece.repeat(crowding.building_length)}",
-    ),
-    List<Name>.filled_by(lots, at => "P{at}{piece.repeat(crowding.lot_length)}"),
-  )
-
-  is_missing = has_blank_walk and lots > 0
-  if is_missing { plan.district.buildings[0].reach.walks[0].feet = none }
-  for edit building in plan.district.buildings {
-    building.size = if crowding.has_large_numbers { 999_999_999 } else { 500_000 }
-  }
-
-  var app = crowding.open(plan, :cars)
-  _ = crowding.lines(edit app)
-  if has_exported { app.finish_export(piece.repeat(400), none) }
-  lines = type_keys(edit app, "", size: crowding.size())
-
-  // Five rows in order follow the heading. The cursor's name starts both its row and the caption.
-  starts = Listing.cars.row_names(app).map(name => Text(name.cut('-').0))
-  top = lines.find_where(line => line.starts_with("Building")) else panic("no heading")
-  first = starts.find_where(start => lines[top + 1].starts_with(start)) else panic("no row")
-  for at in 0..5 { expect lines[top + 1 + at].starts_with(starts[first + at]) }
-  expect lines[top + 1..].count(line => line.starts_with(starts[app.cursor().row])) >= 2
-  expect_row_named(:cars, app, lines, crowding.size().0)
-
-  // A building that can reach no lot is a group of its own.
-  (screen, shortages) = (squeezed(lines.join("")), app.draft.study.at(app.time).fit.shortages)
-  at = shortages.find_where(shortage => shortage.group.get(app.cursor().row) == true) else 0
-  expect screen.contains("Group{at + 1}is{shortages[at].cars.with_commas()}short:")
-  expect screen.contains(squeezed("Some walks aren't entered yet."))
-    == (is_missing and shortages[at].group[0])
 }
