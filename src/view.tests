@@ -9,11 +9,12 @@ import ./helpers { district_of, plan_of, random_plan }
 import ./keyboard {
   Edit, Edits, Press, Presses, clear, down, end, escape, left, remove, right, shift_tab, up,
 }
+import ./missing_walks { count_missing_walks, with_blanks_filled }
 import ./plan { Plan }
 import ./sample
 import ./sessions {
   app_of, depot_garage_after, depot_housing, no_garage, no_other_garage, one_undone, render,
-  sample_app, screen_after, settled_screen, tidy_lines, type_keys, wharf, with_annex,
+  sample_app, screen_after, settled_screen, type_keys, wharf, with_annex,
 }
 
 fn time_after(keys: Str) -> Text {
@@ -226,165 +227,6 @@ test "the homes that could be built on a lot have walks of their own" {
   expect screen_after("l{remove}aNew\rw").has("Homes on Depot 500 ✓ on site 400 ✓ ?")
 }
 
-test "a what-if names the garage and the groups, and leaves the plan alone" {
-  var app = sample_app()
-  lines = type_keys(edit app, depot_housing)
-
-  // The lofts' 65 cars and the grill's 96 would have only the Wharf's 80 spaces.
-  expect lines.has("If Depot becomes 30 homes, a garage needs at least 81 spaces.")
-  expect lines.has("81 short at weekend 20:00: River Lofts, Dock Grill")
-  expect lines.has("Depot parking 30 20 500 11 81")
-  expect app.draft.plan.value == sample.plan()
-}
-
-test "a lot that's made housing shows on every screen, and can be made parking again" {
-  expect screen_after("{depot_housing} ").has("Depot HOUSING 30 20 500 11 81")
-  lines = screen_after("{depot_housing} c")
-  expect lines.has("A garage is needed: at least 81 spaces, for weekend 20:00.")
-  expect lines.has("With housing on Depot.")
-    and lines.any(line => line.starts_with("Homes on Depot 33 33 0"))
-  expect screen_after("{depot_housing}  c") == screen_after("c")
-}
-
-test "a lot that's made housing isn't shown as parking that can be used" {
-  expect screen_after("{depot_housing} w").has("Dock Grill 1,500 far 1,000 far 550 ⌂ 200 ✓")
-  expect screen_after("{depot_housing} r{down}{right.repeat(3)}5\r").has("City Hall 0 10 ! 5 0")
-  expect screen_after("{depot_housing} l").has("Depot 70 0 0 HOUSING")
-}
-
-test "the other lots' what-ifs fill in by themselves" {
-  var app = App { ..sample_app(), screen: :housing }, session = ui.Session.new((80, 24))
-  for _ in 0..4 {
-    _ = render(edit app, edit session)
-    session.advance(1ms)
-  }
-
-  expect app.draft.what_ifs.all(what_if => what_if is not none)
-}
-
-test "with walks missing, a garage only may be needed" {
-  expect screen_after(with_annex)[1]
-    == "A garage may be needed: 28 short at weekday 10:00. Walks not entered: 4."
-}
-
-test "each what-if counts its own missing walks, and marks the figures that rest on them" {
-  var app = sample_app(), session = ui.Session.new((80, 24))
-  lines = tidy_lines(settled_screen(edit app, edit session, "{with_annex}h"))
-  expect lines[5..9] == [
-    "Main St parking 120 80 500 28? 265?",
-    "Elm St parking 80 50 500 28? 158?",
-    "Depot parking 30 20 500 28? 86?",
-    "Wharf parking 40 25 500 28? 112?",
-  ]
-
-  expect lines.join(" ").contains(
-    "If Main St becomes 120 homes, a garage may be needed: 265 short. Walks not entered: 3."
-  )
-  expect screen_after("{with_annex}h ")
-    .join(" ")
-    .contains("If Main St stays parking, a garage may be needed: 28 short. Walks not entered: 4.")
-}
-
-test "a walk that's too far or forbidden isn't missing" {
-  too_far = "{with_annex}w{down.repeat(7)}{right}601\r"
-  forbidden = too_far + "{right} ".repeat(3)
-  expect screen_after(too_far)[1].ends_with("Walks not entered: 3.")
-  expect screen_after(forbidden)[1] == "A garage is needed: at least 28 spaces, for weekday 10:00."
-  expect screen_after("{forbidden}{left.repeat(3)}100\r")[1] == no_garage
-}
-
-test "a blank walk is missing only from a building that runs short, to a lot that has spaces" {
-  garage = "laGarage\r{right}200\r"
-  expect screen_after("laGarage\r")[1]
-    == "A garage is needed: at least 11 spaces, for weekend 20:00."
-  expect screen_after(garage)[1]
-    == "A garage may be needed: 11 short at weekend 20:00. Walks not entered: 3."
-  expect screen_after("{garage}w{down.repeat(6)}{right.repeat(5)}100\r")[1] == no_garage
-}
-
-test "a verdict with large numbers still ends with its missing walks" {
-  expect screen_after("{with_annex}{left}\r{right}999999999\r")
-    .join(" ")
-    .contains("A garage may be needed: 1,199,999,999 short at weekday 00:00. Walks not entered: 4.")
-}
-
-// Every blank walk is made as short as it could be.
-fn with_blanks_filled(take plan: Plan) -> Plan {
-  for edit building in plan.district.buildings {
-    for edit walk in building.reach.walks { walk.feet = walk.feet else 0 }
-  }
-
-  for edit site in plan.housing {
-    for edit walk in site.reach.walks { walk.feet = walk.feet else 0 }
-  }
-
-  plan
-}
-
-// The verdict, and a lot's what-if and its two figures, each with the plan that it's about.
-fn findings(plan: Plan, lot: Size) -> List<(Text, Plan)> {
-  var app = app_of(plan)
-  lines = type_keys(edit app, "h{down.repeat(lot)}", size: (200, 40))
-  var found: List<(Text, Plan)> = [(lines[1], plan)]
-  if lot >= plan.housing.size { return found }
-
-  sentence = lines.first_where(line => line.starts_with("If P{lot} ")) else panic("no what-if")
-  row = lines.first_where(line => line.starts_with("P{lot} ")) else panic("no row")
-  found.push((sentence, plan.switched(lot)))
-  for (column, is_built) in [(5, false), (6, true)] {
-    var other = copy plan
-    other.housing[lot].is_built = is_built
-    found.push((Text(row.words().list()[column]), other))
-  }
-
-  found
-}
-
-type LotIndex = Int where 0 <= it <= 3
-
-test "no distances for the blank walks would shrink a garage that's shown as sure" (
-  seed: Int,
-  lot: LotIndex,
-) {
-  for (text, plan) in findings(random_plan(seed), lot) {
-    if not text.contains("may") and not text.ends_with("?") {
-      expect with_blanks_filled(plan).study().garage_spaces() == plan.study().garage_spaces()
-    }
-  }
-}
-
-// A slow model, which counts in the plan as it was entered and not in the district that's fitted.
-fn count_missing_walks(plan: Plan, is_on_garages: Bool = false) -> Int {
-  reaches = plan.district.buildings.map(building => building.reach)
-    + plan.housing.filter(site => site.is_built).map(site => site.reach)
-  var missing = Set<(Int, Int)>()
-  for short in plan.study().short_groups() {
-    for member, reach in reaches {
-      for lot, walk in reach.walks {
-        site = plan.district.lots[lot]
-        has_room = is_on_garages and site.room > site.garage
-        has_parking =
-          not plan.housing[lot].is_built and (site.spaces > 0 or site.garage > 0 or has_room)
-        if short.group[member] and walk.is_allowed and walk.feet is none and has_parking {
-          _ = missing.add((member, lot))
-        }
-      }
-    }
-  }
-
-  missing.size
-}
-
-test "each finding is in doubt just when its own plan has walks missing, and counts them" (
-  seed: Int,
-  lot: LotIndex,
-) {
-  for (text, plan) in findings(random_plan(seed), lot) {
-    count = count_missing_walks(plan)
-    expect (text.ends_with("?") or text.ends_with("Walks not entered: {count}.")) == (count > 0)
-  }
-}
-
 test "? lists the keys, and Esc closes the list" {
   expect screen_after("?").any(line => line.contains("undo or redo"))
   expect screen_after("?{escape}") == screen_after("")
@@ -440,34 +282,6 @@ test "a group of long names shows when it's short, and says how many names are l
   expect count_listed(lines.join(" "), "No room", ". Short on", "Municipal") == lots
 }
 
-test "a lot's long name is cut to keep all of Housing's columns, and is whole in its what-if" {
-  lines = screen_after("l\r{clear}Church Street Lot\rh")
-  expect lines.has("Lot Now Homes Own spaces Walk limit If parking If housing")
-  expect lines.has("Church Street … parking 120 80 500 11 250")
-  expect lines.any(line => line.starts_with("If Church Street Lot becomes 120 homes"))
-}
-
-test "whatever the names, a what-if shows how short it is, and when, below a whole table" (
-  seed: Int,
-  crowding: Crowding,
-) {
-  var app = crowding.app(seed, :housing)
-  screen = crowding.screen(edit app)
-  lot = app.cursor().row
-  if lot >= app.draft.plan.housing.size { return }
-
-  study = app.draft.plan.switched(lot).study()
-  if study.short_groups().first() is some(short) { expect_group(screen, study.district, short) }
-  if study.missing_walks() > 0 {
-    garage = study.garage_spaces().with_commas()
-    expect screen.contains(squeezed("{garage} short. Walks not entered: {study.missing_walks()}."))
-  }
-
-  if not crowding.has_large_numbers {
-    expect screen.contains("LotNowHomesOwnspacesWalklimitIfparkingIfhousing")
-  }
-}
-
 test "a name that fills its rows, line breaks and scattered hours leave a group's hours in view" {
   crowding = each(
     Crowding { lettering: :wide, building_length: 73 },
@@ -480,17 +294,6 @@ test "a name that fills its rows, line breaks and scattered hours leave a group'
   plan = if app.screen == :housing { app.draft.plan.switched(0) } else { app.draft.plan.value }
   study = plan.study()
   expect_group(screen, study.district, study.short_groups()[0])
-}
-
-test "Housing's columns all fit with the largest numbers below a million" {
-  var plan = riverside()
-  for edit site in plan.housing {
-    (site.homes, site.own_spaces, site.reach.limit) = (999_999, 999_999, 999_999)
-  }
-
-  plan.district.buildings[0].reach.walks[1].feet = none
-  var app = app_of(plan)
-  expect type_keys(edit app, "h").has("Municipal Su… parking 999,999 999,999 999,999 64? 199,868?")
 }
 
 test "a garage's spaces count wherever its lot's do, but can't be reserved" {
@@ -511,22 +314,6 @@ test "while a garage counts, the verdict is about another, and Overview names it
   expect depot_garage_after(with_annex)[1]
     == "Another garage may be needed: 28 short at weekday 10:00. Walks not entered: 4."
   expect not screen_after("").any(line => line.contains("With garages"))
-}
-
-test "a lot that's housing loses its garage, and each what-if is worded for its own plan" {
-  expect depot_garage_after("h")
-    .has("If Main St becomes 120 homes, another garage needs at least 239 spaces.")
-  expect depot_garage_after(depot_housing)
-    .has("If Depot becomes 30 homes, a garage needs at least 81 spaces.")
-  expect depot_garage_after("{with_annex}h")
-    .join(" ")
-    .contains("homes, another garage may be needed")
-
-  lines = depot_garage_after("{depot_housing} ")
-  expect lines[1] == "A garage is needed: at least 81 spaces, for weekend 20:00."
-  expect lines.has("If Depot stays parking, no other garage is needed.")
-  expect depot_garage_after("{depot_housing} ot") == screen_after("{depot_housing} ot")
-  expect depot_garage_after("{depot_housing} l").has("Depot 70 11 0 HOUSING")
 }
 
 // The keys that go to the Depot's room.
