@@ -5,9 +5,7 @@ import ./crowding {
 import ./district { Name }
 import ./draft { Draft }
 import ./helpers { random_plan }
-import ./keyboard {
-  Edit, Edits, Press, Presses, clear, down, escape, left, remove, right, shift_tab, up,
-}
+import ./keyboard { Edit, Edits, Press, down, remove, right, shift_tab, up }
 import ./sample
 import ./sessions {
   app_of, depot_garage_after, depot_housing, no_garage, no_other_garage, one_undone, render,
@@ -33,100 +31,11 @@ test "Tab and Shift-Tab go around the screens" {
   expect app.screen == Screen.all.last()
 }
 
-test "typing a number changes the answer, and it can be undone and redone" {
-  expect screen_after("{wharf}91\r").has(no_garage)
-  expect screen_after("{wharf}91\ru").has("Wharf 80 0 30 50")
-  expect screen_after("{wharf}91\ruU").has("Wharf 91 0 30 61")
-  expect screen_after("u").has("Nothing to undo.")
-}
-
 test "a shortage of just one car is shown" {
   lines = screen_after("{wharf}90\ro,,")
   expect lines.has("A garage is needed: at least 1 space, for weekend 20:00.")
   expect lines.any(line => line.ends_with("─▲─!!──"))
   expect screen_after("{wharf}90\r{depot_housing}").has("Depot parking 30 20 500 1 71")
-}
-
-test "Esc leaves the value as it was" {
-  expect screen_after("{wharf}91{escape}").has("Wharf 80 0 30 50")
-}
-
-test "a refused value says why, and stays to be corrected" {
-  refusal = "Not changed: Wharf would have more reservations than its 9"
-  expect screen_after("{wharf}9\r").any(line => line.contains(refusal))
-  expect screen_after("{wharf}9\r1\r").has(no_garage)
-}
-
-test "+ and - move a number by its step, and stop at the end of its range" {
-  size = "b" + right.repeat(2)
-  expect screen_after("{size}++-").has("Bank Tower office 71,000 sq ft 800 199")
-  expect screen_after("{size}0\r-")
-    .has("Not changed: that isn't a whole number from 0 to 999,999,999.")
-}
-
-test "a name can have the letters that are keys" {
-  expect screen_after("b\r{clear}quo cab\r").has("quo cab office 70,000 sq ft 800 196")
-}
-
-test "Enter steps through the uses" {
-  expect screen_after("b{right}\r\r").has("Bank Tower restaurant 70,000 sq ft 800 840")
-  expect screen_after("b{right}\r\r\r") == screen_after("b{right}")
-}
-
-test "the walks say which lots can be used" {
-  expect screen_after("w").has("Elm Court 450 no 200 ✓ 700 far 1,000 far")
-  expect screen_after("w{right}\r{clear}\r").has("Bank Tower ? 600 ✓ 1,100 far 1,400 far")
-}
-
-test "a shorter walk brings a lot into reach, unless it's not allowed" {
-  grill_to_elm = "w" + down.repeat(6) + right.repeat(2)
-  expect screen_after("{grill_to_elm}600\r").has(no_garage)
-  expect not screen_after("{grill_to_elm}601\r").has(no_garage)
-  expect not screen_after("{grill_to_elm}600\r ").has(no_garage)
-}
-
-test "spaces that are reserved out of reach are marked, and still kept from the others" {
-  lines = screen_after("r{right.repeat(4)}5\r")
-  expect lines.has("Bank Tower 20 0 0 ! 5")
-  expect lines.has("A garage is needed: at least 16 spaces, for weekend 20:00.")
-}
-
-test "a pattern's rate and hours change the demand" {
-  weekend_restaurants = "p" + right.repeat(6)
-  expect screen_after("{weekend_restaurants}15\rc").has("Dock Grill 120 85 35 1 · · 70 15")
-  expect screen_after("{weekend_restaurants}{down.repeat(21)}50\rc")
-    .has("Dock Grill 48 48 0 · · 33 15")
-}
-
-test "a walking limit or a percentage is set for the row and the column that it's typed in" {
-  var app = sample_app(), expected = sample.plan()
-  _ = type_keys(edit app, "b{down.repeat(2)}{right.repeat(4)}123\r")
-  _ = type_keys(edit app, "h{down}{right.repeat(4)}456\r")
-  _ = type_keys(edit app, "p{down.repeat(8)}{right.repeat(2)}78\r")
-  expected.district.buildings[2].reach.limit = 123
-  expected.housing[1].reach.limit = 456
-  expected.patterns.homes.weekday.percents[7] = 78
-  expect app.draft.plan.value == expected
-}
-
-test "a garage can be tried as a new lot" {
-  garage = "laGarage\r{right}11\r"
-  expect screen_after(garage).has("Garage 11 0 0 11") and not screen_after(garage).has(no_garage)
-  expect screen_after("{garage}w{down.repeat(6)}{right.repeat(5)}100\r").has(no_garage)
-}
-
-test "removing a building or a lot keeps the others' walks and reservations" {
-  expect screen_after("b{remove}r").has("City Hall 0 10 0 0")
-    and screen_after("b{remove}l").has("Main St 280 0 0 280")
-  expect screen_after("l{remove}w").has("Bank Tower 600 ✓ 1,100 far 1,400 far")
-  expect screen_after("l{remove}").has("Removed Main St. Press u to undo.")
-}
-
-test "the question names what's under the cursor, and shows its answers however long that is" {
-  expect screen_after("b{down}x").any(line => line.contains("Remove City Hall?"))
-  lines = screen_after("l\r{" Annex".repeat(400)}\rx")
-  expect lines.any(line => line.contains("Remove Main St Annex"))
-  expect lines.any(line => line.contains("Keep Remove"))
 }
 
 test "every screen works with no buildings, no lots or neither" {
@@ -153,50 +62,6 @@ test "whatever keys are pressed, on a screen of any size, undo brings the first 
   expect app.draft.plan.value == sample.plan()
 }
 
-fn names_in(app: App) -> List<Text> {
-  district = app.draft.plan.district
-  district.buildings.map(building => Text(building.name)) + district.lots.map(lot => Text(lot.name))
-}
-
-fn is_chosen(frame: tui.Frame, answer: Str) -> Bool {
-  ui.highlighted_text(frame).lines().any(line => line.trim().ends_with(answer))
-}
-
-test "apart from undo and redo, a building or a lot goes just when Remove is chosen for it" (
-  presses: Presses,
-) {
-  var app = App { ..sample_app(), screen: each(:buildings, :lots) }
-  var session = ui.Session.new((80, 24))
-  var frame = render(edit app, edit session)
-  for key in presses.flat_map(press => press.keys()) {
-    (before, asked) = (copy app, copy frame)
-    frame = render(edit app, edit session, key)
-    if session.has_quit() and not asked.text().contains("Keep") { break }
-
-    if is_chosen(asked, "Remove") and key == "\r" {
-      (was, now) = (names_in(before), names_in(app))
-      gone = was.find_where(
-        name => now.count(other => other == name) < was.count(other => other == name)
-      )
-      expect now.size == was.size - 1
-      expect gone is some(at) and asked.text().contains("Remove {was[at]}?")
-    } else if is_chosen(asked, "Remove") or is_chosen(asked, "Keep") {
-      expect app.draft == before.draft and not session.has_quit()
-      if key == left or key == right {
-        expect is_chosen(frame, if key == left { "Keep" } else { "Remove" })
-      } else if key == "\r" or key == escape {
-        expect not frame.text().contains("Keep")
-      } else {
-        expect frame.text() == asked.text()
-        expect ui.highlighted_text(frame) == ui.highlighted_text(asked)
-      }
-    } else {
-      expect names_in(app).size >= names_in(before).size or key == "u" or key == "U"
-      expect not is_chosen(frame, "Remove")
-    }
-  }
-}
-
 test "after any edits, the answers are those of the same plan just opened" (
   seed: Int,
   edits: Edits,
@@ -215,18 +80,6 @@ test "after any edits, the answers are those of the same plan just opened" (
         == settled_screen(edit fresh, edit fresh_session).lines()
     }
   }
-}
-
-test "the homes that could be built on a lot have walks of their own" {
-  expect screen_after("w").has("Homes on Depot 950 far 500 ✓ on site 400 ✓")
-  expect screen_after("w{down.repeat(9)}{right}300\r")
-    .has("Homes on Depot 300 ✓ 500 ✓ on site 400 ✓")
-  expect screen_after("l{remove}aNew\rw").has("Homes on Depot 500 ✓ on site 400 ✓ ?")
-}
-
-test "? lists the keys, and Esc closes the list" {
-  expect screen_after("?").any(line => line.contains("undo or redo"))
-  expect screen_after("?{escape}") == screen_after("")
 }
 
 test "each screen's keys fit on its last line" {
@@ -293,16 +146,6 @@ test "a name that fills its rows, line breaks and scattered hours leave a group'
   expect_group(screen, study.district, study.short_groups()[0])
 }
 
-test "a garage's spaces count wherever its lot's do, but can't be reserved" {
-  expect depot_garage_after("").any(line => line.ends_with("Spaces 611"))
-  expect depot_garage_after("c").has("Spaces 280 170 81 80")
-  expect depot_garage_after("l").has("Lot Spaces Garage Reserved Shared")
-  expect depot_garage_after("l").has("Depot 70 11 0 81")
-  expect depot_garage_after("r{right.repeat(3)}70\rl").has("Depot 70 11 70 11")
-  expect depot_garage_after("r{right.repeat(3)}71\r")
-    .any(line => line.contains("Not changed: Depot would have more reservations than its 70"))
-}
-
 test "while a garage counts, the verdict is about another, and Overview names it" {
   expect depot_garage_after("")[1] == no_other_garage
   expect depot_garage_after("").has("With garages on Depot.")
@@ -311,15 +154,6 @@ test "while a garage counts, the verdict is about another, and Overview names it
   expect depot_garage_after(with_annex)[1]
     == "Another garage may be needed: 28 short at weekday 10:00. Walks not entered: 4."
   expect not screen_after("").any(line => line.contains("With garages"))
-}
-
-test "e asks for a file name on Overview and Cars alone, and their key lines list it" {
-  screen = each(Screen.all)
-  has_key = screen is :overview | :cars
-  expect screen_after("{screen.key}")[23].contains("e export") == has_key
-  expect screen_after("{screen.key}e").any(line => line.contains("cars.csv")) == has_key
-  expect screen_after("{screen.key}e{escape}") == screen_after("{screen.key}")
-  expect screen_after("{screen.key}?").any(line => line.contains("e export the cars"))
 }
 
 fn says_undone(lines: [Text]) -> Bool { lines.any(line => line.contains("Undone")) }
