@@ -15,6 +15,11 @@ test "a refused value says why, and stays to be corrected" {
   expect screen_after("{wharf}9\r1\r").has(no_garage)
 }
 
+test "Down doesn't end a number" {
+  lines = screen_after("l{down.repeat(2)}{right}150{down}500\r")
+  expect lines.has("Depot 150,500 0 0 150,500") and lines.has("Wharf 80 0 30 50")
+}
+
 test "a name can have the letters that are keys" {
   expect screen_after("b\r{clear}quo cab\r").has("quo cab office 70,000 sq ft 800 196")
 }

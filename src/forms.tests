@@ -1,6 +1,6 @@
 // Buildings, Lots, Walks, Reserved and Patterns. form.tests has the keys that edit any cell.
-import ./keyboard { Press, clear, down, remove, right }
-import ./sessions { depot_garage_after, no_garage, screen_after }
+import ./keyboard { Press, clear, down, escape, home, page_down, page_up, remove, right }
+import ./sessions { depot_garage_after, no_garage, sample_app, screen_after, type_keys }
 
 test "Enter steps through the uses" {
   expect screen_after("b{right}\r\r").has("Bank Tower restaurant 70,000 sq ft 800 840")
@@ -60,4 +60,34 @@ test "a pattern's rate and hours change the demand" {
   expect screen_after("{weekend_restaurants}15\rc").has("Dock Grill 120 85 35 1 · · 70 15")
   expect screen_after("{weekend_restaurants}{down.repeat(21)}50\rc")
     .has("Dock Grill 48 48 0 · · 33 15")
+}
+
+test "the caption on Patterns follows the cursor a page at a time, and its rate can be typed over" {
+  var app = sample_app()
+  expect type_keys(edit app, "p{right}")
+    .has("Offices: cars for each 1,000 sq ft at the weekday peak")
+  for (key, hour) in [
+    (page_down, "09:00"),
+    (page_down, "19:00"),
+    (page_down, "23:00"),
+    (page_up, "13:00"),
+  ] {
+    expect type_keys(edit app, key).has("Offices: percent of the peak at weekday {hour}")
+  }
+
+  expect type_keys(edit app, "{home}=").any(line => line.starts_with("Rate 2.90 "))
+  expect type_keys(edit app, ".5\r").any(line => line.starts_with("Rate 0.50 "))
+  expect type_keys(edit app, "b").has("Bank Tower office 70,000 sq ft 800 35")
+}
+
+test "a new building stays if its name is canceled, has no walk to step, and is one undo step" {
+  var app = sample_app()
+  expect type_keys(edit app, "ba{escape}").has("Building 8 office 0 sq ft 600 0")
+  expect type_keys(edit app, "w{down.repeat(7)}{right}+")
+    .has("Not changed: there's no number to change yet, so type one.")
+  expect not type_keys(edit app, "ub").any(line => line.contains("Building 8"))
+
+  redone = type_keys(edit app, "U")
+  expect redone.has("Building 8 office 0 sq ft 600 0") and redone.has("Redone.")
+  expect type_keys(edit app, "U").has("Nothing to redo.")
 }

@@ -34,6 +34,16 @@ test "a what-if names the garage and the groups, and leaves the plan alone" {
   expect app.draft.plan.value == sample.plan()
 }
 
+test "a what-if describes the worst of its groups, and Overview then has them all" {
+  lines = screen_after("h")
+  expect lines.has("If Main St becomes 120 homes, a garage needs at least 250 spaces.")
+  expect lines.has("That's the worst of 6 groups. Press space, then o, to see them all.")
+
+  overview = screen_after("h o")
+  expect overview.has("Groups that run short: 6")
+  expect overview.any(line => line.starts_with("250 short at weekday 12:00"))
+}
+
 test "a lot that's made housing shows on every screen, and can be made parking again" {
   expect screen_after("{depot_housing} ").has("Depot HOUSING 30 20 500 11 81")
   lines = screen_after("{depot_housing} c")

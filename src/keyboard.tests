@@ -3,6 +3,9 @@ pub const up = "\x1b[A"
 pub const down = "\x1b[B"
 pub const right = "\x1b[C"
 pub const left = "\x1b[D"
+pub const page_up = "\x1b[5~"
+pub const page_down = "\x1b[6~"
+pub const home = "\x1b[H"
 pub const end = "\x1b[F"
 pub const shift_tab = "\x1b[Z"
 pub const delete = "\x1b[3~"

@@ -30,6 +30,13 @@ fn press(program: HostProcess, keys: Str, expected: Str) {
   expect screen(program).contains(expected)
 }
 
+// For keys that take something off the screen, and so leave no text to wait for.
+fn screen_after(program: HostProcess, keys: Str) -> Text {
+  program.type_text(keys)
+  _ = tasks.sleep(1s)
+  screen(program)
+}
+
 fn start(arguments: Str = "") -> HostProcess {
   program = start_command(arguments, has_terminal: true)
   expect becomes_true(2s, () => screen(program).contains("garage"))
@@ -123,6 +130,34 @@ test "just looking writes no file" with scenarios {
   on_machine(() => {
     program = start()
     program.type_text("chq")
+    expect program.wait_for_exit(2s) == 0 and read_file("parking.json") is none
+  })
+}
+
+test "q and ? close the help, which other keys leave open, and no file is written" with scenarios {
+  on_machine(() => {
+    program = start()
+    press(program, "?", "close this help")
+    expect not screen_after(program, "q").contains("close this help")
+    expect screen_after(program, "?l").contains("close this help")
+
+    closed = screen_after(program, "?")
+    expect closed.contains("Separate needs add up") and not closed.contains("close this help")
+    program.type_text("q")
+    expect program.wait_for_exit(2s) == 0 and read_file("parking.json") is none
+  })
+}
+
+test "a refusal is in the edit box until the next key, and writes no file" with scenarios {
+  on_machine(() => {
+    program = start()
+    refused = screen_after(program, "l{end}{right}9\r")
+    expect refused.contains("│ Not changed: Wharf would have") and refused.count("Not changed") == 1
+
+    corrected = screen_after(program, "1")
+    expect corrected.contains("enter set") and not corrected.contains("Not changed")
+    expect sessions.tidy_lines(screen_after(program, escape)).has("Wharf 80 0 30 50")
+    program.type_text("q")
     expect program.wait_for_exit(2s) == 0 and read_file("parking.json") is none
   })
 }

@@ -1,6 +1,6 @@
 import ./crowding { Crowding, count_listed, expect_group, riverside, squeezed }
-import ./keyboard { down, right }
-import ./sessions { app_of, screen_after, type_keys }
+import ./keyboard { down, left, right }
+import ./sessions { app_of, sample_app, screen_after, type_keys, wharf }
 
 test "the overview compares separate needs with shared ones, and lists the groups" {
   lines = screen_after("")
@@ -9,6 +9,20 @@ test "the overview compares separate needs with shared ones, and lists the group
   expect lines.has("No room left in Depot, Wharf. Short on weekend 19:00–23:00.")
   expect lines.any(line => line.ends_with("Restaurants 204"))
   expect lines.any(line => line.ends_with("─!▲!!─"))
+}
+
+test "Left and Right go around both days, and no group is listed once every car parks" {
+  var app = sample_app()
+  for (keys, time) in [
+    (right.repeat(3), "weekend 23:00"),
+    (Text(right), "weekday 00:00"),
+    (Text(left), "weekend 23:00"),
+  ] {
+    expect type_keys(edit app, keys).any(line => line.ends_with("At {time}"))
+  }
+
+  expect type_keys(edit app, "c").has("Every car is parked.")
+  expect type_keys(edit app, "{wharf}91\ro").has("No group of buildings runs short.")
 }
 
 test "Enter on a group shows its cars at its worst hour" {
