@@ -3,15 +3,15 @@
 import os
 import pathlib
 
-from terminal import Program
+from terminal import CLEAR, ESCAPE, Program
 
 
 def export(name, answer):
     program = Program()
     program.wait_for("garage")
-    program.type(f"e\x15{name}\r")
+    program.type(f"e{CLEAR}{name}\r")
     program.wait_for(answer)
-    program.type("\x1bq")
+    program.type(f"{ESCAPE}q")
     assert program.finish() == 0
 
 

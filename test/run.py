@@ -3,12 +3,12 @@
 import json
 import signal
 
-from terminal import Program
+from terminal import END, RIGHT, Program
 
 # Eleven more spaces at the Wharf end the sample's shortage.
 program = Program()
 program.wait_for("at least 11 spaces")
-program.type("l\x1b[F\x1b[C91\r")
+program.type(f"l{END}{RIGHT}91\r")
 program.wait_for("No garage is needed")
 program.type("q")
 assert program.finish() == 0

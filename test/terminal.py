@@ -11,6 +11,7 @@ import termios
 import time
 
 ESCAPE_OR_CHAR = r"\x1b\[([0-?]*)[ -/]*([@-~])|([^\x00-\x1f])"
+RIGHT, END, ESCAPE, CLEAR = "\x1b[C", "\x1b[F", "\x1b", "\x15"
 
 
 class Program:
@@ -41,6 +42,13 @@ class Program:
 
     def wait_for(self, text):
         self.read_until(lambda: text in self.screen())
+
+    def timed(self, keys, text):
+        """Types the keys, and prints how long the text takes to appear."""
+        started = time.monotonic()
+        self.type(keys)
+        self.wait_for(text)
+        print(f"{time.monotonic() - started:.2f} s: {text}")
 
     def close_terminal(self):
         """Hangs up, as closing a window does, and returns the exit code."""

@@ -4,14 +4,14 @@ import json
 import os
 import pathlib
 
-from terminal import Program
+from terminal import RIGHT, Program
 
 
 def leave_copy(name, copy):
     program = Program(name)
     program.wait_for("garage")
     pathlib.Path(name).write_text("someone's work")
-    program.type("l\x1b[C333\rq")
+    program.type(f"l{RIGHT}333\rq")
     assert program.finish() == 1
     assert f'"{copy}"'.encode() in program.output, program.output[-300:]
     assert json.loads(pathlib.Path(copy).read_text())["district"]["lots"][0]["spaces"] == 333
