@@ -6,6 +6,7 @@ import ./caption { Caption }
 import ./demand { Time }
 import ./district { District }
 import ./fit { Shortage }
+import ./layout
 import ./passage { Paragraph }
 import ./sheet { Cell, Cursor, Sheet }
 import ./study { FittedHour, Study }
@@ -21,18 +22,16 @@ pub fn show(edit app: App) {
   ui.with_size((columns, rows) => show_cars(edit app, cars, columns, rows))
 }
 
-// As on Overview, the sentence has up to two fifths of the rows. But the table's first rows and the
-// caption's first come before it.
 fn show_cars(edit app: App, cars: Sheet, columns: Size, rows: Size) {
   sheet.show(cars, edit app.cursor())
   Cursor { row, column } = cars.nearest(app.cursor().row, app.cursor().column)
-  spare = cars.spare_rows(rows)
-  sentence = passage.fitted(columns, min((2 * rows).ceil_div(5), spare - 1), brevity => [
+  sentence = passage.fitted(columns, layout.cars_sentence(rows, cars.rows.size), brevity => [
     describe_shortage(app.draft.study, app.time, row, brevity),
   ])
 
-  caption = Caption.of_cell(cars.rows[row][0].text, column, cars.titles[column])
-  caption.show(columns, spare - passage.height(sentence, columns))
+  above_sentence = rows - passage.height(sentence, columns)
+  Caption.of_cell(cars.rows[row][0].text, column, cars.titles[column])
+    .show(columns, layout.caption(:cars, above_sentence, cars.rows.size))
   passage.show(sentence)
 }
 

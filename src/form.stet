@@ -5,6 +5,7 @@ import ./app { App }
 import ./caption { Caption }
 import ./demand { Percent }
 import ./field { Field }
+import ./layout
 import ./plan { Plan, Walker }
 import ./sheet { Cell, Cursor, Sheet }
 
@@ -22,7 +23,7 @@ pub data Form {
 const muted = Style { dim: true }
 
 // Returns the row that the cursor is in, or none if there are no rows.
-pub fn show(form: Form, edit app: App, most_caption_rows: Size = Size.largest()) -> Size? {
+pub fn show(form: Form, edit app: App) -> Size? {
   grid = Sheet {
     titles: form.titles,
     rows: form.rows.map(row => row.map(entry => cell(app.draft.plan, entry))),
@@ -33,7 +34,7 @@ pub fn show(form: Form, edit app: App, most_caption_rows: Size = Size.largest())
   ui.with_size((columns, rows) => {
     sheet.show(grid, edit app.cursor())
     form.caption(app.draft.plan, grid.nearest(app.cursor().row, app.cursor().column))
-      .show(columns, min(grid.spare_rows(rows), most_caption_rows))
+      .show(columns, layout.caption(app.screen, rows, form.rows.size))
   })
 
   at = grid.nearest(app.cursor().row, app.cursor().column)

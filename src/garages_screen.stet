@@ -7,9 +7,6 @@ import ./form { Entry, Form }
 import ./garages { Alone, Proposal }
 import ./wording
 
-// The caption has a lot's name in it, which mustn't push the rest off the screen.
-const most_caption_rows = 3
-
 const not_ready = "…"
 
 pub fn show(edit app: App) {
@@ -23,7 +20,7 @@ pub fn show(edit app: App) {
   proposal: Proposal? = garages.propose(app.draft.trials) catch _ { none }
   missing_walks = garages.missing_walks(app.draft.study)
   sites = garages_form(app.draft, proposal, is_in_doubt: missing_walks > 0)
-  row = form.show(sites, edit app, most_caption_rows)
+  row = form.show(sites, edit app)
   ui.separator()
   ui.text(summary(proposal, missing_walks), style: Style { bold: true })
 

@@ -4,15 +4,13 @@ import extra/tui { Style }
 import ./app { App }
 import ./draft { Draft }
 import ./form { Entry, Form }
+import ./layout
 import ./overview_screen
 import ./passage { Paragraph }
 import ./plan { Plan }
 import ./sheet { Cursor }
 import ./what_if { WhatIf }
 import ./wording { Brevity }
-
-// The titles, the cursor's row and the caption.
-const min_sheet_rows = 3
 
 pub fn show(edit app: App) {
   // Each what-if is a whole study. The selected one is worked out now, and the others between keys.
@@ -35,22 +33,15 @@ pub fn show(edit app: App) {
   }
 }
 
-// The table and the what-if share the rows evenly, unless the what-if needs more. The caption has a
-// lot's name in it, so it gives way to both.
 fn show_sites(edit app: App, lot: Size, columns: Size, rows: Size) {
   (plan, sites) = (app.draft.plan, housing_form(app.draft))
   what_if = app.draft.what_ifs[lot] else panic("the selected lot's what-if is worked out first")
   caption = sites.caption(plan, Cursor { ..app.cursor(), row: lot })
 
-  // A separator takes the first of the what-if's rows.
-  shared = rows - passage.text_height(sites.intro, columns) - 1
-  half = (shared - caption.height(columns)) / 2
-  height = passage.room(
-    columns,
-    half,
-    shared - min_sheet_rows,
-    brevity => describe(plan, lot, what_if, brevity),
-  )
+  // The intro and a separator have rows of their own.
+  share =
+    layout.what_if(rows - passage.text_height(sites.intro, columns) - 1, caption.height(columns))
+  height = passage.rows_within(share, columns, brevity => describe(plan, lot, what_if, brevity))
   paragraphs = passage.fitted(columns, height, brevity => describe(plan, lot, what_if, brevity))
 
   _ = form.show(sites, edit app)

@@ -4,6 +4,7 @@ import extra/tui { Style }
 import ./app { App }
 import ./chart
 import ./district { District }
+import ./layout
 import ./passage { Paragraph }
 import ./study { ShortGroup }
 import ./wording { Brevity }
@@ -35,20 +36,14 @@ fn name_garages(district: District) {
   )
 }
 
-// The list has two fifths of the rows that it shares with the chart, or more if the selected group
-// needs them.
 fn show_groups(edit app: App, groups: [ShortGroup], columns: Size, rows: Int) {
   district = app.draft.study.district
 
   // The list keeps its last column for a scrollbar.
   width = max(columns - 1, 0)
   current = groups[min(app.cursor().row, groups.size - 1)]
-  height = passage.room(
-    width,
-    (2 * rows).ceil_div(5),
-    rows,
-    brevity => describe(district, current, brevity),
-  )
+  height =
+    passage.rows_within(layout.groups(rows), width, brevity => describe(district, current, brevity))
   selected = ui.list(
     "groups",
     groups.size,

@@ -1,7 +1,8 @@
-// Paragraphs that have names in them, shortened to fit the room that they're given. Each passage
+// Paragraphs that have names in them, shortened to fit the rows that they're given. Each passage
 // comes as a function that writes it as briefly as it's asked to.
 import extra/term_ui as ui
 import extra/tui { Run, Style }
+import ./layout { Share }
 import ./wording { Brevity }
 
 pub data Paragraph { text: Text, style: Style = Style {}, indent: Size = 0 }
@@ -9,14 +10,14 @@ pub data Paragraph { text: Text, style: Style = Style {}, indent: Size = 0 }
 // Before a name is cut to less than this, the passage asks for more rows.
 const legible_width = 12
 
-// The rows to give a passage: the `usual` number, unless it needs more even with its names
-// shortened and there are `spare` ones to take.
-pub fn room(columns: Size, usual: Int, spare: Int, write: fn(Brevity) -> List<Paragraph>) -> Int {
+// The rows to give a passage. That's its usual share, unless it needs more even with its names
+// shortened.
+pub fn rows_within(share: Share, columns: Size, write: fn(Brevity) -> List<Paragraph>) -> Int {
   whole = height(write(Brevity {}), columns)
-  if whole <= usual { return usual }
+  if whole <= share.usual { return share.usual }
 
   brief = height(write(Brevity { names: 1, name_width: legible_width }), columns)
-  max(usual, min(min(whole, brief), spare))
+  max(share.usual, min(min(whole, brief), share.most))
 }
 
 // Lists fewer names until the passage fits, and then cuts the ones that are left.

@@ -18,6 +18,7 @@ test in_one_row {
 }
 
 test "a passage takes spare rows only if it can't be shortened enough" {
-  expect room(46, 1, 9, four_names) == 1 and room(21, 1, 9, four_names) == 1
-  expect room(20, 1, 9, four_names) == 2 and room(20, 1, 0, four_names) == 1
+  (spare, no_spare) = (Share { usual: 1, most: 9 }, Share { usual: 1, most: 0 })
+  expect rows_within(spare, 46, four_names) == 1 and rows_within(spare, 21, four_names) == 1
+  expect rows_within(spare, 20, four_names) == 2 and rows_within(no_spare, 20, four_names) == 1
 }

@@ -15,7 +15,6 @@ pub data Cursor { row: Size = 0, column: Size = 0 }
 const max_column_width = 22
 const min_name_width = 8
 const gap = 2
-const min_rows = 5
 
 // The nearest place that's on the sheet, which may have shrunk since the cursor last moved.
 pub fn Sheet.nearest(self, row: Int, column: Int) -> Cursor {
@@ -24,10 +23,6 @@ pub fn Sheet.nearest(self, row: Int, column: Int) -> Cursor {
     column: column.clamp(0, max(@titles.size - 1, 0)),
   }
 }
-
-// How many of a screen's rows the words below the sheet may take, and still leave it its titles and
-// a few rows.
-pub fn Sheet.spare_rows(self, rows: Size) -> Int { rows - 1 - min(@rows.size, min_rows) }
 
 pub fn show(sheet: Sheet, edit cursor: Cursor) {
   at = sheet.nearest(cursor.row, cursor.column)
