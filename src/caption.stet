@@ -1,9 +1,11 @@
 // The words below a table, about the cell that the cursor is on. A table may cut its names, which
-// can then look alike, so a caption always gives its row's name.
+// can then look alike, so a caption gives its row's name.
 import extra/term_ui as ui
-import extra/tui { Run, Style }
+import extra/tui { Style }
+import ./passage
 
-pub data Caption { row_name: Text, text: Text }
+// `row_name` is none if the table's rows aren't buildings or lots.
+pub data Caption { row_name: Text? = none, text: Text = "" }
 
 const style = Style { color: :cyan }
 
@@ -14,24 +16,25 @@ pub fn Caption.of_cell(row_name: Str, column: Size, title: Str) -> Caption {
 
 // The rows that it takes, if it's given enough.
 pub fn Caption.height(self, columns: Size) -> Int {
-  lines = @lines(columns)
-  if lines.any(line => line.contains(@row_name)) { lines.size } else { lines.size + 1 }
+  lines = passage.lines(@text, columns)
+  if @is_name_broken(lines) { lines.size + 1 } else { lines.size }
 }
 
 // If wrapping or cutting the text could break the name, the name goes first, on a row of its own.
-// It gets that row even if there are none to spare.
-pub fn Caption.show(self, columns: Size, spare_rows: Int) {
-  lines = @lines(columns)
-  if lines.size <= spare_rows and lines.any(line => line.contains(@row_name)) {
-    return ui.text(@text, style)
-  }
+// That first row is taken even if there are none to spare, or there's nothing to put in it, so that
+// the table stays still as the cursor moves.
+pub fn Caption.show(self, columns: Size, most_rows: Int) {
+  if @text.is_empty() { return ui.label("") }
 
-  ui.label(@row_name, style)
-  if spare_rows > 1 {
-    ui.column(height: :at_most(spare_rows - 1), () => ui.text(@text, style))
+  lines = passage.lines(@text, columns)
+  if lines.size <= most_rows and not @is_name_broken(lines) { return ui.text(@text, style) }
+
+  ui.label(@row_name else "", style)
+  if most_rows > 1 {
+    ui.column(height: :at_most(most_rows - 1), () => ui.text(@text, style))
   }
 }
 
-fn Caption.lines(self, columns: Size) -> List<Text> {
-  tui.wrap([Run { text: @text }], max(columns, 1)).map(runs => runs.map(run => run.text).join(""))
+fn Caption.is_name_broken(self, lines: [Text]) -> Bool {
+  @row_name is some(name) and not lines.any(line => line.contains(name))
 }

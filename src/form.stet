@@ -24,6 +24,11 @@ const muted = Style { dim: true }
 
 // Returns the row that the cursor is in, or none if there are no rows.
 pub fn show(form: Form, edit app: App) -> Size? {
+  show_with_caption(form, form.caption(app.draft.plan, app.cursor()), edit app)
+}
+
+// The same, for a screen that has already made the form's caption, to measure it.
+pub fn show_with_caption(form: Form, caption: Caption, edit app: App) -> Size? {
   grid = Sheet {
     titles: form.titles,
     rows: form.rows.map(row => row.map(entry => cell(app.draft.plan, entry))),
@@ -33,28 +38,25 @@ pub fn show(form: Form, edit app: App) -> Size? {
   ui.text(form.intro)
   ui.with_size((columns, rows) => {
     sheet.show(grid, edit app.cursor())
-    form.caption(app.draft.plan, grid.nearest(app.cursor().row, app.cursor().column))
-      .show(columns, layout.caption(app.screen, rows, form.rows.size))
+    caption.show(columns, layout.caption(app.screen, rows, form.rows.size))
   })
 
-  at = grid.nearest(app.cursor().row, app.cursor().column)
-  if form.field_at(at) is some(field) { edit_keys(edit app, field) }
-  if form.rows.is_empty() { none } else { at.row }
-}
-
-// The value that's under the cursor, if it can be edited.
-fn Form.field_at(self, cursor: Cursor) -> Field? {
-  row = try @rows.get(cursor.row)
-  if row[cursor.column] is :editable(field) { field } else { none }
+  if form.rows.is_empty() { return none }
+  Cursor { row, column } = grid.nearest(app.cursor().row, app.cursor().column)
+  if form.rows[row][column] is :editable(field) { edit_keys(edit app, field) }
+  row
 }
 
 pub fn Form.caption(self, plan: Plan, cursor: Cursor) -> Caption {
-  title = @field_at(cursor)?.title(plan)
-  if @rows.is_empty() or not @has_names { return Caption { row_name: "", text: title else " " } }
+  if @rows.is_empty() { return Caption {} }
 
-  row_name = cell(plan, @rows[cursor.row][0]).text
-  text = title else return Caption.of_cell(row_name, cursor.column, @titles[cursor.column])
-  Caption { row_name, text: if cursor.column == 0 { "{text}: {row_name}" } else { text } }
+  Cursor { row, column } = cursor.within(@rows.size, @titles.size)
+  title: Text? = if @rows[row][column] is :editable(field) { field.title(plan) } else { none }
+  if not @has_names { return Caption { text: title else "" } }
+
+  row_name = cell(plan, @rows[row][0]).text
+  text = title else return Caption.of_cell(row_name, column, @titles[column])
+  Caption { row_name, text: if column == 0 { "{text}: {row_name}" } else { text } }
 }
 
 fn cell(plan: Plan, entry: Entry) -> Cell {

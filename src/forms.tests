@@ -91,3 +91,9 @@ test "a new building stays if its name is canceled, has no walk to step, and is 
   expect redone.has("Building 8 office 0 sq ft 600 0") and redone.has("Redone.")
   expect type_keys(edit app, "U").has("Nothing to redo.")
 }
+
+test "Patterns keeps its caption's row on a cell that has nothing to say" {
+  (on_hour, on_percent) = (screen_after("p{down}"), screen_after("p{down}{right}"))
+  expect on_hour[22] == "" and on_percent[22] == "Offices: percent of the peak at weekday 00:00"
+  expect on_hour[..22] == on_percent[..22]
+}

@@ -8,7 +8,6 @@ import ./layout
 import ./overview_screen
 import ./passage { Paragraph }
 import ./plan { Plan }
-import ./sheet { Cursor }
 import ./what_if { WhatIf }
 import ./wording { Brevity }
 
@@ -36,7 +35,7 @@ pub fn show(edit app: App) {
 fn show_sites(edit app: App, lot: Size, columns: Size, rows: Size) {
   (plan, sites) = (app.draft.plan, housing_form(app.draft))
   what_if = app.draft.what_ifs[lot] else panic("the selected lot's what-if is worked out first")
-  caption = sites.caption(plan, Cursor { ..app.cursor(), row: lot })
+  caption = sites.caption(plan, app.cursor())
 
   // The intro and a separator have rows of their own.
   share =
@@ -44,7 +43,7 @@ fn show_sites(edit app: App, lot: Size, columns: Size, rows: Size) {
   height = passage.rows_within(share, columns, brevity => describe(plan, lot, what_if, brevity))
   paragraphs = passage.fitted(columns, height, brevity => describe(plan, lot, what_if, brevity))
 
-  _ = form.show(sites, edit app)
+  _ = form.show_with_caption(sites, caption, edit app)
   ui.separator()
   ui.column(height: :fixed(max(height, 0)), () => passage.show(paragraphs))
 }

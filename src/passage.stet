@@ -50,7 +50,11 @@ pub fn height(paragraphs: [Paragraph], columns: Size) -> Int {
   paragraphs.sum(paragraph => text_height(paragraph.text, columns - 2 * paragraph.indent))
 }
 
-// The rows that `ui.text` wraps it into.
-pub fn text_height(text: Str, columns: Int) -> Int {
-  tui.wrap([Run { text }], max(columns, 1)).size
+pub fn text_height(text: Str, columns: Int) -> Int { wrapped(text, columns).size }
+
+pub fn lines(text: Str, columns: Int) -> List<Text> {
+  wrapped(text, columns).map(runs => runs.map(run => run.text).join(""))
 }
+
+// The rows that `ui.text` wraps it into.
+fn wrapped(text: Str, columns: Int) -> List<List<Run>> { tui.wrap([Run { text }], max(columns, 1)) }

@@ -16,12 +16,13 @@ const max_column_width = 22
 const min_name_width = 8
 const gap = 2
 
-// The nearest place that's on the sheet, which may have shrunk since the cursor last moved.
+// The nearest place in a table of this size, which may have shrunk since the cursor last moved.
+pub fn Cursor.within(self, rows: Size, columns: Size) -> Cursor {
+  Cursor { row: min(@row, max(rows - 1, 0)), column: min(@column, max(columns - 1, 0)) }
+}
+
 pub fn Sheet.nearest(self, row: Int, column: Int) -> Cursor {
-  Cursor {
-    row: row.clamp(0, max(@rows.size - 1, 0)),
-    column: column.clamp(0, max(@titles.size - 1, 0)),
-  }
+  Cursor { row: max(row, 0), column: max(column, 0) }.within(@rows.size, @titles.size)
 }
 
 pub fn show(sheet: Sheet, edit cursor: Cursor) {
