@@ -4,8 +4,8 @@ import extra/tui { Style }
 import ./app { App }
 import ./draft { Draft }
 import ./form { Entry, Form }
+import ./group_summary
 import ./layout
-import ./overview_screen
 import ./passage { Paragraph }
 import ./plan { Plan }
 import ./what_if { WhatIf }
@@ -86,7 +86,7 @@ fn describe(plan: Plan, lot: Size, what_if: WhatIf, brevity: Brevity) -> List<Pa
   sentence = wording.what_if(plan, lot, what_if, brevity)
   var paragraphs: List<Paragraph> = [Paragraph { text: sentence, style: Style { bold: true } }]
   [worst, ..] = what_if.short_groups else return paragraphs
-  paragraphs += overview_screen.describe(what_if.district, worst, brevity)
+  paragraphs += group_summary.paragraphs(what_if.district, worst, brevity)
   if what_if.short_groups.size > 1 {
     paragraphs.push(Paragraph {
       text: "That's the worst of {what_if.short_groups.size} groups. Press space, then o, to see them all.",

@@ -4,10 +4,11 @@ import extra/tui { Style }
 import ./app { App }
 import ./chart
 import ./district { District }
+import ./group_summary
 import ./layout
 import ./passage { Paragraph }
 import ./study { ShortGroup }
-import ./wording { Brevity }
+import ./wording
 
 const most_garage_rows = 2
 
@@ -42,8 +43,11 @@ fn show_groups(edit app: App, groups: [ShortGroup], columns: Size, rows: Int) {
   // The list keeps its last column for a scrollbar.
   width = max(columns - 1, 0)
   current = groups[min(app.cursor().row, groups.size - 1)]
-  height =
-    passage.rows_within(layout.groups(rows), width, brevity => describe(district, current, brevity))
+  height = passage.rows_within(
+    layout.groups(rows),
+    width,
+    brevity => group_summary.paragraphs(district, current, brevity),
+  )
   selected = ui.list(
     "groups",
     groups.size,
@@ -51,26 +55,15 @@ fn show_groups(edit app: App, groups: [ShortGroup], columns: Size, rows: Int) {
     takes_focus: false,
     height: :fixed(max(height, 0)),
     at => passage.show(
-      passage.fitted(width, height, brevity => describe(district, groups[at], brevity))
+      passage.fitted(
+        width,
+        height,
+        brevity => group_summary.paragraphs(district, groups[at], brevity),
+      )
     ),
   )
   app.cursor().row = selected
   if ui.is_pressed(:enter, help: "cars") {
     (app.screen, app.time) = (:cars, groups[selected].worst)
   }
-}
-
-pub fn describe(district: District, short: ShortGroup, brevity: Brevity) -> List<Paragraph> {
-  members = wording.members(district, short.group, brevity)
-  cause = wording.cause(district, short.group, brevity)
-
-  // Among names that are too long to list, the hours are easier to find on a row of their own.
-  gap = if brevity == Brevity {} { " " } else { "\n" }
-  [
-    Paragraph {
-      text: "{short.cars.with_commas()} short at {short.worst}: {members}",
-      style: Style { color: :red },
-    },
-    Paragraph { text: "{cause}{gap}Short on {wording.periods(short.times)}.", indent: 2 },
-  ]
 }

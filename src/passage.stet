@@ -13,31 +13,34 @@ const legible_width = 12
 // The rows to give a passage. That's its usual share, unless it needs more even with its names
 // shortened.
 pub fn rows_within(share: Share, columns: Size, write: fn(Brevity) -> List<Paragraph>) -> Int {
-  whole = height(write(Brevity {}), columns)
+  whole = height(write(:in_full), columns)
   if whole <= share.usual { return share.usual }
 
-  brief = height(write(Brevity { names: 1, name_width: legible_width }), columns)
+  brief = height(write(:shortened(1, legible_width)), columns)
   max(share.usual, min(min(whole, brief), share.most))
 }
 
 // Lists fewer names until the passage fits, and then cuts the ones that are left.
 pub fn fitted(columns: Size, rows: Int, write: fn(Brevity) -> List<Paragraph>) -> List<Paragraph> {
-  for names in reverse 1..=wording.most_names {
-    paragraphs = write(Brevity { names })
+  whole = write(:in_full)
+  if height(whole, columns) <= rows { return whole }
+
+  for names in reverse 1..wording.most_names {
+    paragraphs = write(:shortened(names, Size.largest()))
     if height(paragraphs, columns) <= rows { return paragraphs }
   }
 
   var name_width = 1, too_wide = columns * rows
   while name_width + 1 < too_wide {
     middle = (name_width + too_wide) / 2
-    if height(write(Brevity { names: 1, name_width: middle }), columns) <= rows {
+    if height(write(:shortened(1, middle)), columns) <= rows {
       name_width = middle
     } else {
       too_wide = middle
     }
   }
 
-  write(Brevity { names: 1, name_width })
+  write(:shortened(1, name_width))
 }
 
 pub fn show(paragraphs: [Paragraph]) {

@@ -10,14 +10,23 @@ import ./plan { Plan }
 import ./study { Study }
 import ./what_if { WhatIf }
 
+// A long list would push the rest off the screen. The Cars screen marks every member of a group.
 pub const most_names = 10
+
+// A list that's longer gives the space of its last two names to "and N more".
+const names_in_longer_list = most_names - 2
 
 // A longer name in a notice, or one with line breaks, could push a table or a short group off the
 // screen.
 const most_notice_name_width = 160
 
-// How many names a list may show, and how many columns each may take.
-pub data Brevity { names: Size = most_names, name_width: Size = Size.largest() }
+// Words that don't fit in full are shortened, to so many names in each list, of so many columns
+// each.
+pub type Brevity = in_full | shortened(names: Size, name_width: Size)
+
+fn Brevity.cut(self, name: Str) -> Text {
+  if self is :shortened(_, name_width) { tui.truncate(name, name_width) } else { Text(name) }
+}
 
 const no_garage = "No garage is needed: every car parks, at every hour."
 const no_other_garage = "No other garage is needed: every car parks, at every hour."
@@ -102,7 +111,7 @@ pub fn periods(times: [Time]) -> Text {
   days.join(" and ")
 }
 
-pub fn members(district: District, group: Group, brevity: Brevity = Brevity {}) -> Text {
+pub fn members(district: District, group: Group, brevity: Brevity = :in_full) -> Text {
   var names = List<Text>()
   for at, building in district.buildings {
     if group[at] { names.push(building.name) }
@@ -112,7 +121,7 @@ pub fn members(district: District, group: Group, brevity: Brevity = Brevity {}) 
 }
 
 // Why the group is short.
-pub fn cause(district: District, group: Group, brevity: Brevity = Brevity {}) -> Text {
+pub fn cause(district: District, group: Group, brevity: Brevity = :in_full) -> Text {
   var names = List<Text>()
   for at, lot in district.lots {
     if lot.all_spaces() == 0 { continue }
@@ -144,7 +153,7 @@ pub fn built_lots(plan: Plan) -> Text? {
     if site.is_built { names.push(plan.district.lots[at].name) }
   }
 
-  if names.is_empty() { none } else { "With housing on {listed(names, Brevity {})}." }
+  if names.is_empty() { none } else { "With housing on {listed(names, :in_full)}." }
 }
 
 // The lots whose garages are in the answer.
@@ -167,7 +176,7 @@ pub fn proposal(proposed: Proposal) -> Text {
   "{add}. That leaves {short.with_commas()} short at {demand.all_times()[worst]}."
 }
 
-pub fn what_if(plan: Plan, lot: Size, switched: WhatIf, brevity: Brevity = Brevity {}) -> Text {
+pub fn what_if(plan: Plan, lot: Size, switched: WhatIf, brevity: Brevity = :in_full) -> Text {
   WhatIf { district, garage_spaces, missing_walks, .. } = switched
   site = plan.housing[lot]
   change = if site.is_built {
@@ -190,12 +199,12 @@ pub fn what_if(plan: Plan, lot: Size, switched: WhatIf, brevity: Brevity = Brevi
     "{garage} needs at least {garage_spaces.with_noun("space", "spaces")}."
   }
 
-  "If {tui.truncate(plan.district.lots[lot].name, brevity.name_width)} {change}, {need}"
+  "If {brevity.cut(plan.district.lots[lot].name)} {change}, {need}"
 }
 
-// A long list would push the rest off the screen. The Cars screen marks every member of a group.
 fn listed(names: [Text], brevity: Brevity) -> Text {
-  count = min(if names.size <= most_names { names.size } else { 8 }, brevity.names)
-  shown = names[..count].map(name => tui.truncate(name, brevity.name_width)).join(", ")
+  var count = if names.size <= most_names { names.size } else { names_in_longer_list }
+  if brevity is :shortened(most, _) { count = min(count, most) }
+  shown = names[..count].map(name => brevity.cut(name)).join(", ")
   if count == names.size { shown } else { "{shown} and {names.size - count} more" }
 }

@@ -46,6 +46,7 @@ test "a what-if says which way the lot is switched, and that even one space is n
 test "a long list of names is cut short" {
   district = district_of([], List.filled(11, []))
   expect members(district, List.filled(11, true)) == "A, B, C, D, E, F, G, H and 3 more"
+  expect members(district, List.filled_by(11, at => at < 10)) == "A, B, C, D, E, F, G, H, I, J"
 }
 
 test "a vacant site is named once it has a garage" {
