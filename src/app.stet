@@ -21,7 +21,8 @@ pub table Screen | title: Str  | key: Char {
   garages        | "Garages"   | 'g'
 }
 
-pub data Typing { field: Field, text: Text }
+// `refusal` says why the text wasn't accepted, until the next key.
+pub data Typing { field: Field, text: Text, refusal: Text? = none }
 
 pub type Removable = building(Size) | lot(Size)
 
@@ -34,20 +35,19 @@ pub table Answer | title: Str {
 pub data Removal { target: Removable, answer: Answer = :keep }
 
 // The name that's being typed for an export. Once it's entered, main writes the file.
-pub data Exporting { name: Text, is_entered: Bool = false }
+pub data Exporting { name: Text, is_entered: Bool = false, refusal: Text? = none }
+
+pub type Dialog = typing(Typing) | removal(Removal) | exporting(Exporting) | help
 
 pub data App {
   draft: Draft,
   time: Time,
   screen: Screen = :overview,
   cursors: List<Cursor> = List.filled(Screen.all.size, Cursor {}),
-  typing: Typing? = none,
-  removal: Removal? = none,
-  exporting: Exporting? = none,
+  dialog: Dialog? = none,
   // The name that the next export offers.
   export_name: Text = "cars.csv",
-  is_help_open: Bool = false,
-  // Why the last key did nothing, or what it did. The next key clears it.
+  // The bottom line says why the last key did nothing, or what it did, until the next key.
   notice: Text = "",
   // Why the last save failed. This stays until one succeeds.
   save_problem: Text? = none,
@@ -71,32 +71,52 @@ pub fn App.step_time(edit self, hours: Int) {
   @time = demand.all_times()[(@time.position() + hours).floor_mod(48)]
 }
 
-// Edits the plan. If the edit is refused, the plan stays as it was and the notice says why.
-pub fn App.change(edit self, apply: fn(edit Plan) fails Typo) { _ = @try_change(apply) }
-
-fn App.try_change(edit self, apply: fn(edit Plan) fails Typo) -> Bool {
-  claim result or @draft == old @draft
-
-  var plan = copy @draft.plan.value
-  apply(edit plan) catch typo {
-    @notice = "Not changed: {typo.message}."
-    return false
-  }
-
-  @draft.replace(plan) catch flaw {
-    @notice = wording.refused(flaw)
-    return false
-  }
-
-  true
+// Takes down what was said about the last key.
+pub fn App.clear_messages(edit self) {
+  @notice.clear()
+  if edit @dialog is some(:typing(typing)) { typing.refusal = none }
+  if edit @dialog is some(:exporting(exporting)) { exporting.refusal = none }
 }
 
-pub fn App.start_typing(edit self, field: Field, text: Str) { @typing = Typing { field, text } }
+// Edits the plan. If the edit is refused, the plan stays as it was and the notice says why.
+pub fn App.change(edit self, apply: fn(edit Plan) fails Typo) {
+  if @try_change(apply) is some(refusal) { @notice = refusal }
+}
+
+// Returns why the edit was refused, or none if it was made.
+fn App.try_change(edit self, apply: fn(edit Plan) fails Typo) -> Text? {
+  claim result is none or @draft == old @draft
+
+  var plan = copy @draft.plan.value
+  apply(edit plan) catch typo { return "Not changed: {typo.message}." }
+  @draft.replace(plan) catch flaw { return wording.refused(flaw) }
+  none
+}
+
+// Does what the open dialog is for, and closes it unless there's more to do there.
+pub fn App.confirm_dialog(edit self) {
+  // The harm: the plan changes though nothing was typed, and Remove wasn't chosen.
+  claim @draft == old @draft
+    or (old @dialog) is some(:typing(_))
+    or ((old @dialog) is some(:removal(asked)) and asked.answer == :remove)
+
+  dialog = @dialog.take() else return
+  match dialog {
+    :typing(typing) => @finish_typing(typing)
+    :removal(removal) => @finish_removal(removal)
+    :exporting(exporting) => @dialog = :exporting(Exporting { ..exporting, is_entered: true })
+    :help => {}
+  }
+}
+
+pub fn App.start_typing(edit self, field: Field, text: Str) {
+  @dialog = :typing(Typing { field, text })
+}
 
 // Text that's refused stays, to be corrected.
-pub fn App.finish_typing(edit self) {
-  typing = copy @typing else return
-  if @try_change((edit plan) => typing.field.set(edit plan, typing.text)) { @typing = none }
+fn App.finish_typing(edit self, typing: Typing) {
+  refusal = @try_change((edit plan) => typing.field.set(edit plan, typing.text)) else return
+  @dialog = :typing(Typing { ..typing, refusal })
 }
 
 // An undo needs no notice, since the screen counts what there is to redo.
@@ -145,16 +165,16 @@ pub fn App.add_proposal(edit self) {
   @change((edit plan) => plan.district.add_to_garages(proposal.added))
 }
 
-pub fn App.ask_to_export(edit self) { @exporting = Exporting { name: @export_name } }
+pub fn App.ask_to_export(edit self) { @dialog = :exporting(Exporting { name: @export_name }) }
 
 // `problem` is why the file wasn't written. The name then stays, to be corrected.
 pub fn App.finish_export(edit self, name: Str, problem: Text?) {
   claim @draft == old @draft
 
   if problem is some(why) {
-    (@exporting, @notice) = (Exporting { name }, "Not exported: {why}.")
+    @dialog = :exporting(Exporting { name, refusal: "Not exported: {why}." })
   } else {
-    (@exporting, @export_name) = (none, name)
+    (@dialog, @export_name) = (none, name)
     @notice = wording.exported(@draft.study, name)
   }
 }
@@ -166,13 +186,12 @@ pub fn Removal.name(self, plan: Plan) -> Text {
   }
 }
 
-pub fn App.ask_to_remove(edit self, target: Removable) { @removal = Removal { target } }
+pub fn App.ask_to_remove(edit self, target: Removable) { @dialog = :removal(Removal { target }) }
 
-// Carries out the answer that's chosen, and closes the question.
-pub fn App.finish_removal(edit self) {
-  claim (old @removal)?.answer == :remove or @draft == old @draft
+// Carries out the answer that's chosen.
+fn App.finish_removal(edit self, removal: Removal) {
+  claim removal.answer == :remove or @draft == old @draft
 
-  removal = @removal.take() else return
   if removal.answer == :keep { return }
 
   @notice = wording.removed(removal.name(@draft.plan))

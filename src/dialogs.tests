@@ -1,7 +1,4 @@
-// The edit box, the question before a removal, the export's name and the help.
-import extra/term_ui as ui
-import extra/tui
-import ./app { App, Screen }
+import ./app { Screen }
 import ./keyboard { Presses, clear, down, escape, left, right }
 import ./sessions { no_garage, render, sample_app, screen_after, wharf }
 

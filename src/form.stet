@@ -133,23 +133,3 @@ fn edit_keys(edit app: App, field: Field) {
     if ui.is_pressed(:char(char)) { app.start_typing(field, "{char}") }
   }
 }
-
-pub fn typing_dialog(edit app: App) {
-  edit typing = app.typing else return
-  var is_entered = false, is_canceled = false
-  ui.dialog("typing", "Edit", width: :fixed(64), () => {
-    dialog_text(typing.field.title(app.draft.plan), :cyan)
-    is_entered = ui.text_input("value", edit typing.text)
-    is_canceled = ui.is_pressed(:escape)
-    if not app.notice.is_empty() { dialog_text(app.notice, :red) }
-    ui.label("enter set  esc cancel  ctrl-u clear", style: muted)
-  })
-
-  if is_entered { app.finish_typing() }
-  if is_canceled { app.typing = none }
-}
-
-// However long a name is, a dialog with two of these stays clear of the screen's last two rows.
-pub fn dialog_text(text: Str, color: tui.Color) {
-  ui.column(height: :at_most(8), () => ui.text(text, style: Style { color }))
-}

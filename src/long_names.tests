@@ -119,7 +119,7 @@ test "no dialog or notice covers what's undone, however long its words are" {
   keys = each("\r", "1\r", "x", "?", "r{right}\r", "g{right}{right}501\r", "g{right}{right}-")
   expect type_keys(edit app, "l{right}+u{keys}").has(one_undone)
 
-  var exporting = App { ..app, typing: none, removal: none, is_help_open: false }
+  var exporting = App { ..app, dialog: none, notice: "" }
   exporting.finish_export("cars.csv", "folder/".repeat(500))
   expect type_keys(edit exporting, "").has(one_undone)
 }

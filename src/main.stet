@@ -77,7 +77,7 @@ fn State.rescue(self) -> Text {
 
 // Writes the export whose name has just been entered, if there is one.
 fn State.export_if_asked(edit self) {
-  exporting = @app.exporting else return
+  some(:exporting(exporting)) = @app.dialog else return
   if not exporting.is_entered { return }
 
   var problem: Text? = none

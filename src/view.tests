@@ -156,9 +156,6 @@ test "after any keys, the screen counts what there is to redo, and keeps its key
       expect not says_undone(lines)
     }
 
-    has_dialog = app.typing is not none or app.removal is not none or app.exporting is not none
-    if app.notice.is_empty() and not has_dialog and not app.is_help_open {
-      expect lines[23].ends_with("q quit")
-    }
+    if app.notice.is_empty() and app.dialog is none { expect lines[23].ends_with("q quit") }
   }
 }
