@@ -24,7 +24,8 @@ pub table Screen | title: Str  | key: Char {
 // `refusal` says why the text wasn't accepted, until the next key.
 pub data Typing { field: Field, text: Text, refusal: Text? = none }
 
-pub type Removable = building(Size) | lot(Size)
+// What can be added to a plan, or removed from it.
+pub type Item = building | lot
 
 pub table Answer | title: Str {
   keep           | "Keep"
@@ -32,7 +33,7 @@ pub table Answer | title: Str {
 }
 
 // The question that's asked before anything is removed, and the answer that's chosen so far.
-pub data Removal { target: Removable, answer: Answer = :keep }
+pub data Removal { item: Item, at: Size, answer: Answer = :keep }
 
 // The name that's being typed for an export. Once it's entered, main writes the file.
 pub data Exporting { name: Text, is_entered: Bool = false, refusal: Text? = none }
@@ -128,19 +129,21 @@ pub fn App.redo(edit self) {
   @notice = if @draft.redo() { "Redone." } else { "Nothing to redo." }
 }
 
-// Adds a building at the end, and asks for its name.
-pub fn App.add_building(edit self) {
-  at = @draft.plan.district.buildings.size
-  @change((edit plan) => plan.add_building())
-  @cursor() = Cursor { row: at }
-  @start_typing(:building_name(at), "")
-}
+// Adds one at the end, and asks for its name.
+pub fn App.add(edit self, item: Item) {
+  district = @draft.plan.district
+  (row, name): (Size, Field) = match item {
+    :building => (district.buildings.size, :building_name(district.buildings.size))
+    :lot => (district.lots.size, :lot_name(district.lots.size))
+  }
 
-pub fn App.add_lot(edit self) {
-  at = @draft.plan.district.lots.size
-  @change((edit plan) => plan.add_lot())
-  @cursor() = Cursor { row: at }
-  @start_typing(:lot_name(at), "")
+  @change((edit plan) => match item {
+    :building => plan.add_building()
+    :lot => plan.add_lot()
+  })
+
+  @cursor() = Cursor { row }
+  @start_typing(name, "")
 }
 
 // One site's trials take about as long as an edit, so this finishes them if it has to.
@@ -180,13 +183,15 @@ pub fn App.finish_export(edit self, name: Str, problem: Text?) {
 }
 
 pub fn Removal.name(self, plan: Plan) -> Text {
-  match @target {
-    :building(at) => plan.district.buildings[at].name
-    :lot(at) => plan.district.lots[at].name
+  match @item {
+    :building => plan.district.buildings[@at].name
+    :lot => plan.district.lots[@at].name
   }
 }
 
-pub fn App.ask_to_remove(edit self, target: Removable) { @dialog = :removal(Removal { target }) }
+pub fn App.ask_to_remove(edit self, item: Item, at: Size) {
+  @dialog = :removal(Removal { item, at })
+}
 
 // Carries out the answer that's chosen.
 fn App.finish_removal(edit self, removal: Removal) {
@@ -195,8 +200,8 @@ fn App.finish_removal(edit self, removal: Removal) {
   if removal.answer == :keep { return }
 
   @notice = wording.removed(removal.name(@draft.plan))
-  @change((edit plan) => match removal.target {
-    :building(at) => plan.remove_building(at)
-    :lot(at) => plan.remove_lot(at)
+  @change((edit plan) => match removal.item {
+    :building => plan.remove_building(removal.at)
+    :lot => plan.remove_lot(removal.at)
   })
 }

@@ -1,10 +1,10 @@
 // What every screen shows, and the keys that they share.
 import extra/term_ui as ui
 import extra/tui { Style }
-import ./app { App, Screen }
+import ./app { App, Item, Screen }
 import ./cars_screen
 import ./dialogs
-import ./form
+import ./form { Form }
 import ./forms
 import ./garages_screen
 import ./housing_screen
@@ -66,26 +66,21 @@ fn show_screen(edit app: App) {
   match app.screen {
     :overview => overview_screen.show(edit app)
     :cars => cars_screen.show(edit app)
-    :buildings => {
-      row = form.show(forms.buildings(app.draft), edit app)
-      if ui.is_pressed(:char('a'), help: "add") { app.add_building() }
-      if row is some(at) and ui.is_pressed(:char('x'), help: "remove") {
-        app.ask_to_remove(:building(at))
-      }
-    }
-    :lots => {
-      row = form.show(forms.lots(app.draft), edit app)
-      if ui.is_pressed(:char('a'), help: "add") { app.add_lot() }
-      if row is some(at) and ui.is_pressed(:char('x'), help: "remove") {
-        app.ask_to_remove(:lot(at))
-      }
-    }
+    :buildings => show_items(forms.buildings(app.draft), :building, edit app)
+    :lots => show_items(forms.lots(app.draft), :lot, edit app)
     :walks => _ = form.show(forms.walks(app.draft), edit app)
     :reserved => _ = form.show(forms.reserved(app.draft), edit app)
     :patterns => _ = form.show(forms.patterns(), edit app)
     :housing => housing_screen.show(edit app)
     :garages => garages_screen.show(edit app)
   }
+}
+
+// A form with a row for each building or lot, where they're added and removed.
+fn show_items(items: Form, item: Item, edit app: App) {
+  row = form.show(items, edit app)
+  if ui.is_pressed(:char('a'), help: "add") { app.add(item) }
+  if row is some(at) and ui.is_pressed(:char('x'), help: "remove") { app.ask_to_remove(item, at) }
 }
 
 fn tabs(edit app: App) {
