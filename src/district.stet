@@ -35,6 +35,10 @@ pub data Lot {
 
 pub data District { buildings: List<Building> = [], lots: List<Lot> = [] }
 
+// The lots that a blank walk is worth entering for. The verdict and the what-ifs go by the spaces
+// that are there, while Garages also goes by those that could be built.
+pub type UsefulLots = with_spaces | with_spaces_or_room
+
 pub type Flaw =
   | wrong_walk_count(Text)
   | wrong_reservation_count(Text)
@@ -70,6 +74,10 @@ pub fn Lot.shared_spaces(self) -> Int { @all_spaces() - @reserved.sum() }
 // How much larger its garage could be.
 pub fn Lot.spare_room(self) -> Count { @room - @garage }
 
+fn UsefulLots.has(self, lot: Lot) -> Bool {
+  lot.all_spaces() > 0 or (self == :with_spaces_or_room and lot.spare_room() > 0)
+}
+
 // `added` has the further spaces for each lot.
 pub fn District.add_to_garages(edit self, added: [Count]) {
   require added.size == @lots.size
@@ -80,13 +88,14 @@ pub fn District.add_to_garages(edit self, added: [Count]) {
 
 pub fn District.has_garage(self) -> Bool { @lots.any(lot => lot.garage > 0) }
 
-// How many of the building's walks are allowed but not entered, and go to a lot that has spaces.
-pub fn District.blank_walks(self, building: Size) -> Int {
-  claim result >= 0 and (result > 0) == rules.has_blank_walk(self, building)
+// How many of the building's walks are allowed but not entered, and go to a useful lot.
+pub fn District.blank_walks(self, building: Size, useful: UsefulLots = :with_spaces) -> Int {
+  claim result >= 0
+  claim if useful == :with_spaces { (result > 0) == rules.has_blank_walk(self, building) }
 
   var count = 0
   for lot, walk in @buildings[building].reach.walks {
-    if walk.is_blank() and @lots[lot].all_spaces() > 0 { count += 1 }
+    if walk.is_blank() and useful.has(@lots[lot]) { count += 1 }
   }
 
   count

@@ -139,20 +139,6 @@ fn with_spaces(take added: Added, lot: Size, spaces: Count) -> Added {
   added
 }
 
-// The walks that are missing for the verdict, and those like them that go to a site with room.
-pub fn missing_walks(study: Study) -> Int {
-  var count = 0
-  for at, building in study.district.buildings {
-    if not study.is_ever_short(at) { continue }
-    for position, lot in study.district.lots {
-      could_help = lot.all_spaces() > 0 or lot.spare_room() > 0
-      if could_help and building.reach.walks[position].is_blank() { count += 1 }
-    }
-  }
-
-  count
-}
-
 // Runs some of the trials that answers are waiting for, starting with those for `first_lot` if
 // there is such a lot.
 pub fn work(edit trials: Trials, first_lot: Size) {

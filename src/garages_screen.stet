@@ -18,7 +18,7 @@ pub fn show(edit app: App) {
   }
 
   proposal: Proposal? = garages.propose(app.draft.trials) catch _ { none }
-  missing_walks = garages.missing_walks(app.draft.study)
+  missing_walks = app.draft.study.missing_walks(:with_spaces_or_room)
   sites = garages_form(app.draft, proposal, is_in_doubt: missing_walks > 0)
   row = form.show(sites, edit app)
   ui.separator()

@@ -1,6 +1,6 @@
 // A district fitted for every hour of a weekday and a weekend, and what that says about a garage.
 import ./demand { Cars, Patterns, Time }
-import ./district { District }
+import ./district { District, UsefulLots }
 import ./fit { Fit, Group }
 import ./rules
 
@@ -105,13 +105,15 @@ pub fn Study.garage_spaces(self) -> Int {
 
 // The blank walks of the buildings that ever run short. Entering one might make the garage smaller.
 // A lot that's housing has none, since only its own homes are allowed there.
-pub fn Study.missing_walks(self) -> Int {
+pub fn Study.missing_walks(self, useful: UsefulLots = :with_spaces) -> Int {
   claim result >= 0
-    and (result > 0) == any building in 0..@district.buildings.size { @misses_a_walk(building) }
+  claim if useful == :with_spaces {
+    (result > 0) == any building in 0..@district.buildings.size { @misses_a_walk(building) }
+  }
 
   var count = 0
   for building in 0..@district.buildings.size {
-    blank = @district.blank_walks(building)
+    blank = @district.blank_walks(building, useful)
     if blank > 0 and @is_ever_short(building) { count += blank }
   }
 
@@ -124,7 +126,7 @@ spec fn Study.misses_a_walk(self, building: Int) -> Bool {
   }
 }
 
-pub fn Study.is_ever_short(self, building: Size) -> Bool {
+fn Study.is_ever_short(self, building: Size) -> Bool {
   @hours.any(hour => hour.fit.shortages.any(shortage => shortage.group[building]))
 }
 
