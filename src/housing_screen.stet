@@ -50,12 +50,12 @@ fn show_sites(edit app: App, lot: Size, columns: Size, rows: Size) {
 
 fn housing_form(draft: Draft) -> Form {
   var rows = List<List<Entry>>()
-  now = garage(draft.study.garage_spaces(), draft.study.missing_walks())
+  now = wording.shortage_figure(draft.study.garage_spaces(), draft.study.missing_walks())
   for lot, site in draft.plan.housing {
     switched = if draft.what_ifs[lot] is some(what_if) {
-      garage(what_if.garage_spaces, what_if.missing_walks)
+      wording.shortage_figure(what_if.garage_spaces, what_if.missing_walks)
     } else {
-      "…"
+      wording.not_ready
     }
 
     rows.push([
@@ -75,11 +75,6 @@ fn housing_form(draft: Draft) -> Form {
     rows,
     keeps_columns: true,
   }
-}
-
-fn garage(spaces: Int, missing_walks: Int) -> Text {
-  if spaces == 0 { return "none" }
-  if missing_walks > 0 { "{spaces.with_commas()}?" } else { spaces.with_commas() }
 }
 
 fn describe(plan: Plan, lot: Size, what_if: WhatIf, brevity: Brevity) -> List<Paragraph> {

@@ -18,7 +18,8 @@ test "each lot's two columns have the garage with it as parking and as housing" 
       other.housing[lot].is_built = is_built
       column = form.titles.find(title) else panic("there's no column {title}")
       study = other.study()
-      expect row[column] == :finding(garage(study.garage_spaces(), study.missing_walks()))
+      expect row[column]
+        == :finding(wording.shortage_figure(study.garage_spaces(), study.missing_walks()))
     }
   }
 }

@@ -28,6 +28,16 @@ fn Brevity.cut(self, name: Str) -> Text {
   if self is :shortened(_, name_width) { tui.truncate(name, name_width) } else { Text(name) }
 }
 
+// What stands in for a figure or a sentence that's still being worked out.
+pub const not_ready = "…"
+
+// Whether a shortage calls for a garage. It only may while walks are missing.
+type Need = not_needed | may_be_needed | needed
+
+fn Need.of(shortage: Int, missing_walks: Int) -> Need {
+  if shortage == 0 { :not_needed } else if missing_walks > 0 { :may_be_needed } else { :needed }
+}
+
 const no_garage = "No garage is needed: every car parks, at every hour."
 const no_other_garage = "No other garage is needed: every car parks, at every hour."
 
@@ -41,21 +51,36 @@ pub fn verdict(study: Study) -> Text {
   claim (result == no_other_garage or result.starts_with("Another"))
     == any lot in study.district.lots { lot.garage > 0 }
 
-  (needed, has_garage) = (study.garage_spaces(), study.district.has_garage())
-  if needed == 0 {
-    return if has_garage { no_other_garage } else { no_garage }
-  }
-
+  (worst, missing, has_garage) =
+    (study.worst_hour(), study.missing_walks(), study.district.has_garage())
+  (short, time) = (worst.unplaced(), worst.time)
   garage = if has_garage { "Another garage" } else { "A garage" }
-  (time, missing) = (study.worst_hour().time, study.missing_walks())
-  if missing > 0 {
-    return "{garage} may be needed: {needed.with_commas()} short at {time}. {not_entered(missing)}"
+  match Need.of(short, missing) {
+    :not_needed => if has_garage { no_other_garage } else { no_garage }
+    :may_be_needed =>
+      "{garage} may be needed: {short.with_commas()} short at {time}. {not_entered(missing)}"
+    :needed => "{garage} is needed: at least {short.with_noun("space", "spaces")}, for {time}."
   }
-
-  "{garage} is needed: at least {needed.with_noun("space", "spaces")}, for {time}."
 }
 
-pub fn not_entered(walks: Int) -> Text { "Walks not entered: {walks.with_commas()}." }
+fn not_entered(walks: Int) -> Text { "Walks not entered: {walks.with_commas()}." }
+
+// The sentence, and then the count of missing walks if there are any.
+pub fn with_missing_walks(sentence: Str, missing_walks: Int) -> Text {
+  if missing_walks > 0 { "{sentence} {not_entered(missing_walks)}" } else { Text(sentence) }
+}
+
+// A number in the table on Housing or Garages, which is none until it's worked out. One that rests
+// on missing walks ends in ?.
+pub fn figure(count: Int?, missing_walks: Int) -> Text {
+  number = count?.with_commas() else return not_ready
+  if missing_walks > 0 { "{number}?" } else { number }
+}
+
+// The same for a shortage. No walk could make one of 0 any smaller, so that's never in doubt.
+pub fn shortage_figure(cars: Int?, missing_walks: Int) -> Text {
+  if cars == 0 { "none" } else { figure(cars, missing_walks) }
+}
 
 pub fn undone(changes: Int) -> Text {
   "Undone: {changes.with_noun("change", "changes")}. U redoes."
@@ -63,9 +88,7 @@ pub fn undone(changes: Int) -> Text {
 
 pub fn exported(study: Study, name: Str) -> Text {
   rows = export.row_count(study).with_commas()
-  done = "Exported {rows} rows to {in_notice(name)}."
-  missing = study.missing_walks()
-  if missing > 0 { "{done} {not_entered(missing)}" } else { done }
+  with_missing_walks("Exported {rows} rows to {in_notice(name)}.", study.missing_walks())
 }
 
 pub fn removed(name: Str) -> Text { "Removed {in_notice(name)}. Press u to undo." }
@@ -191,12 +214,11 @@ pub fn what_if(plan: Plan, lot: Size, switched: WhatIf, brevity: Brevity = :in_f
     ("a garage", "no garage")
   }
 
-  need = if garage_spaces == 0 {
-    "{none_at_all} is needed."
-  } else if missing_walks > 0 {
-    "{garage} may be needed: {garage_spaces.with_commas()} short. {not_entered(missing_walks)}"
-  } else {
-    "{garage} needs at least {garage_spaces.with_noun("space", "spaces")}."
+  need = match Need.of(garage_spaces, missing_walks) {
+    :not_needed => "{none_at_all} is needed."
+    :may_be_needed =>
+      "{garage} may be needed: {garage_spaces.with_commas()} short. {not_entered(missing_walks)}"
+    :needed => "{garage} needs at least {garage_spaces.with_noun("space", "spaces")}."
   }
 
   "If {brevity.cut(plan.district.lots[lot].name)} {change}, {need}"

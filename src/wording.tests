@@ -67,3 +67,15 @@ test "a line break that was pasted into an export's name adds no row to its noti
   notice = exported(sample.plan().study(), "a{each("\n", "\u{b}", "\u{85}", "\u{2028}")}b")
   expect tui.wrap([tui.Run { text: notice }], 80).size == 1
 }
+
+test figure {
+  none, 2 => "…"
+  1200, 0 => "1,200"
+  0, 2    => "0?"
+}
+
+test shortage_figure {
+  none, 2 => "…"
+  1200, 2 => "1,200?"
+  0, 2    => "none"
+}
