@@ -44,7 +44,7 @@ spec fn fills_plan(before: Plan, after: Plan) -> Bool {
 // The harm: the planner is told that a garage is needed, and entering the blank walks shrinks it.
 pub proof fn a_sure_garage_never_shrinks(plan: Plan, study: Study, filled: Plan, restudy: Study) {
   require plan.has_study(study), filled.has_study(restudy), fills_plan(plan, filled)
-  claim if study.missing_walks() == 0 { restudy.garage_spaces() >= study.garage_spaces() }
+  claim if study.missing_walks() == 0 { restudy.worst_shortage() >= study.worst_shortage() }
 
   housing_keeps_fills(plan, study.district, filled, restudy.district)
   prove every at, hour in study.hours { restudy.hours[at].demand == hour.demand }

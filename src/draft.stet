@@ -10,7 +10,7 @@ import ./what_if { WhatIf }
 pub type Draft {
   pub readonly plan: Frozen<Plan>,
   pub readonly study: Frozen<Study>,
-  // One for each lot, which is none until `work_out` is called.
+  // One for each lot, which is none until `work_out_what_if` is called.
   pub readonly what_ifs: List<Frozen<WhatIf>?>,
   // There are none until `try_garages` is called.
   pub readonly trials: Trials,
@@ -93,7 +93,7 @@ pub fn Draft.redo(edit self) -> Bool {
 // How many changes there are to redo.
 pub fn Draft.undone_count(self) -> Size { @future.size }
 
-pub fn Draft.work_out(edit self, lot: Size) {
+pub fn Draft.work_out_what_if(edit self, lot: Size) {
   claim @what_ifs[lot] is not none
   claim self == Draft { ..old self, what_ifs: @what_ifs }
 

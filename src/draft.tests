@@ -12,9 +12,9 @@ test "the answer follows each change, undo and redo" {
   var draft = Draft.new(with_wharf(80))
   draft.replace(with_wharf(85))
   draft.replace(with_wharf(91))
-  expect draft.study.garage_spaces() == 0
-  expect draft.undo() and draft.study.garage_spaces() == 6
-  expect draft.undo() and draft.study.garage_spaces() == 11
+  expect draft.study.worst_shortage() == 0
+  expect draft.undo() and draft.study.worst_shortage() == 6
+  expect draft.undo() and draft.study.worst_shortage() == 11
   expect not draft.undo()
   expect draft.redo() and draft.plan.value == with_wharf(85)
 }
@@ -36,25 +36,25 @@ test "a plan that's flawed or the same leaves nothing to undo" {
 
 test "a what-if is dropped at each change, undo and redo" {
   var draft = Draft.new(with_wharf(80))
-  draft.work_out(2)
-  before = draft.what_ifs[2]?.garage_spaces else panic("it was just worked out")
+  draft.work_out_what_if(2)
+  before = draft.what_ifs[2]?.worst_shortage else panic("it was just worked out")
   draft.replace(with_wharf(81))
-  draft.work_out(2)
-  expect draft.what_ifs[2]?.garage_spaces == before - 1
+  draft.work_out_what_if(2)
+  expect draft.what_ifs[2]?.worst_shortage == before - 1
   expect draft.undo() and draft.what_ifs[2] is none
-  draft.work_out(2)
+  draft.work_out_what_if(2)
   expect draft.redo() and draft.what_ifs[2] is none
 }
 
 test "any plan's what-ifs say what making the switch then does" (seed: Int) {
   var draft = Draft.new(random_plan(seed))
   for lot in 0..draft.plan.housing.size {
-    draft.work_out(lot)
+    draft.work_out_what_if(lot)
     foretold = copy draft.what_ifs[lot] else panic("it was just worked out")
     var plan = copy draft.plan.value
     plan.housing[lot].is_built = not plan.housing[lot].is_built
     draft.replace(plan)
-    expect foretold.garage_spaces == draft.study.garage_spaces()
+    expect foretold.worst_shortage == draft.study.worst_shortage()
     expect foretold.short_groups == draft.study.short_groups()
     expect foretold.district == draft.study.district
   }

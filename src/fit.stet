@@ -221,7 +221,9 @@ fn nearest_room(district: District, parking: Parking, building: Size) -> Size? {
       }
     }
 
-    if parking.room(district, building, lot) > 0 and walk.feet is some(feet) and feet < shortest {
+    if parking.open_spaces(district, building, lot) > 0
+        and walk.feet is some(feet)
+        and feet < shortest {
       (nearest, shortest) = (lot, feet)
     }
   }
@@ -241,8 +243,10 @@ fn shift(district: District, edit parking: Parking, steps: [Step]) {
   claim parking.is_sound(district) and parking.demand == old parking.demand
 
   (first, last) = (steps[0], steps[steps.size - 1])
-  var count =
-    min(parking.cars.unplaced[first.building], parking.room(district, last.building, last.lot))
+  var count = min(
+    parking.cars.unplaced[first.building],
+    parking.open_spaces(district, last.building, last.lot),
+  )
   for at in 1..steps.size {
     count = min(count, parking.overflow(district, steps[at].building, steps[at - 1].lot))
   }

@@ -1,5 +1,5 @@
 import ./draft { Draft }
-import ./forms
+import ./input_screens
 import ./helpers { random_plan }
 import ./keyboard { down, right }
 import ./sample
@@ -13,8 +13,9 @@ test "any plan's marks and shared spaces are those that its cars were fitted by"
   plan = random_plan(seed)
   draft = Draft.new(plan)
   fitted = draft.study.district
-  (walks, reserved) = (texts(plan, forms.walks(draft)), texts(plan, forms.reserved(draft)))
-  lots = texts(plan, forms.lots(draft))
+  (walks, reserved) =
+    (texts(plan, input_screens.walks(draft)), texts(plan, input_screens.reserved(draft)))
+  lots = texts(plan, input_screens.lots(draft))
   for at, lot in plan.district.lots {
     shared = lots[at][4].to_int() else 0
     expect shared == fitted.lots[at].shared_spaces()
@@ -28,7 +29,7 @@ test "any plan's marks and shared spaces are those that its cars were fitted by"
 
 test "the marks of the homes on any lot are those that they'd be fitted by" (seed: Int) {
   plan = random_plan(seed)
-  walks = texts(plan, forms.walks(Draft.new(plan)))
+  walks = texts(plan, input_screens.walks(Draft.new(plan)))
   for site, row in walks[plan.district.buildings.size..] {
     var built = copy plan
     built.housing[site].is_built = true

@@ -9,10 +9,11 @@ fn finished(plan: Plan) -> Trials {
   trials
 }
 
-// What follows is a slow model in the ticket's words, which studies each plan from scratch.
+// What follows is a slow model of Add alone and the proposal, as README.md describes them. It
+// studies each plan from scratch.
 fn unplaced(plan: Plan) -> List<Int> { plan.study().hours.map(hour => hour.unplaced()) }
 
-fn with_garage(take plan: Plan, lot: Size, spaces: Count) -> Plan {
+fn with_garage_size(take plan: Plan, lot: Size, spaces: Count) -> Plan {
   plan.district.lots[lot].garage = spaces
   plan
 }
@@ -21,15 +22,15 @@ fn with_garage(take plan: Plan, lot: Size, spaces: Count) -> Plan {
 // full.
 fn count_up(plan: Plan, lot: Size) -> Count {
   site = plan.district.lots[lot]
-  goal = unplaced(with_garage(plan, lot, site.room))
+  goal = unplaced(with_garage_size(plan, lot, site.room))
   var further = 0
-  while unplaced(with_garage(plan, lot, site.garage + further)) != goal { further += 1 }
+  while unplaced(with_garage_size(plan, lot, site.garage + further)) != goal { further += 1 }
   further
 }
 
 fn slow_alone(plan: Plan, lot: Size) -> Alone {
   spaces = count_up(plan, lot)
-  after = unplaced(with_garage(plan, lot, plan.district.lots[lot].garage + spaces))
+  after = unplaced(with_garage_size(plan, lot, plan.district.lots[lot].garage + spaces))
   Alone {
     spaces,
     then_short: after.max() else panic("there are 48 hours"),
@@ -64,7 +65,7 @@ fn slow_proposal(plan: Plan) -> Proposal {
   }
 
   for lot in highest_first.reversed() {
-    trial = with_garage(trial, lot, plan.district.lots[lot].garage)
+    trial = with_garage_size(trial, lot, plan.district.lots[lot].garage)
     added[lot] = count_up(trial, lot)
     trial.district.lots[lot].garage += added[lot]
   }
@@ -111,7 +112,7 @@ test "the proposal does what it promises, no garages do better, and it has no sp
 
   for at, lot in built.district.lots {
     if proposal.added[at] > 0 {
-      expect unplaced(with_garage(built, at, lot.garage - 1)).sum() > proposal.unplaced.sum()
+      expect unplaced(with_garage_size(built, at, lot.garage - 1)).sum() > proposal.unplaced.sum()
     }
   }
 }

@@ -20,9 +20,9 @@ pub fn show(edit app: App) {
   }
 
   lot = min(app.cursor().row, lot_count - 1)
-  app.draft.work_out(lot)
+  app.draft.work_out_what_if(lot)
   if app.draft.what_ifs.find_where(what_if => what_if is none) is some(next) {
-    if ui.every("what if", 1ms) { app.draft.work_out(next) }
+    if ui.every("what if", 1ms) { app.draft.work_out_what_if(next) }
   }
 
   ui.with_size((columns, rows) => show_sites(edit app, lot, columns, rows))
@@ -50,10 +50,10 @@ fn show_sites(edit app: App, lot: Size, columns: Size, rows: Size) {
 
 fn housing_form(draft: Draft) -> Form {
   var rows = List<List<Entry>>()
-  now = wording.shortage_figure(draft.study.garage_spaces(), draft.study.missing_walks())
+  now = wording.shortage_figure(draft.study.worst_shortage(), draft.study.missing_walks())
   for lot, site in draft.plan.housing {
     switched = if draft.what_ifs[lot] is some(what_if) {
-      wording.shortage_figure(what_if.garage_spaces, what_if.missing_walks)
+      wording.shortage_figure(what_if.worst_shortage, what_if.missing_walks)
     } else {
       wording.not_ready
     }

@@ -10,7 +10,7 @@ import ./sessions {
 test "each lot's two columns have the garage with it as parking and as housing" (seed: Int) {
   plan = random_plan(seed)
   var draft = Draft.new(plan)
-  for lot in 0..plan.housing.size { draft.work_out(lot) }
+  for lot in 0..plan.housing.size { draft.work_out_what_if(lot) }
   form = housing_form(draft)
   for lot, row in form.rows {
     for (title, is_built) in [("If parking", false), ("If housing", true)] {
@@ -19,7 +19,7 @@ test "each lot's two columns have the garage with it as parking and as housing" 
       column = form.titles.find(title) else panic("there's no column {title}")
       study = other.study()
       expect row[column]
-        == :finding(wording.shortage_figure(study.garage_spaces(), study.missing_walks()))
+        == :finding(wording.shortage_figure(study.worst_shortage(), study.missing_walks()))
     }
   }
 }
@@ -125,7 +125,7 @@ test "whatever the names, a what-if shows how short it is, and when, below a who
   study = app.draft.plan.switched(lot).study()
   if study.short_groups().first() is some(short) { expect_group(screen, study.district, short) }
   if study.missing_walks() > 0 {
-    garage = study.garage_spaces().with_commas()
+    garage = study.worst_shortage().with_commas()
     expect screen.contains(squeezed("{garage} short. Walks not entered: {study.missing_walks()}."))
   }
 

@@ -99,8 +99,8 @@ test "a kill loses nothing, even if keys keep coming" with scenarios {
   })
 }
 
-// On a large plan, the next what-if takes longer than the program is given to stop after a hangup.
-// Computing takes no time here, so a kill stands in for that.
+// On a large plan the next what-if takes seconds, and a change mustn't wait behind it to be saved.
+// Computing takes no time here, so the kill comes as soon as the change is shown.
 test "a lot that's shown as housing stays so if the program is stopped at once" with scenarios {
   on_machine(() => {
     program = start()

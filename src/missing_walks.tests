@@ -95,7 +95,7 @@ test "no distances for the blank walks would shrink a garage that's shown as sur
 ) {
   for (text, plan) in findings(random_plan(seed), lot) {
     if not text.contains("may") and not text.ends_with("?") {
-      expect with_blanks_filled(plan).study().garage_spaces() == plan.study().garage_spaces()
+      expect with_blanks_filled(plan).study().worst_shortage() == plan.study().worst_shortage()
     }
   }
 }

@@ -39,7 +39,7 @@ pub fn Parking.overflow(self, district: District, building: Size, lot: Size) -> 
 }
 
 // How many more of the building's cars the lot can take.
-pub fn Parking.room(self, district: District, building: Size, lot: Size) -> Int {
+pub fn Parking.open_spaces(self, district: District, building: Size, lot: Size) -> Int {
   if not district.buildings[building].reach.can_use(lot) { return 0 }
   @free[lot] + max(district.lots[lot].reserved[building] - @cars.parked[building][lot], 0)
 }
@@ -49,7 +49,7 @@ pub fn Parking.park(edit self, district: District, building: Size, lot: Size, at
   proved require @is_sound(district)
   claim @is_sound(district) and @demand == old @demand
 
-  count = min(at_most, min(@cars.unplaced[building], @room(district, building, lot)))
+  count = min(at_most, min(@cars.unplaced[building], @open_spaces(district, building, lot)))
   @add(district, building, lot, count)
 }
 
@@ -65,7 +65,7 @@ fn Parking.add(edit self, district: District, building: Size, lot: Size, count: 
   require building < district.buildings.size, lot < district.lots.size
   proved require @is_sound(district)
   proved require -@cars.parked[building][lot] <= count <= @cars.unplaced[building]
-  proved require count <= @room(district, building, lot)
+  proved require count <= @open_spaces(district, building, lot)
   claim @is_sound(district) and @demand == old @demand
 
   spec before = @cars.parked

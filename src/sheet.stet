@@ -6,7 +6,7 @@ import extra/tui { Frame, Style }
 pub data Cell { text: Text, style: Style = Style {} }
 
 // Each row has a cell for each title. With `keeps_columns`, the names in the first column take all
-// the room that the other columns leave, and no more.
+// the width that the other columns leave, and no more.
 pub data Sheet { titles: List<Text>, rows: List<List<Cell>>, keeps_columns: Bool = false }
 
 pub data Cursor { row: Size = 0, column: Size = 0 }
@@ -41,11 +41,11 @@ pub fn show(sheet: Sheet, edit cursor: Cursor) {
 
 fn draw(edit frame: Frame, sheet: Sheet, cursor: Cursor) {
   // The top row has the titles, and the last column has the marks that say there's more.
-  (height, room) = (max(frame.rows - 1, 0), frame.columns - 1)
-  widths = sheet.widths(room)
+  (height, table_width) = (max(frame.rows - 1, 0), frame.columns - 1)
+  widths = sheet.widths(table_width)
   first_row = (cursor.row - height / 2).clamp(0, max(sheet.rows.size - height, 0))
   end_row = min(first_row + height, sheet.rows.size)
-  columns = visible_columns(widths, cursor.column, room)
+  columns = visible_columns(widths, cursor.column, table_width)
 
   var x = 0
   for column in columns {
@@ -68,9 +68,9 @@ fn draw(edit frame: Frame, sheet: Sheet, cursor: Cursor) {
   if end_row < sheet.rows.size { frame.put(frame.columns - 1, height, "↓", mark) }
 }
 
-fn Sheet.widths(self, room: Int) -> List<Int> {
+fn Sheet.widths(self, table_width: Int) -> List<Int> {
   var widths = List.filled_by(@titles.size, column => min(@width(column), max_column_width))
-  for_names = room - widths[1..].sum(width => gap + width)
+  for_names = table_width - widths[1..].sum(width => gap + width)
   if @keeps_columns and for_names >= min_name_width { widths[0] = min(@width(0), for_names) }
   widths
 }
@@ -83,19 +83,19 @@ fn Sheet.width(self, column: Size) -> Int {
 
 // The first column, and as many whole ones around the cursor as fit. Part of a number would
 // mislead.
-fn visible_columns(widths: [Int], cursor: Size, room: Int) -> List<Size> {
+fn visible_columns(widths: [Int], cursor: Size, table_width: Int) -> List<Size> {
   var first = max(cursor, 1), end = first, used = widths[0]
-  fits = end < widths.size and used + gap + widths[end] <= room
+  fits = end < widths.size and used + gap + widths[end] <= table_width
   if not fits { return [0] }
 
   used += gap + widths[end]
   end += 1
-  while first > 1 and used + gap + widths[first - 1] <= room {
+  while first > 1 and used + gap + widths[first - 1] <= table_width {
     first -= 1
     used += gap + widths[first]
   }
 
-  while end < widths.size and used + gap + widths[end] <= room {
+  while end < widths.size and used + gap + widths[end] <= table_width {
     used += gap + widths[end]
     end += 1
   }

@@ -92,11 +92,12 @@ pub fn Study.busiest_hour(self) -> read FittedHour {
 
 // The worst hour, or the busiest if no hour is short.
 pub fn Study.tightest_time(self) -> Time {
-  if @garage_spaces() > 0 { @worst_hour().time } else { @busiest_hour().time }
+  if @worst_shortage() > 0 { @worst_hour().time } else { @busiest_hour().time }
 }
 
-// The fewest new spaces that would fit every car. It's enough if each short group can walk to them.
-pub fn Study.garage_spaces(self) -> Int {
+// The most cars that are unplaced in any hour. No fewer new spaces would fit every car, and that
+// many are enough if each short group can walk to them.
+pub fn Study.worst_shortage(self) -> Int {
   claim every hour in @hours { hour.fit.cars.unplaced.sum() <= result }
   claim any hour in @hours { hour.fit.cars.unplaced.sum() == result }
 

@@ -17,11 +17,11 @@ test "sharing needs fewer spaces than the separate needs add up to" {
   study = office_and_restaurant(327)
   expect study.separate_needs() == 400
   expect study.busiest_hour().time == weekday(12) and study.busiest_hour().demand == [252, 75]
-  expect study.garage_spaces() == 0 and study.short_groups().is_empty()
+  expect study.worst_shortage() == 0 and study.short_groups().is_empty()
 }
 
 test "one space fewer needs a garage of one" {
-  expect office_and_restaurant(326).garage_spaces() == 1
+  expect office_and_restaurant(326).worst_shortage() == 1
 }
 
 test "a group is listed once, with all of its hours and the first of its worst" {
@@ -55,8 +55,8 @@ test "the worst hour is the first of those that tie" {
   expect Study.of(district, sample.patterns()).worst_hour().time == weekday(10)
 }
 
-// Adds a garage that everyone can walk to.
-fn with_garage(study: Study, spaces: Count) -> Study {
+// Adds a lot that everyone can walk to.
+fn with_lot_for_all(study: Study, spaces: Count) -> Study {
   var district = copy study.district
   district.lots.push(Lot {
     name: "Garage",
@@ -70,21 +70,23 @@ fn with_garage(study: Study, spaces: Count) -> Study {
 
 test "a garage of the size that's named is just enough" {
   study = Study.of(sample.district(), sample.patterns())
-  needed = study.garage_spaces()
+  needed = study.worst_shortage()
   expect needed > 0
-  expect with_garage(study, needed).garage_spaces() == 0
-  expect with_garage(study, needed - 1).garage_spaces() == 1
+  expect with_lot_for_all(study, needed).worst_shortage() == 0
+  expect with_lot_for_all(study, needed - 1).worst_shortage() == 1
 }
 
 test "for any plan, a garage of the size that's named is just enough" (seed: Int) {
   study = random_plan(seed).study()
-  needed = study.garage_spaces()
-  expect with_garage(study, needed).garage_spaces() == 0
-  if needed > 0 { expect with_garage(study, needed - 1).garage_spaces() == 1 }
+  needed = study.worst_shortage()
+  expect with_lot_for_all(study, needed).worst_shortage() == 0
+  if needed > 0 {
+    expect with_lot_for_all(study, needed - 1).worst_shortage() == 1
+  }
 }
 
 test "an empty district needs no garage" {
-  expect Study.of(District {}, sample.patterns()).garage_spaces() == 0
+  expect Study.of(District {}, sample.patterns()).worst_shortage() == 0
 }
 
 test "in any plan, a garage is just like more spaces in its lot" (seed: Int) {
@@ -99,5 +101,5 @@ test "the largest lot can have the largest garage" {
   var district = district_of([999_999_999], [[100]])
   (district.lots[0].room, district.lots[0].garage) = (999_999_999, 999_999_999)
   (district.buildings[0].use, district.buildings[0].size) = (:homes, 999_999_999)
-  expect Study.of(district, sample.patterns()).garage_spaces() == 0
+  expect Study.of(district, sample.patterns()).worst_shortage() == 0
 }

@@ -5,7 +5,7 @@ import ./app { App, Item, Screen }
 import ./cars_screen
 import ./dialogs
 import ./form { Form }
-import ./forms
+import ./input_screens
 import ./garages_screen
 import ./housing_screen
 import ./overview_screen
@@ -22,7 +22,7 @@ pub fn show(edit app: App) {
   })
 
   tabs(edit app)
-  color: tui.Color = if app.draft.study.garage_spaces() == 0 { :green } else { :red }
+  color: tui.Color = if app.draft.study.worst_shortage() == 0 { :green } else { :red }
   ui.text(wording.verdict(app.draft.study), style: Style { color, bold: true })
   if wording.built_lots(app.draft.plan) is some(built) {
     ui.label(built, style: Style { color: :magenta })
@@ -66,11 +66,11 @@ fn show_screen(edit app: App) {
   match app.screen {
     :overview => overview_screen.show(edit app)
     :cars => cars_screen.show(edit app)
-    :buildings => show_items(forms.buildings(app.draft), :building, edit app)
-    :lots => show_items(forms.lots(app.draft), :lot, edit app)
-    :walks => _ = form.show(forms.walks(app.draft), edit app)
-    :reserved => _ = form.show(forms.reserved(app.draft), edit app)
-    :patterns => _ = form.show(forms.patterns(), edit app)
+    :buildings => show_items(input_screens.buildings(app.draft), :building, edit app)
+    :lots => show_items(input_screens.lots(app.draft), :lot, edit app)
+    :walks => _ = form.show(input_screens.walks(app.draft), edit app)
+    :reserved => _ = form.show(input_screens.reserved(app.draft), edit app)
+    :patterns => _ = form.show(input_screens.patterns(), edit app)
     :housing => housing_screen.show(edit app)
     :garages => garages_screen.show(edit app)
   }

@@ -90,7 +90,7 @@ fn is_closed(district: District, parking: Parking, group: Group, lot: Size) -> B
     if not is_member {
       if parking.overflow(district, building, lot) > 0 { has_outsider = true }
     } else if district.buildings[building].reach.can_use(lot) {
-      if parking.room(district, building, lot) > 0 { return false }
+      if parking.open_spaces(district, building, lot) > 0 { return false }
       is_used = true
     }
   }
@@ -153,13 +153,13 @@ fn fill(district: District, edit parking: Parking, distances: Distances, lot: Si
   nearer = distances.lots[lot].map(moves => moves - 1)
   for building, moves in distances.buildings {
     if parking.free[lot] == 0 { return }
-    if moves != nearer or parking.room(district, building, lot) == 0 { continue }
+    if moves != nearer or parking.open_spaces(district, building, lot) == 0 { continue }
     parking.park(district, building, lot, parking.cars.unplaced[building])
     for from, from_moves in distances.lots {
       if from_moves == nearer and parking.overflow(district, building, from) > 0 {
-        room = parking.room(district, building, lot)
-        parking.unpark(district, building, from, room)
-        parking.park(district, building, lot, room)
+        count = parking.open_spaces(district, building, lot)
+        parking.unpark(district, building, from, count)
+        parking.park(district, building, lot, count)
       }
     }
   }

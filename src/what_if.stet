@@ -5,7 +5,7 @@ import ./study { ShortGroup }
 
 pub data WhatIf {
   district: District,
-  garage_spaces: Int,
+  worst_shortage: Int,
   missing_walks: Int,
   short_groups: List<ShortGroup>,
 }
@@ -16,7 +16,7 @@ pub fn WhatIf.of(plan: Plan, lot: Size) -> WhatIf {
   // It has just what the planner would be told after making the switch.
   claim plan.switched(lot).study() returns study
     and result.district == study.district
-    and result.garage_spaces == study.garage_spaces()
+    and result.worst_shortage == study.worst_shortage()
     and result.missing_walks == study.missing_walks()
     and result.short_groups == study.short_groups()
 
@@ -26,7 +26,7 @@ pub fn WhatIf.of(plan: Plan, lot: Size) -> WhatIf {
 
   WhatIf {
     district: study.district,
-    garage_spaces: study.garage_spaces(),
+    worst_shortage: study.worst_shortage(),
     missing_walks: study.missing_walks(),
     short_groups: study.short_groups(),
   }

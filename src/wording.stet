@@ -200,7 +200,7 @@ pub fn proposal(proposed: Proposal) -> Text {
 }
 
 pub fn what_if(plan: Plan, lot: Size, switched: WhatIf, brevity: Brevity = :in_full) -> Text {
-  WhatIf { district, garage_spaces, missing_walks, .. } = switched
+  WhatIf { district, worst_shortage, missing_walks, .. } = switched
   site = plan.housing[lot]
   change = if site.is_built {
     "stays parking"
@@ -214,11 +214,11 @@ pub fn what_if(plan: Plan, lot: Size, switched: WhatIf, brevity: Brevity = :in_f
     ("a garage", "no garage")
   }
 
-  need = match Need.of(garage_spaces, missing_walks) {
+  need = match Need.of(worst_shortage, missing_walks) {
     :not_needed => "{none_at_all} is needed."
     :may_be_needed =>
-      "{garage} may be needed: {garage_spaces.with_commas()} short. {not_entered(missing_walks)}"
-    :needed => "{garage} needs at least {garage_spaces.with_noun("space", "spaces")}."
+      "{garage} may be needed: {worst_shortage.with_commas()} short. {not_entered(missing_walks)}"
+    :needed => "{garage} needs at least {worst_shortage.with_noun("space", "spaces")}."
   }
 
   "If {brevity.cut(plan.district.lots[lot].name)} {change}, {need}"

@@ -32,14 +32,14 @@ test "a what-if says which way the lot is switched, and that even one space is n
   var plan = sample.plan()
   switched = WhatIf {
     district: plan.district,
-    garage_spaces: 0,
+    worst_shortage: 0,
     missing_walks: 0,
     short_groups: [],
   }
 
   expect what_if(plan, 2, switched) == "If Depot becomes 30 homes, no garage is needed."
   plan.toggle_built(2)
-  expect what_if(plan, 2, WhatIf { ..switched, garage_spaces: 1 })
+  expect what_if(plan, 2, WhatIf { ..switched, worst_shortage: 1 })
     == "If Depot stays parking, a garage needs at least 1 space."
 }
 
