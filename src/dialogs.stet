@@ -11,6 +11,7 @@ const width = 64
 const most_text_rows = 8
 const most_question_rows = 12
 
+const prompt = Style { color: :cyan }
 const muted = Style { dim: true }
 
 const help: [(Str, Str); 15] = [
@@ -59,17 +60,17 @@ pub fn show(edit app: App) {
 }
 
 fn show_typing(edit typing: Typing, plan: Plan) -> Bool {
-  ask_for_text(typing.field.title(plan), edit typing.text, typing.refusal, action: "set")
+  show_cut(typing.field.title(plan), most_text_rows, prompt)
+  ask_for_text(edit typing.text, typing.refusal, action: "set")
 }
 
 fn show_exporting(edit exporting: Exporting) -> Bool {
-  prompt = "File name for the cars of all 48 hours, as CSV"
-  ask_for_text(prompt, edit exporting.name, exporting.refusal, action: "export")
+  ui.text("File name for the cars of all 48 hours, as CSV", prompt)
+  ask_for_text(edit exporting.name, exporting.refusal, action: "export")
 }
 
 // Returns true at Enter, which does the `action`.
-fn ask_for_text(prompt: Str, edit text: Text, refusal: Text?, action: Str) -> Bool {
-  show_cut(prompt, most_text_rows, Style { color: :cyan })
+fn ask_for_text(edit text: Text, refusal: Text?, action: Str) -> Bool {
   is_entered = ui.text_input("text", edit text)
   if refusal is some(why) { show_cut(why, most_text_rows, Style { color: :red }) }
   ui.label("enter {action}  esc cancel  ctrl-u clear", style: muted)
