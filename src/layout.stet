@@ -1,8 +1,9 @@
-// How each screen shares out its rows, and so who gives way to whom. Each of these is served before
-// the ones below it:
+// How each screen shares out its rows, and so who gives way to whom. Headings, intros and the
+// sentence on Garages have no names in them, and take what they need. Of the rest, each of these is
+// served before the ones below it:
 //
 // 1. The least of a table: its titles, the cursor's row, and the caption's first row to name that.
-// 2. The selected group on Overview, the what-if on Housing and the sentence on Garages.
+// 2. The selected group on Overview, and the what-if on Housing.
 // 3. The rest of a table's first five rows.
 // 4. The sentence on Cars.
 // 5. The rest of the caption.
