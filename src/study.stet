@@ -112,6 +112,9 @@ pub fn Study.missing_walks(self, useful: UsefulLots = :with_spaces) -> Int {
     (result > 0) == any building in 0..@district.buildings.size { @misses_a_walk(building) }
   }
 
+  // The verdict asks at every key, and a large plan has many walks to look through.
+  if @hours.all(hour => hour.fit.shortages.is_empty()) { return 0 }
+
   var count = 0
   for building in 0..@district.buildings.size {
     blank = @district.blank_walks(building, useful)
