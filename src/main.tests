@@ -57,6 +57,18 @@ fn Twin.screen_after(edit self, keys: Str) -> Text {
   sessions.render(edit @app, edit @session, keys).text()
 }
 
+test "the example in README.md finds the sample's shortage, and ends it" with scenarios {
+  on_machine(() => {
+    program = start()
+    press(program, "", "A garage is needed: at least 11 spaces, for weekend 20:00.")
+    press(program, "\r", "Group 1 is 11 short: River Lofts, Dock Grill.")
+    press(program, "g", "Add 11 spaces on 1 site, and every car parks.")
+    press(program, "a", sessions.no_other_garage)
+    program.type_text("q")
+    expect program.wait_for_exit(2s) == 0 and screen(start()).contains(sessions.no_other_garage)
+  })
+}
+
 test "a change is saved, and is there the next time" with scenarios {
   on_machine(() => {
     first = start("town.json")
