@@ -122,8 +122,8 @@ random plans and keys as well as worked examples.
 
 ### The cars are counted and parked by the rules
 It's proved, for each of the 48 hours, that:
-- A building's demand is its size × its use's rate × the hour's percent, rounded up to a whole car.
-  Its parked and unplaced cars add up to that.
+- A building's demand is its size × its use's rate × the hour's percent, rounded up to a whole
+  car. Its parked and unplaced cars add up to that.
 - No lot holds more cars than it and its garage have spaces, and reserved spaces serve only their
   owners. Cars park only in lots that their building may use, within its walking limit.
 - The numbers that Cars and the export are given for a building are those that were fitted.
@@ -134,7 +134,7 @@ It's only tested that the fitting finishes, and that it prefers reserved spaces 
 It's proved that:
 - No rearrangement would park more cars, or leave fewer of a short group's cars unplaced.
 - Every unplaced car is in just one group. A group is short by at least one car, its members are
-  linked by lots with shared spaces, and any of them could be the one that's left with a car.
+  linked by lots with shared spaces, and any of them could be the one with an unplaced car.
 - The list of groups has each that's ever short, once and worst first, with just its hours and its
   largest shortage.
 - The verdict says that no garage is needed just when every car parks, that one "may be needed" just
@@ -148,8 +148,8 @@ missing walks, and the "may" and `?` on Housing and Garages.
 
 ### Housing and garages do what they say
 It's proved that:
-- A lot that's made housing loses its spaces, garage and reservations, and nothing else is lost. Its
-  homes bring cars of their own, and the spaces that are built with them serve nobody else.
+- A lot that's made housing loses its spaces, garage and reservations, and the rest of the plan is
+  kept. Its homes bring their own cars, and the spaces that are built with them serve nobody else.
 - A what-if has the shortage, the groups and the missing walks that making the switch would give.
 - Add alone, Then short and the proposal are worked out as they're described above.
 - The proposal fits in the Rooms, puts nothing on housing, and leaves just the shortage that it
