@@ -1,5 +1,5 @@
 // Buildings, Lots, Walks, Reserved and Patterns. form.tests has the keys that edit any cell.
-import ./keyboard { Press, clear, down, escape, home, page_down, page_up, remove, right }
+import ./keyboard { clear, down, escape, home, page_down, page_up, remove, right }
 import ./sessions { depot_garage_after, no_garage, sample_app, screen_after, type_keys }
 
 test "Enter steps through the uses" {

@@ -54,6 +54,7 @@ pub fn verdict(study: Study) -> Text {
   (worst, missing, has_garage) =
     (study.worst_hour(), study.missing_walks(), study.district.has_garage())
   (short, time) = (worst.unplaced(), worst.time)
+  prove has_garage == any lot in study.district.lots { lot.garage > 0 }
   garage = if has_garage { "Another garage" } else { "A garage" }
   match Need.of(short, missing) {
     :not_needed => if has_garage { no_other_garage } else { no_garage }
