@@ -28,6 +28,8 @@ pub proof fn stays_with_neighbor(
     neighbor,
     b => rules.overflow(district, cars.parked, b, lot),
   )
+
+  // The neighbor's cars show that the lot has shared spaces.
   prove rules.shared_taken(district, cars.parked, lot) > 0
 
   // So the two compete, and no split can come between them.

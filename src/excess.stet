@@ -135,8 +135,6 @@ pub proof fn garages_relieve(
         } else {
           0
         }
-  } by {
-    prove reaches(after, group, lot) == reaches(before, group, lot)
   }
 }
 
@@ -162,6 +160,5 @@ pub proof fn garages_make_no_shortage(district: District, demand: [Cars], added:
   claim leaves(district, demand, added, 0)
 
   nobody = range_list(0, demand.size).map(_ => false)
-  prove every lot: Int { not reaches(district, nobody, lot) }
   prove excess(district, demand, nobody) == 0 and relief(district, added, nobody) == 0
 }

@@ -84,10 +84,11 @@ pub fn propose(trials: Trials) -> Proposal {
   prove added == spare_rooms(trials.study)
   unplaced = trials.unplaced(added)
   for turn, lot in order {
-    // The same cars are unplaced throughout, and a site that's been sized stays as small as it can
-    // be.
+    // The same cars are unplaced throughout.
     invariant is_within(added, spare_rooms(trials.study))
       and would_leave(trials.study, added, unplaced)
+
+    // A site that's been sized stays as small as it can be.
     invariant every earlier in order[..turn] { is_fewest(trials.study, added, earlier, unplaced) }
     invariant every later in order[turn..] { added[later] == spare_rooms(trials.study)[later] }
     invariant Proposal { added, unplaced }.spares_in_order(trials.study, order[..turn])
